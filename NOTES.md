@@ -1,0 +1,17 @@
+# Notes
+
+## Open questions about the spec
+- **How large are a line and a page?** The spec doesn't say. They're fixed at 64 and 4,096 bytes.
+- **What is a "fitting spot"?** For a block of up to a line, it's enough free 8-byte words in a row inside one line. A larger block takes whole lines inside one page, and one that's larger than a page takes whole pages. So a 72-byte block needs two empty lines in a row.
+- **What is a "bad hint"?** It's taken to be any number that isn't the address of a live block: a freed block, the middle of a block, or a place outside the arena. It counts as no hint.
+- **How bounded is "bounded work"?** Placing a block beside its hint looks at one page's masks. Finding another page, and recording what room is left, walk a tree whose height is the logarithm of the page count. Nothing grows with the number of blocks or the size of the request.
+- **How much room should an unhinted block leave?** The rest of its line, and 32 empty lines after it in its page. The caller can choose another number of lines.
+
+## Rules that must always hold
+1. No two live blocks share a byte, and each is inside the arena and as large as I asked.
+2. If my hint's line has a fitting spot, my block goes in that line. If not, and my hint's page has one, it goes in that page.
+3. A block no larger than a line never straddles two.
+4. My request fails only if there's no fitting spot anywhere, whatever hint I gave, and then nothing changes.
+5. A block without a hint leaves room for its relatives, for as long as the arena has room to leave.
+6. Placing a block takes bounded work, however full or fragmented the arena is.
+7. The meter counts each line and each page that I touched exactly once.

@@ -1,0 +1,3 @@
+// An allocator that keeps linked structures close together.
+
+pub module
