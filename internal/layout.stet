@@ -1,0 +1,25 @@
+// The units that memory is handed out in, and how a request is rounded up to them.
+
+pub const word_size = 8
+pub const line_size = 64
+pub const page_size = 4096
+
+pub const words_per_line = line_size / word_size
+pub const lines_per_page = page_size / line_size
+pub const words_per_page = page_size / word_size
+
+// How many words a block of `size` bytes takes. Even an empty block takes one, so that it has an
+// address of its own.
+pub inline fn footprint(size: Size) -> Int {
+  if size <= line_size {
+    max(size.ceil_div(word_size), 1)
+  } else if size <= page_size {
+    size.ceil_div(line_size) * words_per_line
+  } else {
+    size.ceil_div(page_size) * words_per_page
+  }
+}
+
+expect [0, 1, 8, 9, 64].map(size => footprint(size)) == [1, 1, 1, 2, 8]
+expect [65, 128, 129, 4096].map(size => footprint(size)) == [16, 16, 24, 512]
+expect [4097, 8192, 8193].map(size => footprint(size)) == [1024, 1024, 1536]
