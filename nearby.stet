@@ -1,3 +1,119 @@
 // An allocator that keeps linked structures close together.
 
 pub module
+
+import ./internal/layout { word_size, words_per_line, words_per_page }
+import ./internal/page { Page, Spot }
+import ./internal/vacancies { Vacancies }
+
+pub const line_size = layout.line_size
+pub const page_size = layout.page_size
+
+// The position of a block's first byte in its arena's memory.
+pub type Address = Int
+
+// How many empty lines of its page a block without a hint leaves for its relatives.
+pub type SpareLines = Int where 0 <= it < layout.lines_per_page
+
+// Nothing fits a block of `size` bytes. The largest block that would fit has `largest` bytes.
+pub data OutOfSpace { size: Int, largest: Int }
+
+OutOfSpace is Shown {
+  fn text(self) -> Text {
+    "no room for {@size} bytes: the largest free spot has {@largest}"
+  }
+}
+
+// No live block starts at this address.
+pub data NotABlock { address: Address }
+
+NotABlock is Shown {
+  fn text(self) -> Text { "no block starts at address {@address}" }
+}
+
+// A fixed amount of memory, and the record of which parts are in use. The record is kept apart
+// from the memory, so blocks have no headers, and a stray write can't damage the allocator.
+pub type Arena {
+  contents: List<u8>,
+  pages: List<Page>,
+  vacancies: Vacancies,
+  spare_lines: SpareLines,
+  // The total size of the live blocks, after rounding.
+  pub readonly bytes_in_use: Int,
+}
+
+pub fn Arena.new(page_count: Size, spare_lines: SpareLines = 32) -> Arena {
+  Arena {
+    contents: List.filled(page_count * page_size, u8(0)),
+    pages: List.filled(page_count, Page.empty()),
+    vacancies: Vacancies.new(page_count),
+    spare_lines,
+    bytes_in_use: 0,
+  }
+}
+
+// Reserves at least `size` bytes, and returns their address.
+pub fn Arena.allocate(edit self, size: Size) -> Address fails OutOfSpace {
+  require size <= page_size
+
+  words = layout.footprint(size)
+  if words > @vacancies.largest() { fail OutOfSpace { size, largest: @largest_fit() } }
+  @occupy(@place_with_room(words), words)
+}
+
+// Gives a block back. Its bytes stay as they are until someone else writes them.
+pub fn Arena.free(edit self, address: Address) fails NotABlock {
+  place = @find_block(address) else fail NotABlock { address }
+  edit page = @pages[place.page]
+  @bytes_in_use -= page.words_at(place.spot) * word_size
+  page.release(place.spot)
+  @vacancies.set_room(place.page, page.room())
+}
+
+// The size of the block at an address, after rounding, or none if no live block starts there.
+pub fn Arena.size_of(self, address: Address) -> Size? {
+  place = try @find_block(address)
+  @pages[place.page].words_at(place.spot) * word_size
+}
+
+// The size of the largest block that could be allocated now.
+pub fn Arena.largest_fit(self) -> Int { @vacancies.largest() * word_size }
+
+// One block's bytes, to read or write, or none if no live block starts at the address.
+pub fn Arena.bytes(self, address: Address) -> edit [u8]? {
+  size = try @size_of(address)
+  @contents[address..address + size]
+}
+
+// All of the memory, indexed by address. It doesn't check that a block is live, and so it doesn't
+// touch the masks, which makes it the one to use in a hot traversal.
+pub inline fn Arena.memory(self) -> edit [u8] { @contents[..] }
+
+// An address, taken apart.
+type Place { page: Size, spot: Spot }
+
+inline fn Place.address(self) -> Address { @page * page_size + @spot * word_size }
+
+inline fn Arena.find_block(self, address: Address) -> Place? {
+  if address < 0 or address % word_size != 0 { return none }
+  place = Place { page: address / page_size, spot: address % page_size / word_size }
+  page = try @pages.get(place.page)
+  if page.has_block_at(place.spot) { place } else { none }
+}
+
+// The start of the first gap with room for a block, the rest of its line and the spare lines. When
+// no gap is that large, the largest one still leaves the block's relatives the best chance.
+fn Arena.place_with_room(self, words: Int) -> Place {
+  with_relatives = words.round_up(words_per_line) + @spare_lines * words_per_line
+  gap = min(min(with_relatives, words_per_page), @vacancies.largest())
+  page = @vacancies.first_with(gap)
+  Place { page, spot: @pages[page].first_gap(gap) else panic("vacancies matches the pages") }
+}
+
+inline fn Arena.occupy(edit self, place: Place, words: Int) -> Address {
+  edit page = @pages[place.page]
+  page.occupy(place.spot, words)
+  @vacancies.set_room(place.page, page.room())
+  @bytes_in_use += words * word_size
+  place.address()
+}
