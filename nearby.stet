@@ -53,12 +53,18 @@ pub fn Arena.new(page_count: Size, spare_lines: SpareLines = 32) -> Arena {
 }
 
 // Reserves at least `size` bytes, and returns their address.
-pub fn Arena.allocate(edit self, size: Size) -> Address fails OutOfSpace {
+//
+// `near` is the address of a block that will be visited along with this one. The new block goes in
+// the line where that one starts if it fits there, or else in the same page. If neither has room,
+// or no live block starts at `near`, it's placed as if there were no hint: in a line of its own,
+// with room after it for its relatives.
+pub fn Arena.allocate(edit self, size: Size, near: Address? = none) -> Address fails OutOfSpace {
   require size <= page_size
 
   words = layout.footprint(size)
   if words > @vacancies.largest() { fail OutOfSpace { size, largest: @largest_fit() } }
-  @occupy(@place_with_room(words), words)
+  place = @place_near(near, words) else @place_with_room(words)
+  @occupy(place, words)
 }
 
 // Gives a block back. Its bytes stay as they are until someone else writes them.
@@ -99,6 +105,12 @@ inline fn Arena.find_block(self, address: Address) -> Place? {
   place = Place { page: address / page_size, spot: address % page_size / word_size }
   page = try @pages.get(place.page)
   if page.has_block_at(place.spot) { place } else { none }
+}
+
+inline fn Arena.place_near(self, hint: Address?, words: Int) -> Place? {
+  relative = try @find_block(try hint)
+  spot = try @pages[relative.page].gap_near(relative.spot / words_per_line, words)
+  Place { page: relative.page, spot }
 }
 
 // The start of the first gap with room for a block, the rest of its line and the spare lines. When

@@ -55,6 +55,19 @@ pub fn Page.first_gap(self, words: Words) -> Spot? {
   if lines == 0 { none } else { @gap_in(lines.trailing_zeros(), words) }
 }
 
+// The best gap for a relative of a block in this line, or none if the page has no gap that fits.
+pub inline fn Page.gap_near(self, line: Bit, words: Words) -> Spot? {
+  if words <= words_per_line and @lines[line].first_gap(words) is some(slot) {
+    return line * words_per_line + slot
+  }
+
+  // An empty line comes before a closer one that's partly used. It has room for the new block's
+  // own relatives, and doesn't take the room that another block left for its.
+  is_empty_line_wanted = words <= words_per_line and @empty_lines() != 0
+  lines = if is_empty_line_wanted { @empty_lines() } else { @lines_with_gap(words) }
+  if lines == 0 { none } else { @gap_in(masks.nearest(lines, line), words) }
+}
+
 pub inline fn Page.has_block_at(self, spot: Spot) -> Bool {
   @lines[spot / words_per_line].has_block_at(spot % words_per_line)
 }
