@@ -1,0 +1,169 @@
+// Checks the arena against a plain model, which knows only which words are in use. The model is
+// written from the rules in NOTES.md, and finds a fitting spot by trying every address.
+import nearby { Arena, NotABlock, OutOfSpace }
+import random
+
+data Block { address: Int, size: Int }
+type Model { is_used: List<Bool>, blocks: List<Block> = [] }
+
+// A block's size is rounded up to this, and its address is a multiple of it.
+fn unit(size: Int) -> Int {
+  if size <= 64 { 8 } else { 64 }
+}
+
+fn rounded(size: Int) -> Int { max(size, 1).round_up(unit(size)) }
+
+fn Model.fits_at(self, address: Int, size: Int) -> Bool {
+  end = address + rounded(size)
+  if address < 0 or address % unit(size) != 0 or end > @is_used.size * 8 { return false }
+  if size <= 64 and address / 64 != (end - 1) / 64 { return false }
+  if address / 4096 != (end - 1) / 4096 { return false }
+  not @is_used[address / 8..end / 8].has(true)
+}
+
+fn Model.fits_within(self, from: Int, length: Int, size: Int) -> Bool {
+  for address in from..=from + length - rounded(size) by unit(size) {
+    if @fits_at(address, size) { return true }
+  }
+
+  false
+}
+
+fn Model.fits_anywhere(self, size: Int) -> Bool { @fits_within(0, @is_used.size * 8, size) }
+
+fn Model.mark(edit self, block: Block, is_used: Bool) {
+  @is_used[block.address / 8..(block.address + block.size) / 8].fill(is_used)
+}
+
+type Trial { arena: Arena, model: Model, spare_lines: Int }
+
+fn Trial.new(pages: Size, spare_lines: Int) -> Trial {
+  model = Model { is_used: List.filled(pages * 512, false) }
+  Trial { arena: Arena.new(pages, spare_lines), model, spare_lines }
+}
+
+fn Trial.allocate(edit self, size: Size, hint: Int?) {
+  if not @model.fits_anywhere(size) {
+    expect @arena.allocate(size, near: hint) fails OutOfSpace { .. }
+    return
+  }
+
+  address = @arena.allocate(size, near: hint)
+  expect @model.fits_at(address, size)
+
+  relative = @model.blocks.first_where(block => block.address == hint)?.address
+  if relative is some(at) and @model.fits_within(at / 64 * 64, 64, size) {
+    expect address / 64 == at / 64
+  } else if relative is some(at) and @model.fits_within(at / 4096 * 4096, 4096, size) {
+    expect address / 4096 == at / 4096
+  } else {
+    @expect_room_for_relatives(address, size)
+  }
+
+  block = Block { address, size: rounded(size) }
+  @model.mark(block, true)
+  @model.blocks.push(block)
+}
+
+fn Trial.expect_room_for_relatives(self, address: Int, size: Int) {
+  own_lines = max(size, 1).round_up(64)
+  for room in [own_lines, min(own_lines + @spare_lines * 64, 4096)] {
+    if @model.fits_anywhere(room) { expect @model.fits_at(address, room) }
+  }
+}
+
+fn Trial.free(edit self, address: Int) {
+  index = @model.blocks.find_where(block => block.address == address) else {
+    expect @arena.free(address) fails NotABlock { .. }
+    return
+  }
+
+  expect @arena.size_of(address) == @model.blocks[index].size
+  @arena.free(address)
+  @model.mark(@model.blocks.swap_remove(index), false)
+}
+
+fn Trial.expect_same_totals(self) {
+  expect @arena.bytes_in_use == @model.blocks.sum(block => block.size)
+  largest = @arena.largest_fit()
+  expect largest == 0 or @model.fits_anywhere(largest)
+  expect not @model.fits_anywhere(largest + 1)
+}
+
+// Checks that exactly the model's blocks are live, and that freeing them leaves nothing behind.
+fn Trial.finish(edit self) {
+  sizes = Map.of(@model.blocks, block => (block.address, block.size))
+  for address in 0..@model.is_used.size * 8 by 8 {
+    expect @arena.size_of(address) == sizes.get(address)
+  }
+
+  while @model.blocks.last() is some(block) { @free(block.address) }
+  @expect_same_totals()
+  for page in 0..@model.is_used.size / 512 { expect @arena.allocate(4096) == page * 4096 }
+}
+
+type Small = Int where 0 <= it <= 65
+type Medium = Int where 65 <= it <= 4096
+type Request = small(Small) | medium(Medium)
+type Target = live(u8) | word(u16) | number(Int)
+type Step = allocate(Request, Target?) | free(Target)
+type PageCount = Int where 0 <= it <= 5
+
+fn Trial.address_of(self, target: Target) -> Int {
+  match target {
+    :live(_) if @model.blocks.is_empty() => 0
+    :live(pick) => @model.blocks[Int(pick) % @model.blocks.size].address
+    :word(word) => Int(word) * 8
+    :number(number) => number
+  }
+}
+
+test "any steps keep the rules" (pages: PageCount, spare: nearby.SpareLines, steps: List<Step>) {
+  var trial = Trial.new(pages, spare)
+  for step in steps {
+    match step {
+      :allocate(request, target) => {
+        size = match request {
+          :small(bytes) => Int(bytes)
+          :medium(bytes) => Int(bytes)
+        }
+
+        hint = target.map(named => trial.address_of(named))
+        trial.allocate(size, hint)
+      }
+      :free(target) => trial.free(trial.address_of(target))
+    }
+
+    trial.expect_same_totals()
+  }
+
+  trial.finish()
+}
+
+// Generated lists are too short to fill a page with small blocks, so these runs are long. They
+// take turns at filling the arena and draining it, which leaves it fragmented.
+test "long runs in a crowded arena keep the rules" {
+  (pages, largest) = each((1, 24), (2, 64), (3, 300), (5, 4096))
+  spare_lines = each(0, 32, 63)
+  var trial = Trial.new(pages, spare_lines), rng = random.new(largest + spare_lines)
+  for step in 0..3000 {
+    is_filling = step % 1000 < 700
+    target: Target = if rng.chance(0.9) {
+      :live(u8(rng.below(256)))
+    } else {
+      :word(u16(rng.below(pages * 512)))
+    }
+
+    address = trial.address_of(target)
+    if rng.chance(if is_filling { 0.8 } else { 0.2 }) {
+      size = rng.below(1 + if rng.chance(0.7) { min(largest, 64) } else { largest })
+      trial.allocate(size, if rng.chance(0.8) { address } else { none })
+    } else {
+      trial.free(address)
+    }
+
+    trial.expect_same_totals()
+  }
+
+  trial.finish()
+}
