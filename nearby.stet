@@ -36,6 +36,9 @@ NotABlock is Shown {
 pub type Arena {
   contents: List<u8>,
   pages: List<Page>,
+  // A block of several pages fills its first one, whose entry here counts the others. Their masks
+  // stay empty, and only `vacancies` knows that they're taken.
+  further_pages: List<Int>,
   vacancies: Vacancies,
   spare_lines: SpareLines,
   // The total size of the live blocks, after rounding.
@@ -46,6 +49,7 @@ pub fn Arena.new(page_count: Size, spare_lines: SpareLines = 32) -> Arena {
   Arena {
     contents: List.filled(page_count * page_size, u8(0)),
     pages: List.filled(page_count, Page.empty()),
+    further_pages: List.filled(page_count, 0),
     vacancies: Vacancies.new(page_count),
     spare_lines,
     bytes_in_use: 0,
@@ -59,10 +63,9 @@ pub fn Arena.new(page_count: Size, spare_lines: SpareLines = 32) -> Arena {
 // or no live block starts at `near`, it's placed as if there were no hint: in a line of its own,
 // with room after it for its relatives.
 pub fn Arena.allocate(edit self, size: Size, near: Address? = none) -> Address fails OutOfSpace {
-  require size <= page_size
-
   words = layout.footprint(size)
   if words > @vacancies.largest() { fail OutOfSpace { size, largest: @largest_fit() } }
+  if words > words_per_page { return @occupy_pages(words / words_per_page) }
   place = @place_near(near, words) else @place_with_room(words)
   @occupy(place, words)
 }
@@ -70,16 +73,20 @@ pub fn Arena.allocate(edit self, size: Size, near: Address? = none) -> Address f
 // Gives a block back. Its bytes stay as they are until someone else writes them.
 pub fn Arena.free(edit self, address: Address) fails NotABlock {
   place = @find_block(address) else fail NotABlock { address }
-  edit page = @pages[place.page]
-  @bytes_in_use -= page.words_at(place.spot) * word_size
-  page.release(place.spot)
-  @vacancies.set_room(place.page, page.room())
+  words = @words_at(place)
+  @bytes_in_use -= words * word_size
+  @pages[place.page].release(place.spot)
+  if words > words_per_page {
+    @further_pages[place.page] = 0
+    @vacancies.set_run(place.page, words / words_per_page, is_full: false)
+  } else {
+    @vacancies.set_room(place.page, @pages[place.page].room())
+  }
 }
 
 // The size of the block at an address, after rounding, or none if no live block starts there.
 pub fn Arena.size_of(self, address: Address) -> Size? {
-  place = try @find_block(address)
-  @pages[place.page].words_at(place.spot) * word_size
+  @words_at(try @find_block(address)) * word_size
 }
 
 // The size of the largest block that could be allocated now.
@@ -107,6 +114,11 @@ inline fn Arena.find_block(self, address: Address) -> Place? {
   if page.has_block_at(place.spot) { place } else { none }
 }
 
+inline fn Arena.words_at(self, place: Place) -> Int {
+  words = @pages[place.page].words_at(place.spot)
+  if words < words_per_page { words } else { (1 + @further_pages[place.page]) * words_per_page }
+}
+
 inline fn Arena.place_near(self, hint: Address?, words: Int) -> Place? {
   relative = try @find_block(try hint)
   spot = try @pages[relative.page].gap_near(relative.spot / words_per_line, words)
@@ -128,4 +140,13 @@ inline fn Arena.occupy(edit self, place: Place, words: Int) -> Address {
   @vacancies.set_room(place.page, page.room())
   @bytes_in_use += words * word_size
   place.address()
+}
+
+fn Arena.occupy_pages(edit self, count: Int) -> Address {
+  first = @vacancies.first_run(count)
+  @pages[first].occupy(0, words_per_page)
+  @further_pages[first] = count - 1
+  @vacancies.set_run(first, count, is_full: true)
+  @bytes_in_use += count * page_size
+  first * page_size
 }

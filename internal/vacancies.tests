@@ -1,18 +1,72 @@
-type PageCount = Int where 1 <= it <= 40
+type PageCount = Int where 1 <= it <= 70
 type Room = Int where 0 <= it <= 512
+type Change = set_room(u8, Room) | empty_page(u8) | take_run(u8) | return_run(u8)
 
 test "no pages have no room" { expect Vacancies.new(0).largest() == 0 }
 
-test "it agrees with a search of every page" (count: PageCount, changes: List<(u8, Room)>) {
-  var vacancies = Vacancies.new(count), rooms = List.filled(count, 512)
-  for (pick, room) in changes {
-    page = Int(pick) % count
-    vacancies.set_room(page, room)
-    rooms[page] = room
+fn first_empty_run(rooms: [Int], pages: Int) -> Int? {
+  for first in 0..=rooms.size - pages {
+    if rooms[first..first + pages].all(room => room == 512) { return first }
+  }
 
-    expect vacancies.largest() == rooms.max()
-    for wanted in rooms.filter(other => other > 0) {
-      expect vacancies.first_with(wanted) == rooms.find_where(other => other >= wanted)
+  none
+}
+
+fn expect_same_answers(vacancies: Vacancies, rooms: [Int]) {
+  var largest = 0
+  for wanted in rooms.filter(room => room > 0) {
+    expect vacancies.first_with(wanted) == rooms.find_where(room => room >= wanted)
+    largest = max(largest, wanted)
+  }
+
+  for pages in 1..=rooms.size {
+    first = first_empty_run(rooms, pages) else break
+    expect vacancies.first_run(pages) == first
+    largest = pages * 512
+  }
+
+  expect vacancies.largest() == largest
+}
+
+test "it agrees with a search of every page" (count: PageCount, changes: List<Change>) {
+  var vacancies = Vacancies.new(count), rooms = List.filled(count, 512), runs = List<(Int, Int)>()
+  for change in changes {
+    match change {
+      :set_room(pick, _) | :empty_page(pick) => {
+        page = Int(pick) % count
+        if runs.any(((first, pages)) => first <= page < first + pages) { continue }
+        rooms[page] = if change is :set_room(_, room) { room } else { 512 }
+        vacancies.set_room(page, rooms[page])
+      }
+      :take_run(pick) => {
+        pages = 1 + Int(pick) % count
+        first = first_empty_run(rooms, pages) else continue
+        vacancies.set_run(first, pages, is_full: true)
+        rooms[first..first + pages].fill(0)
+        runs.push((first, pages))
+      }
+      :return_run(pick) => {
+        if runs.is_empty() { continue }
+        (first, pages) = runs.swap_remove(Int(pick) % runs.size)
+        vacancies.set_run(first, pages, is_full: false)
+        rooms[first..first + pages].fill(512)
+      }
+    }
+
+    expect_same_answers(vacancies, rooms)
+  }
+}
+
+test "every run can be taken and given back" {
+  for first in 0..37 {
+    for pages in 1..=37 - first {
+      var vacancies = Vacancies.new(37), rooms = List.filled(37, 512)
+      vacancies.set_run(first, pages, is_full: true)
+      rooms[first..first + pages].fill(0)
+      expect_same_answers(vacancies, rooms)
+
+      vacancies.set_run(first, pages, is_full: false)
+      expect vacancies == Vacancies.new(37)
     }
   }
 }

@@ -47,6 +47,25 @@ test "only the start of a live block can be freed" {
   expect arena.size_of(block) == 128 and arena.bytes_in_use == 128
 }
 
+test "a block larger than a page takes whole pages in a row" {
+  var arena = Arena.new(12)
+  small = arena.allocate(8)
+  large = arena.allocate(9 * 4096 + 1, near: small)
+  expect large == 4096 and arena.size_of(large) == 10 * 4096
+  expect arena.allocate(4097) fails OutOfSpace { size: 4097, largest: 4096 }
+  expect arena.free(large + 4096) fails NotABlock { .. }
+  expect arena.allocate(4096, near: large + 5 * 4096) == 11 * 4096
+
+  arena.free(large)
+  arena.free(small)
+  expect arena.allocate(11 * 4096) == 0
+}
+
+test "the largest request of all is refused like any other" {
+  var arena = Arena.new(1)
+  expect arena.allocate(1 << 56) fails OutOfSpace { largest: 4096, .. }
+}
+
 test "empty blocks have different addresses" {
   var arena = Arena.new(1)
   expect arena.allocate(0) != arena.allocate(0)

@@ -8,7 +8,7 @@ type Model { is_used: List<Bool>, blocks: List<Block> = [] }
 
 // A block's size is rounded up to this, and its address is a multiple of it.
 fn unit(size: Int) -> Int {
-  if size <= 64 { 8 } else { 64 }
+  if size <= 64 { 8 } else if size <= 4096 { 64 } else { 4096 }
 }
 
 fn rounded(size: Int) -> Int { max(size, 1).round_up(unit(size)) }
@@ -17,7 +17,7 @@ fn Model.fits_at(self, address: Int, size: Int) -> Bool {
   end = address + rounded(size)
   if address < 0 or address % unit(size) != 0 or end > @is_used.size * 8 { return false }
   if size <= 64 and address / 64 != (end - 1) / 64 { return false }
-  if address / 4096 != (end - 1) / 4096 { return false }
+  if size <= 4096 and address / 4096 != (end - 1) / 4096 { return false }
   not @is_used[address / 8..end / 8].has(true)
 }
 
@@ -56,7 +56,7 @@ fn Trial.allocate(edit self, size: Size, hint: Int?) {
     expect address / 64 == at / 64
   } else if relative is some(at) and @model.fits_within(at / 4096 * 4096, 4096, size) {
     expect address / 4096 == at / 4096
-  } else {
+  } else if size <= 4096 {
     @expect_room_for_relatives(address, size)
   }
 
@@ -104,7 +104,8 @@ fn Trial.finish(edit self) {
 
 type Small = Int where 0 <= it <= 65
 type Medium = Int where 65 <= it <= 4096
-type Request = small(Small) | medium(Medium)
+type Large = Int where 4097 <= it <= 6 * 4096
+type Request = small(Small) | medium(Medium) | large(Large)
 type Target = live(u8) | word(u16) | number(Int)
 type Step = allocate(Request, Target?) | free(Target)
 type PageCount = Int where 0 <= it <= 5
@@ -126,6 +127,7 @@ test "any steps keep the rules" (pages: PageCount, spare: nearby.SpareLines, ste
         size = match request {
           :small(bytes) => Int(bytes)
           :medium(bytes) => Int(bytes)
+          :large(bytes) => Int(bytes)
         }
 
         hint = target.map(named => trial.address_of(named))
@@ -143,7 +145,7 @@ test "any steps keep the rules" (pages: PageCount, spare: nearby.SpareLines, ste
 // Generated lists are too short to fill a page with small blocks, so these runs are long. They
 // take turns at filling the arena and draining it, which leaves it fragmented.
 test "long runs in a crowded arena keep the rules" {
-  (pages, largest) = each((1, 24), (2, 64), (3, 300), (5, 4096))
+  (pages, largest) = each((1, 24), (2, 64), (3, 300), (5, 4096), (27, 40_000))
   spare_lines = each(0, 32, 63)
   var trial = Trial.new(pages, spare_lines), rng = random.new(largest + spare_lines)
   for step in 0..3000 {
