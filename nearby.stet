@@ -3,11 +3,15 @@
 pub module
 
 import ./internal/layout { word_size, words_per_line, words_per_page }
+import ./internal/meter
 import ./internal/page { Page, Spot }
 import ./internal/vacancies { Vacancies }
 
 pub const line_size = layout.line_size
 pub const page_size = layout.page_size
+
+// Counts the lines and pages that a traversal touches.
+pub type Meter = meter.Meter
 
 // The position of a block's first byte in its arena's memory.
 pub type Address = Int
