@@ -79,12 +79,14 @@ pub fn Arena.free(edit self, address: Address) fails NotABlock {
   place = @find_block(address) else fail NotABlock { address }
   words = @words_at(place)
   @bytes_in_use -= words * word_size
-  @pages[place.page].release(place.spot)
+  edit page = @pages[place.page]
+  room_before = page.room
+  page.release(place.spot)
   if words > words_per_page {
     @further_pages[place.page] = 0
     @vacancies.set_run(place.page, words / words_per_page, is_full: false)
-  } else {
-    @vacancies.set_room(place.page, @pages[place.page].room())
+  } else if page.room != room_before {
+    @vacancies.set_room(place.page, page.room)
   }
 }
 
@@ -140,8 +142,9 @@ fn Arena.place_with_room(self, words: Int) -> Place {
 
 inline fn Arena.occupy(edit self, place: Place, words: Int) -> Address {
   edit page = @pages[place.page]
+  room_before = page.room
   page.occupy(place.spot, words)
-  @vacancies.set_room(place.page, page.room())
+  if page.room != room_before { @vacancies.set_room(place.page, page.room) }
   @bytes_in_use += words * word_size
   place.address()
 }

@@ -3,6 +3,7 @@
 // Sizes here are in words, and are rounded as layout.footprint rounds them. A gap is measured in
 // the same way: it's either part of one line, or some empty lines in a row.
 
+import arrays
 import ./layout { lines_per_page, words_per_line, words_per_page }
 import ./line { Line }
 import ./masks { Bit }
@@ -19,6 +20,8 @@ pub type Page {
   continued: u64,
   // fits[n] marks the lines that have more than n free words in a row.
   fits: [u64; words_per_line],
+  // The size of the largest gap.
+  pub readonly room: Int,
 }
 
 pub fn Page.empty() -> Page {
@@ -26,16 +29,11 @@ pub fn Page.empty() -> Page {
     lines: [Line.empty(); lines_per_page],
     continued: 0,
     fits: [u64.max_value(); words_per_line],
+    room: words_per_page,
   }
 }
 
 inline fn Page.empty_lines(self) -> u64 { @fits[words_per_line - 1] }
-
-// The size of the largest gap.
-pub fn Page.room(self) -> Int {
-  if @empty_lines() != 0 { return masks.longest_run(@empty_lines()) * words_per_line }
-  @fits.count(lines => lines != 0)
-}
 
 // Marks the lines in which a gap of at least this size begins.
 inline fn Page.lines_with_gap(self, words: Words) -> u64 {
@@ -107,7 +105,16 @@ inline fn lines_covered(first: Bit, words: Words) -> u64 {
 
 // Records that the longest gap in each of these lines is now `gap` words.
 inline fn Page.set_gap(edit self, lines: u64, gap: Int) {
-  for n in 0..words_per_line {
-    @fits[n] = (@fits[n] & ~lines) | (if n < gap { lines } else { 0 })
+  were_empty = @empty_lines()
+  for n in 0..words_per_line { @fits[n] = (@fits[n] & ~lines) | (lines & gap_fits[gap][n]) }
+
+  if @empty_lines() == 0 {
+    @room = @fits.count(fitting => fitting != 0)
+  } else if @empty_lines() != were_empty {
+    @room = masks.longest_run(@empty_lines()) * words_per_line
   }
 }
+
+// gap_fits[gap][n] is all ones if the gap has more than n words, so set_gap needs no branch for it.
+const gap_fits: [[u64; words_per_line]; words_per_line + 1] =
+  arrays.filled_by(gap => arrays.filled_by(n => if n < gap { u64.max_value() } else { 0 }))
