@@ -133,7 +133,7 @@ inline fn Arena.place_near(self, hint: Address?, words: Int) -> Place? {
 
 // The start of the first gap with room for a block, the rest of its line and the spare lines. When
 // no gap is that large, the largest one still leaves the block's relatives the best chance.
-fn Arena.place_with_room(self, words: Int) -> Place {
+fn Arena.place_with_room(edit self, words: Int) -> Place {
   with_relatives = words.round_up(words_per_line) + @spare_lines * words_per_line
   gap = min(min(with_relatives, words_per_page), @vacancies.largest())
   page = @vacancies.first_with(gap)

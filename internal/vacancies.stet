@@ -21,7 +21,11 @@ inline fn empty(pages: Int) -> Node {
   Node { room: pages * words_per_page, head: pages, tail: pages }
 }
 
-pub type Vacancies { nodes: List<Node>, height: Int }
+// No page before this one has a gap of this many words, and the page's own leaf is up to date.
+type Bookmark { page: Size = 0, words: Int = 1 }
+
+// The bookmark is where the last search ended, since the next one usually ends there too.
+pub type Vacancies { nodes: List<Node>, height: Int, bookmark: Bookmark = Bookmark {} }
 
 // Every page starts out empty. The leaves past the last page never have room.
 pub fn Vacancies.new(page_count: Size) -> Vacancies {
@@ -56,12 +60,17 @@ inline fn Vacancies.leaf(self, page: Size) -> Int { (1 << @height) + page }
 pub inline fn Vacancies.largest(self) -> Int { @nodes[1].room }
 
 // The first page with a gap of at least this many words.
-pub fn Vacancies.first_with(self, words: Int) -> Size {
+pub fn Vacancies.first_with(edit self, words: Int) -> Size {
   require 1 <= words <= min(@largest(), words_per_page)
+
+  if words >= @bookmark.words and @nodes[@leaf(@bookmark.page)].room >= words {
+    return @bookmark.page
+  }
 
   var node = 1
   for _ in 0..@height { node = 2 * node + Int(@nodes[2 * node].room < words) }
-  node - @leaf(0)
+  @bookmark = Bookmark { page: node - @leaf(0), words }
+  @bookmark.page
 }
 
 // The first page at which this many empty pages begin.
@@ -85,6 +94,7 @@ pub fn Vacancies.first_run(self, pages: Int) -> Size {
 
 // Records a page's largest gap.
 pub fn Vacancies.set_room(edit self, page: Size, room: Int) {
+  if page < @bookmark.page and room >= @bookmark.words { @bookmark.page = page }
   var node = @leaf(page)
   var summary = if room == words_per_page { empty(1) } else { Node { ..full, room } }
   for level in 1..@height + 1 {
@@ -104,6 +114,8 @@ pub fn Vacancies.set_room(edit self, page: Size, room: Int) {
 // than a short one. The nodes between them go on saying that they're empty. That's harmless, since
 // no search goes below a full node, and it's true again once the run is given back.
 pub fn Vacancies.set_run(edit self, first_page: Size, pages: Int, is_full: Bool) {
+  // The bookmark can't stay inside a full run, whose leaves aren't written, or after an empty one.
+  @bookmark.page = min(@bookmark.page, first_page)
   first = @leaf(first_page)
   last = first + pages - 1
   for level in 0..@height + 1 {

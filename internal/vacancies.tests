@@ -12,7 +12,7 @@ fn first_empty_run(rooms: [Int], pages: Int) -> Int? {
   none
 }
 
-fn expect_same_answers(vacancies: Vacancies, rooms: [Int]) {
+fn expect_same_answers(edit vacancies: Vacancies, rooms: [Int]) {
   var largest = 0
   for wanted in rooms.filter(room => room > 0) {
     expect vacancies.first_with(wanted) == rooms.find_where(room => room >= wanted)
@@ -53,7 +53,7 @@ test "it agrees with a search of every page" (count: PageCount, changes: List<Ch
       }
     }
 
-    expect_same_answers(vacancies, rooms)
+    expect_same_answers(edit vacancies, rooms)
   }
 }
 
@@ -63,10 +63,22 @@ test "every run can be taken and given back" {
       var vacancies = Vacancies.new(37), rooms = List.filled(37, 512)
       vacancies.set_run(first, pages, is_full: true)
       rooms[first..first + pages].fill(0)
-      expect_same_answers(vacancies, rooms)
+      expect_same_answers(edit vacancies, rooms)
 
       vacancies.set_run(first, pages, is_full: false)
-      expect vacancies == Vacancies.new(37)
+      expect vacancies.nodes == Vacancies.new(37).nodes
     }
   }
+}
+
+test "a search doesn't resume inside a run that has been taken since" {
+  var vacancies = Vacancies.new(16)
+  for page in 0..6 { vacancies.set_room(page, 0) }
+  expect vacancies.first_with(8) == 6
+  for page in 0..6 { vacancies.set_room(page, 512) }
+  vacancies.set_run(0, 15, is_full: true)
+  expect vacancies.first_with(8) == 15
+
+  vacancies.set_run(0, 15, is_full: false)
+  expect vacancies.first_with(8) == 0
 }
