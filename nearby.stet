@@ -2,6 +2,7 @@
 
 pub module
 
+import cost
 import ./internal/layout { word_size, words_per_line, words_per_page }
 import ./internal/meter
 import ./internal/page { Page, Spot }
@@ -47,7 +48,7 @@ pub type Arena {
   spare_lines: SpareLines,
   // The total size of the live blocks, after rounding.
   pub readonly bytes_in_use: Int,
-}
+} where further_pages.size == pages.size
 
 pub fn Arena.new(page_count: Size, spare_lines: SpareLines = 32) -> Arena {
   Arena {
@@ -67,6 +68,21 @@ pub fn Arena.new(page_count: Size, spare_lines: SpareLines = 32) -> Arena {
 // or no live block starts at `near`, it's placed as if there were no hint: in a line of its own,
 // with room after it for its relatives.
 pub fn Arena.allocate(edit self, size: Size, near: Address? = none) -> Address fails OutOfSpace {
+  // A block no larger than a line never straddles two.
+  claim if succeeds and 1 <= size <= 64 { result / 64 == (result + size - 1) / 64 }
+
+  // If the hinted line has a fitting spot, the block goes there.
+  claim if succeeds and near is some(hint) and (old self).fits_in_line_of(hint, size) {
+    result / 64 == hint / 64
+  }
+
+  // The hint has no say in whether a request fails, and a failure changes nothing.
+  claim fails == (layout.footprint(size) * word_size > (old self).largest_fit())
+  claim if fails { identical(self, old self) }
+
+  claim cost.steps() <= 400
+  claim never allocates
+
   words = layout.footprint(size)
   if words > @vacancies.largest() { fail OutOfSpace { size, largest: @largest_fit() } }
   if words > words_per_page { return @occupy_pages(words / words_per_page) }
@@ -76,6 +92,12 @@ pub fn Arena.allocate(edit self, size: Size, near: Address? = none) -> Address f
 
 // Gives a block back. Its bytes stay as they are until someone else writes them.
 pub fn Arena.free(edit self, address: Address) fails NotABlock {
+  // Just the live blocks can be freed, and only once.
+  claim succeeds == (old self).is_live(address)
+  claim if succeeds { not @is_live(address) } else { identical(self, old self) }
+  claim cost.steps() <= 400
+  claim never allocates
+
   place = @find_block(address) else fail NotABlock { address }
   words = @words_at(place)
   @bytes_in_use -= words * word_size
@@ -156,4 +178,16 @@ fn Arena.occupy_pages(edit self, count: Int) -> Address {
   @vacancies.set_run(first, count, is_full: true)
   @bytes_in_use += count * page_size
   first * page_size
+}
+
+// Whether a live block starts at an address.
+pub spec fn Arena.is_live(self, address: Address) -> Bool {
+  0 <= address < @pages.size * 4096
+    and address % 8 == 0
+    and @pages[address / 4096].has_block_at(address % 4096 / 8)
+}
+
+// Whether a live block starts at `hint`, in a line that has `size` free bytes in a row.
+spec fn Arena.fits_in_line_of(self, hint: Address, size: Size) -> Bool {
+  @is_live(hint) and @pages[hint / 4096].has_gap_beside(hint % 4096 / 8, max((size + 7) / 8, 1))
 }

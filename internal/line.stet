@@ -19,6 +19,9 @@ pub inline fn Line.longest_gap(self) -> Int { longest_gaps[@used] }
 
 // The first slot at which a block of this size fits.
 pub inline fn Line.first_gap(self, words: Words) -> Slot? {
+  claim if result is some(slot) { @fits_at(slot, words) }
+  claim (result is not none) == @has_gap(words)
+
   // This is masks.run_starts, in the three passes that eight bits need.
   var gaps = ~@used, left = Int(words)
   for _ in 0..3 {
@@ -46,4 +49,15 @@ pub inline fn Line.occupy(edit self, slot: Slot, words: Words) {
 pub inline fn Line.release(edit self, slot: Slot) {
   @used &= ~u8(masks.run(slot, @words_at(slot)))
   @starts &= ~(u8(1) << slot)
+}
+
+// Whether this many words from a slot onward are all free, and all inside the line.
+pub spec fn Line.fits_at(self, slot: Int, words: Int) -> Bool {
+  slot + words <= 8 and every word in 0..8 {
+    if slot <= word < slot + words { ((@used >> word) & 1) == 0 }
+  }
+}
+
+pub spec fn Line.has_gap(self, words: Int) -> Bool {
+  any slot in 0..8 { @fits_at(slot, words) }
 }

@@ -14,6 +14,8 @@ pub inline fn run(first: Bit, length: RunLength) -> u64 {
 
 // Marks each bit of the mask at which `length` ones in a row begin.
 pub inline fn run_starts(mask: u64, length: RunLength) -> u64 {
+  claim every bit in 0..64 { (((result >> bit) & 1) == 1) == has_run(mask, bit, length) } by bits
+
   // Each pass halves the length that's left to check, so six are enough for 64.
   var starts = mask, left = Int(length)
   for _ in 0..6 {
@@ -52,4 +54,9 @@ pub inline fn nearest(mask: u64, target: Bit) -> Bit {
   up = (mask >> target).trailing_zeros()
   down = (mask <<% (63 - target)).leading_zeros()
   if up <= down { target + up } else { target - down }
+}
+
+// Whether the mask has `length` ones in a row from `first` upward.
+spec fn has_run(mask: u64, first: Bit, length: RunLength) -> Bool {
+  first + length <= 64 and ((~mask >> first) <<% (64 - length)) == 0
 }

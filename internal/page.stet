@@ -118,3 +118,8 @@ inline fn Page.set_gap(edit self, lines: u64, gap: Int) {
 // gap_fits[gap][n] is all ones if the gap has more than n words, so set_gap needs no branch for it.
 const gap_fits: [[u64; words_per_line]; words_per_line + 1] =
   arrays.filled_by(gap => arrays.filled_by(n => if n < gap { u64.max_value() } else { 0 }))
+
+// Whether the line that a spot is in has this many free words in a row.
+pub spec fn Page.has_gap_beside(self, spot: Spot, words: Int) -> Bool {
+  @lines[spot / 8].has_gap(words)
+}

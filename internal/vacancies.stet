@@ -21,11 +21,14 @@ inline fn empty(pages: Int) -> Node {
   Node { room: pages * words_per_page, head: pages, tail: pages }
 }
 
+// A tree has a leaf for each page, and a count of pages is a Size.
+type Height = Int where 0 <= it <= 56
+
 // No page before this one has a gap of this many words, and the page's own leaf is up to date.
 type Bookmark { page: Size = 0, words: Int = 1 }
 
 // The bookmark is where the last search ended, since the next one usually ends there too.
-pub type Vacancies { nodes: List<Node>, height: Int, bookmark: Bookmark = Bookmark {} }
+pub type Vacancies { nodes: List<Node>, height: Height, bookmark: Bookmark = Bookmark {} }
 
 // Every page starts out empty. The leaves past the last page never have room.
 pub fn Vacancies.new(page_count: Size) -> Vacancies {
