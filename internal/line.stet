@@ -1,6 +1,5 @@
 // The occupancy of one cache line, with a bit for each of its eight words.
 
-import arrays
 import ./layout { words_per_line }
 import ./masks
 
@@ -10,7 +9,13 @@ pub type Words = Int where 1 <= it <= words_per_line
 // `starts` marks the first word of each block. It tells neighbors apart, so blocks need no header.
 pub type Line { used: u8 = 0, starts: u8 = 0 }
 
-const longest_gaps: [u8; 256] = arrays.filled_by(used => u8(masks.longest_run(u64(255 - used))))
+const longest_gaps = tabulate_longest_gaps()
+
+fn tabulate_longest_gaps() -> [u8; 256] {
+  var gaps = [u8(0); 256]
+  for used in 0..256 { gaps[used] = u8(masks.longest_run(u64(255 - used))) }
+  gaps
+}
 
 pub fn Line.empty() -> Line { Line {} }
 

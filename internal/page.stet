@@ -3,7 +3,6 @@
 // Sizes here are in words, and are rounded as layout.footprint rounds them. A gap is measured in
 // the same way: it's either part of one line, or some empty lines in a row.
 
-import arrays
 import ./layout { lines_per_page, words_per_line, words_per_page }
 import ./line { Line }
 import ./masks { Bit }
@@ -116,8 +115,13 @@ inline fn Page.set_gap(edit self, lines: u64, gap: Int) {
 }
 
 // gap_fits[gap][n] is all ones if the gap has more than n words, so set_gap needs no branch for it.
-const gap_fits: [[u64; words_per_line]; words_per_line + 1] =
-  arrays.filled_by(gap => arrays.filled_by(n => if n < gap { u64.max_value() } else { 0 }))
+const gap_fits = tabulate_gap_fits()
+
+fn tabulate_gap_fits() -> [[u64; words_per_line]; words_per_line + 1] {
+  var rows = [[u64(0); words_per_line]; words_per_line + 1]
+  for gap in 0..=words_per_line { rows[gap][..gap].fill(u64.max_value()) }
+  rows
+}
 
 // Whether the line that a spot is in has this many free words in a row.
 pub spec fn Page.has_gap_beside(self, spot: Spot, words: Int) -> Bool {
