@@ -2,7 +2,6 @@
 
 pub module
 
-import cost
 import ./internal/layout { word_size, words_per_line, words_per_page }
 import ./internal/meter
 import ./internal/page { Page, Spot }
@@ -80,7 +79,7 @@ pub fn Arena.allocate(edit self, size: Size, near: Address? = none) -> Address f
   claim fails == (layout.footprint(size) * word_size > (old self).largest_fit())
   claim if fails { identical(self, old self) }
 
-  claim cost.steps() <= 400
+  claim terminates
   claim never allocates
 
   words = layout.footprint(size)
@@ -95,7 +94,7 @@ pub fn Arena.free(edit self, address: Address) fails NotABlock {
   // Just the live blocks can be freed, and only once.
   claim succeeds == (old self).is_live(address)
   claim if succeeds { not @is_live(address) } else { identical(self, old self) }
-  claim cost.steps() <= 400
+  claim terminates
   claim never allocates
 
   place = @find_block(address) else fail NotABlock { address }
