@@ -117,8 +117,8 @@ pub fn Vacancies.set_room(edit self, page: Size, room: Int) {
 // than a short one. The nodes between them go on saying that they're empty. That's harmless, since
 // no search goes below a full node, and it's true again once the run is given back.
 pub fn Vacancies.set_run(edit self, first_page: Size, pages: Int, is_full: Bool) {
-  // The bookmark can't stay inside a full run, whose leaves aren't written, or after an empty one.
-  @bookmark.page = min(@bookmark.page, first_page)
+  // The bookmark is never past an empty page, so it can't be left on one of the unwritten leaves.
+  if not is_full { @bookmark.page = min(@bookmark.page, first_page) }
   first = @leaf(first_page)
   last = first + pages - 1
   for level in 0..@height + 1 {
