@@ -15,3 +15,11 @@
 5. A block without a hint leaves room for its relatives, for as long as the arena has room to leave.
 6. Placing a block takes bounded work, however full or fragmented the arena is.
 7. The meter counts each line and each page that I touched exactly once.
+
+## Other rules
+- A request for 0 bytes gets a block of 8, so that it has an address of its own.
+- Address 0 is a real block. A negative or odd number never is, so one can stand for "no link".
+- A new arena is all zeros, but a block isn't cleared when it's freed or reused.
+- An address doesn't remember its block. Once a new block starts at a freed address, the address names that one, as a hint and to `free`.
+- When two lines are equally near the hint, the later one is used.
+- Touching 0 bytes counts nothing on the meter.

@@ -1,2 +1,81 @@
 # nearby
-An allocator that places a block in the same cache line as a related block, or else in the same page.
+An allocator that keeps linked structures close together. A request may name a block that will be visited along with the new one, and the new block goes in the same cache line (64 bytes), or else in the same page (4,096 bytes). A block without a hint leaves room for its future relatives, and a meter counts the lines and pages that a traversal touches.
+
+Add it to your program with `stet add PATH/TO/THIS/FOLDER local/nearby`.
+
+```stet
+import local/nearby { Arena, Meter }
+
+fn main() {
+  var arena = Arena.new(256)  // 256 pages, which is 1 MB
+  parent = arena.allocate(24)
+  stranger = arena.allocate(24)
+  child = arena.allocate(24, near: parent)
+  Console.print("{parent} {stranger} {child}")  // 0 64 24
+
+  // An address is a position in the arena's memory, so a block can store a link to another.
+  arena.memory().store_le64(parent, u64(child))
+
+  var meter = Meter.new()
+  for node in [parent, child] { meter.touch(node, 24) }
+  Console.print("{meter.lines} line, {meter.pages()} page")  // 1 line, 1 page
+
+  arena.free(child)
+}
+```
+
+| Call | What it does |
+|-|-|
+| `Arena.new(page_count, spare_lines = 32)` | Makes an arena, which never grows. Its records take about 7% more memory. |
+| `allocate(size, near = none)` | Returns a block's address, or fails with `OutOfSpace` if it fits nowhere. |
+| `free(address)` | Gives a block back, or fails with `NotABlock` if no live block starts there. |
+| `bytes(address)`, `size_of(address)` | A live block's bytes, to read or write, and its rounded size. They're none for any other address. |
+| `memory()` | All of the arena's bytes. It doesn't check that a block is live, so it's the fast way to traverse. |
+| `bytes_in_use`, `largest_fit()` | The total size of the live blocks, and the largest request that would succeed. |
+| `Meter.new()`, `touch(address, size)`, `reset()` | Records a traversal's reads and writes. |
+| `lines`, `pages()` | How many different lines and pages the meter has seen. |
+
+## Where a block goes
+A size is rounded up to a multiple of 8 bytes. Above a line it's rounded to whole lines, and above a page to whole pages. The block then takes the first of these that it fits:
+1. The line in which the hinted block starts.
+2. That block's page: the nearest empty line, or if there's none, the nearest line with room.
+3. The first empty line that has `spare_lines` more empty ones after the block, or else an empty page. Blocks with no hint or a bad one start here.
+4. The largest gap in the arena.
+
+A block that's larger than a page takes the first run of empty pages that's long enough.
+
+Hints can only help while there's room, so give an arena about twice what it will hold. Many small blocks without hints spread over the whole arena before they share lines, which can leave no room for a large block.
+
+Lines and pages are counted from the start of the arena's memory, and Stet has no way to ask for its alignment. Measured on Linux, lists of a page or more started on a line boundary but not on a page boundary. So an arena's line is a real cache line, while its page may lie across two of the processor's.
+
+## Demo and benchmark
+demo/ builds one search tree of 50,000 keys with and without hints, and demo/tree.stet is a good place to start your own structure.
+
+    $ stet build demo/main.stet -o tmp/demo && tmp/demo
+    Without hints, a search touches 19.4 lines in 13.0 pages
+    With hints,    a search touches 9.4 lines in 3.7 pages
+
+`stet build bench/main.stet -o tmp/bench && tmp/bench 16384` times a 64 MB arena. These are from a virtual Xeon server:
+
+| Job | Time |
+|-|-:|
+| Allocate near the last block | 19 ns |
+| Allocate with no hint | 30 ns |
+| Free in order | 15 ns |
+| Free and allocate at random, which mostly waits for memory | 400 to 600 ns |
+| Visit a node of 1,024 lists that grew side by side, packed as they came | 165 ns |
+| The same, with each node allocated near the one before | 50 ns |
+
+## What's proved
+These hold for every call that returns or fails. That calls don't panic is only tested.
+- A block no larger than a line never straddles two.
+- If the masks show a fitting spot in the hinted line, a request that succeeds goes in that line.
+- Whether a request fails doesn't depend on its hint, and a failure changes nothing.
+- A hint that names no live block gets the same answer as no hint, and leaves the same arena (proved.stet).
+- `free` succeeds exactly when the masks show a block at that address. Afterward they don't, and a refusal changes nothing.
+- `allocate` and `free` always end, and never use the program's own heap.
+
+## What's only tested
+tests/model.tests compares the arena with a plain model that tries every address. It checks that the masks match the blocks that were handed out, that blocks never overlap, that the hinted page is used when it has a fitting spot, that a request fails only when nothing fits, and that unhinted blocks leave room. The meter is compared with counting byte by byte.
+
+Work is bounded by design: a call reads one or two pages' masks, and walks a tree over the pages at most twice. test/large.sh checks that its time doesn't grow in step with the arena.
