@@ -1,5 +1,5 @@
 // Checks the arena against a plain model, which knows only which words are in use. The model is
-// written from the rules in NOTES.md, and finds a fitting spot by trying every address.
+// written from the rules in NOTES.md and README.md, and finds a spot by trying every address.
 import nearby { Arena, NotABlock, OutOfSpace }
 import random
 
@@ -21,15 +21,46 @@ fn Model.fits_at(self, address: Int, size: Int) -> Bool {
   not @is_used[address / 8..end / 8].has(true)
 }
 
-fn Model.fits_within(self, from: Int, length: Int, size: Int) -> Bool {
+fn Model.first_fit(self, from: Int, length: Int, size: Int) -> Int? {
   for address in from..=from + length - rounded(size) by unit(size) {
-    if @fits_at(address, size) { return true }
+    if @fits_at(address, size) { return address }
   }
 
-  false
+  none
+}
+
+fn Model.fits_within(self, from: Int, length: Int, size: Int) -> Bool {
+  @first_fit(from, length, size) is not none
 }
 
 fn Model.fits_anywhere(self, size: Int) -> Bool { @fits_within(0, @is_used.size * 8, size) }
+
+// The first spot in the closest line of the hint's page that has one. A tie goes to the later line.
+fn Model.nearest_fit(self, hint: Int, size: Int) -> Int? {
+  for distance in 0..64 {
+    for line in [hint / 64 + distance, hint / 64 - distance] {
+      if line < 0 or line / 64 != hint / 4096 { continue }
+      if @first_fit(line * 64, max(rounded(size), 64), size) is some(address) { return address }
+    }
+  }
+
+  none
+}
+
+// The exact address that a request should get, by "Where a block goes" in README.md.
+fn Model.place(self, size: Int, relative: Int?, spare_lines: Int, largest: Int) -> Int? {
+  if size > 4096 { return @first_fit(0, @is_used.size * 8, size) }
+  own_lines = max(size, 1).round_up(64)
+  if relative is some(at) {
+    beside = @first_fit(at / 64 * 64, 64, size)
+      else @nearest_fit(at, own_lines)
+      else @nearest_fit(at, size)
+
+    if beside is not none { return beside }
+  }
+
+  @first_fit(0, @is_used.size * 8, min(min(own_lines + spare_lines * 64, 4096), largest))
+}
 
 fn Model.mark(edit self, block: Block, is_used: Bool) {
   @is_used[block.address / 8..(block.address + block.size) / 8].fill(is_used)
@@ -48,10 +79,12 @@ fn Trial.allocate(edit self, size: Size, hint: Int?) {
     return
   }
 
+  largest = @arena.largest_fit()  // expect_same_totals has checked this.
   address = @arena.allocate(size, near: hint)
   expect @model.fits_at(address, size)
 
   relative = @model.blocks.first_where(block => block.address == hint)?.address
+  expect address == @model.place(size, relative, @spare_lines, largest)
   if relative is some(at) and @model.fits_within(at / 64 * 64, 64, size) {
     expect address / 64 == at / 64
   } else if relative is some(at) and @model.fits_within(at / 4096 * 4096, 4096, size) {
