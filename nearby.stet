@@ -49,14 +49,33 @@ pub type Arena {
   pub readonly bytes_in_use: Int,
 } where further_pages.size == pages.size
 
-pub fn Arena.new(page_count: Size, spare_lines: SpareLines = 32) -> Arena {
+// An arena of up to `eager_limit` bytes takes all of its memory from the system at once, which
+// makes following links much faster. A larger one takes each page when it's first written.
+pub fn Arena.new(
+  page_count: Size,
+  spare_lines: SpareLines = 32,
+  eager_limit: Size = 1 << 30,
+) -> Arena {
   Arena {
-    contents: List.filled(page_count * page_size, u8(0)),
+    contents: zeros(page_count * page_size, eager_limit),
     pages: List.filled(page_count, Page.empty()),
     further_pages: List.filled(page_count, 0),
     vacancies: Vacancies.new(page_count),
     spare_lines,
     bytes_in_use: 0,
+  }
+}
+
+// A list that's smaller than this has little to gain from huge pages.
+const least_eager_size = 4 << 20
+
+// Stet puts a large list in the system's huge pages if its items are written one by one. It leaves
+// a list that's filled with zeros unwritten, in small pages, where a random read is a third slower.
+fn zeros(size: Size, eager_limit: Size) -> List<u8> {
+  if least_eager_size <= size <= eager_limit {
+    List.filled_by(size, _ => u8(0))
+  } else {
+    List.filled(size, u8(0))
   }
 }
 

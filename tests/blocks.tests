@@ -13,6 +13,11 @@ test "a block's bytes are its own" {
   expect arena.bytes_in_use == 24 + 128
 }
 
+test "a new arena is all zeros, whenever it takes its memory" {
+  arena = Arena.new(1024, eager_limit: each(0, 1 << 30))
+  expect arena.memory() == List.filled(1024 * 4096, u8(0))
+}
+
 test "unhinted blocks each get a line, and leave the spare lines of their page empty" {
   spare_lines = each(0, 32, 63)
   var arena = Arena.new(2, spare_lines)
