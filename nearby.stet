@@ -102,7 +102,7 @@ pub fn Arena.allocate(edit self, size: Size, near: Address? = none) -> Address f
   claim never allocates
 
   words = layout.footprint(size)
-  if words > @vacancies.largest() { fail OutOfSpace { size, largest: @largest_fit() } }
+  if words > @vacancies.largest { fail OutOfSpace { size, largest: @largest_fit() } }
   if words > words_per_page { return @occupy_pages(words / words_per_page) }
   place = @place_near(near, words) else @place_with_room(words)
   @occupy(place, words)
@@ -126,7 +126,7 @@ pub fn Arena.free(edit self, address: Address) fails NotABlock {
     @further_pages[place.page] = 0
     @vacancies.set_run(place.page, words / words_per_page, is_full: false)
   } else if page.room != room_before {
-    @vacancies.set_room(place.page, page.room)
+    @vacancies.add_gap(place.page, page.room)
   }
 }
 
@@ -136,7 +136,7 @@ pub fn Arena.size_of(self, address: Address) -> Size? {
 }
 
 // The size of the largest block that could be allocated now.
-pub fn Arena.largest_fit(self) -> Int { @vacancies.largest() * word_size }
+pub fn Arena.largest_fit(self) -> Int { @vacancies.largest * word_size }
 
 // One block's bytes, to read or write, or none if no live block starts at the address.
 pub fn Arena.bytes(self, address: Address) -> edit [u8]? {
@@ -175,7 +175,7 @@ inline fn Arena.place_near(self, hint: Address?, words: Int) -> Place? {
 // no gap is that large, the largest one still leaves the block's relatives the best chance.
 fn Arena.place_with_room(edit self, words: Int) -> Place {
   with_relatives = words.round_up(words_per_line) + @spare_lines * words_per_line
-  gap = min(min(with_relatives, words_per_page), @vacancies.largest())
+  gap = min(min(with_relatives, words_per_page), @vacancies.largest)
   page = @vacancies.first_with(gap)
   Place { page, spot: @pages[page].first_gap(gap) else panic("vacancies matches the pages") }
 }
@@ -184,7 +184,7 @@ inline fn Arena.occupy(edit self, place: Place, words: Int) -> Address {
   edit page = @pages[place.page]
   room_before = page.room
   page.occupy(place.spot, words)
-  if page.room != room_before { @vacancies.set_room(place.page, page.room) }
+  if page.room != room_before { @vacancies.reduce_room(place.page, page.room) }
   @bytes_in_use += words * word_size
   place.address()
 }
