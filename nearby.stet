@@ -2,9 +2,11 @@
 
 pub module
 
+import hint
 import ./internal/layout { word_size, words_per_line, words_per_page }
+import ./internal/line
 import ./internal/meter
-import ./internal/page { Page, Spot }
+import ./internal/pages { Pages, Placed, page_of }
 import ./internal/vacancies { Vacancies }
 
 pub const line_size = layout.line_size
@@ -39,7 +41,7 @@ NotABlock is Shown {
 // from the memory, so blocks have no headers, and a stray write can't damage the allocator.
 pub type Arena {
   contents: List<u8>,
-  pages: List<Page>,
+  pages: Pages,
   // A block of several pages fills its first one, whose entry here counts the others. Their masks
   // stay empty, and only `vacancies` knows that they're taken.
   further_pages: List<Int>,
@@ -47,7 +49,7 @@ pub type Arena {
   spare_lines: SpareLines,
   // The total size of the live blocks, after rounding.
   pub readonly bytes_in_use: Int,
-} where further_pages.size == pages.size
+}
 
 // An arena of up to `eager_limit` bytes takes all of its memory from the system at once, which
 // makes following links much faster. A larger one takes each page when it's first written.
@@ -58,7 +60,7 @@ pub fn Arena.new(
 ) -> Arena {
   Arena {
     contents: zeros(page_count * page_size, eager_limit),
-    pages: List.filled(page_count, Page.empty()),
+    pages: Pages.new(page_count),
     further_pages: List.filled(page_count, 0),
     vacancies: Vacancies.new(page_count),
     spare_lines,
@@ -85,54 +87,52 @@ fn zeros(size: Size, eager_limit: Size) -> List<u8> {
 // the line where that one starts if it fits there, or else in the same page. If neither has room,
 // or no live block starts at `near`, it's placed as if there were no hint: in a line of its own,
 // with room after it for its relatives.
-pub fn Arena.allocate(edit self, size: Size, near: Address? = none) -> Address fails OutOfSpace {
+pub simd fn Arena.allocate(edit self, size: Size, near: Address? = none) -> Address
+    fails OutOfSpace {
   // A block no larger than a line never straddles two.
-  claim if succeeds and 1 <= size <= 64 { result / 64 == (result + size - 1) / 64 }
+  tested claim if succeeds and 1 <= size <= 64 { result / 64 == (result + size - 1) / 64 }
 
   // If the hinted line has a fitting spot, the block goes there.
-  claim if succeeds and near is some(hint) and (old self).fits_in_line_of(hint, size) {
-    result / 64 == hint / 64
+  tested claim if succeeds
+      and near is some(relative)
+      and (old self).fits_in_line_of(relative, size) {
+    result / 64 == relative / 64
   }
 
   // The hint has no say in whether a request fails, and a failure changes nothing.
-  claim fails == (layout.footprint(size) * word_size > (old self).largest_fit())
-  claim if fails { identical(self, old self) }
+  tested claim fails == (layout.footprint(size) * word_size > (old self).largest_fit())
+  tested claim if fails { identical(self, old self) }
 
   claim terminates
   claim never allocates
 
   words = layout.footprint(size)
   if words > @vacancies.largest { fail OutOfSpace { size, largest: @largest_fit() } }
-  if words > words_per_page { return @occupy_pages(words / words_per_page) }
-  place = @place_near(near, words) else @place_with_room(words)
-  @occupy(place, words)
+  @bytes_in_use += words * word_size
+  if words > words_per_line { return @occupy_large(words, near) }
+  if near is some(relative) and @pages.has_block_at(relative) {
+    @occupy_near(relative, words)
+  } else {
+    @occupy_with_room(words)
+  }
 }
 
 // Gives a block back. Its bytes stay as they are until someone else writes them.
-pub fn Arena.free(edit self, address: Address) fails NotABlock {
+pub simd fn Arena.free(edit self, address: Address) fails NotABlock {
   // Just the live blocks can be freed, and only once.
-  claim succeeds == (old self).is_live(address)
-  claim if succeeds { not @is_live(address) } else { identical(self, old self) }
+  tested claim succeeds == (old self).is_live(address)
+  tested claim if succeeds { not @is_live(address) } else { identical(self, old self) }
   claim terminates
   claim never allocates
 
-  place = @find_block(address) else fail NotABlock { address }
-  words = @words_at(place)
-  @bytes_in_use -= words * word_size
-  edit page = @pages[place.page]
-  room_before = page.room
-  page.release(place.spot)
-  if words > words_per_page {
-    @further_pages[place.page] = 0
-    @vacancies.set_run(place.page, words / words_per_page, is_full: false)
-  } else if page.room != room_before {
-    @vacancies.add_gap(place.page, page.room)
-  }
+  if not @pages.has_block_at(address) { fail NotABlock { address } }
+  words = @pages.words_in_line(address)
+  if words < words_per_line { @release(address, words) } else { @release_large(address) }
 }
 
 // The size of the block at an address, after rounding, or none if no live block starts there.
 pub fn Arena.size_of(self, address: Address) -> Size? {
-  @words_at(try @find_block(address)) * word_size
+  if @pages.has_block_at(address) { @words_at(address) * word_size } else { none }
 }
 
 // The size of the largest block that could be allocated now.
@@ -148,64 +148,104 @@ pub fn Arena.bytes(self, address: Address) -> edit [u8]? {
 // touch the masks, which makes it the one to use in a hot traversal.
 pub inline fn Arena.memory(self) -> edit [u8] { @contents[..] }
 
-// An address, taken apart.
-type Place { page: Size, spot: Spot }
-
-inline fn Place.address(self) -> Address { @page * page_size + @spot * word_size }
-
-inline fn Arena.find_block(self, address: Address) -> Place? {
-  if address < 0 or address % word_size != 0 { return none }
-  place = Place { page: address / page_size, spot: address % page_size / word_size }
-  page = try @pages.get(place.page)
-  if page.has_block_at(place.spot) { place } else { none }
+inline fn Arena.words_at(self, address: Size) -> Int {
+  words = @pages.words_at(address)
+  if words < words_per_page {
+    words
+  } else {
+    (1 + @further_pages[page_of(address)]) * words_per_page
+  }
 }
 
-inline fn Arena.words_at(self, place: Place) -> Int {
-  words = @pages[place.page].words_at(place.spot)
-  if words < words_per_page { words } else { (1 + @further_pages[place.page]) * words_per_page }
+// Places a block of up to a line. Most requests end in one of the first two ways, and while those
+// wait for memory, the processor can only start on the caller's next reads if they're short.
+inline fn Arena.occupy_near(edit self, relative: Size, words: line.Words) -> Address {
+  @contents.prefetch(relative)  // The caller is probably about to link the two blocks.
+  page = page_of(relative)
+  if @pages.occupy_beside(relative, words) is some(placed) { return @settle(page, placed) }
+
+  // An empty line comes before a closer one that's partly used. It has room for the new block's
+  // own relatives, and doesn't take the room that another block left for its.
+  if @pages.occupy_empty_line(relative, words) is some(placed) { return @settle(page, placed) }
+  if @vacancies.room(page) < words { return @occupy_with_room(words) }
+  @occupy_partial_line(relative, words)
 }
 
-inline fn Arena.place_near(self, hint: Address?, words: Int) -> Place? {
-  relative = try @find_block(try hint)
-  spot = try @pages[relative.page].gap_near(relative.spot / words_per_line, words)
-  Place { page: relative.page, spot }
+simd fn Arena.occupy_partial_line(edit self, relative: Size, words: line.Words) -> Address {
+  hint.no_inline()
+  @settle(page_of(relative), @pages.occupy_partial_line(relative, words))
 }
 
-// The start of the first gap with room for a block, the rest of its line and the spare lines. When
-// no gap is that large, the largest one still leaves the block's relatives the best chance.
-fn Arena.place_with_room(edit self, words: Int) -> Place {
+// A page's room only changes if the block went into its largest gap.
+inline fn Arena.settle(edit self, page: Size, placed: Placed) -> Address {
+  if placed.gap == @vacancies.room(page) { @measure_room(page) }
+  placed.address
+}
+
+// Takes the first gap with room for a block, the rest of its line and the spare lines. When no gap
+// is that large, the largest one still leaves the block's relatives the best chance.
+simd fn Arena.occupy_with_room(edit self, words: pages.Words) -> Address {
+  hint.no_inline()
   with_relatives = words.round_up(words_per_line) + @spare_lines * words_per_line
   gap = min(min(with_relatives, words_per_page), @vacancies.largest)
   page = @vacancies.first_with(gap)
-  Place { page, spot: @pages[page].first_gap(gap) else panic("vacancies matches the pages") }
+  address = @pages.first_gap(page, gap)
+  @pages.occupy(address, words)
+  @measure_room(page)
+  address
 }
 
-inline fn Arena.occupy(edit self, place: Place, words: Int) -> Address {
-  edit page = @pages[place.page]
-  room_before = page.room
-  page.occupy(place.spot, words)
-  if page.room != room_before { @vacancies.reduce_room(place.page, page.room) }
-  @bytes_in_use += words * word_size
-  place.address()
+// Places a block that's larger than a line.
+simd fn Arena.occupy_large(edit self, words: Int, near: Address?) -> Address {
+  hint.no_inline()
+  if words > words_per_page { return @occupy_pages(words / words_per_page) }
+  if near is some(relative)
+      and @pages.has_block_at(relative)
+      and @vacancies.room(page_of(relative)) >= words {
+    address = @pages.lines_near(relative, words)
+    @pages.occupy(address, words)
+    @measure_room(page_of(address))
+    return address
+  }
+
+  @occupy_with_room(words)
 }
 
 fn Arena.occupy_pages(edit self, count: Int) -> Address {
   first = @vacancies.first_run(count)
-  @pages[first].occupy(0, words_per_page)
+  @pages.occupy(first * page_size, words_per_page)
   @further_pages[first] = count - 1
   @vacancies.set_run(first, count, is_full: true)
-  @bytes_in_use += count * page_size
   first * page_size
 }
 
-// Whether a live block starts at an address.
-pub spec fn Arena.is_live(self, address: Address) -> Bool {
-  0 <= address < @pages.size * 4096
-    and address % 8 == 0
-    and @pages[address / 4096].has_block_at(address % 4096 / 8)
+simd fn Arena.measure_room(edit self, page: Size) {
+  hint.no_inline()
+  @vacancies.lower_room(page, @pages.room(page))
 }
 
-// Whether a live block starts at `hint`, in a line that has `size` free bytes in a row.
-spec fn Arena.fits_in_line_of(self, hint: Address, size: Size) -> Bool {
-  @is_live(hint) and @pages[hint / 4096].has_gap_beside(hint % 4096 / 8, max((size + 7) / 8, 1))
+inline fn Arena.release(edit self, address: Size, words: pages.Words) {
+  @bytes_in_use -= words * word_size
+  page = page_of(address)
+  gap = @pages.release(address, words)
+  if gap > @vacancies.room(page) { @vacancies.raise_room(page, gap) }
+}
+
+// Frees a block that fills its first line, and so may go on past it.
+simd fn Arena.release_large(edit self, address: Size) {
+  hint.no_inline()
+  words = @words_at(address)
+  if words <= words_per_page { return @release(address, words) }
+  @bytes_in_use -= words * word_size
+  _ = @pages.release(address, words_per_page)
+  @further_pages[page_of(address)] = 0
+  @vacancies.set_run(page_of(address), words / words_per_page, is_full: false)
+}
+
+// Whether a live block starts at an address.
+pub spec fn Arena.is_live(self, address: Address) -> Bool { @pages.has_block_at(address) }
+
+// Whether a live block starts at `address`, in a line that has `size` free bytes in a row.
+spec fn Arena.fits_in_line_of(self, address: Address, size: Size) -> Bool {
+  @is_live(address) and @pages.has_gap_beside(address, max((size + 7) / 8, 1))
 }

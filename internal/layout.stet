@@ -12,7 +12,7 @@ pub const words_per_page = page_size / word_size
 // address of its own.
 pub inline fn footprint(size: Size) -> Int {
   if size <= line_size {
-    max(size.ceil_div(word_size), 1)
+    (max(size, 1) + word_size - 1) / word_size
   } else if size <= page_size {
     size.ceil_div(line_size) * words_per_line
   } else {

@@ -1,4 +1,4 @@
-// The occupancy of one cache line, with a bit for each of its eight words.
+// The occupancy of one cache line, with two bits for each of its eight words.
 
 import ./layout { words_per_line }
 import ./masks
@@ -6,10 +6,28 @@ import ./masks
 pub type Slot = Int where 0 <= it < words_per_line
 pub type Words = Int where 1 <= it <= words_per_line
 
-// `starts` marks the first word of each block. It tells neighbors apart, so blocks need no header.
-pub type Line { used: u8 = 0, starts: u8 = 0 }
+// The low byte marks the words that are used, and the high byte the first word of each block. That
+// tells neighbors apart, so blocks need no header. They're one number so that a page's lines can be
+// read as a vector.
+pub type Line { bits: u16 = 0 }
 
+inline fn Line.used(self) -> u8 { u8.wrap(@bits) }
+
+// first_gaps[words - 1][used] is the first slot that fits, or 8 if there's none.
+const first_gaps = tabulate_first_gaps()
 const longest_gaps = tabulate_longest_gaps()
+
+fn tabulate_first_gaps() -> [[u8; 256]; words_per_line] {
+  var slots = [[u8(0); 256]; words_per_line]
+  for words in 1..=words_per_line {
+    for used in 0..256 {
+      gaps = masks.run_starts(u64(255 - used), words)
+      slots[words - 1][used] = u8(min(gaps.trailing_zeros(), words_per_line))
+    }
+  }
+
+  slots
+}
 
 fn tabulate_longest_gaps() -> [u8; 256] {
   var gaps = [u8(0); 256]
@@ -19,47 +37,60 @@ fn tabulate_longest_gaps() -> [u8; 256] {
 
 pub fn Line.empty() -> Line { Line {} }
 
+// A line that has just one block, at its start.
+pub inline fn Line.with_block(words: Words) -> Line { Line { bits: u16(block_bits(words)) } }
+
 // The most free words that the line has in a row.
-pub inline fn Line.longest_gap(self) -> Int { longest_gaps[@used] }
+pub inline fn Line.longest_gap(self) -> Int { longest_gaps[@used()] }
+
+// For each pattern of four words, how many are free in a row: at most, at its start and at its end.
+const half_longest: [u8; 16] = [4, 3, 2, 2, 2, 1, 1, 1, 3, 2, 1, 1, 2, 1, 1, 0]
+const half_head: [u8; 16] = [4, 0, 1, 0, 2, 0, 1, 0, 3, 0, 1, 0, 2, 0, 1, 0]
+const half_tail: [u8; 16] = [4, 3, 2, 2, 1, 1, 1, 1, 0, 0, 0, 0, 0, 0, 0, 0]
+
+// The longest gap of a line that's partly used, and 0 for an empty one. Its tables are small enough
+// for vector code to look up many lines at once.
+pub inline fn Line.partial_gap(self) -> u8 {
+  low = @used() & 15
+  high = @used() >> 4
+  max(max(half_longest[low], half_longest[high]), half_tail[low] +% half_head[high]) & 7
+}
 
 // The first slot at which a block of this size fits.
 pub inline fn Line.first_gap(self, words: Words) -> Slot? {
-  claim if result is some(slot) { @fits_at(slot, words) }
-  claim (result is not none) == @has_gap(words)
+  tested claim if result is some(slot) { @fits_at(slot, words) }
+  tested claim (result is not none) == @has_gap(words)
 
-  // This is masks.run_starts, in the three passes that eight bits need.
-  var gaps = ~@used, left = Int(words)
-  for _ in 0..3 {
-    half = left >> 1
-    gaps &= gaps >> half
-    left -= half
-  }
-
-  if gaps == 0 { none } else { gaps.trailing_zeros() }
+  Slot.of(first_gaps[words - 1][@used()])
 }
 
-pub inline fn Line.has_block_at(self, slot: Slot) -> Bool { ((@starts >> slot) & 1) == 1 }
+pub inline fn Line.has_block_at(self, slot: Slot) -> Bool {
+  ((u64(@bits) >> (slot + words_per_line)) & 1) == 1
+}
 
 // The size of the block that starts at a slot. It ends at another block, a free word or the edge.
 pub inline fn Line.words_at(self, slot: Slot) -> Words {
-  stops = u64(@starts | ~@used) | (1 << words_per_line)
-  (stops >> (slot + 1)).trailing_zeros() + 1
+  // A word continues a block if it's used and isn't a start.
+  continuing = (u64(@bits) & ~(u64(@bits) >> words_per_line)) & 0xff
+  (~((continuing >> 1) >> slot)).trailing_zeros() + 1
 }
+
+// The bits of a block at slot 0.
+inline fn block_bits(words: Words) -> u64 { (u64(1) << words) + 0xff }
 
 pub inline fn Line.occupy(edit self, slot: Slot, words: Words) {
-  @used |= u8(masks.run(slot, words))
-  @starts |= 1 << slot
+  @bits |= u16(block_bits(words) << slot)
 }
 
-pub inline fn Line.release(edit self, slot: Slot) {
-  @used &= ~u8(masks.run(slot, @words_at(slot)))
-  @starts &= ~(u8(1) << slot)
+// Forgets the block that starts at a slot, given its size.
+pub inline fn Line.release(edit self, slot: Slot, words: Words) {
+  @bits &= ~u16(block_bits(words) << slot)
 }
 
 // Whether this many words from a slot onward are all free, and all inside the line.
 pub spec fn Line.fits_at(self, slot: Int, words: Int) -> Bool {
   slot + words <= 8 and every word in 0..8 {
-    if slot <= word < slot + words { ((@used >> word) & 1) == 0 }
+    if slot <= word < slot + words { ((@bits >> word) & 1) == 0 }
   }
 }
 

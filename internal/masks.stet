@@ -1,4 +1,4 @@
-// Searches in a mask of 64 bits. Each takes the same few steps for every mask.
+// Searches in a mask of 64 bits. Each takes a few steps at most, whatever the mask.
 
 must not panic
 
@@ -28,22 +28,31 @@ pub inline fn run_starts(mask: u64, length: RunLength) -> u64 {
 }
 
 // The most ones that the mask has in a row.
-pub fn longest_run(mask: u64) -> Int {
-  if mask == u64.max_value() { return 64 }
+pub inline fn longest_run(mask: u64) -> Int {
+  // Adding the lowest one clears the lowest run, which is often the only one.
+  if (mask & (mask +% (mask & (0 -% mask)))) == 0 { return mask.count_ones() }
 
   // doubled[k] marks where runs of 2^k ones begin.
   var doubled = [mask; 6]
   for k in 0..5 { doubled[k + 1] = doubled[k] & (doubled[k] >> (1 << k)) }
 
-  // This finds the answer's binary digits, from the highest down.
-  var length = 0, starts = u64.max_value()
+  // This finds the answer's binary digits, from the highest down. `ends` marks the bits that come
+  // just after as many ones as have been found.
+  var length = 0, ends = u64.max_value()
   for k in reverse 0..6 {
-    longer = starts & (doubled[k] >> length)
-    starts = if longer != 0 { longer } else { starts }
-    length += Int(longer != 0) << k
+    longer = ends & doubled[k]
+    ends = if longer != 0 { longer <<% (1 << k) } else { ends }
+    length = if longer != 0 { length + (1 << k) } else { length }
   }
 
   length
+}
+
+// The length of the run of ones that a bit is in, or -1 if that bit isn't set.
+pub inline fn run_around(mask: u64, bit: Bit) -> Int {
+  upward = (~(mask >> bit)).trailing_zeros()
+  downward = (~(mask <<% (63 ^ bit))).leading_zeros()
+  upward + downward - 1
 }
 
 // The one that's closest to `target`. A tie goes to the higher bit, since processors prefetch
@@ -52,8 +61,8 @@ pub inline fn nearest(mask: u64, target: Bit) -> Bit {
   require mask != 0
 
   up = (mask >> target).trailing_zeros()
-  down = (mask <<% (63 - target)).leading_zeros()
-  if up <= down { target + up } else { target - down }
+  down = (mask <<% (63 ^ target)).leading_zeros()
+  target + if up <= down { up } else { -down }
 }
 
 // Whether the mask has `length` ones in a row from `first` upward.

@@ -9,6 +9,12 @@ fn ones_from(mask: u64, first: Int) -> Int {
 fn expect_plain_answers(mask: u64) {
   lengths = List.filled_by(64, bit => ones_from(mask, bit))
   expect longest_run(mask) == lengths.max()
+  var first = 0
+  for bit in 0..64 {
+    if not has_bit(mask, bit) { first = bit + 1 }
+    expect run_around(mask, bit) == if has_bit(mask, bit) { lengths[first] } else { -1 }
+  }
+
   for length in 1..=64 {
     starts = run_starts(mask, length)
     for bit in 0..64 { expect has_bit(starts, bit) == (lengths[bit] >= length) }

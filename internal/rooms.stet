@@ -69,10 +69,12 @@ simd fn Rooms.search(self, words: u16) -> Size {
   found
 }
 
-// Records a page's largest gap. `refresh` has to follow, unless `around` is sure to stay the same.
-pub inline fn Rooms.set(edit self, page: Size, room: Room) {
+// These record a page's largest gap. `refresh` has to follow, unless `around` stays the same.
+pub inline fn Rooms.lower(edit self, page: Size, room: Room) { @entries[page] = u16(room) }
+
+pub inline fn Rooms.raise(edit self, page: Size, room: Room) {
   @entries[page] = u16(room)
-  if (page < @bookmark.page) & (room >= @bookmark.words) { @bookmark.page = page }
+  if room >= @bookmark.words { @bookmark.page = min(@bookmark.page, page) }
 }
 
 // Brings the entries above a page up to date.

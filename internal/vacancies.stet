@@ -36,16 +36,16 @@ pub inline fn Vacancies.first_with(edit self, words: Room) -> Size {
 // The first page at which this many empty pages begin.
 pub fn Vacancies.first_run(self, pages: Int) -> Size { @runs.first(pages) }
 
-// Records that a page has a gap of this size, now that a block has left it.
-pub inline fn Vacancies.add_gap(edit self, page: Size, gap: Room) {
-  @rooms.set(page, max(@rooms.of(page), gap))
-  if gap > min(@rooms.around(page), words_per_page - 1) { @refresh(page, was_empty: false) }
+// Records a page's largest gap, now that a block has left it.
+pub inline fn Vacancies.raise_room(edit self, page: Size, room: Room) {
+  @rooms.raise(page, room)
+  if room > min(@rooms.around(page), words_per_page - 1) { @refresh(page, was_empty: false) }
 }
 
 // Records a page's largest gap, now that a block has been put in it.
-pub inline fn Vacancies.reduce_room(edit self, page: Size, room: Room) {
+pub inline fn Vacancies.lower_room(edit self, page: Size, room: Room) {
   before = @rooms.of(page)
-  @rooms.set(page, room)
+  @rooms.lower(page, room)
   if (before == @rooms.around(page)) & (room != before) {
     @refresh(page, was_empty: before == words_per_page)
   }

@@ -7,7 +7,7 @@ type Change = set_room(u16, Room) | empty_page(u16) | take_run(u16) | return_run
 test "no pages have no room" { expect Vacancies.new(0).largest == 0 }
 
 fn Vacancies.set_room(edit self, page: Size, room: Room) {
-  if room > @room(page) { @add_gap(page, room) } else { @reduce_room(page, room) }
+  if room > @room(page) { @raise_room(page, room) } else { @lower_room(page, room) }
 }
 
 // Item n is the first page at which more than n empty pages begin.
