@@ -46,3 +46,16 @@ test "it agrees with counting byte by byte" (steps: List<Step>) {
     expect meter.lines == lines.size and meter.pages() == pages.size
   }
 }
+
+test "many pages are each counted once, before and after a reset" {
+  stride = each(1, 144, 1 << 30) * 4096
+  var meter = Meter.new()
+  for count in [3000, 10, 5000] {
+    for offset in [0, 64, 0] {
+      for page in 0..count { meter.touch(page * stride + offset, 8) }
+    }
+
+    expect meter.lines == 2 * count and meter.pages() == count
+    meter.reset()
+  }
+}
