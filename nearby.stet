@@ -39,6 +39,9 @@ NotABlock is Shown {
 
 // A fixed amount of memory, and the record of which parts are in use. The record is kept apart
 // from the memory, so blocks have no headers, and a stray write can't damage the allocator.
+//
+// Its busy methods are marked `simd` even where they have no vectors, since that also gets them the
+// newer processors' instructions for shifting and counting bits.
 pub type Arena {
   contents: List<u8>,
   pages: Pages,
@@ -72,7 +75,7 @@ pub fn Arena.new(
 const least_eager_size = 4 << 20
 
 // Stet puts a large list in the system's huge pages if its items are written one by one. It leaves
-// a list that's filled with zeros unwritten, in small pages, where a random read is a third slower.
+// a list that's filled with zeros unwritten, in small pages, where random reads are much slower.
 fn zeros(size: Size, eager_limit: Size) -> List<u8> {
   if least_eager_size <= size <= eager_limit {
     List.filled_by(size, _ => u8(0))
@@ -90,18 +93,16 @@ fn zeros(size: Size, eager_limit: Size) -> List<u8> {
 pub simd fn Arena.allocate(edit self, size: Size, near: Address? = none) -> Address
     fails OutOfSpace {
   // A block no larger than a line never straddles two.
-  tested claim if succeeds and 1 <= size <= 64 { result / 64 == (result + size - 1) / 64 }
+  claim if succeeds and 1 <= size <= 64 { result / 64 == (result + size - 1) / 64 }
 
   // If the hinted line has a fitting spot, the block goes there.
-  tested claim if succeeds
-      and near is some(relative)
-      and (old self).fits_in_line_of(relative, size) {
+  claim if succeeds and near is some(relative) and (old self).fits_in_line_of(relative, size) {
     result / 64 == relative / 64
   }
 
   // The hint has no say in whether a request fails, and a failure changes nothing.
-  tested claim fails == (layout.footprint(size) * word_size > (old self).largest_fit())
-  tested claim if fails { identical(self, old self) }
+  claim fails == (layout.footprint(size) * word_size > (old self).largest_fit())
+  claim if fails { identical(self, old self) }
 
   claim terminates
   claim never allocates
@@ -120,8 +121,8 @@ pub simd fn Arena.allocate(edit self, size: Size, near: Address? = none) -> Addr
 // Gives a block back. Its bytes stay as they are until someone else writes them.
 pub simd fn Arena.free(edit self, address: Address) fails NotABlock {
   // Just the live blocks can be freed, and only once.
-  tested claim succeeds == (old self).is_live(address)
-  tested claim if succeeds { not @is_live(address) } else { identical(self, old self) }
+  claim succeeds == (old self).is_live(address)
+  claim if succeeds { not @is_live(address) } else { identical(self, old self) }
   claim terminates
   claim never allocates
 
@@ -243,7 +244,7 @@ simd fn Arena.release_large(edit self, address: Size) {
 }
 
 // Whether a live block starts at an address.
-pub spec fn Arena.is_live(self, address: Address) -> Bool { @pages.has_block_at(address) }
+pub spec fn Arena.is_live(self, address: Address) -> Bool { @pages.shows_block_at(address) }
 
 // Whether a live block starts at `address`, in a line that has `size` free bytes in a row.
 spec fn Arena.fits_in_line_of(self, address: Address, size: Size) -> Bool {

@@ -58,8 +58,8 @@ pub inline fn Line.partial_gap(self) -> u8 {
 
 // The first slot at which a block of this size fits.
 pub inline fn Line.first_gap(self, words: Words) -> Slot? {
-  tested claim if result is some(slot) { @fits_at(slot, words) }
-  tested claim (result is not none) == @has_gap(words)
+  claim if result is some(slot) { @fits_at(slot, words) }
+  claim (result is not none) == @has_gap(words)
 
   Slot.of(first_gaps[words - 1][@used()])
 }
