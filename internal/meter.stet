@@ -59,14 +59,15 @@ inline fn Meter.mark(edit self, page: Int, reached: u64) {
   if @page_count * 2 > @slots.size { @grow() }
 }
 
-// The page's slot, or the free one where it belongs. The table always has a free one.
+// The page's slot, or the free one where it belongs.
 inline fn Meter.find(self, page: Int) -> Int {
   var at = Int(scramble(page).mul_high(u64(@slots.size)))
-  while (@slots[at].key >= @base) & (@slots[at].key != @base + page) {
+  for _ in 0..@slots.size {
+    if (@slots[at].key < @base) | (@slots[at].key == @base + page) { return at }
     at = (at + 1) & (@slots.size - 1)
   }
 
-  at
+  panic("the table is at most half full")
 }
 
 // One multiplication would crowd the pages of a traversal with an unlucky stride, so this has two.

@@ -28,15 +28,15 @@ pub type Rooms {
 // Every page starts out empty.
 pub fn Rooms.new(page_count: Size) -> Rooms {
   var entries = List<u16>(), upper_levels = List<Size>(), count = page_count
-  loop {
+  height = max(page_count - 1, 1).bit_width().ceil_div(group_bits)
+  for _ in 0..height {
     entries.grow_by(count, words_per_page)
-    if count <= 1 and not upper_levels.is_empty() { break }
     entries.grow_to(max(entries.size, 1).round_up(group_size), 0)
     upper_levels.push(entries.size)
     count = count.ceil_div(group_size)
   }
 
-  if count == 0 { entries.push(0) }
+  entries.push(if page_count == 0 { 0 } else { words_per_page })
   Rooms { groups: upper_levels[0], entries, upper_levels }
 }
 
