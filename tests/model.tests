@@ -178,7 +178,7 @@ test "any steps keep the rules" (pages: PageCount, spare: nearby.SpareLines, ste
 // Generated lists are too short to fill a page with small blocks, so these runs are long. They
 // take turns at filling the arena and draining it, which leaves it fragmented.
 test "long runs in a crowded arena keep the rules" {
-  (pages, largest) = each((1, 24), (2, 64), (3, 300), (5, 4096), (27, 40_000))
+  (pages, largest) = each((1, 24), (2, 64), (3, 300), (5, 4096), (27, 40_000), (140, 300_000))
   spare_lines = each(0, 32, 63)
   var trial = Trial.new(pages, spare_lines), rng = random.new(largest + spare_lines)
   for step in 0..3000 {
@@ -186,7 +186,7 @@ test "long runs in a crowded arena keep the rules" {
     target: Target = if rng.chance(0.9) {
       :live(u8(rng.below(256)))
     } else {
-      :word(u16(rng.below(pages * 512)))
+      :number(rng.below(pages * 512) * 8)
     }
 
     address = trial.address_of(target)
