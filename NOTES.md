@@ -4,7 +4,7 @@
 - **How large are a line and a page?** The spec doesn't say. They're fixed at 64 and 4,096 bytes.
 - **What is a "fitting spot"?** For a block of up to a line, it's enough free 8-byte words in a row inside one line. A larger block takes whole lines inside one page, and one that's larger than a page takes whole pages. So a 72-byte block needs two empty lines in a row.
 - **What is a "bad hint"?** It's taken to be any number that isn't the address of a live block: a freed block, the middle of a block, or a place outside the arena. It counts as no hint.
-- **How bounded is "bounded work"?** Placing a block beside its hint looks at one page's masks. Finding another page, and recording what room is left, walk a tree whose height is the logarithm of the page count. Nothing grows with the number of blocks or the size of the request.
+- **How bounded is "bounded work"?** Placing a block beside its hint looks at one page's masks. Finding another page, and recording what room is left, walk trees whose height is the logarithm of the page count. Nothing grows with the number of blocks or the size of the request.
 - **How much room should an unhinted block leave?** The rest of its line, and 32 empty lines after it in its page. The caller can choose another number of lines.
 
 ## Rules that must always hold

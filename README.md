@@ -26,7 +26,7 @@ fn main() {
 
 | Call | What it does |
 |-|-|
-| `Arena.new(page_count, spare_lines = 32)` | Makes an arena, which never grows. Its records take about 7% more memory. |
+| `Arena.new(page_count, spare_lines = 32, eager_limit = 1 << 30)` | Makes an arena, which never grows. Its records take under 4% more memory. |
 | `allocate(size, near = none)` | Returns a block's address, or fails with `OutOfSpace` if it fits nowhere. |
 | `free(address)` | Gives a block back, or fails with `NotABlock` if no live block starts there. |
 | `bytes(address)`, `size_of(address)` | A live block's bytes, to read or write, and its rounded size. They're none for any other address. |
@@ -48,7 +48,10 @@ Hints can only help while there's room, so give an arena about twice what it wil
 
 Lines and pages are counted from the start of the arena's memory, and Stet has no way to ask for its alignment. Measured on Linux, lists of a page or more started on a line boundary but not on a page boundary. So an arena's line is a real cache line, while its page may lie across two of the processor's.
 
-## Demo and benchmark
+## When memory is taken
+An arena from 4 MB up to `eager_limit` bytes (1 GB unless you say otherwise) takes all of its memory from the system when it's made. On Linux that gets it huge pages, which made the load below about 1.4 times faster. Any other arena takes each page when it's first written. So pass `eager_limit: 0` for an arena that will stay mostly empty, and a higher limit for a very large one that won't.
+
+## Demo and benchmarks
 demo/ builds one search tree of 50,000 keys with and without hints, and demo/tree.stet is a good place to start your own structure.
 
     $ stet build demo/main.stet -o tmp/demo && tmp/demo
@@ -59,12 +62,14 @@ demo/ builds one search tree of 50,000 keys with and without hints, and demo/tre
 
 | Job | Time |
 |-|-:|
-| Allocate near the last block | 19 ns |
-| Allocate with no hint | 30 ns |
-| Free in order | 15 ns |
-| Free and allocate at random, which mostly waits for memory | 400 to 600 ns |
+| Allocate near the last block | 6 ns |
+| Allocate with no hint | 25 ns |
+| Free in order | 6 ns |
+| Free and allocate at random, which mostly waits for memory | 150 to 250 ns |
 | Visit a node of 1,024 lists that grew side by side, packed as they came | 165 ns |
 | The same, with each node allocated near the one before | 50 ns |
+
+bench/load.stet is a whole program on a 256 MB arena. It builds a tree and 10,000 lists, with 4 million nodes in all, replaces 4 million nodes at random, reads and meters them, and frees everything. `stet build bench/load.stet -o tmp/load && tmp/load 1` runs one round, which takes 4 to 5.5 s and about 300 MB. Most of that time is the program waiting for its own nodes to arrive from memory.
 
 ## What's proved
 These hold for every call that returns or fails. That calls don't panic is only tested.
@@ -76,6 +81,6 @@ These hold for every call that returns or fails. That calls don't panic is only 
 - `allocate` and `free` always end, and never use the program's own heap.
 
 ## What's only tested
-tests/model.tests compares the arena with a plain model that tries every address. It checks that the masks match the blocks that were handed out, that blocks never overlap, that the hinted page is used when it has a fitting spot, that a request fails only when nothing fits, and that unhinted blocks leave room. The meter is compared with counting byte by byte.
+tests/model.tests compares the arena with a plain model that tries every address. It checks that each block gets exactly the address that "Where a block goes" says, that the masks match the blocks that were handed out, that blocks never overlap, that the hinted page is used when it has a fitting spot, that a request fails only when nothing fits, and that unhinted blocks leave room. The meter is compared with counting byte by byte. test/load.sh checks a digest of every answer in the load against the one that the untuned arena gave.
 
-Work is bounded by design: a call reads one or two pages' masks, and walks a tree over the pages at most twice. test/large.sh checks that its time doesn't grow in step with the arena.
+Work is bounded by design: a call reads one or two pages' masks, and walks each of two trees over the pages at most twice. test/large.sh checks that its time doesn't grow in step with the arena.

@@ -8,8 +8,8 @@ timeout 120 tmp/large-bench 256 > tmp/small.txt
 timeout 120 tmp/large-bench 16384 > tmp/large.txt
 
 # Work that grew with the arena or the block would be 64 times slower in the large one. It's really
-# under twice as slow, so a limit of 16 times leaves room for a busy machine. The random case isn't
-# compared, since cache misses decide its time.
+# about twice as slow at most, so a limit of 16 times leaves room for a busy machine. The random case
+# isn't compared, since cache misses decide its time.
 awk '
   !/^(allocate|free in order)/ { next }
   NR == FNR { small[FNR] = $(NF - 1); next }
