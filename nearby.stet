@@ -2,7 +2,6 @@
 
 pub module
 
-import hint
 import ./internal/layout { word_size, words_per_line, words_per_page }
 import ./internal/line
 import ./internal/meter
@@ -173,7 +172,6 @@ inline fn Arena.occupy_near(edit self, relative: Size, words: line.Words) -> Add
 }
 
 simd fn Arena.occupy_partial_line(edit self, relative: Size, words: line.Words) -> Address {
-  hint.no_inline()
   @settle(page_of(relative), @pages.occupy_partial_line(relative, words))
 }
 
@@ -186,7 +184,6 @@ inline fn Arena.settle(edit self, page: Size, placed: Placed) -> Address {
 // Takes the first gap with room for a block, the rest of its line and the spare lines. When no gap
 // is that large, the largest one still leaves the block's relatives the best chance.
 simd fn Arena.occupy_with_room(edit self, words: pages.Words) -> Address {
-  hint.no_inline()
   with_relatives = words.round_up(words_per_line) + @spare_lines * words_per_line
   gap = min(min(with_relatives, words_per_page), @vacancies.largest)
   page = @vacancies.first_with(gap)
@@ -198,7 +195,6 @@ simd fn Arena.occupy_with_room(edit self, words: pages.Words) -> Address {
 
 // Places a block that's larger than a line.
 simd fn Arena.occupy_large(edit self, words: Int, near: Address?) -> Address {
-  hint.no_inline()
   if words > words_per_page { return @occupy_pages(words / words_per_page) }
   if near is some(relative)
       and @pages.has_block_at(relative)
@@ -220,10 +216,7 @@ fn Arena.occupy_pages(edit self, count: Int) -> Address {
   first * page_size
 }
 
-simd fn Arena.measure_room(edit self, page: Size) {
-  hint.no_inline()
-  @vacancies.lower_room(page, @pages.room(page))
-}
+simd fn Arena.measure_room(edit self, page: Size) { @vacancies.lower_room(page, @pages.room(page)) }
 
 inline fn Arena.release(edit self, address: Size, words: pages.Words) {
   @bytes_in_use -= words * word_size
@@ -234,7 +227,6 @@ inline fn Arena.release(edit self, address: Size, words: pages.Words) {
 
 // Frees a block that fills its first line, and so may go on past it.
 simd fn Arena.release_large(edit self, address: Size) {
-  hint.no_inline()
   words = @words_at(address)
   if words <= words_per_page { return @release(address, words) }
   @bytes_in_use -= words * word_size

@@ -1,4 +1,3 @@
-import hint
 import ./layout { line_size, lines_per_page, page_size }
 import ./masks
 
@@ -39,7 +38,6 @@ pub fn Meter.touch(edit self, address: Size, size: Size) {
 }
 
 fn Meter.touch_lines(edit self, address: Size, size: Size) {
-  hint.no_inline()
   last = address + size - 1
   for page in address / page_size..=last / page_size {
     first_line = max(address - page * page_size, 0) / line_size
@@ -77,7 +75,6 @@ inline fn scramble(page: Int) -> u64 {
 }
 
 fn Meter.grow(edit self) {
-  hint.no_inline()
   for slot in replace(edit @slots, List.filled(2 * @slots.size, Slot {})) {
     if slot.key >= @base { @slots[@find(slot.key - @base)] = slot }
   }

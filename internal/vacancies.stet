@@ -2,7 +2,6 @@
 // several empty pages in a row. Most changes only write the page's own entry, and no call walks
 // more than once between a leaf and the root of each of its two trees.
 
-import hint
 import ./layout { words_per_page }
 import ./rooms { Room, Rooms }
 import ./runs { Runs }
@@ -52,7 +51,6 @@ pub inline fn Vacancies.lower_room(edit self, page: Size, room: Room) {
 }
 
 fn Vacancies.refresh(edit self, page: Size, was_empty: Bool) {
-  hint.no_inline()
   @rooms.refresh(page)
   if was_empty or @rooms.of(page) == words_per_page { @runs.set(page, 1, is_taken: was_empty) }
   @find_largest()
