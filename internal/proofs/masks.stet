@@ -1,0 +1,124 @@
+part of masks
+
+spec fn marks_starts(starts: u64, mask: u64, length: Int) -> Bool {
+  every bit in 0..64 { has_bit(starts, bit) == has_ones(mask, bit, length) }
+}
+
+spec fn marks_ends(ends: u64, mask: u64, length: Int) -> Bool {
+  every bit in 0..64 { has_bit(ends, bit) == has_ones(mask, bit - length, length) }
+}
+
+proof fn run_is_ones(mask: u64, first: Bit, length: RunLength) {
+  claim has_run(mask, first, length) == has_ones(mask, first, length)
+
+  prove has_run(mask, first, length)
+    == (first + length <= 64 and every bit in 0..64 {
+      if first <= bit < first + length { has_bit(mask, bit) }
+    }) by bits
+}
+
+pub proof fn starts_are_ones(mask: u64, length: RunLength) {
+  claim every bit in 0..64 {
+    has_bit(run_starts(mask, length), bit) == has_ones(mask, bit, length)
+  } by {
+    run_is_ones(mask, bit, length)
+  }
+}
+
+pub proof fn lowest_one(mask: u64) {
+  claim (mask != 0) == has_bit(mask, mask.trailing_zeros())
+  claim every bit in 0..64 {
+    if has_bit(mask, bit) { mask != 0 and mask.trailing_zeros() <= bit }
+  }
+}
+
+proof fn one_run(mask: u64) {
+  require (mask & (mask +% (mask & (0 -% mask)))) == 0
+  claim has_some_run(mask, mask.count_ones()) and not has_some_run(mask, mask.count_ones() + 1)
+
+  if mask == 0 {
+    zero_has_no_bits()
+    prove has_ones(mask, 0, 0)
+    return
+  }
+
+  first = mask.trailing_zeros()
+  length = mask.count_ones()
+  prove first + length <= 64 and length >= 1 by bits
+  prove every bit in 0..64 { has_bit(mask, bit) == (first <= bit < first + length) } by bits
+  prove has_ones(mask, first, length)
+  prove every other in 0..64 { not has_ones(mask, other, length + 1) } by {
+    prove not has_bit(mask, other) or not has_bit(mask, other + length)
+  }
+}
+
+proof fn single_ones(mask: u64) {
+  claim marks_starts(mask, mask, 1) and marks_ends(u64.max_value(), mask, 0)
+  claim has_some_run(mask, 0) and (mask == u64.max_value() or not has_some_run(mask, 64))
+
+  prove has_ones(mask, 0, 0)
+  prove every bit in 0..64 { has_bit(u64.max_value(), bit) } by bits
+  prove mask == u64.max_value() or any bit in 0..64 { not has_bit(mask, bit) } by bits
+}
+
+proof fn ones_join(mask: u64, first: Int, length: Int, more: Int) {
+  require length >= 0, more >= 0
+  claim has_ones(mask, first, length + more)
+    == (has_ones(mask, first, length) and has_ones(mask, first + length, more))
+}
+
+proof fn shifted_bits(a: u64, b: u64, shift: Bit, bit: Bit) {
+  claim has_bit(a & b, bit) == (has_bit(a, bit) and has_bit(b, bit)) by bits
+  claim has_bit(a >> shift, bit) == has_bit(a, bit + shift) by bits
+  claim has_bit(a <<% shift, bit) == has_bit(a, bit - shift) by bits
+}
+
+proof fn doubled_runs(starts: u64, mask: u64, length: Bit) {
+  require marks_starts(starts, mask, length), length >= 1
+  claim marks_starts(starts & (starts >> length), mask, 2 * length)
+
+  prove every bit in 0..64 {
+    has_bit(starts & (starts >> length), bit) == has_ones(mask, bit, 2 * length)
+  } by {
+    shifted_bits(starts, starts >> length, length, bit)
+    ones_join(mask, bit, length, length)
+  }
+}
+
+proof fn joined_runs(ends: u64, starts: u64, mask: u64, length: Bit, more: Bit) {
+  require marks_ends(ends, mask, length), marks_starts(starts, mask, more), more >= 1
+
+  spec longer = ends & starts
+  claim marks_ends(longer <<% more, mask, length + more)
+  claim (longer != 0) == has_some_run(mask, length + more)
+
+  prove every bit in 0..64 {
+    has_bit(longer, bit) == has_ones(mask, bit - length, length + more)
+  } by {
+    shifted_bits(ends, starts, more, bit)
+    ones_join(mask, bit - length, length, more)
+  }
+
+  prove every bit in 0..64 {
+    has_bit(longer <<% more, bit) == has_ones(mask, bit - (length + more), length + more)
+  } by {
+    shifted_bits(longer, longer, more, bit)
+  }
+
+  lowest_one(longer)
+  prove every first in 0..64 {
+    if has_ones(mask, first, length + more) { has_bit(longer, first + length) }
+  }
+}
+
+proof fn ones_around(mask: u64, bit: Bit, upward: Int, downward: Int) {
+  require upward == (~(mask >> bit)).trailing_zeros()
+  require downward == (~(mask <<% (63 ^ bit))).leading_zeros()
+  claim if not has_bit(mask, bit) { upward == 0 and downward == 0 } by bits
+  claim if has_bit(mask, bit) { 1 <= upward <= 64 - bit and 1 <= downward <= bit + 1 } by bits
+  claim not has_bit(mask, bit + upward) by bits
+  claim not has_bit(mask, bit - downward) by bits
+  claim every k in 0..64 {
+    if bit - downward < k < bit + upward { has_bit(mask, k) }
+  } by bits
+}
