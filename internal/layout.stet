@@ -23,3 +23,11 @@ pub inline fn footprint(size: Size) -> Int {
 expect [0, 1, 8, 9, 64].map(size => footprint(size)) == [1, 1, 1, 2, 8]
 expect [65, 128, 129, 4096].map(size => footprint(size)) == [16, 16, 24, 512]
 expect [4097, 8192, 8193].map(size => footprint(size)) == [1024, 1024, 1536]
+
+// What the records say about a word. A block is a `first` word, and all the `later` ones after it.
+pub type Mark = free | first | later
+
+// The mark of the word that's this far into a block.
+pub spec fn block_mark(offset: Int) -> Mark {
+  if offset == 0 { :first } else { :later }
+}

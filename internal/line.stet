@@ -1,6 +1,6 @@
 // The occupancy of one cache line, with two bits for each of its eight words.
 
-import ./layout { words_per_line }
+import ./layout { Mark, block_mark, words_per_line }
 import ./masks
 
 pub type Slot = Int where 0 <= it < words_per_line
@@ -38,10 +38,22 @@ fn tabulate_longest_gaps() -> [u8; 256] {
 pub fn Line.empty() -> Line { Line {} }
 
 // A line that has just one block, at its start.
-pub inline fn Line.with_block(words: Words) -> Line { Line { bits: u16(block_bits(words)) } }
+pub inline fn Line.with_block(words: Words) -> Line {
+  claim result.is_valid()
+  claim every slot in 0..8 {
+    result.mark(slot) == if slot < words { block_mark(slot) } else { :free }
+  }
+
+  Line { bits: u16(block_bits(words)) }
+}
 
 // The most free words that the line has in a row.
-pub inline fn Line.longest_gap(self) -> Int { longest_gaps[@used()] }
+pub inline fn Line.longest_gap(self) -> Int {
+  claim 0 <= result <= 8
+  claim every words in 1..9 { (result >= words) == @has_gap(words) }
+
+  longest_gaps[@used()]
+}
 
 // For each pattern of four words, how many are free in a row: at most, at its start and at its end.
 const half_longest: [u8; 16] = [4, 3, 2, 2, 2, 1, 1, 1, 3, 2, 1, 1, 2, 1, 1, 0]
@@ -51,6 +63,8 @@ const half_tail: [u8; 16] = [4, 3, 2, 2, 1, 1, 1, 1, 0, 0, 0, 0, 0, 0, 0, 0]
 // The longest gap of a line that's partly used, and 0 for an empty one. Its tables are small enough
 // for vector code to look up many lines at once.
 pub inline fn Line.partial_gap(self) -> u8 {
+  claim result == if @has_gap(8) { 0 } else { @longest_gap() }
+
   low = @used() & 15
   high = @used() >> 4
   max(max(half_longest[low], half_longest[high]), half_tail[low] +% half_head[high]) & 7
@@ -70,6 +84,8 @@ pub inline fn Line.has_block_at(self, slot: Slot) -> Bool {
 
 // The size of the block that starts at a slot. It ends at another block, a free word or the edge.
 pub inline fn Line.words_at(self, slot: Slot) -> Words {
+  claim if @is_valid() { @has_extent(slot, result) }
+
   // A word continues a block if it's used and isn't a start.
   continuing = (u64(@bits) & ~(u64(@bits) >> words_per_line)) & 0xff
   (~((continuing >> 1) >> slot)).trailing_zeros() + 1
@@ -79,12 +95,46 @@ pub inline fn Line.words_at(self, slot: Slot) -> Words {
 inline fn block_bits(words: Words) -> u64 { (u64(1) << words) + 0xff }
 
 pub inline fn Line.occupy(edit self, slot: Slot, words: Words) {
+  proved require @is_valid() and @fits_at(slot, words)
+  claim @is_valid()
+  claim every at in 0..8 {
+    @mark(at) == if slot <= at < slot + words { block_mark(at - slot) } else { (old self).mark(at) }
+  }
+
   @bits |= u16(block_bits(words) << slot)
 }
 
 // Forgets the block that starts at a slot, given its size.
 pub inline fn Line.release(edit self, slot: Slot, words: Words) {
+  proved require @is_valid() and @mark(slot) is :first and @has_extent(slot, words)
+  claim @is_valid()
+  claim every at in 0..8 {
+    @mark(at) == if slot <= at < slot + words { :free } else { (old self).mark(at) }
+  }
+
   @bits &= ~u16(block_bits(words) << slot)
+}
+
+pub spec fn Line.mark(self, slot: Int) -> Mark {
+  if not has_bit(@bits, slot) { :free } else if has_bit(@bits, slot + 8) { :first } else { :later }
+}
+
+// A word that starts a block is used, and any other used word comes after a used one.
+pub spec fn Line.is_valid(self) -> Bool {
+  every slot in 0..8 {
+    if has_bit(@bits, slot + 8) {
+      has_bit(@bits, slot)
+    } else {
+      not has_bit(@bits, slot) or has_bit(@bits, slot - 1)
+    }
+  }
+}
+
+// Whether a block that starts at a slot has just this many words in the line.
+pub spec fn Line.has_extent(self, slot: Int, words: Int) -> Bool {
+  slot + words <= 8 and every at in 0..8 {
+    if slot < at <= slot + words { (@mark(at) is :later) == (at < slot + words) }
+  }
 }
 
 // Whether this many words from a slot onward are all free, and all inside the line.
