@@ -31,3 +31,13 @@ pub type Mark = free | first | later
 pub spec fn block_mark(offset: Int) -> Mark {
   if offset == 0 { :first } else { :later }
 }
+
+// Whether a block of up to a page may start at this word. One that's shorter than a line stays
+// inside a line, and any other takes whole lines of one page.
+pub spec fn may_start_at(word: Int, words: Int) -> Bool {
+  if words < 8 {
+    words >= 1 and word % 8 + words <= 8
+  } else {
+    word % 8 == 0 and words % 8 == 0 and word % 512 + words <= 512
+  }
+}

@@ -1,5 +1,7 @@
 // The occupancy of one cache line, with two bits for each of its eight words.
 
+part proofs/line
+
 import ./layout { Mark, block_mark, words_per_line }
 import ./masks
 
@@ -96,10 +98,7 @@ inline fn block_bits(words: Words) -> u64 { (u64(1) << words) + 0xff }
 
 pub inline fn Line.occupy(edit self, slot: Slot, words: Words) {
   proved require @is_valid() and @fits_at(slot, words)
-  claim @is_valid()
-  claim every at in 0..8 {
-    @mark(at) == if slot <= at < slot + words { block_mark(at - slot) } else { (old self).mark(at) }
-  }
+  claim @adds(old self, slot, words)
 
   @bits |= u16(block_bits(words) << slot)
 }
@@ -107,10 +106,7 @@ pub inline fn Line.occupy(edit self, slot: Slot, words: Words) {
 // Forgets the block that starts at a slot, given its size.
 pub inline fn Line.release(edit self, slot: Slot, words: Words) {
   proved require @is_valid() and @mark(slot) is :first and @has_extent(slot, words)
-  claim @is_valid()
-  claim every at in 0..8 {
-    @mark(at) == if slot <= at < slot + words { :free } else { (old self).mark(at) }
-  }
+  claim (old self).adds(self, slot, words)
 
   @bits &= ~u16(block_bits(words) << slot)
 }
@@ -137,6 +133,8 @@ pub spec fn Line.has_extent(self, slot: Int, words: Int) -> Bool {
   }
 }
 
+pub spec fn Line.is_one_block(self) -> Bool { @mark(0) is :first and @has_extent(0, 8) }
+
 // Whether this many words from a slot onward are all free, and all inside the line.
 pub spec fn Line.fits_at(self, slot: Int, words: Int) -> Bool {
   slot + words <= 8 and every word in 0..8 {
@@ -146,4 +144,11 @@ pub spec fn Line.fits_at(self, slot: Int, words: Int) -> Bool {
 
 pub spec fn Line.has_gap(self, words: Int) -> Bool {
   any slot in 0..8 { @fits_at(slot, words) }
+}
+
+// Whether this line is `before`, with one more block in words that were free.
+pub spec fn Line.adds(self, before: Line, slot: Int, words: Int) -> Bool {
+  @is_valid() and before.is_valid() and before.fits_at(slot, words) and every at in 0..8 {
+    @mark(at) == if slot <= at < slot + words { block_mark(at - slot) } else { before.mark(at) }
+  }
 }

@@ -3,9 +3,12 @@
 // Sizes here are in words, and are rounded as layout.footprint rounds them. A gap is measured in
 // the same way: it's either part of one line, or some empty lines in a row.
 
+part proofs/pages
+
 import masks as vectors
 import ./layout { line_size, lines_per_page, page_size, word_size, words_per_line, words_per_page }
-import ./line { Line, Slot }
+import ./layout { Mark, block_mark, may_start_at }
+import ./line { Line, Slot, added_block, free_marks, start_bit }
 import ./masks { Bit }
 
 pub type Words = Int where 1 <= it <= words_per_page
@@ -24,6 +27,9 @@ pub type Pages {
 pub data Placed { address: Int, gap: Int }
 
 pub fn Pages.new(count: Size) -> Pages {
+  claim result.is_valid() and result.count() == count
+  claim every word in 0..count * 512 { result.mark(word) is :free }
+
   Pages {
     // Writing each one gets the list huge pages, which a list that's filled with zeros doesn't.
     lines: List.filled_by(count * lines_per_page, _ => Line.empty()),
@@ -41,6 +47,11 @@ inline fn slot_of(address: Size) -> Slot { address / word_size % words_per_line 
 inline fn address_of(page: Size, line: Bit) -> Int { page * page_size + line * line_size }
 
 pub inline fn Pages.has_block_at(self, address: Int) -> Bool {
+  proved require @is_valid()
+  claim result == (address % 8 == 0 and @mark(address / 8) is :first) by {
+    start_bits(self, address)
+  }
+
   // Shifts round down, so a negative address is outside the list too.
   address % word_size == 0
     and @lines.get(address >> 6) is some(record)
@@ -49,25 +60,47 @@ pub inline fn Pages.has_block_at(self, address: Int) -> Bool {
 
 // How many words the block at an address has in its first line.
 pub inline fn Pages.words_in_line(self, address: Size) -> line.Words {
+  proved require @is_valid() and address % 8 == 0 and @mark(address / 8) is :first
+  claim if result < 8 { @has_block(address / 8, result) } by {
+    small_block(self, address / 8, result)
+  }
+
   @lines[address / line_size].words_at(slot_of(address))
 }
 
 // How many words the block at an address has in its first page.
 pub inline fn Pages.words_at(self, address: Size) -> Words {
+  proved require @is_valid() and address % 8 == 0 and @mark(address / 8) is :first
+  claim @has_block(address / 8, result)
+
   words = @words_in_line(address)
   if words < words_per_line { return words }
   following = (@continued[page_of(address)] >> line_of(address)) >> 1
+  proof large_block(self, address / 8, 1 + (~following).trailing_zeros())
   (1 + (~following).trailing_zeros()) * words_per_line
 }
 
 // The size of a page's largest gap.
 pub inline fn Pages.room(self, page: Size) -> Int {
+  proved require @is_valid() and page < @count()
+  claim @has_room(page, result)
+
   empty = @empty[page]
-  if empty != 0 { return masks.longest_run(empty) * words_per_line }
+  if empty != 0 {
+    proof room_of_lines(self, page, masks.longest_run(empty))
+    return masks.longest_run(empty) * words_per_line
+  }
 
   var room: u8 = 0
   records = @lines_in(page)
-  for at in 0..lines_per_page { room = max(room, records[at].partial_gap()) }
+  for at in 0..lines_per_page {
+    invariant every k in 0..at { @lines[page * 64 + k].partial_gap() <= room }
+    invariant room == 0 or any k in 0..at { @lines[page * 64 + k].partial_gap() == room }
+
+    room = max(room, records[at].partial_gap())
+  }
+
+  proof room_of_words(self, page, room)
   room
 }
 
@@ -77,6 +110,11 @@ inline fn Pages.lines_in(self, page: Size) -> [Line] {
 
 // Marks the lines that are partly used, and have a gap of at least this size.
 inline fn Pages.partial_lines_with(self, page: Size, words: line.Words) -> u64 {
+  proved require page < @count()
+  claim every k in 0..64 {
+    has_bit(result, k) == (@lines[page * 64 + k].partial_gap() >= words)
+  }
+
   records = @lines_in(page)
   wanted = u8(words)
   vectors.bitmask_x64(at => records[at].partial_gap() >= wanted)
@@ -84,20 +122,51 @@ inline fn Pages.partial_lines_with(self, page: Size, words: line.Words) -> u64 {
 
 // Marks the lines at which enough empty ones begin.
 inline fn Pages.empty_runs(self, page: Size, words: Words) -> u64 {
+  proved require @is_valid() and page < @count() and words % 8 == 0
+  claim every k in 0..64 { has_bit(result, k) == @fits(page * 512 + k * 8, words) } by {
+    masks.starts_are_ones(@empty[page], words / 8)
+    fits_lines(self, page, k, words / 8)
+  }
+
+  claim if @has_spot(page, words) { result != 0 } by { spot_marks_line(self, page, words, result) }
+
   masks.run_starts(@empty[page], words / words_per_line)
 }
 
 // Puts a block in the same line as an address, if it fits there. That line isn't empty.
 pub inline fn Pages.occupy_beside(edit self, address: Size, words: line.Words) -> Placed? {
+  spec before = old self
+  proved require @is_valid() and @is_shared(address / 64)
+  claim (result is not none) == before.has_spot_in_line(address / 64, words)
+  claim if result is some(placed) {
+    placed.address / 64 == address / 64 and @records(before, placed, words)
+  } else {
+    identical(self, before)
+  }
+
+  proof spots_in_line(self, address / 64, words)
+
   edit record = @lines[address / line_size]
   slot = try record.first_gap(words)
   gap = record.longest_gap()
   record.occupy(slot, words)
+  proof placed_beside(before, self, address / 64, slot, words, gap)
   Placed { address: address / line_size * line_size + slot * word_size, gap }
 }
 
 // Puts a block in the nearest empty line of an address's page, if there's one.
 pub inline fn Pages.occupy_empty_line(edit self, address: Size, words: line.Words) -> Placed? {
+  spec before = old self
+  proved require @is_valid() and address < @count() * 4096
+  claim (result is not none) == before.has_spot(address / 4096, 8)
+  claim if result is some(placed) {
+    placed.address / 4096 == address / 4096 and @records(before, placed, words)
+  } else {
+    identical(self, before)
+  }
+
+  proof spot_of_one_line(self, address / 4096)
+
   page = page_of(address)
   empty = @empty[page]
   if empty == 0 { return none }
@@ -105,36 +174,57 @@ pub inline fn Pages.occupy_empty_line(edit self, address: Size, words: line.Word
   @empty[page] = empty & ~(u64(1) << nearest)
   index = page * lines_per_page + nearest
   @lines[index] = Line.with_block(words)
+  proof placed_in_empty_line(before, self, page, nearest, words)
   Placed { address: index * line_size, gap: masks.run_around(empty, nearest) * words_per_line }
 }
 
 // Puts a block in the nearest partly used line of an address's page that fits it. There has to be
 // one.
 pub inline fn Pages.occupy_partial_line(edit self, address: Size, words: line.Words) -> Placed {
+  proved require @is_valid() and address < @count() * 4096
+  proved require @has_spot(address / 4096, words) and not @has_spot(address / 4096, 8)
+  claim result.address / 4096 == address / 4096 and @records(old self, result, words)
+
   page = page_of(address)
+  proof partial_lines(self, page, words, @partial_lines_with(page, words))
   nearest = masks.nearest(@partial_lines_with(page, words), line_of(address))
   @occupy_beside(address_of(page, nearest), words) else panic("the line has a gap")
 }
 
 // The nearest place for a block of several lines in an address's page. There has to be one.
 pub inline fn Pages.lines_near(self, address: Size, words: Words) -> Int {
+  proved require @is_valid() and address < @count() * 4096
+  proved require words >= 8 and @has_spot(address / 4096, words)
+  claim result % 8 == 0 and result / 4096 == address / 4096 and @fits(result / 8, words)
+
   page = page_of(address)
   address_of(page, masks.nearest(@empty_runs(page, words), line_of(address)))
 }
 
 // The first gap of at least this size in a page. There has to be one.
 pub inline fn Pages.first_gap(self, page: Size, words: Words) -> Int {
+  proved require @is_valid() and page < @count() and @has_spot(page, words)
+  claim result % 8 == 0 and result / 4096 == page and @fits(result / 8, words)
+
   if words >= words_per_line {
+    proof masks.lowest_one(@empty_runs(page, words))
     return address_of(page, @empty_runs(page, words).trailing_zeros())
   }
 
   first = (@empty[page] | @partial_lines_with(page, words)).trailing_zeros()
+  proof first_line_with(self, page, words, @partial_lines_with(page, words))
   slot = @lines_in(page)[first].first_gap(words) else panic("the line has a gap")
+  proof fits_words(self, page * 64 + first, slot, words)
   address_of(page, first) + slot * word_size
 }
 
 // Records a block of any size, in a gap that one of the searches found.
 pub inline fn Pages.occupy(edit self, address: Size, words: Words) {
+  proved require @is_valid() and address % 8 == 0 and @fits(address / 8, words)
+  claim @adds(old self, address / 8, words)
+
+  proof spot_is_unused(self, address / 8, words)
+
   page = page_of(address)
   @lines[address / line_size].occupy(slot_of(address), min(words, words_per_line))
   @empty[page] &= ~(u64(1) << line_of(address))
@@ -143,11 +233,20 @@ pub inline fn Pages.occupy(edit self, address: Size, words: Words) {
     @continued[page] |= rest
     @empty[page] &= ~rest
   }
+
+  proof occupied_masks(old @empty[page], old @continued[page], line_of(address), words)
+  proof masks_changed(old self, self, address / 64, max(words / 8, 1), true)
+  proof block_added(old self, self, address / 8, words)
 }
 
 // Forgets the block at an address, given its size. Returns the largest gap that its line is now
 // part of, which is the only one that can have grown.
 pub inline fn Pages.release(edit self, address: Size, words: Words) -> Int {
+  proved require @is_valid() and address % 8 == 0 and @has_block(address / 8, words)
+  claim (old self).adds(self, address / 8, words) and @has_gap_around(address / 8, words, result)
+
+  proof block_in_masks(self, address / 8, words)
+
   edit empty = @empty[page_of(address)]
   if words > words_per_line {
     rest = further_lines(address, words)
@@ -159,6 +258,16 @@ pub inline fn Pages.release(edit self, address: Size, words: Words) -> Int {
   record.release(slot_of(address), min(words, words_per_line))
   gap = record.longest_gap()
   empty |= u64(gap / words_per_line) << line_of(address)
+  proof released_masks(
+    old @empty[address / 4096],
+    old @continued[address / 4096],
+    line_of(address),
+    words,
+    gap,
+  )
+  proof masks_changed(old self, self, address / 64, max(words / 8, 1), false)
+  proof block_removed(old self, self, address / 8, words)
+  proof gap_after_release(old self, self, address / 8, words)
   max(gap, masks.run_around(empty, line_of(address)) * words_per_line)
 }
 
@@ -177,4 +286,99 @@ pub spec fn Pages.shows_block_at(self, address: Int) -> Bool {
 // Whether the line that an address is in has this many free words in a row.
 pub spec fn Pages.has_gap_beside(self, address: Size, words: Int) -> Bool {
   @lines[address / 64].has_gap(words)
+}
+
+// In what follows, words and lines are numbered from the start of the arena.
+
+pub spec fn Pages.count(self) -> Int { @empty.size }
+
+pub spec fn Pages.mark(self, word: Int) -> Mark {
+  opaque
+  if not 0 <= word < @count() * 512 { return :free }
+  if @is_continued(word / 8) { :later } else { @lines[word / 8].mark(word % 8) }
+}
+
+// The three kinds of mask agree about every line.
+pub spec fn Pages.is_valid(self) -> Bool {
+  opaque
+  every line in 0..@lines.size { @agrees_on(line) }
+}
+
+spec fn Pages.agrees_on(self, line: Int) -> Bool {
+  0 <= line < @lines.size
+    and @lines[line].is_valid()
+    and @is_empty(line) == (@lines[line].has_gap(8) and not @is_continued(line))
+    and if @is_continued(line) {
+      @lines[line].has_gap(8)
+        and line % 64 != 0
+        and (@is_continued(line - 1) or @lines[line - 1].is_one_block())
+    }
+}
+
+spec fn Pages.is_empty(self, line: Int) -> Bool {
+  0 <= line < @lines.size and has_bit(@empty[line / 64], line % 64)
+}
+
+spec fn Pages.is_continued(self, line: Int) -> Bool {
+  0 <= line < @lines.size and has_bit(@continued[line / 64], line % 64)
+}
+
+// Whether a block starts in a line.
+pub spec fn Pages.is_shared(self, line: Int) -> Bool {
+  0 <= line < @lines.size and not @is_empty(line) and not @is_continued(line)
+}
+
+// Whether the masks show a block of just this size.
+pub spec fn Pages.has_block(self, word: Int, words: Int) -> Bool {
+  0 <= word < @count() * 512
+    and may_start_at(word, words)
+    and (every at in word..word + words { @mark(at) == block_mark(at - word) })
+    and @mark(word) is :first
+    and @mark(word + words) is not :later
+}
+
+// Whether a block could be put at a word. Such a place is called a spot.
+pub spec fn Pages.fits(self, word: Int, words: Int) -> Bool {
+  0 <= word < @count() * 512
+    and may_start_at(word, words)
+    and every at in word..word + words { @mark(at) is :free }
+}
+
+pub spec fn Pages.has_spot_in_line(self, line: Int, words: Int) -> Bool {
+  any word in line * 8..line * 8 + 8 { @fits(word, words) }
+}
+
+pub spec fn Pages.has_spot(self, page: Int, words: Int) -> Bool {
+  any word in page * 512..page * 512 + 512 { @fits(word, words) }
+}
+
+// Whether a page's largest spot has this size.
+pub spec fn Pages.has_room(self, page: Int, room: Int) -> Bool {
+  0 <= room <= 512
+    and (room == 0 or @has_spot(page, room))
+    and every words in room + 1..513 { not @has_spot(page, words) }
+}
+
+// Whether the page has a spot of `gap` words, and no larger one overlaps these words.
+pub spec fn Pages.has_gap_around(self, word: Int, words: Int, gap: Int) -> Bool {
+  @has_spot(word / 512, gap) and every size in gap + 1..513 {
+    every start in word - size + 1..word + words { not @fits(start, size) }
+  }
+}
+
+// Whether these masks are those of `before`, with one more block in what was a spot.
+pub spec fn Pages.adds(self, before: Pages, word: Int, words: Int) -> Bool {
+  @is_valid()
+    and before.is_valid()
+    and @count() == before.count()
+    and before.fits(word, words)
+    and every at in 0..@count() * 512 {
+      @mark(at) == if word <= at < word + words { block_mark(at - word) } else { before.mark(at) }
+    }
+}
+
+pub spec fn Pages.records(self, before: Pages, placed: Placed, words: Int) -> Bool {
+  placed.address % 8 == 0
+    and @adds(before, placed.address / 8, words)
+    and before.has_gap_around(placed.address / 8, words, placed.gap)
 }

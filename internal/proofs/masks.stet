@@ -122,3 +122,27 @@ proof fn ones_around(mask: u64, bit: Bit, upward: Int, downward: Int) {
     if bit - downward < k < bit + upward { has_bit(mask, k) }
   } by bits
 }
+
+pub proof fn ones_after(mask: u64, bit: Bit, length: Int) {
+  require length == (~((mask >> bit) >> 1)).trailing_zeros()
+  claim 0 <= length < 64 - bit and not has_bit(mask, bit + length + 1) by bits
+  claim every k in 0..64 {
+    if bit < k <= bit + length { has_bit(mask, k) }
+  } by bits
+}
+
+pub proof fn lowest_of_either(a: u64, b: u64) {
+  require a != 0 or b != 0
+  claim has_bit(a, (a | b).trailing_zeros()) or has_bit(b, (a | b).trailing_zeros()) by bits
+}
+
+pub proof fn combined_bits(a: u64, b: u64, bit: Bit) {
+  claim has_bit(a | b, bit) == (has_bit(a, bit) or has_bit(b, bit)) by bits
+  claim has_bit(a & ~b, bit) == (has_bit(a, bit) and not has_bit(b, bit)) by bits
+}
+
+pub proof fn cleared_bit(mask: u64, bit: Bit) {
+  claim every k in 0..64 {
+    has_bit(mask & ~(u64(1) << bit), k) == (k != bit and has_bit(mask, k))
+  } by bits
+}

@@ -1,0 +1,583 @@
+part of pages
+
+// Reading marks from the masks.
+
+proof fn line_marks(pages: Pages, line: Int) {
+  require pages.is_valid(), 0 <= line < pages.lines.size
+
+  spec record = pages.lines[line]
+  claim pages.agrees_on(line)
+  claim every word in line * 8..line * 8 + 8 {
+    pages.mark(word) == if pages.is_continued(line) { :later } else { record.mark(word - line * 8) }
+  }
+}
+
+proof fn start_bits(pages: Pages, address: Int) {
+  require pages.is_valid()
+  claim if address % 8 == 0 {
+    (pages.mark(address / 8) is :first) == pages.shows_block_at(address)
+  }
+
+  if 0 <= address < pages.count() * 4096 {
+    line_marks(pages, address / 64)
+    start_bit(pages.lines[address / 64], address % 64 / 8)
+  }
+}
+
+proof fn fits_words(pages: Pages, line: Int, slot: Int, words: Int) {
+  require pages.is_valid(), 0 <= line < pages.lines.size, 0 <= slot < 8, 1 <= words <= 8
+  claim pages.fits(line * 8 + slot, words)
+    == (not pages.is_continued(line) and pages.lines[line].fits_at(slot, words))
+
+  line_marks(pages, line)
+  free_marks(pages.lines[line], slot, words)
+  prove every at in slot..min(slot + words, 8) {
+    pages.mark(line * 8 + at)
+      == if pages.is_continued(line) { :later } else { pages.lines[line].mark(at) }
+  }
+}
+
+proof fn spots_in_line(pages: Pages, line: Int, words: Int) {
+  require pages.is_valid(), 0 <= line < pages.lines.size, 1 <= words <= 8
+  claim pages.agrees_on(line)
+  claim pages.has_spot_in_line(line, words)
+    == (not pages.is_continued(line) and pages.lines[line].has_gap(words))
+  claim if pages.has_spot_in_line(line, words) { pages.has_spot(line / 64, words) }
+
+  line_marks(pages, line)
+  spec is_open = not pages.is_continued(line)
+  prove every slot in 0..8 {
+    if is_open and pages.lines[line].fits_at(slot, words) { pages.has_spot_in_line(line, words) }
+  } by {
+    fits_words(pages, line, slot, words)
+  }
+
+  prove every word in line * 8..line * 8 + 8 {
+    if pages.fits(word, words) { is_open and pages.lines[line].has_gap(words) }
+  } by {
+    fits_words(pages, line, word - line * 8, words)
+  }
+}
+
+proof fn empty_line(pages: Pages, line: Int) {
+  require pages.is_valid(), 0 <= line < pages.lines.size
+  claim pages.is_empty(line) == every word in line * 8..line * 8 + 8 { pages.mark(word) is :free }
+
+  line_marks(pages, line)
+  fits_words(pages, line, 0, 8)
+}
+
+proof fn fits_lines(pages: Pages, page: Int, first: Int, count: Int) {
+  require pages.is_valid(), 0 <= page < pages.count(), 0 <= first < 64, count >= 1
+
+  spec start = page * 512 + first * 8
+  claim pages.fits(start, count * 8) == masks.has_ones(pages.empty[page], first, count)
+
+  if pages.fits(start, count * 8) {
+    prove every bit in first..first + count { has_bit(pages.empty[page], bit) } by {
+      empty_line(pages, page * 64 + bit)
+    }
+  } else if masks.has_ones(pages.empty[page], first, count) {
+    prove every word in start..start + count * 8 { pages.mark(word) is :free } by {
+      empty_line(pages, word / 8)
+      prove has_bit(pages.empty[page], word / 8 - page * 64)
+    }
+  }
+}
+
+proof fn spots_of_lines(pages: Pages, page: Int, count: Int) {
+  require pages.is_valid(), 0 <= page < pages.count(), count >= 1
+  claim pages.has_spot(page, count * 8) == masks.has_some_run(pages.empty[page], count)
+
+  prove every first in 0..64 {
+    if masks.has_ones(pages.empty[page], first, count) { pages.has_spot(page, count * 8) }
+  } by {
+    fits_lines(pages, page, first, count)
+  }
+
+  prove every word in page * 512..page * 512 + 512 {
+    if pages.fits(word, count * 8) { masks.has_some_run(pages.empty[page], count) }
+  } by {
+    fits_lines(pages, page, word / 8 - page * 64, count)
+  }
+}
+
+proof fn spot_of_one_line(pages: Pages, page: Int) {
+  require pages.is_valid(), 0 <= page < pages.count()
+  claim pages.has_spot(page, 8) == (pages.empty[page] != 0)
+
+  spots_of_lines(pages, page, 1)
+  masks.lowest_one(pages.empty[page])
+  prove if pages.empty[page] != 0 {
+    masks.has_ones(pages.empty[page], pages.empty[page].trailing_zeros(), 1)
+  }
+
+  prove every first in 0..64 {
+    if masks.has_ones(pages.empty[page], first, 1) { has_bit(pages.empty[page], first) }
+  }
+}
+
+proof fn spot_marks_line(pages: Pages, page: Int, words: Int, runs: u64) {
+  require words >= 8, every k in 0..64 { has_bit(runs, k) == pages.fits(page * 512 + k * 8, words) }
+  claim if pages.has_spot(page, words) { runs != 0 }
+
+  zero_has_no_bits()
+  prove every word in page * 512..page * 512 + 512 {
+    if pages.fits(word, words) { has_bit(runs, word / 8 - page * 64) }
+  }
+}
+
+// The start of a spot is a spot for any smaller block.
+pub proof fn smaller_spot(pages: Pages, page: Int, room: Int, words: Int) {
+  require pages.has_spot(page, room), words <= room, may_start_at(0, words)
+  claim pages.has_spot(page, words)
+
+  prove every word in page * 512..page * 512 + 512 {
+    if pages.fits(word, room) { pages.fits(word, words) }
+  }
+}
+
+// Measuring a block.
+
+proof fn small_block(pages: Pages, word: Int, words: Int) {
+  require pages.is_valid(), pages.mark(word) is :first, 0 <= word < pages.count() * 512
+  require 1 <= words < 8, pages.lines[word / 8].has_extent(word % 8, words)
+  claim pages.has_block(word, words)
+
+  line_marks(pages, word / 8)
+  if word / 8 + 1 < pages.lines.size { line_marks(pages, word / 8 + 1) }
+}
+
+proof fn large_block(pages: Pages, word: Int, count: Int) {
+  require pages.is_valid(), pages.mark(word) is :first, 0 <= word < pages.count() * 512
+  require pages.lines[word / 8].has_extent(word % 8, 8)
+
+  spec first = word / 8 % 64
+  spec continued = pages.continued[word / 512]
+
+  require count == 1 + (~((continued >> first) >> 1)).trailing_zeros()
+
+  claim pages.has_block(word, count * 8)
+
+  masks.ones_after(continued, first, count - 1)
+  line_marks(pages, word / 8)
+  prove every at in word + 8..word + count * 8 { pages.mark(at) is :later } by {
+    prove has_bit(continued, at / 8 - word / 512 * 64)
+    line_marks(pages, at / 8)
+  }
+
+  if word / 8 + count < pages.lines.size { line_marks(pages, word / 8 + count) }
+}
+
+// Measuring a page's room.
+
+proof fn room_of_lines(pages: Pages, page: Int, count: Int) {
+  require pages.is_valid(), 0 <= page < pages.count(), pages.empty[page] != 0, 0 <= count <= 64
+  require masks.has_some_run(pages.empty[page], count),
+    not masks.has_some_run(pages.empty[page], count + 1)
+  claim pages.has_room(page, count * 8)
+
+  spot_of_one_line(pages, page)
+  spots_of_lines(pages, page, count + 1)
+  spots_of_lines(pages, page, count)
+  prove every words in count * 8 + 1..513 { not pages.has_spot(page, words) } by {
+    if pages.has_spot(page, words) { smaller_spot(pages, page, words, count * 8 + 8) }
+  }
+}
+
+proof fn partial_spots(pages: Pages, line: Int, words: Int) {
+  require pages.is_valid(), 0 <= line < pages.lines.size, 1 <= words <= 8
+  claim pages.agrees_on(line)
+  claim pages.has_spot_in_line(line, words)
+    == (pages.is_empty(line) or pages.lines[line].partial_gap() >= words)
+  claim if pages.has_spot_in_line(line, words) {
+    pages.has_spot(line / 64, words)
+      and pages.lines[line].has_gap(words)
+      and not pages.is_continued(line)
+  }
+
+  spots_in_line(pages, line, words)
+  prove 0 <= pages.lines[line].longest_gap() <= 8
+}
+
+proof fn room_of_words(pages: Pages, page: Int, room: Int) {
+  require pages.is_valid(), 0 <= page < pages.count(), pages.empty[page] == 0
+  require every k in 0..64 { pages.lines[page * 64 + k].partial_gap() <= room }
+  require room == 0 or any k in 0..64 { pages.lines[page * 64 + k].partial_gap() == room }
+  claim pages.has_room(page, room)
+
+  prove 0 <= room < 8
+
+  zero_has_no_bits()
+  prove every k in 0..64 {
+    if room > 0 and pages.lines[page * 64 + k].partial_gap() == room { pages.has_spot(page, room) }
+  } by {
+    partial_spots(pages, page * 64 + k, room)
+  }
+
+  prove every word in page * 512..page * 512 + 512 { not pages.fits(word, room + 1) } by {
+    partial_spots(pages, word / 8, room + 1)
+    prove pages.lines[page * 64 + (word / 8 - page * 64)].partial_gap() <= room
+  }
+
+  prove every words in room + 1..513 { not pages.has_spot(page, words) } by {
+    if pages.has_spot(page, words) { smaller_spot(pages, page, words, room + 1) }
+  }
+}
+
+// Searching a page.
+
+proof fn partial_lines(pages: Pages, page: Int, words: Int, partial: u64) {
+  require pages.is_valid(), 0 <= page < pages.count(), 1 <= words <= 8, pages.has_spot(page, words)
+  require every k in 0..64 {
+    has_bit(partial, k) == (pages.lines[page * 64 + k].partial_gap() >= words)
+  }
+
+  claim partial != 0 or (pages.has_spot(page, 8) and pages.empty[page] != 0)
+  claim every k in 0..64 {
+    if has_bit(partial, k) {
+      pages.has_spot_in_line(page * 64 + k, words) and pages.is_shared(page * 64 + k)
+    }
+  } by {
+    partial_spots(pages, page * 64 + k, words)
+  }
+
+  zero_has_no_bits()
+  spot_of_one_line(pages, page)
+  prove every word in page * 512..page * 512 + 512 {
+    if pages.fits(word, words) { partial != 0 or pages.empty[page] != 0 }
+  } by {
+    partial_spots(pages, word / 8, words)
+    prove has_bit(partial, word / 8 - page * 64) or has_bit(pages.empty[page], word / 8 - page * 64)
+  }
+}
+
+proof fn first_line_with(pages: Pages, page: Int, words: Int, partial: u64) {
+  require pages.is_valid(), 0 <= page < pages.count(), 1 <= words <= 8, pages.has_spot(page, words)
+  require every k in 0..64 {
+    has_bit(partial, k) == (pages.lines[page * 64 + k].partial_gap() >= words)
+  }
+
+  spec first = (pages.empty[page] | partial).trailing_zeros()
+  claim first < 64
+    and pages.lines[page * 64 + first].has_gap(words)
+    and not pages.is_continued(page * 64 + first)
+
+  partial_lines(pages, page, words, partial)
+  masks.lowest_of_either(pages.empty[page], partial)
+  partial_spots(pages, page * 64 + first, words)
+}
+
+// Adding and removing a block.
+
+// What the masks have become, once the block in these lines has been added or removed.
+spec fn changes_lines(before: Pages, after: Pages, first: Int, count: Int, is_added: Bool) -> Bool {
+  after.count() == before.count() and every line in 0..before.lines.size {
+    if line == first {
+      not after.is_continued(line) and after.is_empty(line) == after.lines[line].has_gap(8)
+    } else if first < line < first + count {
+      after.lines[line] == before.lines[line]
+        and after.is_continued(line) == is_added
+        and after.is_empty(line) != is_added
+    } else {
+      after.lines[line] == before.lines[line]
+        and after.is_continued(line) == before.is_continued(line)
+        and after.is_empty(line) == before.is_empty(line)
+    }
+  }
+}
+
+proof fn masks_changed(before: Pages, after: Pages, first: Int, count: Int, is_added: Bool) {
+  spec page = first / 64
+  spec bit = first % 64
+
+  require after.count() == before.count(),
+    0 <= first < before.lines.size,
+    bit + count <= 64,
+    not before.is_continued(first)
+  require after.lines == before.lines.with_item_at(first, after.lines[first])
+  require after.empty == before.empty.with_item_at(page, after.empty[page])
+  require after.continued == before.continued.with_item_at(page, after.continued[page])
+  require every k in 0..64 {
+    has_bit(after.continued[page], k)
+      == if bit < k < bit + count { is_added } else { has_bit(before.continued[page], k) }
+  }
+
+  require every k in 0..64 {
+    has_bit(after.empty[page], k)
+      == if k == bit {
+        after.lines[first].has_gap(8)
+      } else if bit < k < bit + count {
+        not is_added
+      } else {
+        has_bit(before.empty[page], k)
+      }
+  }
+
+  claim changes_lines(before, after, first, count, is_added)
+}
+
+proof fn occupied_masks(empty: u64, continued: u64, first: Bit, words: Words) {
+  require words <= 8 or (words % 8 == 0 and first + words / 8 <= 64)
+
+  spec rest = if words > 8 { masks.run(first + 1, words / 8 - 1) } else { u64(0) }
+  spec end = first + max(words / 8, 1)
+  claim every k in 0..64 {
+    has_bit(continued | rest, k) == (first < k < end or has_bit(continued, k))
+  } by {
+    masks.combined_bits(continued, rest, k)
+  }
+
+  claim every k in 0..64 {
+    has_bit(empty & ~(u64(1) << first) & ~rest, k) == (not first <= k < end and has_bit(empty, k))
+  } by {
+    masks.combined_bits(empty & ~(u64(1) << first), rest, k)
+    masks.cleared_bit(empty, first)
+  }
+
+  claim every k in 0..64 {
+    has_bit(empty & ~(u64(1) << first), k) == (k != first and has_bit(empty, k))
+  } by {
+    masks.cleared_bit(empty, first)
+  }
+}
+
+proof fn released_masks(empty: u64, continued: u64, first: Bit, words: Words, gap: Int) {
+  require words <= 8 or (words % 8 == 0 and first + words / 8 <= 64), 0 <= gap <= 8
+
+  spec rest = if words > 8 { masks.run(first + 1, words / 8 - 1) } else { u64(0) }
+  spec end = first + max(words / 8, 1)
+  claim every k in 0..64 {
+    has_bit(continued & ~rest, k) == (not first < k < end and has_bit(continued, k))
+  } by {
+    masks.combined_bits(continued, rest, k)
+  }
+
+  claim every k in 0..64 {
+    has_bit(empty | rest, k) == (first < k < end or has_bit(empty, k))
+  } by {
+    masks.combined_bits(empty, rest, k)
+  }
+
+  claim every k in 0..64 {
+    has_bit((empty | rest) | (u64(gap / 8) << first), k)
+      == ((k == first and gap == 8) or has_bit(empty | rest, k))
+  } by bits
+
+  claim every k in 0..64 {
+    has_bit(empty | (u64(gap / 8) << first), k) == ((k == first and gap == 8) or has_bit(empty, k))
+  } by bits
+}
+
+proof fn spot_is_unused(pages: Pages, word: Int, words: Int) {
+  require pages.is_valid(), pages.fits(word, words)
+  claim pages.lines[word / 8].is_valid() and pages.lines[word / 8].fits_at(word % 8, min(words, 8))
+  claim not pages.is_continued(word / 8)
+  claim every line in word / 8..word / 8 + words / 8 { pages.is_empty(line) } by {
+    empty_line(pages, line)
+  }
+
+  line_marks(pages, word / 8)
+  prove pages.fits(word, min(words, 8))
+  fits_words(pages, word / 8, word % 8, min(words, 8))
+}
+
+proof fn block_added(before: Pages, after: Pages, word: Int, words: Int) {
+  spec first = word / 8
+  spec count = max(words / 8, 1)
+
+  require before.is_valid(),
+    before.fits(word, words),
+    changes_lines(before, after, first, count, true)
+  require after.lines[first].adds(before.lines[first], word % 8, min(words, 8))
+
+  claim after.adds(before, word, words)
+
+  spot_is_unused(before, word, words)
+  added_block(before.lines[first], after.lines[first], word % 8, min(words, 8))
+  prove every line in 0..after.lines.size { after.agrees_on(line) } by {
+    line_marks(before, line)
+    cases line == first, first < line < first + count, line == first + count
+  }
+
+  prove after.is_valid()
+  prove every at in 0..after.count() * 512 {
+    after.mark(at)
+      == if word <= at < word + words { block_mark(at - word) } else { before.mark(at) }
+  } by {
+    line_marks(before, at / 8)
+    line_marks(after, at / 8)
+    cases at / 8 == first, first < at / 8 < first + count
+  }
+}
+
+proof fn block_in_masks(pages: Pages, word: Int, words: Int) {
+  require pages.is_valid(), pages.has_block(word, words)
+
+  spec first = word / 8
+  spec record = pages.lines[first]
+  claim record.is_valid()
+    and record.mark(word % 8) is :first
+    and record.has_extent(word % 8, min(words, 8))
+  claim not pages.is_continued(first) and not pages.is_empty(first)
+  claim every line in first + 1..first + words / 8 { pages.is_continued(line) }
+  claim not pages.is_continued(first + max(words / 8, 1))
+
+  line_marks(pages, first)
+  prove every at in word % 8 + 1..8 { record.mark(at) == pages.mark(first * 8 + at) }
+  prove every line in first + 1..first + words / 8 { pages.is_continued(line) } by {
+    line_marks(pages, line)
+    prove pages.mark(line * 8) is :later
+  }
+
+  spec next = first + max(words / 8, 1)
+  if next < pages.lines.size { line_marks(pages, next) }
+}
+
+proof fn block_removed(before: Pages, after: Pages, word: Int, words: Int) {
+  spec first = word / 8
+  spec count = max(words / 8, 1)
+
+  require before.is_valid(),
+    before.has_block(word, words),
+    changes_lines(before, after, first, count, false)
+  require before.lines[first].adds(after.lines[first], word % 8, min(words, 8))
+
+  claim before.adds(after, word, words)
+
+  block_in_masks(before, word, words)
+  added_block(after.lines[first], before.lines[first], word % 8, min(words, 8))
+  prove every line in 0..after.lines.size { after.agrees_on(line) } by {
+    line_marks(before, line)
+    cases line == first, first < line < first + count, line == first + count
+  }
+
+  prove after.is_valid()
+  prove every at in 0..after.count() * 512 {
+    after.mark(at) == if word <= at < word + words { :free } else { before.mark(at) }
+  } by {
+    line_marks(before, at / 8)
+    line_marks(after, at / 8)
+    if first < at / 8 < first + count { empty_line(after, at / 8) }
+    cases at / 8 == first, first < at / 8 < first + count
+  }
+
+  prove after.fits(word, words)
+}
+
+// The gap that a block comes from, or goes back to.
+
+proof fn gap_in_line(pages: Pages, word: Int, words: Int) {
+  require pages.is_valid(), pages.fits(word, words), not pages.is_empty(word / 8)
+  claim pages.has_gap_around(word, words, pages.lines[word / 8].longest_gap())
+
+  spec line = word / 8
+  spec gap = pages.lines[line].longest_gap()
+  spot_is_unused(pages, word, words)
+  line_marks(pages, line)
+  prove words < 8 and pages.lines[line].has_gap(words)
+  prove 1 <= gap < 8
+  spots_in_line(pages, line, gap)
+  spots_in_line(pages, line, gap + 1)
+  prove every size in gap + 1..513 {
+    every start in word - size + 1..word + words { not pages.fits(start, size) }
+  } by {
+    if pages.fits(start, size) {
+      spot_is_unused(pages, start, size)
+      prove size < 8 and start / 8 == line
+      prove pages.fits(start, gap + 1)
+    }
+  }
+}
+
+proof fn gap_of_lines(pages: Pages, word: Int, words: Int, first: Int, count: Int) {
+  spec page = word / 512
+
+  require pages.is_valid(),
+    pages.fits(word, words),
+    masks.is_whole_run(pages.empty[page], first, count)
+  require first <= word / 8 % 64 < first + count
+
+  claim pages.has_gap_around(word, words, count * 8)
+
+  fits_lines(pages, page, first, count)
+  spec before = page * 64 + first - 1
+  spec after = page * 64 + first + count
+  prove first == 0 or not pages.is_empty(before)
+  prove first + count == 64 or not pages.is_empty(after)
+  spot_is_unused(pages, word, words)
+  prove word + words <= after * 8
+  prove every size in count * 8 + 1..513 {
+    every start in word - size + 1..word + words { not pages.fits(start, size) }
+  } by {
+    if pages.fits(start, size) {
+      spot_is_unused(pages, start, size)
+      prove start / 512 == page
+      prove start / 8 > before
+      prove start / 8 + size / 8 <= after
+    }
+  }
+}
+
+proof fn placed_beside(before: Pages, after: Pages, line: Int, slot: Slot, words: Int, gap: Int) {
+  require before.is_valid(),
+    0 <= line < before.lines.size,
+    not before.is_empty(line),
+    not before.is_continued(line)
+  require 1 <= words <= 8, after.empty == before.empty, after.continued == before.continued
+  require after.lines == before.lines.with_item_at(line, after.lines[line])
+  require after.lines[line].adds(before.lines[line], slot, words),
+    gap == before.lines[line].longest_gap()
+  claim after.adds(before, line * 8 + slot, words)
+    and before.has_gap_around(line * 8 + slot, words, gap)
+
+  fits_words(before, line, slot, words)
+  added_block(before.lines[line], after.lines[line], slot, words)
+  masks_changed(before, after, line, 1, true)
+  block_added(before, after, line * 8 + slot, words)
+  gap_in_line(before, line * 8 + slot, words)
+}
+
+proof fn placed_in_empty_line(before: Pages, after: Pages, page: Int, bit: Bit, words: Int) {
+  spec line = page * 64 + bit
+
+  require before.is_valid(),
+    0 <= page < before.count(),
+    has_bit(before.empty[page], bit),
+    1 <= words <= 8
+  require after.empty == before.empty.with_item_at(page, before.empty[page] & ~(u64(1) << bit)),
+    after.continued == before.continued
+  require after.lines == before.lines.with_item_at(line, Line.with_block(words))
+
+  claim after.adds(before, line * 8, words)
+  claim before.has_gap_around(line * 8, words, masks.run_around(before.empty[page], bit) * 8)
+
+  line_marks(before, line)
+  prove after.lines[line].adds(before.lines[line], 0, words)
+  fits_words(before, line, 0, words)
+  added_block(before.lines[line], after.lines[line], 0, words)
+  masks.cleared_bit(before.empty[page], bit)
+  masks_changed(before, after, line, 1, true)
+  block_added(before, after, line * 8, words)
+  gap_of_lines(
+    before,
+    line * 8,
+    words,
+    masks.run_start(before.empty[page], bit),
+    masks.run_around(before.empty[page], bit),
+  )
+}
+
+proof fn gap_after_release(before: Pages, after: Pages, word: Int, words: Int) {
+  require before.adds(after, word, words)
+
+  spec empty = after.empty[word / 512]
+  spec count = masks.run_around(empty, word / 8 % 64)
+  claim after.has_gap_around(word, words, max(after.lines[word / 8].longest_gap(), count * 8))
+
+  if after.is_empty(word / 8) {
+    gap_of_lines(after, word, words, masks.run_start(empty, word / 8 % 64), count)
+  } else {
+    gap_in_line(after, word, words)
+  }
+}
