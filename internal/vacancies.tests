@@ -1,4 +1,5 @@
 import random
+import ./rooms { same_rooms }
 
 // This reaches a third group of 64 pages, so that a run can cover one without ending in it.
 type PageCount = Int where 1 <= it <= 200
@@ -95,7 +96,9 @@ fn expect_round_trip(count: Size, first: Size, pages: Int) {
 
   vacancies.set_run(first, pages, is_full: false)
   _ = vacancies.first_with(1)  // This puts the bookmark back.
-  expect vacancies == Vacancies.new(count)
+  fresh = Vacancies.new(count)
+  expect same_rooms(vacancies.rooms, fresh.rooms)
+  expect vacancies.runs == fresh.runs and vacancies.largest == fresh.largest
 }
 
 // The longer steps put a run's ends inside different groups, and on their edges.
