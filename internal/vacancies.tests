@@ -1,5 +1,6 @@
 import random
 import ./rooms { same_rooms }
+import ./runs { same_runs }
 
 // This reaches a third group of 64 pages, so that a run can cover one without ending in it.
 type PageCount = Int where 1 <= it <= 200
@@ -98,7 +99,7 @@ fn expect_round_trip(count: Size, first: Size, pages: Int) {
   _ = vacancies.first_with(1)  // This puts the bookmark back.
   fresh = Vacancies.new(count)
   expect same_rooms(vacancies.rooms, fresh.rooms)
-  expect vacancies.runs == fresh.runs and vacancies.largest == fresh.largest
+  expect same_runs(vacancies.runs, fresh.runs) and vacancies.largest == fresh.largest
 }
 
 // The longer steps put a run's ends inside different groups, and on their edges.

@@ -146,3 +146,31 @@ pub proof fn cleared_bit(mask: u64, bit: Bit) {
     has_bit(mask & ~(u64(1) << bit), k) == (k != bit and has_bit(mask, k))
   } by bits
 }
+
+pub proof fn ones_at_ends(mask: u64) {
+  spec head = (~mask).trailing_zeros()
+  spec tail = (~mask).leading_zeros()
+  claim is_whole_run(mask, 0, head) and is_whole_run(mask, 64 - tail, tail)
+
+  prove not has_bit(mask, head) and not has_bit(mask, 63 - tail) by bits
+  prove every bit in 0..64 {
+    if bit < head or bit >= 64 - tail { has_bit(mask, bit) }
+  } by bits
+}
+
+pub proof fn shorter_run(mask: u64, length: Int, shorter: Int) {
+  require has_some_run(mask, length), 0 <= shorter <= length
+  claim has_some_run(mask, shorter)
+
+  prove every first in 0..64 {
+    if has_ones(mask, first, length) { has_ones(mask, first, shorter) }
+  }
+}
+
+pub proof fn first_run(mask: u64, length: RunLength) {
+  require has_some_run(mask, length)
+  claim has_ones(mask, run_starts(mask, length).trailing_zeros(), length)
+
+  starts_are_ones(mask, length)
+  lowest_one(run_starts(mask, length))
+}
