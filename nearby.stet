@@ -2,11 +2,9 @@
 
 pub module
 
-import ./internal/layout { word_size, words_per_line, words_per_page }
-import ./internal/line
+import ./internal/layout { word_size }
 import ./internal/meter
-import ./internal/pages { Pages, Placed, page_of }
-import ./internal/vacancies { Vacancies }
+import ./internal/space { Space }
 
 pub const line_size = layout.line_size
 pub const page_size = layout.page_size
@@ -18,7 +16,7 @@ pub type Meter = meter.Meter
 pub type Address = Int
 
 // How many empty lines of its page a block without a hint leaves for its relatives.
-pub type SpareLines = Int where 0 <= it < layout.lines_per_page
+pub type SpareLines = space.SpareLines
 
 // Nothing fits a block of `size` bytes. The largest block that would fit has `largest` bytes.
 pub data OutOfSpace { size: Int, largest: Int }
@@ -39,16 +37,10 @@ NotABlock is Shown {
 // A fixed amount of memory, and the record of which parts are in use. The record is kept apart
 // from the memory, so blocks have no headers, and a stray write can't damage the allocator.
 //
-// Its busy methods are marked `simd` even where they have no vectors, since that also gets them the
-// newer processors' instructions for shifting and counting bits.
+// `allocate` and `free` are marked `simd` for the reason that internal/space.stet gives.
 pub type Arena {
   contents: List<u8>,
-  pages: Pages,
-  // A block of several pages fills its first one, whose entry here counts the others. Their masks
-  // stay empty, and only `vacancies` knows that they're taken.
-  further_pages: List<Int>,
-  vacancies: Vacancies,
-  spare_lines: SpareLines,
+  space: Space,
   // The total size of the live blocks, after rounding.
   pub readonly bytes_in_use: Int,
 }
@@ -62,10 +54,7 @@ pub fn Arena.new(
 ) -> Arena {
   Arena {
     contents: zeros(page_count * page_size, eager_limit),
-    pages: Pages.new(page_count),
-    further_pages: List.filled(page_count, 0),
-    vacancies: Vacancies.new(page_count),
-    spare_lines,
+    space: Space.new(page_count, spare_lines),
     bytes_in_use: 0,
   }
 }
@@ -107,14 +96,12 @@ pub simd fn Arena.allocate(edit self, size: Size, near: Address? = none) -> Addr
   claim never allocates
 
   words = layout.footprint(size)
-  if words > @vacancies.largest { fail OutOfSpace { size, largest: @largest_fit() } }
+  if words > @space.largest() { fail OutOfSpace { size, largest: @largest_fit() } }
   @bytes_in_use += words * word_size
-  if words > words_per_line { return @occupy_large(words, near) }
-  if near is some(relative) and @pages.has_block_at(relative) {
-    @occupy_near(relative, words)
-  } else {
-    @occupy_with_room(words)
-  }
+
+  // The caller is probably about to link the two blocks.
+  if near is some(relative) { @contents.prefetch(relative) }
+  @space.occupy(words, near)
 }
 
 // Gives a block back. Its bytes stay as they are until someone else writes them.
@@ -125,18 +112,17 @@ pub simd fn Arena.free(edit self, address: Address) fails NotABlock {
   claim terminates
   claim never allocates
 
-  if not @pages.has_block_at(address) { fail NotABlock { address } }
-  words = @pages.words_in_line(address)
-  if words < words_per_line { @release(address, words) } else { @release_large(address) }
+  if not @space.has_block_at(address) { fail NotABlock { address } }
+  @space.release(address, edit @bytes_in_use)
 }
 
 // The size of the block at an address, after rounding, or none if no live block starts there.
 pub fn Arena.size_of(self, address: Address) -> Size? {
-  if @pages.has_block_at(address) { @words_at(address) * word_size } else { none }
+  if @space.has_block_at(address) { @space.words_at(address) * word_size } else { none }
 }
 
 // The size of the largest block that could be allocated now.
-pub fn Arena.largest_fit(self) -> Int { @vacancies.largest * word_size }
+pub fn Arena.largest_fit(self) -> Int { @space.largest() * word_size }
 
 // One block's bytes, to read or write, or none if no live block starts at the address.
 pub fn Arena.bytes(self, address: Address) -> edit [u8]? {
@@ -148,97 +134,10 @@ pub fn Arena.bytes(self, address: Address) -> edit [u8]? {
 // touch the masks, which makes it the one to use in a hot traversal.
 pub inline fn Arena.memory(self) -> edit [u8] { @contents[..] }
 
-inline fn Arena.words_at(self, address: Size) -> Int {
-  words = @pages.words_at(address)
-  if words < words_per_page {
-    words
-  } else {
-    (1 + @further_pages[page_of(address)]) * words_per_page
-  }
-}
-
-// Places a block of up to a line. Most requests end in one of the first two ways, and while those
-// wait for memory, the processor can only start on the caller's next reads if they're short.
-inline fn Arena.occupy_near(edit self, relative: Size, words: line.Words) -> Address {
-  @contents.prefetch(relative)  // The caller is probably about to link the two blocks.
-  page = page_of(relative)
-  if @pages.occupy_beside(relative, words) is some(placed) { return @settle(page, placed) }
-
-  // An empty line comes before a closer one that's partly used. It has room for the new block's
-  // own relatives, and doesn't take the room that another block left for its.
-  if @pages.occupy_empty_line(relative, words) is some(placed) { return @settle(page, placed) }
-  if @vacancies.room(page) < words { return @occupy_with_room(words) }
-  @occupy_partial_line(relative, words)
-}
-
-simd fn Arena.occupy_partial_line(edit self, relative: Size, words: line.Words) -> Address {
-  @settle(page_of(relative), @pages.occupy_partial_line(relative, words))
-}
-
-// A page's room only changes if the block went into its largest gap.
-inline fn Arena.settle(edit self, page: Size, placed: Placed) -> Address {
-  if placed.gap == @vacancies.room(page) { @measure_room(page) }
-  placed.address
-}
-
-// Takes the first gap with room for a block, the rest of its line and the spare lines. When no gap
-// is that large, the largest one still leaves the block's relatives the best chance.
-simd fn Arena.occupy_with_room(edit self, words: pages.Words) -> Address {
-  with_relatives = words.round_up(words_per_line) + @spare_lines * words_per_line
-  gap = min(min(with_relatives, words_per_page), @vacancies.largest)
-  page = @vacancies.first_with(gap)
-  address = @pages.first_gap(page, gap)
-  @pages.occupy(address, words)
-  @measure_room(page)
-  address
-}
-
-// Places a block that's larger than a line.
-simd fn Arena.occupy_large(edit self, words: Int, near: Address?) -> Address {
-  if words > words_per_page { return @occupy_pages(words / words_per_page) }
-  if near is some(relative)
-      and @pages.has_block_at(relative)
-      and @vacancies.room(page_of(relative)) >= words {
-    address = @pages.lines_near(relative, words)
-    @pages.occupy(address, words)
-    @measure_room(page_of(address))
-    return address
-  }
-
-  @occupy_with_room(words)
-}
-
-fn Arena.occupy_pages(edit self, count: Int) -> Address {
-  first = @vacancies.first_run(count)
-  @pages.occupy(first * page_size, words_per_page)
-  @further_pages[first] = count - 1
-  @vacancies.set_run(first, count, is_full: true)
-  first * page_size
-}
-
-simd fn Arena.measure_room(edit self, page: Size) { @vacancies.lower_room(page, @pages.room(page)) }
-
-inline fn Arena.release(edit self, address: Size, words: pages.Words) {
-  @bytes_in_use -= words * word_size
-  page = page_of(address)
-  gap = @pages.release(address, words)
-  if gap > @vacancies.room(page) { @vacancies.raise_room(page, gap) }
-}
-
-// Frees a block that fills its first line, and so may go on past it.
-simd fn Arena.release_large(edit self, address: Size) {
-  words = @words_at(address)
-  if words <= words_per_page { return @release(address, words) }
-  @bytes_in_use -= words * word_size
-  _ = @pages.release(address, words_per_page)
-  @further_pages[page_of(address)] = 0
-  @vacancies.set_run(page_of(address), words / words_per_page, is_full: false)
-}
-
 // Whether a live block starts at an address.
-pub spec fn Arena.is_live(self, address: Address) -> Bool { @pages.shows_block_at(address) }
+pub spec fn Arena.is_live(self, address: Address) -> Bool { @space.shows_block_at(address) }
 
 // Whether a live block starts at `address`, in a line that has `size` free bytes in a row.
 spec fn Arena.fits_in_line_of(self, address: Address, size: Size) -> Bool {
-  @is_live(address) and @pages.has_gap_beside(address, max((size + 7) / 8, 1))
+  @is_live(address) and @space.has_gap_beside(address, max((size + 7) / 8, 1))
 }
