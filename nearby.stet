@@ -2,6 +2,8 @@
 
 pub module
 
+part proofs/nearby
+
 import ./internal/layout { word_size }
 import ./internal/meter
 import ./internal/space { Space }
@@ -44,6 +46,9 @@ pub type Arena {
   // The total size of the live blocks, after rounding.
   pub readonly bytes_in_use: Int,
 }
+  // The masks, the count of further pages and the index agree, and each covers all of the memory.
+  claim @space.is_valid() and @space.count() * 4096 == @contents.size
+  claim @bytes_in_use == @space.total_below(@contents.size)
 
 // An arena of up to `eager_limit` bytes takes all of its memory from the system at once, which
 // makes following links much faster. A larger one takes each page when it's first written.
@@ -52,11 +57,14 @@ pub fn Arena.new(
   spare_lines: SpareLines = 32,
   eager_limit: Size = 1 << 30,
 ) -> Arena {
-  Arena {
-    contents: zeros(page_count * page_size, eager_limit),
-    space: Space.new(page_count, spare_lines),
-    bytes_in_use: 0,
-  }
+  claim result.capacity() == page_count * 4096 and result.spare_lines() == spare_lines
+  claim every address: Address { not result.is_live(address) }
+  claim every byte in result.contents { byte == 0 }
+
+  contents = zeros(page_count * page_size, eager_limit)
+  records = Space.new(page_count, spare_lines)
+  proof space.no_blocks(records)
+  Arena { contents, space: records, bytes_in_use: 0 }
 }
 
 // A list that's smaller than this has little to gain from huge pages.
@@ -80,28 +88,63 @@ fn zeros(size: Size, eager_limit: Size) -> List<u8> {
 // with room after it for its relatives.
 pub simd fn Arena.allocate(edit self, size: Size, near: Address? = none) -> Address
     fails OutOfSpace {
+  spec before = old self
+
+  // The block goes where no other was, and is as large as it was asked to be.
+  claim if succeeds { before.fits_at(result, size) and not before.is_live(result) }
+  claim if succeeds {
+    @block_size(result) == rounded(size) and @block_size(result) >= size
+  }
+
+  // No other block changes, and nor does any byte.
+  claim if succeeds { @differs_only_at(before, result) }
+
   // A block no larger than a line never straddles two.
   claim if succeeds and 1 <= size <= 64 { result / 64 == (result + size - 1) / 64 }
 
-  // If the hinted line has a fitting spot, the block goes there.
-  claim if succeeds and near is some(relative) and (old self).fits_in_line_of(relative, size) {
-    result / 64 == relative / 64
+  // If the hinted line has a fitting spot, the block goes there. The same is true of the page.
+  claim if near is some(relative) and before.fits_near(relative, 64, size) {
+    succeeds and result / 64 == relative / 64
   }
 
-  // The hint has no say in whether a request fails, and a failure changes nothing.
-  claim fails == (layout.footprint(size) * word_size > (old self).largest_fit())
-  claim if fails { identical(self, old self) }
+  claim if near is some(relative) and before.fits_near(relative, 4096, size) {
+    succeeds and result / 4096 == relative / 4096
+  }
 
+  // Any other block of up to a page is followed by room for its relatives. If no spot has all of
+  // that room, none has more than this one.
+  claim if succeeds
+      and size <= 4096
+      and not (near is some(relative) and before.fits_near(relative, 4096, size)) {
+    every room in size..@size_with_relatives(size) + 1 {
+      if before.fits_anywhere(room) { before.fits_at(result, room) }
+    }
+  }
+
+  // A request fails only if it fits nowhere, whatever its hint, and then nothing changes.
+  claim fails == not before.fits_anywhere(size)
+  claim fails == (max(size, 1) > before.largest_fit())
+  claim if fails problem {
+    problem.size == size and problem.largest == before.largest_fit()
+  }
+
+  claim if fails { identical(self, before) }
+
+  claim never panics
   claim terminates
   claim never allocates
 
   words = layout.footprint(size)
+  proof request_is_judged(self, size)
   if words > @space.largest() { fail OutOfSpace { size, largest: @largest_fit() } }
   @bytes_in_use += words * word_size
 
   // The caller is probably about to link the two blocks.
   if near is some(relative) { @contents.prefetch(relative) }
-  @space.occupy(words, near)
+  address = @space.occupy(words, near)
+  proof space.block_placed(before.space, @space, address, words)
+  proof placement_keeps_rules(before, size, near, address)
+  address
 }
 
 // Gives a block back. Its bytes stay as they are until someone else writes them.
@@ -109,20 +152,41 @@ pub simd fn Arena.free(edit self, address: Address) fails NotABlock {
   // Just the live blocks can be freed, and only once.
   claim succeeds == (old self).is_live(address)
   claim if succeeds { not @is_live(address) } else { identical(self, old self) }
+
+  // No other block changes, and nor does any byte.
+  claim @differs_only_at(old self, address)
+
+  claim never panics
   claim terminates
   claim never allocates
 
   if not @space.has_block_at(address) { fail NotABlock { address } }
+  proof space.total_is_bounded(@space)
   @space.release(address, edit @bytes_in_use)
+  proof space.block_placed(@space, old @space, address, (old @space).words_from(address / 8))
 }
 
 // The size of the block at an address, after rounding, or none if no live block starts there.
 pub fn Arena.size_of(self, address: Address) -> Size? {
+  claim (result is not none) == @is_live(address) and (result else 0) == @block_size(address)
+  claim if result is some(size) { 0 <= address and address + size <= @capacity() }
+  claim never panics
+
+  proof space.block_is_measured(@space, address)
+
   if @space.has_block_at(address) { @space.words_at(address) * word_size } else { none }
 }
 
 // The size of the largest block that could be allocated now.
-pub fn Arena.largest_fit(self) -> Int { @space.largest() * word_size }
+pub fn Arena.largest_fit(self) -> Int {
+  claim result == 8 * @space.most_words()
+  claim never panics
+  claim terminates
+
+  proof space.largest_is_a_size(@space)
+
+  @space.largest() * word_size
+}
 
 // One block's bytes, to read or write, or none if no live block starts at the address.
 pub fn Arena.bytes(self, address: Address) -> edit [u8]? {
@@ -134,10 +198,73 @@ pub fn Arena.bytes(self, address: Address) -> edit [u8]? {
 // touch the masks, which makes it the one to use in a hot traversal.
 pub inline fn Arena.memory(self) -> edit [u8] { @contents[..] }
 
-// Whether a live block starts at an address.
-pub spec fn Arena.is_live(self, address: Address) -> Bool { @space.shows_block_at(address) }
+// No two live blocks share a byte, and each is inside the arena.
+pub proof fn blocks_never_overlap(arena: Arena, first: Address, second: Address) {
+  require arena.is_live(first)
 
-// Whether a live block starts at `address`, in a line that has `size` free bytes in a row.
-spec fn Arena.fits_in_line_of(self, address: Address, size: Size) -> Bool {
-  @is_live(address) and @space.has_gap_beside(address, max((size + 7) / 8, 1))
+  spec end = first + arena.block_size(first)
+  claim 0 <= first < end <= arena.capacity()
+  claim if arena.is_live(second) and first < second { end <= second }
+
+  space.block_is_measured(arena.space, first)
+}
+
+// The terms that the claims use. They're written from NOTES.md, and share nothing with the code
+// that rounds a size or finds a spot.
+
+// What `size_of` returns, or 0 if no live block starts at the address.
+pub spec fn Arena.block_size(self, address: Address) -> Int { @space.block_size(address) }
+
+// Whether a live block starts at an address.
+pub spec fn Arena.is_live(self, address: Address) -> Bool { @block_size(address) > 0 }
+
+pub spec fn Arena.capacity(self) -> Int { @contents.size }
+
+pub spec fn Arena.spare_lines(self) -> Int { @space.spare_lines }
+
+// A block's size is rounded up to this, and its address is a multiple of it.
+spec fn unit(size: Int) -> Int {
+  if size <= 64 { 8 } else if size <= 4096 { 64 } else { 4096 }
+}
+
+pub spec fn rounded(size: Int) -> Int { (max(size, 1) + unit(size) - 1) / unit(size) * unit(size) }
+
+// Whether there's a "fitting spot" for a request at this address.
+pub spec fn Arena.fits_at(self, address: Address, size: Int) -> Bool {
+  opaque
+  end = address + rounded(size)
+  0 <= address
+    and end <= @capacity()
+    and address % unit(size) == 0
+    and (size > 64 or address / 64 == (end - 1) / 64)
+    and (size > 4096 or address / 4096 == (end - 1) / 4096)
+    and every other in 0..end { not @is_live(other) or other + @block_size(other) <= address }
+}
+
+pub spec fn Arena.fits_anywhere(self, size: Int) -> Bool {
+  any address in 0..@capacity() { @fits_at(address, size) }
+}
+
+// Whether a hint names a live block, whose line or page has a fitting spot. `span` is the size of
+// one or the other.
+pub spec fn Arena.fits_near(self, hint: Address, span: Int, size: Int) -> Bool {
+  require span > 0
+
+  @is_live(hint)
+    and any address in 0..@capacity() { address / span == hint / span and @fits_at(address, size) }
+}
+
+// A block's own lines and the spare ones, as far as a page can hold them.
+pub spec fn Arena.size_with_relatives(self, size: Int) -> Int {
+  min((max(size, 1) + 63) / 64 * 64 + @spare_lines() * 64, 4096)
+}
+
+// Whether all is as it was in `before`, but for any block at this address.
+pub spec fn Arena.differs_only_at(self, before: Arena, address: Address) -> Bool {
+  @contents == before.contents
+    and @spare_lines() == before.spare_lines()
+    and @bytes_in_use - @block_size(address) == before.bytes_in_use - before.block_size(address)
+    and every other: Address {
+      other == address or @block_size(other) == before.block_size(other)
+    }
 }

@@ -6,10 +6,11 @@ import ./nearby { Address, Arena }
 pub fn bad_hint_is_ignored(arena: Arena, size: Size, hint: Address) -> ProofOnly<Bool> {
   claim result
 
+  if arena.size_of(hint) is not none { return proof_only(true) }
   var hinted = copy arena, unhinted = copy arena
   with_hint = try_allocate(edit hinted, size, hint)
   without_hint = try_allocate(edit unhinted, size, none)
-  proof_only(arena.is_live(hint) or (with_hint == without_hint and identical(hinted, unhinted)))
+  proof_only(with_hint == without_hint and identical(hinted, unhinted))
 }
 
 fn try_allocate(edit arena: Arena, size: Size, hint: Address?) -> Address? {

@@ -41,3 +41,8 @@ pub spec fn may_start_at(word: Int, words: Int) -> Bool {
     word % 8 == 0 and words % 8 == 0 and word % 512 + words <= 512
   }
 }
+
+// The same, for a block of any size. One that's larger than a page takes whole pages.
+pub spec fn may_lie_at(word: Int, words: Int) -> Bool {
+  if words <= 512 { may_start_at(word, words) } else { word % 512 == 0 and words % 512 == 0 }
+}

@@ -277,15 +277,10 @@ inline fn further_lines(address: Size, words: Words) -> u64 {
 }
 
 // Whether the masks mark an address as the start of a block.
-pub spec fn Pages.shows_block_at(self, address: Int) -> Bool {
+spec fn Pages.shows_block_at(self, address: Int) -> Bool {
   0 <= address < @empty.size * 4096
     and address % 8 == 0
     and @lines[address / 64].has_block_at(address % 64 / 8)
-}
-
-// Whether the line that an address is in has this many free words in a row.
-pub spec fn Pages.has_gap_beside(self, address: Size, words: Int) -> Bool {
-  @lines[address / 64].has_gap(words)
 }
 
 // In what follows, words and lines are numbered from the start of the arena.

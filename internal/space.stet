@@ -3,10 +3,14 @@
 // Its busy methods are marked `simd` even where they have no vectors, since that also gets them the
 // newer processors' instructions for shifting and counting bits.
 
+part proofs/space, proofs/blocks
+
+import ./later_pages { is_later, is_run, with_run }
 import ./layout { lines_per_page, page_size, word_size, words_per_line, words_per_page }
+import ./layout { Mark, block_mark, may_lie_at }
 import ./line
-import ./pages { Pages, Placed, page_of }
-import ./vacancies { Vacancies }
+import ./pages { Pages, Placed, page_of, smaller_spot, word_in_context }
+import ./vacancies { Vacancies, largest_covers_room, largest_covers_run, largest_is_real }
 
 pub type SpareLines = Int where 0 <= it < lines_per_page
 
@@ -20,21 +24,43 @@ pub type Space {
 }
 
 pub fn Space.new(page_count: Size, spare_lines: SpareLines) -> Space {
-  Space {
+  proved require page_count * 4096 <= 1 << 56
+  claim result.is_valid() and result.count() == page_count and result.spare_lines == spare_lines
+  claim every word in 0..page_count * 512 { result.mark(word) is :free }
+
+  space = Space {
     pages: Pages.new(page_count),
     further_pages: List.filled(page_count, 0),
     vacancies: Vacancies.new(page_count),
     spare_lines,
   }
+
+  proof new_is_valid(space)
+  space
 }
 
 // The size of the largest block that fits.
 pub inline fn Space.largest(self) -> Int { @vacancies.largest }
 
-pub inline fn Space.has_block_at(self, address: Int) -> Bool { @pages.has_block_at(address) }
+pub inline fn Space.has_block_at(self, address: Int) -> Bool {
+  proved require @is_valid()
+  claim result == (address % 8 == 0 and @mark(address / 8) is :first)
+  claim never panics
+
+  proof start_in_page(self, address / 8)
+
+  @pages.has_block_at(address)
+}
 
 pub inline fn Space.words_at(self, address: Size) -> Int {
+  proved require @is_valid() and @is_live(address)
+  claim @has_block(address / 8, result) and result <= 1 << 53
+  claim never panics
+
+  proof start_in_page(self, address / 8)
+
   words = @pages.words_at(address)
+  proof whole_block(self, address / 8, words)
   if words < words_per_page {
     words
   } else {
@@ -44,6 +70,12 @@ pub inline fn Space.words_at(self, address: Size) -> Int {
 
 // Places a block that's no larger than `largest`, and returns its address.
 pub inline fn Space.occupy(edit self, words: Int, near: Int?) -> Int {
+  proved require @is_valid() and @can_take(words)
+  claim @places(old self, result, words) and (old self).honors(near, result, words)
+  claim never panics
+
+  proof if near is some(relative) { hinted_spots(self, relative, words) }
+
   if words > words_per_line { return @occupy_large(words, near) }
   if near is some(relative) and @pages.has_block_at(relative) {
     @occupy_near(relative, words)
@@ -55,22 +87,48 @@ pub inline fn Space.occupy(edit self, words: Int, near: Int?) -> Int {
 // Places a block of up to a line. Most requests end in one of the first two ways, and while those
 // wait for memory, the processor can only start on the caller's next reads if they're short.
 inline fn Space.occupy_near(edit self, relative: Size, words: line.Words) -> Int {
+  spec before = old self
+  proved require @is_valid() and @can_take(words) and @is_live(relative)
+  claim @places(before, result, words) and before.honors(relative, result, words)
+  claim never panics
+
+  proof hinted_spots(self, relative, words)
+
   page = page_of(relative)
-  if @pages.occupy_beside(relative, words) is some(placed) { return @settle(page, placed) }
+  if @pages.occupy_beside(relative, words) is some(placed) {
+    proof placed_in_page(before, self, placed, words)
+    return @settle(page, placed)
+  }
 
   // An empty line comes before a closer one that's partly used. It has room for the new block's
   // own relatives, and doesn't take the room that another block left for its.
-  if @pages.occupy_empty_line(relative, words) is some(placed) { return @settle(page, placed) }
+  if @pages.occupy_empty_line(relative, words) is some(placed) {
+    proof placed_in_page(before, self, placed, words)
+    return @settle(page, placed)
+  }
+
   if @vacancies.room(page) < words { return @occupy_with_room(words) }
   @occupy_partial_line(relative, words)
 }
 
 simd fn Space.occupy_partial_line(edit self, relative: Size, words: line.Words) -> Int {
-  @settle(page_of(relative), @pages.occupy_partial_line(relative, words))
+  proved require @is_valid() and @is_live(relative)
+  proved require @pages.has_spot(relative / 4096, words) and not @pages.has_spot(relative / 4096, 8)
+  claim @places(old self, result, words) and result / 4096 == relative / 4096
+  claim never panics
+
+  proof start_in_page(self, relative / 8)
+  placed = @pages.occupy_partial_line(relative, words)
+  proof placed_in_page(old self, self, placed, words)
+  @settle(page_of(relative), placed)
 }
 
 // A page's room only changes if the block went into its largest gap.
 inline fn Space.settle(edit self, page: Size, placed: Placed) -> Int {
+  proved require @awaits_measuring(page) and (placed.gap == @vacancies.room_in(page) or @is_valid())
+  claim @is_valid() and @has_marks_of(old self) and result == placed.address
+  claim never panics
+
   if placed.gap == @vacancies.room(page) { @measure_room(page) }
   placed.address
 }
@@ -78,23 +136,42 @@ inline fn Space.settle(edit self, page: Size, placed: Placed) -> Int {
 // Takes the first gap with room for a block, the rest of its line and the spare lines. When no gap
 // is that large, the largest one still leaves the block's relatives the best chance.
 simd fn Space.occupy_with_room(edit self, words: pages.Words) -> Int {
+  spec before = old self
+  proved require @is_valid() and @can_take(words)
+  claim @places(before, result, words) and before.leaves_room(result, words)
+  claim never panics
+
+  proof parts_are_valid(self)
+
   with_relatives = words.round_up(words_per_line) + @spare_lines * words_per_line
   gap = min(min(with_relatives, words_per_page), @vacancies.largest)
   page = @vacancies.first_with(gap)
+  spec searched = self
+  proof page_has_gap(before, self, page, gap)
   address = @pages.first_gap(page, gap)
+  proof spot_in_page(before, address / 8, gap)
   @pages.occupy(address, words)
+  proof added_in_page(searched, self, address / 8, words)
   @measure_room(page)
   address
 }
 
 // Places a block that's larger than a line.
 simd fn Space.occupy_large(edit self, words: Int, near: Int?) -> Int {
+  proved require @is_valid() and @can_take(words) and words > 8
+  claim @places(old self, result, words) and (old self).honors(near, result, words)
+  claim never panics
+
+  proof parts_are_valid(self)
+  proof if near is some(relative) { hinted_spots(self, relative, words) }
+
   if words > words_per_page { return @occupy_pages(words / words_per_page) }
   if near is some(relative)
       and @pages.has_block_at(relative)
       and @vacancies.room(page_of(relative)) >= words {
     address = @pages.lines_near(relative, words)
     @pages.occupy(address, words)
+    proof added_in_page(old self, self, address / 8, words)
     @measure_room(page_of(address))
     return address
   }
@@ -103,42 +180,208 @@ simd fn Space.occupy_large(edit self, words: Int, near: Int?) -> Int {
 }
 
 fn Space.occupy_pages(edit self, count: Int) -> Int {
+  proved require @is_valid() and count >= 2 and @can_take(count * 512)
+  claim @places(old self, result, count * 512)
+  claim never panics
+
+  proof parts_are_valid(self)
+
   first = @vacancies.first_run(count)
+  proof run_is_empty(self, first, first + count - 1)
   @pages.occupy(first * page_size, words_per_page)
   @further_pages[first] = count - 1
   @vacancies.set_run(first, count, is_full: true)
+  proof run_added(old self, self, first, first + count - 1)
   first * page_size
 }
 
-simd fn Space.measure_room(edit self, page: Size) { @vacancies.lower_room(page, @pages.room(page)) }
+simd fn Space.measure_room(edit self, page: Size) {
+  proved require @awaits_measuring(page)
+  claim @is_valid() and @has_marks_of(old self)
+  claim never panics
+
+  @vacancies.lower_room(page, @pages.room(page))
+  proof room_recorded(old self, self, page)
+}
 
 // Forgets the block at an address, and takes its size off a total. Returning the size would keep
 // the call for a large block from being the last step, which makes every other free slower.
 pub inline fn Space.release(edit self, address: Size, edit bytes_in_use: Int) {
+  spec words_before = (old self).words_from(address / 8)
+  proved require @is_valid() and @is_live(address) and bytes_in_use >= 0
+  claim (old self).places(self, address, words_before)
+  claim bytes_in_use == old bytes_in_use - 8 * words_before
+  claim never panics
+
+  proof start_in_page(self, address / 8)
+
   words = @pages.words_in_line(address)
   if words >= words_per_line { return @release_large(address, edit bytes_in_use) }
+  proof whole_block(self, address / 8, words)
+  proof block_length(self, address / 8, words)
   bytes_in_use -= words * word_size
   @release_in_page(address, words)
 }
 
 inline fn Space.release_in_page(edit self, address: Size, words: pages.Words) {
+  proved require @is_valid() and address % 8 == 0 and @has_block(address / 8, words)
+  claim (old self).places(self, address, words)
+  claim never panics
+
+  proof block_in_page(self, address / 8, words)
+
   page = page_of(address)
   gap = @pages.release(address, words)
   if gap > @vacancies.room(page) { @vacancies.raise_room(page, gap) }
+  proof removed_from_page(old self, self, address / 8, words, gap)
 }
 
 // Frees a block that fills its first line, and so may go on past it.
 simd fn Space.release_large(edit self, address: Size, edit bytes_in_use: Int) {
+  spec words_before = (old self).words_from(address / 8)
+  proved require @is_valid() and @is_live(address) and bytes_in_use >= 0
+  claim (old self).places(self, address, words_before)
+  claim bytes_in_use == old bytes_in_use - 8 * words_before
+  claim never panics
+
   words = @words_at(address)
+  proof block_length(self, address / 8, words)
   bytes_in_use -= words * word_size
   if words <= words_per_page { return @release_in_page(address, words) }
+  proof block_is_run(self, address / 8, words)
   _ = @pages.release(address, words_per_page)
   @further_pages[page_of(address)] = 0
   @vacancies.set_run(page_of(address), words / words_per_page, is_full: false)
+  proof run_removed(old self, self, address / 4096, address / 4096 + words / 512 - 1)
 }
 
-pub spec fn Space.shows_block_at(self, address: Int) -> Bool { @pages.shows_block_at(address) }
+// In what follows, words are numbered from the start of the arena.
 
-pub spec fn Space.has_gap_beside(self, address: Size, words: Int) -> Bool {
-  @pages.has_gap_beside(address, words)
+// Whether the masks, `further_pages` and the index all tell the same story.
+pub spec fn Space.is_valid(self) -> Bool {
+  opaque
+  @has_valid_parts()
+    and every page in 0..@count() { @has_right_run(page) and @has_right_room(page) }
+}
+
+spec fn Space.has_valid_parts(self) -> Bool {
+  @pages.is_valid()
+    and @vacancies.is_valid()
+    and @count() * 4096 <= 1 << 56
+    and @further_pages.size == @count()
+    and @later().size == @count()
+}
+
+spec fn Space.has_right_run(self, page: Int) -> Bool {
+  opaque
+  if is_later(@later(), page) {
+    @further(page) == 0
+      and @pages.fits(page * 512, 512)
+      and (is_later(@later(), page - 1) or @further(page - 1) > 0)
+  } else {
+    is_run(@later(), page, page + @further(page))
+      and (@further(page) == 0 or @pages.has_block(page * 512, 512))
+  }
+}
+
+spec fn Space.has_right_room(self, page: Int) -> Bool {
+  opaque
+  is_later(@later(), page) or @pages.has_room(page, @vacancies.room_in(page))
+}
+
+pub spec fn Space.count(self) -> Int { @pages.count() }
+
+spec fn Space.later(self) -> [Bool] { @vacancies.later() }
+
+spec fn Space.further(self, page: Int) -> Int { @further_pages.get(page) else 0 }
+
+pub spec fn Space.mark(self, word: Int) -> Mark {
+  if word >= 0 and is_later(@later(), word / 512) { :later } else { @pages.mark(word) }
+}
+
+pub spec fn Space.is_live(self, address: Int) -> Bool {
+  address % 8 == 0 and @mark(address / 8) is :first
+}
+
+// How many words there are from this one to the end of its block.
+pub spec fn Space.words_from(self, word: Int) -> Int {
+  decreases @count() * 512 - word
+  claim result >= 1
+
+  if word + 1 < @count() * 512 and @mark(word + 1) is :later {
+    1 + @words_from(word + 1)
+  } else {
+    1
+  }
+}
+
+// The size in bytes of the block that starts at an address, or 0 if none does.
+pub spec fn Space.block_size(self, address: Int) -> Int {
+  if @is_live(address) { 8 * @words_from(address / 8) } else { 0 }
+}
+
+// The total size of the blocks that start below an address.
+pub spec fn Space.total_below(self, end: Int) -> Int {
+  range_list(0, end).sum(address => @block_size(address))
+}
+
+pub spec fn Space.has_block(self, word: Int, words: Int) -> Bool {
+  0 <= word
+    and word + words <= @count() * 512
+    and may_lie_at(word, words)
+    and @mark(word) is :first
+    and (every at in word + 1..word + words { @mark(at) is :later })
+    and @mark(word + words) is not :later
+}
+
+pub spec fn Space.fits(self, word: Int, words: Int) -> Bool {
+  0 <= word
+    and word + words <= @count() * 512
+    and may_lie_at(word, words)
+    and every at in word..word + words { @mark(at) is :free }
+}
+
+// Whether a block fits with its first word in this range.
+pub spec fn Space.fits_between(self, from: Int, to: Int, words: Int) -> Bool {
+  any word in from..to { @fits(word, words) }
+}
+
+pub spec fn Space.most_words(self) -> Int { @vacancies.largest }
+
+pub spec fn Space.can_take(self, words: Int) -> Bool {
+  may_lie_at(0, words) and words <= @most_words()
+}
+
+// Whether this is `before`, with one more block in words that were free.
+pub spec fn Space.places(self, before: Space, address: Int, words: Int) -> Bool {
+  @is_valid() and before.is_valid() and address % 8 == 0 and @adds_marks(before, address / 8, words)
+}
+
+spec fn Space.adds_marks(self, before: Space, word: Int, words: Int) -> Bool {
+  @count() == before.count()
+    and @spare_lines == before.spare_lines
+    and before.fits(word, words)
+    and every at in 0..@count() * 512 {
+      @mark(at) == if word <= at < word + words { block_mark(at - word) } else { before.mark(at) }
+    }
+}
+
+// Whether an address is in the hint's line if that has a spot, or else in its page if that has
+// one, or else leaves room for relatives.
+pub spec fn Space.honors(self, near: Int?, address: Int, words: Int) -> Bool {
+  if words > 512 { return true }
+  if near is some(relative)
+      and @is_live(relative)
+      and @fits_between(relative / 4096 * 512, relative / 4096 * 512 + 512, words) {
+    address / 4096 == relative / 4096
+      and (address / 64 == relative / 64
+        or words > 8
+        or not @fits_between(relative / 64 * 8, relative / 64 * 8 + 8, words))
+  } else {
+    @leaves_room(address, words)
+  }
+}
+
+pub spec fn Space.leaves_room(self, address: Int, words: Int) -> Bool {
+  @fits(address / 8, min(min((words + 7) / 8 * 8 + @spare_lines * 8, 512), @most_words()))
 }

@@ -4,7 +4,7 @@
 
 import ./later_pages { is_later, with_run }
 import ./layout { words_per_page }
-import ./rooms { Room, Rooms, room_is_covered }
+import ./rooms { Room, Rooms, room_is_covered, top_has_page }
 import ./runs { Runs, top_covers, top_is_real }
 
 pub type Vacancies {
@@ -216,4 +216,13 @@ pub proof fn largest_covers_run(vacancies: Vacancies, from: Int, to: Int) {
   }
 
   top_covers(vacancies.runs, from, to)
+}
+
+pub proof fn largest_is_real(vacancies: Vacancies) {
+  require vacancies.is_valid()
+  claim vacancies.largest % 512 == 0
+    or any page in 0..vacancies.later().size { vacancies.room_in(page) >= vacancies.largest }
+
+  top_is_real(vacancies.runs)
+  if vacancies.rooms.top() >= 1 { top_has_page(vacancies.rooms) }
 }

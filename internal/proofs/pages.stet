@@ -24,6 +24,19 @@ proof fn start_bits(pages: Pages, address: Int) {
   }
 }
 
+// A block's later word comes after another of its words, in the same page.
+pub proof fn word_in_context(pages: Pages, word: Int) {
+  require pages.is_valid()
+  claim if pages.mark(word) is not :free { 0 <= word < pages.count() * 512 }
+  claim if pages.mark(word) is :later { word % 512 != 0 and pages.mark(word - 1) is not :free }
+  claim if pages.mark(word) is :first { pages.is_shared(word / 8) }
+
+  if 0 <= word < pages.count() * 512 {
+    line_marks(pages, word / 8)
+    if word >= 8 { line_marks(pages, word / 8 - 1) }
+  }
+}
+
 proof fn fits_words(pages: Pages, line: Int, slot: Int, words: Int) {
   require pages.is_valid(), 0 <= line < pages.lines.size, 0 <= slot < 8, 1 <= words <= 8
   claim pages.fits(line * 8 + slot, words)

@@ -456,6 +456,13 @@ proof fn search_ends(rooms: Rooms, page: Int, words: Int) {
   prove rooms.is_right(0) and rooms.has_right_entry(0, page)
 }
 
+pub proof fn top_has_page(rooms: Rooms) {
+  require rooms.is_valid(), rooms.top() >= 1
+  claim any page in 0..rooms.later.size { rooms.room(page) >= rooms.top() }
+
+  prove rooms.is_first_with(rooms.search(u16(rooms.top())), rooms.top())
+}
+
 // Changing one page's room.
 
 // Whether all is right, but for the one entry above this one.

@@ -1,0 +1,122 @@
+// Ties the terms in the arena's claims to the marks that internal/space.stet is proved in.
+
+part of nearby
+
+proof fn footprint_is_rounded(size: Size) {
+  claim layout.footprint(size) * 8 == rounded(size) and layout.may_lie_at(0, layout.footprint(size))
+  claim max(size, 1) <= rounded(size) <= 1 << 56
+
+  cases size <= 64, size <= 4096
+}
+
+proof fn same_spots(arena: Arena, address: Int, size: Size) {
+  claim arena.fits_at(address, size)
+    == (address % 8 == 0 and arena.space.fits(address / 8, layout.footprint(size)))
+
+  footprint_is_rounded(size)
+  if address >= 0 and address % 8 == 0 {
+    space.free_words_are_unused(arena.space, address / 8, layout.footprint(size))
+  }
+
+  cases size <= 64, size <= 4096
+}
+
+proof fn request_is_judged(arena: Arena, size: Size) {
+  spec words = layout.footprint(size)
+  claim words * 8 == rounded(size)
+    and max(size, 1) <= rounded(size) <= 1 << 56
+    and layout.may_lie_at(0, words)
+  claim 0 <= arena.bytes_in_use <= arena.capacity()
+  claim (words > arena.space.most_words()) == (max(size, 1) > 8 * arena.space.most_words())
+  claim if arena.fits_anywhere(size) { words <= arena.space.most_words() }
+
+  footprint_is_rounded(size)
+  space.total_is_bounded(arena.space)
+  space.largest_is_a_size(arena.space)
+  prove every address in 0..arena.capacity() {
+    if arena.fits_at(address, size) { words <= arena.space.most_words() }
+  } by {
+    same_spots(arena, address, size)
+    space.largest_covers_spot(arena.space, address / 8, words)
+  }
+}
+
+proof fn spots_near(arena: Arena, hint: Address, size: Size) {
+  spec words = layout.footprint(size)
+  spec line = hint / 64 * 8
+  spec page = hint / 4096 * 512
+  claim arena.is_live(hint) == arena.space.is_live(hint)
+  claim if arena.fits_near(hint, 64, size) {
+    words <= 8 and arena.space.fits_between(line, line + 8, words)
+  }
+
+  claim arena.fits_near(hint, 4096, size)
+    == (arena.is_live(hint) and words <= 512 and arena.space.fits_between(page, page + 512, words))
+
+  footprint_is_rounded(size)
+  space.block_is_measured(arena.space, hint)
+  if arena.is_live(hint) {
+    prove every address in 0..arena.capacity() {
+      if arena.fits_at(address, size) {
+        (address / 64 != hint / 64
+            or (words <= 8 and arena.space.fits_between(line, line + 8, words)))
+          and (address / 4096 != hint / 4096
+            or (words <= 512 and arena.space.fits_between(page, page + 512, words)))
+      }
+    } by {
+      same_spots(arena, address, size)
+      prove not address / 8 <= hint / 8 < address / 8 + words
+    }
+
+    prove every word in page..page + 512 {
+      if arena.space.fits(word, words) { arena.fits_near(hint, 4096, size) }
+    } by {
+      same_spots(arena, word * 8, size)
+    }
+  }
+}
+
+proof fn room_is_left(arena: Arena, address: Int, size: Size, room: Size) {
+  require address % 8 == 0, arena.space.leaves_room(address, layout.footprint(size))
+  require size <= room <= arena.size_with_relatives(size), arena.fits_anywhere(room)
+  claim arena.fits_at(address, room)
+
+  request_is_judged(arena, room)
+  footprint_is_rounded(size)
+  same_spots(arena, address, room)
+  prove (layout.footprint(size) + 7) / 8 == (max(size, 1) + 63) / 64
+  prove layout.footprint(room) * 8 <= arena.size_with_relatives(size)
+}
+
+proof fn placement_keeps_rules(arena: Arena, size: Size, near: Address?, address: Int) {
+  spec words = layout.footprint(size)
+
+  require address % 8 == 0,
+    arena.space.fits(address / 8, words),
+    arena.space.honors(near, address, words)
+
+  claim arena.fits_at(address, size) and arena.fits_anywhere(size)
+  claim if 1 <= size <= 64 { address / 64 == (address + size - 1) / 64 }
+  claim if near is some(hint) and arena.fits_near(hint, 64, size) { address / 64 == hint / 64 }
+  claim if near is some(hint) and arena.fits_near(hint, 4096, size) {
+    address / 4096 == hint / 4096
+  }
+
+  claim if size <= 4096 and not (near is some(hint) and arena.fits_near(hint, 4096, size)) {
+    every room in size..arena.size_with_relatives(size) + 1 {
+      if arena.fits_anywhere(room) { arena.fits_at(address, room) }
+    }
+  } by {
+    footprint_is_rounded(size)
+    if near is some(hint) { spots_near(arena, hint, size) }
+    prove every room in size..arena.size_with_relatives(size) + 1 {
+      if arena.fits_anywhere(room) { arena.fits_at(address, room) }
+    } by {
+      room_is_left(arena, address, size, room)
+    }
+  }
+
+  footprint_is_rounded(size)
+  same_spots(arena, address, size)
+  if near is some(hint) { spots_near(arena, hint, size) }
+}
