@@ -174,3 +174,33 @@ pub proof fn first_run(mask: u64, length: RunLength) {
   starts_are_ones(mask, length)
   lowest_one(run_starts(mask, length))
 }
+
+pub proof fn single_bit(bit: Bit) {
+  claim every k in 0..64 { has_bit(u64(1) << bit, k) == (k == bit) } by bits
+}
+
+// How many ones a mask has below a bit.
+pub spec fn ones_below(mask: u64, end: Int) -> Int {
+  if end <= 0 { 0 } else { ones_below(mask, end - 1) + Int(has_bit(mask, end - 1)) }
+}
+
+pub proof fn ones_are_counted(mask: u64, end: Int) {
+  require 0 <= end <= 64
+  decreases end
+  claim ones_below(mask, end) + (if end == 64 { 0 } else { (mask >> end).count_ones() })
+    == mask.count_ones()
+
+  if end > 0 {
+    ones_are_counted(mask, end - 1)
+    spec rest = mask >> (end - 1)
+    prove rest.count_ones() == (rest >> 1).count_ones() + Int(rest & 1 == 1) by {
+      lowest_is_counted(rest)
+    }
+
+    prove rest >> 1 == if end == 64 { 0 } else { mask >> end } by bits
+  }
+}
+
+proof fn lowest_is_counted(mask: u64) {
+  claim mask.count_ones() == (mask >> 1).count_ones() + Int(mask & 1 == 1) by bits
+}
