@@ -15,7 +15,7 @@ fn timed(label: Str, count: Int, work: fn() fails nearby.OutOfSpace | nearby.Not
   Console.print("{label.pad_end(44)}{nanoseconds.to_fixed(1).pad_start(8)} ns")
 }
 
-// Fills the arena to its last word, and then frees every block.
+// Fills the arena to its last word, asks for more, and then frees every block.
 fn time_filling(pages: Size, uses_hints: Bool) {
   var arena = Arena.new(pages), last: Address? = none
   count = pages * page_size / node_size
@@ -30,6 +30,13 @@ fn time_filling(pages: Size, uses_hints: Bool) {
   )
 
   if arena.largest_fit() != 0 { panic("the arena should be full") }
+  timed("allocate and fail, when full", count, () => {
+    for _ in 0..count {
+      _ = arena.allocate(node_size, near: if uses_hints { last } else { none }) catch _ { continue }
+      panic("the request should have been refused")
+    }
+  })
+
   timed("free in order", count, () => {
     for block in 0..count { arena.free(block * node_size) }
   })

@@ -15,5 +15,5 @@ awk '
   NR == FNR { small[FNR] = $(NF - 1); next }
   { compared++ }
   $(NF - 1) > 16 * small[FNR] { print "grew from " small[FNR] " ns: " $0; has_grown = 1 }
-  END { exit has_grown || compared != 5 }
+  END { exit has_grown || compared != 7 }
 ' tmp/small.txt tmp/large.txt

@@ -1,0 +1,89 @@
+// Repeats one of the requests that make the allocator work hardest, for test/work.sh to count.
+// With no arguments it lists the jobs.
+
+import nearby { Arena, page_size }
+
+type Job =
+  | refuse_small
+  | refuse_hinted
+  | refuse_lines
+  | refuse_pages
+  | unhinted
+  | hinted_page_is_full
+  | hinted_line_is_full
+  | two_pages
+  | half_the_arena
+
+// Each page in the first half has just one free word, in its last line. The second half is empty.
+fn crowded_arena(pages: Size) -> Arena {
+  var arena = Arena.new(pages, eager_limit: 0)
+  for _ in 0..pages / 2 {
+    lines = arena.allocate(page_size - 64)
+    _ = arena.allocate(56, near: lines)
+  }
+
+  arena
+}
+
+fn prepare(edit arena: Arena, job: Job, pages: Size) {
+  match job {
+    :refuse_small | :refuse_hinted | :refuse_lines => _ = arena.allocate(pages / 2 * page_size)
+    // Single empty pages come first, for a search to pass over.
+    :refuse_pages | :two_pages | :half_the_arena => for page in 0..pages / 2 by 2 {
+      arena.free(page * page_size)
+      arena.free((page + 1) * page_size - 64)
+    }
+    :unhinted | :hinted_page_is_full | :hinted_line_is_full => {}
+  }
+}
+
+fn step(edit arena: Arena, job: Job, pages: Size) {
+  middle = pages / 2 * page_size
+  match job {
+    :refuse_small => expect_refusal(edit arena, 16, none)
+    :refuse_hinted => expect_refusal(edit arena, 16, 0)
+    :refuse_lines => expect_refusal(edit arena, 128, 0)
+    :refuse_pages => expect_refusal(edit arena, middle + 1, none)
+    // A search for less room than the last can't start where that one ended.
+    :unhinted => for size in [page_size, 16] { borrow(edit arena, size, none, middle) }
+    :hinted_page_is_full => for size in [128, 16] { borrow(edit arena, size, 0, middle) }
+    :hinted_line_is_full => borrow(edit arena, 8, 0, page_size - 8)
+    :two_pages => borrow(edit arena, 2 * page_size, none, middle)
+    :half_the_arena => borrow(edit arena, middle, none, middle)
+  }
+}
+
+fn expect_refusal(edit arena: Arena, size: Size, hint: Int?) {
+  _ = arena.allocate(size, near: hint) catch _ { return }
+  panic("the request should have been refused")
+}
+
+// Allocates a block and frees it. Its address shows that the job took the path that it's named for.
+fn borrow(edit arena: Arena, size: Size, hint: Int?, expected: Int) {
+  address = arena.allocate(size, near: hint)
+  if address != expected { panic("the block should be at {expected}, not {address}") }
+  arena.free(address)
+}
+
+fn main() -> u8 {
+  args = Env.args()
+  if args.is_empty() {
+    for job in Job.all { Console.print(job.name) }
+    return 0
+  }
+
+  pages = args.get(1)?.to_int() else 0
+  repeats = args.get(2)?.to_int() else -1
+  job = Job.from_name(args[0].utf8_lossy()) else return usage()
+  if pages < 4 or pages % 4 != 0 or repeats < 0 { return usage() }
+
+  var arena = crowded_arena(pages)
+  prepare(edit arena, job, pages)
+  for _ in 0..repeats { step(edit arena, job, pages) }
+  0
+}
+
+fn usage() -> u8 {
+  Log.line("usage: work [JOB PAGES REPEATS], where PAGES is a multiple of 4")
+  2
+}
