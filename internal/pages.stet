@@ -182,11 +182,11 @@ pub inline fn Pages.occupy_empty_line(edit self, address: Size, words: line.Word
 // one.
 pub inline fn Pages.occupy_partial_line(edit self, address: Size, words: line.Words) -> Placed {
   proved require @is_valid() and address < @count() * 4096
-  proved require @has_spot(address / 4096, words) and not @has_spot(address / 4096, 8)
+  proved require @has_shared_spot(address / 4096, words)
   claim result.address / 4096 == address / 4096 and @records(old self, result, words)
 
   page = page_of(address)
-  proof partial_lines(self, page, words, @partial_lines_with(page, words))
+  proof shared_lines(self, page, words, @partial_lines_with(page, words))
   nearest = masks.nearest(@partial_lines_with(page, words), line_of(address))
   @occupy_beside(address_of(page, nearest), words) else panic("the line has a gap")
 }
@@ -345,6 +345,11 @@ pub spec fn Pages.has_spot_in_line(self, line: Int, words: Int) -> Bool {
 
 pub spec fn Pages.has_spot(self, page: Int, words: Int) -> Bool {
   any word in page * 512..page * 512 + 512 { @fits(word, words) }
+}
+
+// Whether a page has a spot in a line where a block starts.
+pub spec fn Pages.has_shared_spot(self, page: Int, words: Int) -> Bool {
+  any line in page * 64..page * 64 + 64 { @is_shared(line) and @has_spot_in_line(line, words) }
 }
 
 // Whether a page's largest spot has this size.

@@ -44,13 +44,21 @@ pub fn Rooms.new(page_count: Size) -> Rooms {
     invariant entries.size == start_of(upper_levels, level)
     invariant every done in 0..level { is_new_level(entries, upper_levels, page_count, done) }
 
+    spec shorter = entries
+    spec lower_levels = upper_levels
     entries.grow_by(count, words_per_page)
     entries.grow_to(max(entries.size, 1).round_up(group_size), 0)
     upper_levels.push(entries.size)
     count = count.ceil_div(group_size)
+    proof levels_stay_new(shorter, lower_levels, entries, upper_levels, page_count)
+
+    // Stating this first saves the prover a long search.
+    prove is_new_level(entries, upper_levels, page_count, level)
   }
 
+  spec below_root = entries
   entries.push(if page_count == 0 { 0 } else { words_per_page })
+  proof levels_stay_new(below_root, upper_levels, entries, upper_levels, page_count)
   rooms = Rooms {
     groups: upper_levels[0],
     entries,

@@ -9,7 +9,7 @@ import ./later_pages { is_later, is_run, with_run }
 import ./layout { lines_per_page, page_size, word_size, words_per_line, words_per_page }
 import ./layout { Mark, block_mark, may_lie_at }
 import ./line
-import ./pages { Pages, Placed, page_of, smaller_spot, word_in_context }
+import ./pages { Pages, Placed, page_of, smaller_spot, spot_is_shared, word_in_context }
 import ./vacancies { Vacancies, largest_covers_room, largest_covers_run, largest_is_real }
 
 pub type SpareLines = Int where 0 <= it < lines_per_page
@@ -118,6 +118,7 @@ simd fn Space.occupy_partial_line(edit self, relative: Size, words: line.Words) 
   claim never panics
 
   proof start_in_page(self, relative / 8)
+  proof spot_is_shared(@pages, relative / 4096, words)
   placed = @pages.occupy_partial_line(relative, words)
   proof placed_in_page(old self, self, placed, words)
   @settle(page_of(relative), placed)

@@ -240,13 +240,27 @@ proof fn room_of_words(pages: Pages, page: Int, room: Int) {
 
 // Searching a page.
 
-proof fn partial_lines(pages: Pages, page: Int, words: Int, partial: u64) {
+pub proof fn spot_is_shared(pages: Pages, page: Int, words: Int) {
   require pages.is_valid(), 0 <= page < pages.count(), 1 <= words <= 8, pages.has_spot(page, words)
+  claim pages.has_shared_spot(page, words) or pages.has_spot(page, 8)
+
+  prove every word in page * 512..page * 512 + 512 {
+    if pages.fits(word, words) {
+      pages.has_shared_spot(page, words) or pages.has_spot(page, 8)
+    }
+  } by {
+    partial_spots(pages, word / 8, words)
+    partial_spots(pages, word / 8, 8)
+  }
+}
+
+proof fn shared_lines(pages: Pages, page: Int, words: Int, partial: u64) {
+  require pages.is_valid(), 0 <= page < pages.count(), 1 <= words <= 8
   require every k in 0..64 {
     has_bit(partial, k) == (pages.lines[page * 64 + k].partial_gap() >= words)
   }
 
-  claim partial != 0 or (pages.has_spot(page, 8) and pages.empty[page] != 0)
+  claim if pages.has_shared_spot(page, words) { partial != 0 }
   claim every k in 0..64 {
     if has_bit(partial, k) {
       pages.has_spot_in_line(page * 64 + k, words) and pages.is_shared(page * 64 + k)
@@ -256,12 +270,12 @@ proof fn partial_lines(pages: Pages, page: Int, words: Int, partial: u64) {
   }
 
   zero_has_no_bits()
-  spot_of_one_line(pages, page)
-  prove every word in page * 512..page * 512 + 512 {
-    if pages.fits(word, words) { partial != 0 or pages.empty[page] != 0 }
+  prove every line in page * 64..page * 64 + 64 {
+    if pages.is_shared(line) and pages.has_spot_in_line(line, words) {
+      has_bit(partial, line - page * 64)
+    }
   } by {
-    partial_spots(pages, word / 8, words)
-    prove has_bit(partial, word / 8 - page * 64) or has_bit(pages.empty[page], word / 8 - page * 64)
+    partial_spots(pages, line, words)
   }
 }
 
@@ -276,7 +290,9 @@ proof fn first_line_with(pages: Pages, page: Int, words: Int, partial: u64) {
     and pages.lines[page * 64 + first].has_gap(words)
     and not pages.is_continued(page * 64 + first)
 
-  partial_lines(pages, page, words, partial)
+  spot_is_shared(pages, page, words)
+  spot_of_one_line(pages, page)
+  shared_lines(pages, page, words, partial)
   masks.lowest_of_either(pages.empty[page], partial)
   partial_spots(pages, page * 64 + first, words)
 }

@@ -291,6 +291,23 @@ spec fn is_new_level(entries: [u16], upper_levels: [Size], page_count: Int, leve
   }
 }
 
+proof fn levels_stay_new(
+  shorter: [u16],
+  lower_levels: [Size],
+  entries: [u16],
+  upper_levels: [Size],
+  page_count: Int,
+) {
+  require shorter.is_prefix_of(entries), lower_levels.is_prefix_of(upper_levels)
+  require every level in 0..lower_levels.size {
+    is_new_level(shorter, lower_levels, page_count, level)
+  }
+
+  claim every level in 0..lower_levels.size {
+    is_new_level(entries, upper_levels, page_count, level)
+  }
+}
+
 proof fn count_shrinks(page_count: Size, level: Int) {
   require page_count >= 1, 0 <= level <= 10
   decreases level
