@@ -63,7 +63,6 @@ pub fn Arena.new(
 
   contents = zeros(page_count * page_size, eager_limit)
   records = Space.new(page_count, spare_lines)
-  proof space.no_blocks(records)
   Arena { contents, space: records, bytes_in_use: 0 }
 }
 
@@ -161,7 +160,6 @@ pub simd fn Arena.free(edit self, address: Address) fails NotABlock {
   claim never allocates
 
   if not @space.has_block_at(address) { fail NotABlock { address } }
-  proof space.total_is_bounded(@space)
   @space.release(address, edit @bytes_in_use)
   proof space.block_placed(@space, old @space, address, (old @space).words_from(address / 8))
 }

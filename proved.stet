@@ -34,8 +34,13 @@ pub fn writing_spares_other_blocks(
   size = arena.size_of(other) else return proof_only(true)
   var written = copy arena
   edit bytes = written.bytes(mine) else return proof_only(true)
-  proof blocks_never_overlap(arena, mine, other)
-  proof blocks_never_overlap(arena, other, mine)
+
+  // Whichever block comes first, it ends before the other begins.
+  proof {
+    blocks_never_overlap(arena, mine, other)
+    blocks_never_overlap(arena, other, mine)
+  }
+
   bytes.fill(value)
   proof_only(
     mine == other or every at in other..other + size { written.memory()[at] == arena.memory()[at] }
@@ -63,7 +68,6 @@ pub fn relative_joins_its_parent(
   }
 
   prove if applies { changed.fits_at(parent + rounded(parent_size), child_size) }
-  prove if applies { changed.fits_near(parent, 64, child_size) }
   child = try_allocate(edit changed, child_size, parent)
   proof_only(not applies or (child is some(address) and address / 64 == parent / 64))
 }

@@ -54,6 +54,7 @@ pub inline fn longest_run(mask: u64) -> Int {
   // just after as many ones as have been found.
   var length = 0, ends = u64.max_value()
   for k in reverse 0..6 {
+    // The answer is at least `length`, and less than 2^k more.
     invariant 0 <= length <= 64 - (1 << k) and marks_ends(ends, mask, length)
     invariant has_some_run(mask, length) and not has_some_run(mask, length + (1 << k))
 

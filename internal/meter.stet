@@ -39,7 +39,6 @@ pub fn Meter.new() -> Meter {
   claim never panics
 
   slots = List.filled(first_slot_count, Slot {})
-  proof empty_table(slots, page_limit)
   Meter { slots, base: page_limit, page_count: 0, lines: 0 }
 }
 
@@ -57,7 +56,6 @@ pub fn Meter.touch(edit self, address: Size, size: Size) {
   claim terminates
 
   if 1 <= size <= line_size - address % line_size {
-    proof masks.single_bit(address / line_size % lines_per_page)
     @mark(address / page_size, u64(1) << (address / line_size % lines_per_page))
   } else if size != 0 {
     @touch_lines(address, size)
@@ -167,9 +165,9 @@ fn grow(edit slots: List<Slot>, base: Int) {
   crowded = replace(edit slots, List.filled(2 * slots.size, Slot {}))
   proof nothing_has_moved(crowded, slots, base)
   for done, slot in crowded {
+    // The new table has just the pages that have been passed.
     invariant slots.size == 2 * crowded.size and has_moved(crowded, slots, base, done)
 
-    proof next_to_move(crowded, slots, base, done)
     if slot.key >= base {
       at = find(slots, base, slot.key - base)
       proof slot_moved(crowded, slots, base, done, at)
@@ -193,7 +191,6 @@ pub fn Meter.reset(edit self) {
   @lines = 0
   @touched_lines = proof_only(SpecSet<Int>())
   @touched_pages = proof_only(SpecSet<Int>())
-  proof empty_table(@slots, @base)
 }
 
 // Whether `after` is `before`, with each line or page that has one of the touched bytes. `span` is

@@ -93,12 +93,7 @@ pub inline fn Pages.room(self, page: Size) -> Int {
 
   var room: u8 = 0
   records = @lines_in(page)
-  for at in 0..lines_per_page {
-    invariant every k in 0..at { @lines[page * 64 + k].partial_gap() <= room }
-    invariant room == 0 or any k in 0..at { @lines[page * 64 + k].partial_gap() == room }
-
-    room = max(room, records[at].partial_gap())
-  }
+  for at in 0..lines_per_page { room = max(room, records[at].partial_gap()) }
 
   proof room_of_words(self, page, room)
   room
@@ -128,7 +123,7 @@ inline fn Pages.empty_runs(self, page: Size, words: Words) -> u64 {
     fits_lines(self, page, k, words / 8)
   }
 
-  claim if @has_spot(page, words) { result != 0 } by { spot_marks_line(self, page, words, result) }
+  claim if @has_spot(page, words) { result != 0 }
 
   masks.run_starts(@empty[page], words / words_per_line)
 }
@@ -207,7 +202,6 @@ pub inline fn Pages.first_gap(self, page: Size, words: Words) -> Int {
   claim result % 8 == 0 and result / 4096 == page and @fits(result / 8, words)
 
   if words >= words_per_line {
-    proof masks.lowest_one(@empty_runs(page, words))
     return address_of(page, @empty_runs(page, words).trailing_zeros())
   }
 
@@ -265,7 +259,6 @@ pub inline fn Pages.release(edit self, address: Size, words: Words) -> Int {
     words,
     gap,
   )
-  proof masks_changed(old self, self, address / 64, max(words / 8, 1), false)
   proof block_removed(old self, self, address / 8, words)
   proof gap_after_release(old self, self, address / 8, words)
   max(gap, masks.run_around(empty, line_of(address)) * words_per_line)

@@ -44,21 +44,16 @@ pub fn Rooms.new(page_count: Size) -> Rooms {
     invariant entries.size == start_of(upper_levels, level)
     invariant every done in 0..level { is_new_level(entries, upper_levels, page_count, done) }
 
-    spec shorter = entries
-    spec lower_levels = upper_levels
     entries.grow_by(count, words_per_page)
     entries.grow_to(max(entries.size, 1).round_up(group_size), 0)
     upper_levels.push(entries.size)
     count = count.ceil_div(group_size)
-    proof levels_stay_new(shorter, lower_levels, entries, upper_levels, page_count)
 
     // Stating this first saves the prover a long search.
     prove is_new_level(entries, upper_levels, page_count, level)
   }
 
-  spec below_root = entries
   entries.push(if page_count == 0 { 0 } else { words_per_page })
-  proof levels_stay_new(below_root, upper_levels, entries, upper_levels, page_count)
   rooms = Rooms {
     groups: upper_levels[0],
     entries,
@@ -105,6 +100,7 @@ simd fn Rooms.search(self, words: u16) -> Size {
 
   var found = 0
   for level in reverse 0..@upper_levels.size {
+    // The answer is under the entry that was found, which isn't stale.
     invariant @leads_to_first(level, found, words)
 
     proof search_goes_down(self, level + 1, found, words)
@@ -156,8 +152,9 @@ pub simd fn Rooms.refresh(edit self, page: Size) {
   var below = 0, index = page
   for level, start in @upper_levels {
     invariant @has_shape_of(old self) and below == @start(level)
+
+    // Just one entry can be wrong, and each pass moves it up a level.
     invariant @is_stale_above(level, index)
-    invariant every other in 0..@later.size { @room(other) == (old self).room(other) }
 
     spec before = self
     spec child = index
@@ -170,8 +167,6 @@ pub simd fn Rooms.refresh(edit self, page: Size) {
     proof entry_refreshed(before, self, level, child, largest)
     below = start
   }
-
-  proof root_is_last(self, index)
 }
 
 // Marks a run of empty pages as full, or marks exactly the same run as empty again.
@@ -197,8 +192,6 @@ pub simd fn Rooms.set_run(edit self, first_page: Size, pages: Int, is_full: Bool
 
   claim never panics
 
-  proof basics(self)
-
   // The bookmark is never past an empty page, so it can't be left in one of the unwritten groups.
   if not is_full { @bookmark.page = min(@bookmark.page, first_page) }
   room: u16 = if is_full { 0 } else { words_per_page }
@@ -211,11 +204,6 @@ pub simd fn Rooms.set_run(edit self, first_page: Size, pages: Int, is_full: Bool
       and first == above(first_page, level)
       and last == above(last_page, level)
     invariant @is_rewritten_to(before, first_page, last_page, room, level)
-    invariant @later == with_run(before.later, first_page, last_page, is_full)
-    invariant @bookmark == Bookmark {
-      ..before.bookmark,
-      page: if is_full { before.bookmark.page } else { min(before.bookmark.page, first_page) },
-    }
 
     spec earlier = self
     proof run_bounds(self, first_page, last_page, level)

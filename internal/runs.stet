@@ -56,17 +56,7 @@ pub fn Runs.new(page_count: Size) -> Runs {
   }
 
   spec blank = runs
-  proof new_shape(runs)
-  for group, mask in empty_pages {
-    invariant runs.has_shape_of(blank)
-    invariant every node in leaves..leaves + group {
-      is_summary(runs.nodes[node], empty_pages[node - leaves])
-    }
-
-    invariant every node in leaves + group..2 * leaves { runs.nodes[node] == uniform(0) }
-
-    runs.nodes[leaves + group] = summary(mask)
-  }
+  for group, mask in empty_pages { runs.nodes[leaves + group] = summary(mask) }
 
   proof new_leaves(runs)
   for level in 1..height + 1 {
@@ -74,8 +64,6 @@ pub fn Runs.new(page_count: Size) -> Runs {
 
     proof level_size(runs, level)
     for node in reverse leaves >> level..(2 * leaves) >> level {
-      invariant runs.has_shape_of(blank) and runs.is_built_from(node)
-
       spec before = runs
       proof children_are_built(runs, node, level)
       runs.nodes[node] = runs.joined(node, level)
@@ -122,6 +110,7 @@ pub fn Runs.first(self, pages: Int) -> Size {
   leaves = 1 << @height
   var node = 1
   for child_level in reverse 0..@height {
+    // The search never enters a stale node, or one without a run that's long enough.
     invariant @is_shown(node, child_level) and @nodes[node].longest >= pages
 
     proof search_step(self, node, child_level + 1, pages)
@@ -157,8 +146,6 @@ pub fn Runs.set(edit self, first_page: Size, pages: Int, is_taken: Bool) {
 
   claim never panics
 
-  proof root_facts(self)
-
   end_page = first_page + pages
   leaves = 1 << @height
   var left = leaves + first_page / group_size, right = leaves + (end_page - 1) / group_size
@@ -169,6 +156,8 @@ pub fn Runs.set(edit self, first_page: Size, pages: Int, is_taken: Bool) {
 
   for level in 0..@height {
     invariant left == before.above(first_page, level) and right == before.above(last_page, level)
+
+    // The levels below are finished, and on this one just the two ends are.
     invariant is_set_to(before, self, first_page, last_page, is_taken, level)
 
     spec earlier = self
@@ -217,12 +206,6 @@ inline fn Runs.set_leaf(edit self, leaf: Int, first_page: Size, end_page: Int, i
   first = max(first_page - group * group_size, 0)
   covered = masks.run(first, min(end_page - group * group_size, group_size) - first)
   edit mask = @empty_pages[group]
-  prove every bit in 0..64 {
-    has_bit(mask | covered, bit) == (has_bit(mask, bit) or has_bit(covered, bit))
-      and has_bit(mask & ~covered, bit) == (has_bit(mask, bit) and not has_bit(covered, bit))
-  } by {
-    masks.combined_bits(mask, covered, bit)
-  }
 
   mask = if is_taken { mask & ~covered } else { mask | covered }
   @nodes[leaf] = summary(mask)

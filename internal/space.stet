@@ -57,8 +57,6 @@ pub inline fn Space.words_at(self, address: Size) -> Int {
   claim @has_block(address / 8, result) and result <= 1 << 53
   claim never panics
 
-  proof start_in_page(self, address / 8)
-
   words = @pages.words_at(address)
   proof whole_block(self, address / 8, words)
   if words < words_per_page {
@@ -117,7 +115,6 @@ simd fn Space.occupy_partial_line(edit self, relative: Size, words: line.Words) 
   claim @places(old self, result, words) and result / 4096 == relative / 4096
   claim never panics
 
-  proof start_in_page(self, relative / 8)
   proof spot_is_shared(@pages, relative / 4096, words)
   placed = @pages.occupy_partial_line(relative, words)
   proof placed_in_page(old self, self, placed, words)
@@ -142,15 +139,12 @@ simd fn Space.occupy_with_room(edit self, words: pages.Words) -> Int {
   claim @places(before, result, words) and before.leaves_room(result, words)
   claim never panics
 
-  proof parts_are_valid(self)
-
   with_relatives = words.round_up(words_per_line) + @spare_lines * words_per_line
   gap = min(min(with_relatives, words_per_page), @vacancies.largest)
   page = @vacancies.first_with(gap)
   spec searched = self
   proof page_has_gap(before, self, page, gap)
   address = @pages.first_gap(page, gap)
-  proof spot_in_page(before, address / 8, gap)
   @pages.occupy(address, words)
   proof added_in_page(searched, self, address / 8, words)
   @measure_room(page)
@@ -163,7 +157,6 @@ simd fn Space.occupy_large(edit self, words: Int, near: Int?) -> Int {
   claim @places(old self, result, words) and (old self).honors(near, result, words)
   claim never panics
 
-  proof parts_are_valid(self)
   proof if near is some(relative) { hinted_spots(self, relative, words) }
 
   if words > words_per_page { return @occupy_pages(words / words_per_page) }
@@ -184,8 +177,6 @@ fn Space.occupy_pages(edit self, count: Int) -> Int {
   proved require @is_valid() and count >= 2 and @can_take(count * 512)
   claim @places(old self, result, count * 512)
   claim never panics
-
-  proof parts_are_valid(self)
 
   first = @vacancies.first_run(count)
   proof run_is_empty(self, first, first + count - 1)
@@ -213,8 +204,6 @@ pub inline fn Space.release(edit self, address: Size, edit bytes_in_use: Int) {
   claim (old self).places(self, address, words_before)
   claim bytes_in_use == old bytes_in_use - 8 * words_before
   claim never panics
-
-  proof start_in_page(self, address / 8)
 
   words = @pages.words_in_line(address)
   if words >= words_per_line { return @release_large(address, edit bytes_in_use) }

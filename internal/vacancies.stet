@@ -62,7 +62,6 @@ pub fn Vacancies.first_run(self, pages: Int) -> Size {
   claim never panics
 
   proof room_is_covered(@rooms, 0)
-  proof top_is_real(@runs)
 
   @runs.first(pages)
 }
@@ -75,8 +74,6 @@ pub inline fn Vacancies.raise_room(edit self, page: Size, room: Room) {
     and not is_later(@later(), page + 1)
   claim @records(old self, page, room)
   claim never panics
-
-  proof room_is_covered(@rooms, page)
 
   @rooms.raise(page, room)
   if room > min(@rooms.around(page), words_per_page - 1) { @refresh(page, was_empty: false) }
@@ -144,7 +141,6 @@ inline fn Vacancies.find_largest(edit self) {
   claim never panics
 
   proof room_is_covered(@rooms, 0)
-  proof top_is_real(@runs)
 
   @largest = max(@rooms.largest(), @runs.longest() * words_per_page)
 }
@@ -211,10 +207,6 @@ pub proof fn largest_covers_run(vacancies: Vacancies, from: Int, to: Int) {
   require vacancies.is_valid(), from < to, every page in from..to { vacancies.room_in(page) == 512 }
   claim (to - from) * 512 <= vacancies.largest
 
-  prove every page in from..to { vacancies.runs.is_empty(page) } by {
-    prove vacancies.room_in(page) == 512 and vacancies.agrees_on(page)
-  }
-
   top_covers(vacancies.runs, from, to)
 }
 
@@ -223,6 +215,5 @@ pub proof fn largest_is_real(vacancies: Vacancies) {
   claim vacancies.largest % 512 == 0
     or any page in 0..vacancies.later().size { vacancies.room_in(page) >= vacancies.largest }
 
-  top_is_real(vacancies.runs)
   if vacancies.rooms.top() >= 1 { top_has_page(vacancies.rooms) }
 }

@@ -5,20 +5,15 @@ part of nearby
 proof fn footprint_is_rounded(size: Size) {
   claim layout.footprint(size) * 8 == rounded(size) and layout.may_lie_at(0, layout.footprint(size))
   claim max(size, 1) <= rounded(size) <= 1 << 56
-
-  cases size <= 64, size <= 4096
 }
 
 proof fn same_spots(arena: Arena, address: Int, size: Size) {
   claim arena.fits_at(address, size)
     == (address % 8 == 0 and arena.space.fits(address / 8, layout.footprint(size)))
 
-  footprint_is_rounded(size)
   if address >= 0 and address % 8 == 0 {
     space.free_words_are_unused(arena.space, address / 8, layout.footprint(size))
   }
-
-  cases size <= 64, size <= 4096
 }
 
 proof fn request_is_judged(arena: Arena, size: Size) {
@@ -30,7 +25,6 @@ proof fn request_is_judged(arena: Arena, size: Size) {
   claim (words > arena.space.most_words()) == (max(size, 1) > 8 * arena.space.most_words())
   claim if arena.fits_anywhere(size) { words <= arena.space.most_words() }
 
-  footprint_is_rounded(size)
   space.total_is_bounded(arena.space)
   space.largest_is_a_size(arena.space)
   prove every address in 0..arena.capacity() {
@@ -53,8 +47,6 @@ proof fn spots_near(arena: Arena, hint: Address, size: Size) {
   claim arena.fits_near(hint, 4096, size)
     == (arena.is_live(hint) and words <= 512 and arena.space.fits_between(page, page + 512, words))
 
-  footprint_is_rounded(size)
-  space.block_is_measured(arena.space, hint)
   if arena.is_live(hint) {
     prove every address in 0..arena.capacity() {
       if arena.fits_at(address, size) {
@@ -65,7 +57,6 @@ proof fn spots_near(arena: Arena, hint: Address, size: Size) {
       }
     } by {
       same_spots(arena, address, size)
-      prove not address / 8 <= hint / 8 < address / 8 + words
     }
 
     prove every word in page..page + 512 {
@@ -84,8 +75,6 @@ proof fn room_is_left(arena: Arena, address: Int, size: Size, room: Size) {
   request_is_judged(arena, room)
   footprint_is_rounded(size)
   same_spots(arena, address, room)
-  prove (layout.footprint(size) + 7) / 8 == (max(size, 1) + 63) / 64
-  prove layout.footprint(room) * 8 <= arena.size_with_relatives(size)
 }
 
 proof fn placement_keeps_rules(arena: Arena, size: Size, near: Address?, address: Int) {
@@ -107,8 +96,6 @@ proof fn placement_keeps_rules(arena: Arena, size: Size, near: Address?, address
       if arena.fits_anywhere(room) { arena.fits_at(address, room) }
     }
   } by {
-    footprint_is_rounded(size)
-    if near is some(hint) { spots_near(arena, hint, size) }
     prove every room in size..arena.size_with_relatives(size) + 1 {
       if arena.fits_anywhere(room) { arena.fits_at(address, room) }
     } by {
@@ -116,7 +103,6 @@ proof fn placement_keeps_rules(arena: Arena, size: Size, near: Address?, address
     }
   }
 
-  footprint_is_rounded(size)
   same_spots(arena, address, size)
   if near is some(hint) { spots_near(arena, hint, size) }
 }

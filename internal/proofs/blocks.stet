@@ -10,7 +10,6 @@ proof fn word_in_space(space: Space, word: Int) {
   parts_are_valid(space)
   word_in_context(space.pages, word)
   if 0 <= word < space.count() * 512 {
-    page_facts(space, word / 512)
     if word >= 512 { page_facts(space, word / 512 - 1) }
   }
 }
@@ -23,7 +22,6 @@ proof fn block_extent(space: Space, word: Int) {
   claim end <= space.count() * 512 and space.mark(end) is not :later
   claim every at in word + 1..end { space.mark(at) is :later }
 
-  word_in_space(space, word + 1)
   if space.mark(word + 1) is :later { block_extent(space, word + 1) }
 }
 
@@ -43,8 +41,6 @@ pub proof fn block_is_measured(space: Space, address: Int) {
     block_length(space, address / 8, words)
   }
 
-  parts_are_valid(space)
-  word_in_space(space, address / 8)
   if space.is_live(address) { block_extent(space, address / 8) }
 }
 
@@ -89,7 +85,6 @@ pub proof fn free_words_are_unused(space: Space, word: Int, words: Int) {
     prove every other in 0..(word + words) * 8 {
       space.block_size(other) == 0 or other + space.block_size(other) <= word * 8
     } by {
-      word_in_space(space, other / 8)
       block_extent(space, other / 8)
       prove space.mark(max(word, other / 8)) is :free
     }
@@ -101,16 +96,10 @@ proof fn other_block_is_kept(before: Space, after: Space, address: Int, words: I
   claim after.block_size(other) == before.block_size(other)
 
   spec word = other / 8
-  word_in_space(before, word)
-  word_in_space(after, word)
-  prove after.is_live(other) == before.is_live(other)
   if before.is_live(other) {
     spec length = before.words_from(word)
     block_extent(before, word)
     word_in_space(after, word + length)
-    prove word + length <= address / 8 or address / 8 + words <= word by {
-      prove before.mark(max(word, address / 8)) is :free or address / 8 + words <= word
-    }
 
     block_length(after, word, length)
   }
@@ -141,8 +130,6 @@ proof fn new_block_size(before: Space, after: Space, address: Int, words: Int) {
 
   spec word = address / 8
   word_in_space(before, word + words)
-  word_in_space(after, word + words)
-  prove before.mark(word) is :free and before.mark(word + words - 1) is :free
   block_length(after, word, words)
 }
 
@@ -158,7 +145,6 @@ proof fn total_grows(before: Space, after: Space, address: Int, words: Int, end:
     == before.total_below(end) + if address < end { words * 8 } else { 0 }
 
   total_step(before, end)
-  total_step(after, end)
   if end > 0 {
     total_grows(before, after, address, words, end - 1)
     if end - 1 == address {
@@ -177,14 +163,7 @@ proof fn total_fits(space: Space, end: Int) {
   spec word = (end - 1) / 8
   claim 0 <= space.total_below(end) <= 8 * (word + space.words_from(word))
 
-  total_step(space, end)
-  total_step(space, end - 1)
-  if end > 1 {
-    total_fits(space, end - 1)
-    prove (end - 1) % 8 != 0
-      or space.words_from(word - 1)
-        == if space.mark(word) is :later { 1 + space.words_from(word) } else { 1 }
-  }
+  if end > 1 { total_fits(space, end - 1) }
 }
 
 pub proof fn total_is_bounded(space: Space) {
@@ -193,19 +172,7 @@ pub proof fn total_is_bounded(space: Space) {
   spec capacity = space.count() * 4096
   claim 0 <= space.total_below(capacity) <= capacity
 
-  total_step(space, capacity)
   if capacity > 0 { total_fits(space, capacity) }
-}
-
-pub proof fn no_blocks(space: Space) {
-  require space.is_valid(), every word in 0..space.count() * 512 { space.mark(word) is :free }
-  claim every address: Int { space.block_size(address) == 0 } by {
-    word_in_space(space, address / 8)
-  }
-
-  claim space.total_below(space.count() * 4096) == 0
-
-  prove every address in 0..space.count() * 4096 { space.block_size(address) == 0 }
 }
 
 // The index's largest gap is the largest spot.
@@ -218,14 +185,10 @@ pub proof fn largest_covers_spot(space: Space, word: Int, words: Int) {
   page_facts(space, first)
   if words <= 512 {
     spot_in_page(space, word, words)
-    prove space.pages.has_spot(first, words)
     largest_covers_room(space.vacancies, first)
   } else {
     prove every page in first..first + words / 512 { space.vacancies.room_in(page) == 512 } by {
       page_facts(space, page)
-      prove space.fits(page * 512, 512)
-      spot_in_page(space, page * 512, 512)
-      empty_page(space.pages, page, space.vacancies.room_in(page))
     }
 
     largest_covers_run(space.vacancies, first, first + words / 512)
@@ -238,7 +201,6 @@ pub proof fn largest_is_a_size(space: Space) {
   spec largest = space.most_words()
   claim 0 <= largest <= 1 << 53 and (largest == 0 or may_lie_at(0, largest))
 
-  parts_are_valid(space)
   largest_covers_room(space.vacancies, 0)
   largest_is_real(space.vacancies)
   prove every page in 0..space.count() {

@@ -36,53 +36,23 @@ proof fn one_run(mask: u64) {
   require (mask & (mask +% (mask & (0 -% mask)))) == 0
   claim has_some_run(mask, mask.count_ones()) and not has_some_run(mask, mask.count_ones() + 1)
 
-  if mask == 0 {
-    zero_has_no_bits()
-    prove has_ones(mask, 0, 0)
-    return
-  }
+  if mask == 0 { return }
 
   first = mask.trailing_zeros()
   length = mask.count_ones()
   prove first + length <= 64 and length >= 1 by bits
   prove every bit in 0..64 { has_bit(mask, bit) == (first <= bit < first + length) } by bits
   prove has_ones(mask, first, length)
-  prove every other in 0..64 { not has_ones(mask, other, length + 1) } by {
-    prove not has_bit(mask, other) or not has_bit(mask, other + length)
-  }
 }
 
 proof fn single_ones(mask: u64) {
   claim marks_starts(mask, mask, 1) and marks_ends(u64.max_value(), mask, 0)
   claim has_some_run(mask, 0) and (mask == u64.max_value() or not has_some_run(mask, 64))
-
-  prove has_ones(mask, 0, 0)
-  prove every bit in 0..64 { has_bit(u64.max_value(), bit) } by bits
-  prove mask == u64.max_value() or any bit in 0..64 { not has_bit(mask, bit) } by bits
-}
-
-proof fn ones_join(mask: u64, first: Int, length: Int, more: Int) {
-  require length >= 0, more >= 0
-  claim has_ones(mask, first, length + more)
-    == (has_ones(mask, first, length) and has_ones(mask, first + length, more))
-}
-
-proof fn shifted_bits(a: u64, b: u64, shift: Bit, bit: Bit) {
-  claim has_bit(a & b, bit) == (has_bit(a, bit) and has_bit(b, bit)) by bits
-  claim has_bit(a >> shift, bit) == has_bit(a, bit + shift) by bits
-  claim has_bit(a <<% shift, bit) == has_bit(a, bit - shift) by bits
 }
 
 proof fn doubled_runs(starts: u64, mask: u64, length: Bit) {
   require marks_starts(starts, mask, length), length >= 1
   claim marks_starts(starts & (starts >> length), mask, 2 * length)
-
-  prove every bit in 0..64 {
-    has_bit(starts & (starts >> length), bit) == has_ones(mask, bit, 2 * length)
-  } by {
-    shifted_bits(starts, starts >> length, length, bit)
-    ones_join(mask, bit, length, length)
-  }
 }
 
 proof fn joined_runs(ends: u64, starts: u64, mask: u64, length: Bit, more: Bit) {
@@ -94,21 +64,9 @@ proof fn joined_runs(ends: u64, starts: u64, mask: u64, length: Bit, more: Bit) 
 
   prove every bit in 0..64 {
     has_bit(longer, bit) == has_ones(mask, bit - length, length + more)
-  } by {
-    shifted_bits(ends, starts, more, bit)
-    ones_join(mask, bit - length, length, more)
-  }
-
-  prove every bit in 0..64 {
-    has_bit(longer <<% more, bit) == has_ones(mask, bit - (length + more), length + more)
-  } by {
-    shifted_bits(longer, longer, more, bit)
   }
 
   lowest_one(longer)
-  prove every first in 0..64 {
-    if has_ones(mask, first, length + more) { has_bit(longer, first + length) }
-  }
 }
 
 proof fn ones_around(mask: u64, bit: Bit, upward: Int, downward: Int) {
@@ -141,12 +99,6 @@ pub proof fn combined_bits(a: u64, b: u64, bit: Bit) {
   claim has_bit(a & ~b, bit) == (has_bit(a, bit) and not has_bit(b, bit)) by bits
 }
 
-pub proof fn cleared_bit(mask: u64, bit: Bit) {
-  claim every k in 0..64 {
-    has_bit(mask & ~(u64(1) << bit), k) == (k != bit and has_bit(mask, k))
-  } by bits
-}
-
 pub proof fn ones_at_ends(mask: u64) {
   spec head = (~mask).trailing_zeros()
   spec tail = (~mask).leading_zeros()
@@ -158,25 +110,11 @@ pub proof fn ones_at_ends(mask: u64) {
   } by bits
 }
 
-pub proof fn shorter_run(mask: u64, length: Int, shorter: Int) {
-  require has_some_run(mask, length), 0 <= shorter <= length
-  claim has_some_run(mask, shorter)
-
-  prove every first in 0..64 {
-    if has_ones(mask, first, length) { has_ones(mask, first, shorter) }
-  }
-}
-
 pub proof fn first_run(mask: u64, length: RunLength) {
   require has_some_run(mask, length)
   claim has_ones(mask, run_starts(mask, length).trailing_zeros(), length)
 
   starts_are_ones(mask, length)
-  lowest_one(run_starts(mask, length))
-}
-
-pub proof fn single_bit(bit: Bit) {
-  claim every k in 0..64 { has_bit(u64(1) << bit, k) == (k == bit) } by bits
 }
 
 // How many ones a mask has below a bit.

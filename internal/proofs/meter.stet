@@ -42,29 +42,11 @@ spec fn used_slots(slots: [Slot], base: Int) -> Int { slots.count(slot => slot.k
 proof fn table_is_full(slots: [Slot], base: Int, page: Int) {
   require is_blocked(slots, base, page, slots.size)
   claim used_slots(slots, base) == slots.size
-
-  prove every at in 0..slots.size { slots[at].key >= base }
 }
 
 proof fn only_place(slots: [Slot], base: Int, page: Int, at: Int) {
   require is_table(slots, base), is_place_for(slots, base, page, at)
-  claim every other in 0..slots.size { other == at or slots[other].key != base + page } by {
-    prove is_in_place(slots, base, other)
-    prove is_place_for(slots, base, page, other)
-  }
-}
-
-proof fn slot_written(slots: [Slot], base: Int, at: Int, slot: Slot) {
-  require is_table(slots, base), is_place_for(slots, base, slot.key - base, at)
-
-  spec after = slots.with_item_at(at, slot)
-  claim is_table(after, base)
-  claim used_slots(after, base) == used_slots(slots, base) + Int(slots[at].key < base)
-
-  prove every other in 0..after.size { is_in_place(after, base, other) } by {
-    prove is_in_place(slots, base, other)
-    cases other == at
-  }
+  claim every other in 0..slots.size { other == at or slots[other].key != base + page }
 }
 
 // What the table holds.
@@ -90,14 +72,6 @@ spec fn shows(slots: [Slot], base: Int, pages: SpecSet<Int>, lines: SpecSet<Int>
     and every line: Int {
       if lines.has(line) { line >= 0 and pages.has(line / 64) }
     }
-}
-
-proof fn empty_table(slots: [Slot], base: Int) {
-  require 2 <= slots.size <= 4 * page_limit,
-    slots.size.is_power_of_two(),
-    every slot in slots { slot.key < base }
-  claim is_table(slots, base) and used_slots(slots, base) == 0
-  claim shows(slots, base, SpecSet<Int>(), SpecSet<Int>())
 }
 
 proof fn counts_are_bounded(meter: Meter) {
@@ -127,12 +101,7 @@ proof fn lines_are_counted(lines: SpecSet<Int>, page: Int, seen: u64, reached: u
   claim with_lines(lines, page, reached, end).size()
     == lines.size() + masks.ones_below(reached & ~seen, end)
 
-  if end > 0 {
-    lines_are_counted(lines, page, seen, reached, end - 1)
-    masks.combined_bits(reached, seen, end - 1)
-    prove with_lines(lines, page, reached, end - 1).has(page * 64 + (end - 1))
-      == has_bit(seen, end - 1)
-  }
+  if end > 0 { lines_are_counted(lines, page, seen, reached, end - 1) }
 }
 
 proof fn page_marked(meter: Meter, at: Int, page: Int, seen: u64, reached: u64) {
@@ -152,10 +121,7 @@ proof fn page_marked(meter: Meter, at: Int, page: Int, seen: u64, reached: u64) 
   claim shows(slots, meter.base, pages, lines)
 
   only_place(meter.slots, meter.base, page, at)
-  slot_written(meter.slots, meter.base, at, slots[at])
-  zero_has_no_bits()
   prove meter.touched_pages.has(page) != is_new
-  prove shows_lines(seen, page, meter.touched_lines)
   lines_are_counted(meter.touched_lines, page, seen, reached, 64)
   masks.ones_are_counted(reached & ~seen, 64)
   prove every bit in 0..64 { has_bit(seen | reached, bit) == lines.has(page * 64 + bit) } by {
@@ -166,21 +132,10 @@ proof fn page_marked(meter: Meter, at: Int, page: Int, seen: u64, reached: u64) 
     slots[other].key < meter.base
       or (pages.has(slots[other].key - meter.base)
         and shows_lines(slots[other].lines, slots[other].key - meter.base, lines))
-  } by {
-    if other != at {
-      prove shows_lines(
-        meter.slots[other].lines,
-        meter.slots[other].key - meter.base,
-        meter.touched_lines,
-      )
-    }
   }
 
   prove every other: Int {
     if pages.has(other) { has_page(slots, meter.base, other) }
-  } by {
-    prove slots[at].key == meter.base + page
-    prove other == page or has_page(meter.slots, meter.base, other)
   }
 }
 
@@ -205,14 +160,6 @@ proof fn nothing_has_moved(crowded: [Slot], roomy: [Slot], base: Int) {
   claim has_moved(crowded, roomy, base, 0)
 
   prove roomy.size.is_power_of_two()
-
-  empty_table(roomy, base)
-}
-
-proof fn next_to_move(crowded: [Slot], roomy: [Slot], base: Int, done: Int) {
-  require is_table(crowded, base), has_moved(crowded, roomy, base, done), done < crowded.size
-  claim used_slots(roomy, base) <= done
-  claim crowded[done].key >= base or has_moved(crowded, roomy, base, done + 1)
 }
 
 proof fn slot_moved(crowded: [Slot], roomy: [Slot], base: Int, done: Int, at: Int) {
@@ -224,13 +171,7 @@ proof fn slot_moved(crowded: [Slot], roomy: [Slot], base: Int, done: Int, at: In
 
   claim has_moved(crowded, roomy.with_item_at(at, crowded[done]), base, done + 1)
 
-  spec after = roomy.with_item_at(at, crowded[done])
-  prove is_in_place(crowded, base, done)
   only_place(crowded, base, page, done)
-  prove roomy[at].key < base
-  slot_written(roomy, base, at, crowded[done])
-  prove after[at] == crowded[done]
-  prove every from in 0..done + 1 { crowded[from].key < base or after.has(crowded[from]) }
 }
 
 proof fn still_shows(

@@ -18,10 +18,7 @@ proof fn start_bits(pages: Pages, address: Int) {
     (pages.mark(address / 8) is :first) == pages.shows_block_at(address)
   }
 
-  if 0 <= address < pages.count() * 4096 {
-    line_marks(pages, address / 64)
-    start_bit(pages.lines[address / 64], address % 64 / 8)
-  }
+  if 0 <= address < pages.count() * 4096 { line_marks(pages, address / 64) }
 }
 
 // A block's later word comes after another of its words, in the same page.
@@ -31,10 +28,7 @@ pub proof fn word_in_context(pages: Pages, word: Int) {
   claim if pages.mark(word) is :later { word % 512 != 0 and pages.mark(word - 1) is not :free }
   claim if pages.mark(word) is :first { pages.is_shared(word / 8) }
 
-  if 0 <= word < pages.count() * 512 {
-    line_marks(pages, word / 8)
-    if word >= 8 { line_marks(pages, word / 8 - 1) }
-  }
+  if 0 <= word < pages.count() * 512 { line_marks(pages, word / 8) }
 }
 
 proof fn fits_words(pages: Pages, line: Int, slot: Int, words: Int) {
@@ -44,10 +38,6 @@ proof fn fits_words(pages: Pages, line: Int, slot: Int, words: Int) {
 
   line_marks(pages, line)
   free_marks(pages.lines[line], slot, words)
-  prove every at in slot..min(slot + words, 8) {
-    pages.mark(line * 8 + at)
-      == if pages.is_continued(line) { :later } else { pages.lines[line].mark(at) }
-  }
 }
 
 proof fn spots_in_line(pages: Pages, line: Int, words: Int) {
@@ -67,8 +57,6 @@ proof fn spots_in_line(pages: Pages, line: Int, words: Int) {
 
   prove every word in line * 8..line * 8 + 8 {
     if pages.fits(word, words) { is_open and pages.lines[line].has_gap(words) }
-  } by {
-    fits_words(pages, line, word - line * 8, words)
   }
 }
 
@@ -77,7 +65,6 @@ proof fn empty_line(pages: Pages, line: Int) {
   claim pages.is_empty(line) == every word in line * 8..line * 8 + 8 { pages.mark(word) is :free }
 
   line_marks(pages, line)
-  fits_words(pages, line, 0, 8)
 }
 
 proof fn fits_lines(pages: Pages, page: Int, first: Int, count: Int) {
@@ -91,10 +78,7 @@ proof fn fits_lines(pages: Pages, page: Int, first: Int, count: Int) {
       empty_line(pages, page * 64 + bit)
     }
   } else if masks.has_ones(pages.empty[page], first, count) {
-    prove every word in start..start + count * 8 { pages.mark(word) is :free } by {
-      empty_line(pages, word / 8)
-      prove has_bit(pages.empty[page], word / 8 - page * 64)
-    }
+    prove every word in start..start + count * 8 { pages.mark(word) is :free }
   }
 }
 
@@ -120,23 +104,8 @@ proof fn spot_of_one_line(pages: Pages, page: Int) {
   claim pages.has_spot(page, 8) == (pages.empty[page] != 0)
 
   spots_of_lines(pages, page, 1)
-  masks.lowest_one(pages.empty[page])
   prove if pages.empty[page] != 0 {
     masks.has_ones(pages.empty[page], pages.empty[page].trailing_zeros(), 1)
-  }
-
-  prove every first in 0..64 {
-    if masks.has_ones(pages.empty[page], first, 1) { has_bit(pages.empty[page], first) }
-  }
-}
-
-proof fn spot_marks_line(pages: Pages, page: Int, words: Int, runs: u64) {
-  require words >= 8, every k in 0..64 { has_bit(runs, k) == pages.fits(page * 512 + k * 8, words) }
-  claim if pages.has_spot(page, words) { runs != 0 }
-
-  zero_has_no_bits()
-  prove every word in page * 512..page * 512 + 512 {
-    if pages.fits(word, words) { has_bit(runs, word / 8 - page * 64) }
   }
 }
 
@@ -144,10 +113,6 @@ proof fn spot_marks_line(pages: Pages, page: Int, words: Int, runs: u64) {
 pub proof fn smaller_spot(pages: Pages, page: Int, room: Int, words: Int) {
   require pages.has_spot(page, room), words <= room, may_start_at(0, words)
   claim pages.has_spot(page, words)
-
-  prove every word in page * 512..page * 512 + 512 {
-    if pages.fits(word, room) { pages.fits(word, words) }
-  }
 }
 
 // Measuring a block.
@@ -157,7 +122,6 @@ proof fn small_block(pages: Pages, word: Int, words: Int) {
   require 1 <= words < 8, pages.lines[word / 8].has_extent(word % 8, words)
   claim pages.has_block(word, words)
 
-  line_marks(pages, word / 8)
   if word / 8 + 1 < pages.lines.size { line_marks(pages, word / 8 + 1) }
 }
 
@@ -173,11 +137,6 @@ proof fn large_block(pages: Pages, word: Int, count: Int) {
   claim pages.has_block(word, count * 8)
 
   masks.ones_after(continued, first, count - 1)
-  line_marks(pages, word / 8)
-  prove every at in word + 8..word + count * 8 { pages.mark(at) is :later } by {
-    prove has_bit(continued, at / 8 - word / 512 * 64)
-    line_marks(pages, at / 8)
-  }
 
   if word / 8 + count < pages.lines.size { line_marks(pages, word / 8 + count) }
 }
@@ -190,12 +149,7 @@ proof fn room_of_lines(pages: Pages, page: Int, count: Int) {
     not masks.has_some_run(pages.empty[page], count + 1)
   claim pages.has_room(page, count * 8)
 
-  spot_of_one_line(pages, page)
   spots_of_lines(pages, page, count + 1)
-  spots_of_lines(pages, page, count)
-  prove every words in count * 8 + 1..513 { not pages.has_spot(page, words) } by {
-    if pages.has_spot(page, words) { smaller_spot(pages, page, words, count * 8 + 8) }
-  }
 }
 
 proof fn partial_spots(pages: Pages, line: Int, words: Int) {
@@ -210,7 +164,6 @@ proof fn partial_spots(pages: Pages, line: Int, words: Int) {
   }
 
   spots_in_line(pages, line, words)
-  prove 0 <= pages.lines[line].longest_gap() <= 8
 }
 
 proof fn room_of_words(pages: Pages, page: Int, room: Int) {
@@ -250,7 +203,6 @@ pub proof fn spot_is_shared(pages: Pages, page: Int, words: Int) {
     }
   } by {
     partial_spots(pages, word / 8, words)
-    partial_spots(pages, word / 8, 8)
   }
 }
 
@@ -265,11 +217,8 @@ proof fn shared_lines(pages: Pages, page: Int, words: Int, partial: u64) {
     if has_bit(partial, k) {
       pages.has_spot_in_line(page * 64 + k, words) and pages.is_shared(page * 64 + k)
     }
-  } by {
-    partial_spots(pages, page * 64 + k, words)
   }
 
-  zero_has_no_bits()
   prove every line in page * 64..page * 64 + 64 {
     if pages.is_shared(line) and pages.has_spot_in_line(line, words) {
       has_bit(partial, line - page * 64)
@@ -353,21 +302,14 @@ proof fn occupied_masks(empty: u64, continued: u64, first: Bit, words: Words) {
   spec end = first + max(words / 8, 1)
   claim every k in 0..64 {
     has_bit(continued | rest, k) == (first < k < end or has_bit(continued, k))
-  } by {
-    masks.combined_bits(continued, rest, k)
   }
 
   claim every k in 0..64 {
     has_bit(empty & ~(u64(1) << first) & ~rest, k) == (not first <= k < end and has_bit(empty, k))
-  } by {
-    masks.combined_bits(empty & ~(u64(1) << first), rest, k)
-    masks.cleared_bit(empty, first)
   }
 
   claim every k in 0..64 {
     has_bit(empty & ~(u64(1) << first), k) == (k != first and has_bit(empty, k))
-  } by {
-    masks.cleared_bit(empty, first)
   }
 }
 
@@ -378,14 +320,10 @@ proof fn released_masks(empty: u64, continued: u64, first: Bit, words: Words, ga
   spec end = first + max(words / 8, 1)
   claim every k in 0..64 {
     has_bit(continued & ~rest, k) == (not first < k < end and has_bit(continued, k))
-  } by {
-    masks.combined_bits(continued, rest, k)
   }
 
   claim every k in 0..64 {
     has_bit(empty | rest, k) == (first < k < end or has_bit(empty, k))
-  } by {
-    masks.combined_bits(empty, rest, k)
   }
 
   claim every k in 0..64 {
@@ -407,8 +345,6 @@ proof fn spot_is_unused(pages: Pages, word: Int, words: Int) {
   }
 
   line_marks(pages, word / 8)
-  prove pages.fits(word, min(words, 8))
-  fits_words(pages, word / 8, word % 8, min(words, 8))
 }
 
 proof fn block_added(before: Pages, after: Pages, word: Int, words: Int) {
@@ -424,20 +360,7 @@ proof fn block_added(before: Pages, after: Pages, word: Int, words: Int) {
 
   spot_is_unused(before, word, words)
   added_block(before.lines[first], after.lines[first], word % 8, min(words, 8))
-  prove every line in 0..after.lines.size { after.agrees_on(line) } by {
-    line_marks(before, line)
-    cases line == first, first < line < first + count, line == first + count
-  }
-
-  prove after.is_valid()
-  prove every at in 0..after.count() * 512 {
-    after.mark(at)
-      == if word <= at < word + words { block_mark(at - word) } else { before.mark(at) }
-  } by {
-    line_marks(before, at / 8)
-    line_marks(after, at / 8)
-    cases at / 8 == first, first < at / 8 < first + count
-  }
+  prove every line in 0..after.lines.size { after.agrees_on(line) }
 }
 
 proof fn block_in_masks(pages: Pages, word: Int, words: Int) {
@@ -453,9 +376,7 @@ proof fn block_in_masks(pages: Pages, word: Int, words: Int) {
   claim not pages.is_continued(first + max(words / 8, 1))
 
   line_marks(pages, first)
-  prove every at in word % 8 + 1..8 { record.mark(at) == pages.mark(first * 8 + at) }
   prove every line in first + 1..first + words / 8 { pages.is_continued(line) } by {
-    line_marks(pages, line)
     prove pages.mark(line * 8) is :later
   }
 
@@ -476,22 +397,11 @@ proof fn block_removed(before: Pages, after: Pages, word: Int, words: Int) {
 
   block_in_masks(before, word, words)
   added_block(after.lines[first], before.lines[first], word % 8, min(words, 8))
-  prove every line in 0..after.lines.size { after.agrees_on(line) } by {
-    line_marks(before, line)
-    cases line == first, first < line < first + count, line == first + count
-  }
+  prove every line in 0..after.lines.size { after.agrees_on(line) }
 
-  prove after.is_valid()
   prove every at in 0..after.count() * 512 {
     after.mark(at) == if word <= at < word + words { :free } else { before.mark(at) }
-  } by {
-    line_marks(before, at / 8)
-    line_marks(after, at / 8)
-    if first < at / 8 < first + count { empty_line(after, at / 8) }
-    cases at / 8 == first, first < at / 8 < first + count
   }
-
-  prove after.fits(word, words)
 }
 
 // The gap that a block comes from, or goes back to.
@@ -533,18 +443,12 @@ proof fn gap_of_lines(pages: Pages, word: Int, words: Int, first: Int, count: In
   spec before = page * 64 + first - 1
   spec after = page * 64 + first + count
   prove first == 0 or not pages.is_empty(before)
-  prove first + count == 64 or not pages.is_empty(after)
   spot_is_unused(pages, word, words)
   prove word + words <= after * 8
   prove every size in count * 8 + 1..513 {
     every start in word - size + 1..word + words { not pages.fits(start, size) }
   } by {
-    if pages.fits(start, size) {
-      spot_is_unused(pages, start, size)
-      prove start / 512 == page
-      prove start / 8 > before
-      prove start / 8 + size / 8 <= after
-    }
+    if pages.fits(start, size) { spot_is_unused(pages, start, size) }
   }
 }
 
@@ -560,10 +464,8 @@ proof fn placed_beside(before: Pages, after: Pages, line: Int, slot: Slot, words
   claim after.adds(before, line * 8 + slot, words)
     and before.has_gap_around(line * 8 + slot, words, gap)
 
-  fits_words(before, line, slot, words)
   added_block(before.lines[line], after.lines[line], slot, words)
   masks_changed(before, after, line, 1, true)
-  block_added(before, after, line * 8 + slot, words)
   gap_in_line(before, line * 8 + slot, words)
 }
 
@@ -582,11 +484,7 @@ proof fn placed_in_empty_line(before: Pages, after: Pages, page: Int, bit: Bit, 
   claim before.has_gap_around(line * 8, words, masks.run_around(before.empty[page], bit) * 8)
 
   line_marks(before, line)
-  prove after.lines[line].adds(before.lines[line], 0, words)
-  fits_words(before, line, 0, words)
   added_block(before.lines[line], after.lines[line], 0, words)
-  masks.cleared_bit(before.empty[page], bit)
-  masks_changed(before, after, line, 1, true)
   block_added(before, after, line * 8, words)
   gap_of_lines(
     before,

@@ -49,10 +49,7 @@ proof fn levels_in_order(rooms: Rooms, low: Int, high: Int) {
   decreases high - low
   claim rooms.start(low) + (high - low) <= rooms.start(high)
 
-  if low < high {
-    prove low == rooms.height() or rooms.fits_below_next(low)
-    levels_in_order(rooms, low + 1, high)
-  }
+  if low < high { levels_in_order(rooms, low + 1, high) }
 }
 
 proof fn level_place(rooms: Rooms, level: Int) {
@@ -62,9 +59,6 @@ proof fn level_place(rooms: Rooms, level: Int) {
   claim every index in 0..rooms.width(level) {
     rooms.entry(level, index) == rooms.entries[rooms.start(level) + index]
   }
-
-  levels_in_order(rooms, level, level + 1)
-  levels_in_order(rooms, level + 1, rooms.height() + 1)
 }
 
 proof fn above_bounds(rooms: Rooms, first: Int, last: Int, level: Int) {
@@ -72,10 +66,7 @@ proof fn above_bounds(rooms: Rooms, first: Int, last: Int, level: Int) {
   decreases level
   claim 0 <= above(first, level) <= above(last, level) < rooms.width(level)
 
-  if level > 0 {
-    above_bounds(rooms, first, last, level - 1)
-    level_place(rooms, level - 1)
-  }
+  if level > 0 { above_bounds(rooms, first, last, level - 1) }
 }
 
 // Whether two trees differ on one level at most.
@@ -100,10 +91,6 @@ proof fn same_levels(before: Rooms, after: Rooms) {
     after.groups == before.groups
   require after.entries.size == before.entries.size, after.later.size == before.later.size
   claim after.has_levels()
-
-  prove every level in 0..after.height() { after.fits_below_next(level) } by {
-    level_place(before, level)
-  }
 }
 
 proof fn level_kept(before: Rooms, after: Rooms, written: Int, level: Int) {
@@ -111,7 +98,6 @@ proof fn level_kept(before: Rooms, after: Rooms, written: Int, level: Int) {
   require 0 <= written <= before.height(), 0 <= level <= before.height(), level != written
   claim same_level(before, after, level)
 
-  level_place(before, level)
   if level < written {
     levels_in_order(before, level + 1, written)
   } else {
@@ -175,10 +161,7 @@ proof fn last_is_unburied(rooms: Rooms, level: Int, index: Int) {
   decreases level
   claim index + 1 < rooms.width(level)
 
-  if level > 0 {
-    last_is_unburied(rooms, level - 1, index * 64 + 63)
-    level_place(rooms, level - 1)
-  }
+  if level > 0 { last_is_unburied(rooms, level - 1, index * 64 + 63) }
 }
 
 proof fn entry_kept(before: Rooms, after: Rooms, level: Int, index: Int) {
@@ -191,11 +174,6 @@ proof fn entry_kept(before: Rooms, after: Rooms, level: Int, index: Int) {
   claim after.has_right_entry(level, index)
 }
 
-proof fn entry_in_range(rooms: Rooms, level: Int, index: Int) {
-  require level >= 0, not 0 <= index < rooms.width(level) or rooms.has_right_entry(level, index)
-  claim 0 <= rooms.entry(level, index) <= 512
-}
-
 proof fn basics(rooms: Rooms) {
   require rooms.is_valid()
   claim rooms.has_levels() and rooms.has_true_bookmark()
@@ -205,10 +183,7 @@ proof fn basics(rooms: Rooms) {
   claim rooms.top() == rooms.entry(rooms.height(), 0)
   claim rooms.is_open(rooms.bookmark.page) or rooms.entries[rooms.bookmark.page] == 0
 
-  level_place(rooms, 0)
   level_place(rooms, 1)
-  level_place(rooms, rooms.height())
-  prove rooms.is_right(0) and rooms.has_right_entry(0, rooms.bookmark.page)
   unburied_parent(rooms.later, 0, rooms.bookmark.page)
 }
 
@@ -223,7 +198,6 @@ proof fn same_tree(before: Rooms, after: Rooms) {
   prove every level in 0..after.height() + 1 {
     every index in 0..after.width(level) { after.has_right_entry(level, index) }
   } by {
-    prove before.is_right(level)
     entry_kept(before, after, level, index)
   }
 }
@@ -235,15 +209,11 @@ proof fn covers(rooms: Rooms, page: Int, level: Int) {
   claim not is_buried(rooms.later, level, above(page, level))
   claim rooms.room(page) <= rooms.entry(level, above(page, level)) <= 512
 
-  above_bounds(rooms, page, page, level)
-  level_place(rooms, level)
   if level > 0 {
     covers(rooms, page, level - 1)
     above_bounds(rooms, page, page, level - 1)
-    unburied_parent(rooms.later, level - 1, above(page, level - 1))
   }
 
-  unburied_parent(rooms.later, level, above(page, level))
   prove rooms.is_right(level) and rooms.has_right_entry(level, above(page, level))
 }
 
@@ -256,18 +226,12 @@ pub proof fn room_is_covered(rooms: Rooms, page: Int) {
 
   claim if is_later(rooms.later, page + 1) { rooms.room(page) == 0 }
 
-  basics(rooms)
-  level_place(rooms, rooms.height())
   prove rooms.is_right(rooms.height())
-  entry_in_range(rooms, rooms.height(), 0)
+
   if rooms.is_open(page) {
-    above_bounds(rooms, page, page, rooms.height())
     covers(rooms, page, rooms.height())
-    above_bounds(rooms, page, page, 1)
     covers(rooms, page, 1)
-    level_place(rooms, 0)
     level_place(rooms, 1)
-    unburied_parent(rooms.later, 0, page)
     prove rooms.is_right(0) and rooms.has_right_entry(0, page)
   }
 }
@@ -291,46 +255,9 @@ spec fn is_new_level(entries: [u16], upper_levels: [Size], page_count: Int, leve
   }
 }
 
-proof fn levels_stay_new(
-  shorter: [u16],
-  lower_levels: [Size],
-  entries: [u16],
-  upper_levels: [Size],
-  page_count: Int,
-) {
-  require shorter.is_prefix_of(entries), lower_levels.is_prefix_of(upper_levels)
-  require every level in 0..lower_levels.size {
-    is_new_level(shorter, lower_levels, page_count, level)
-  }
-
-  claim every level in 0..lower_levels.size {
-    is_new_level(entries, upper_levels, page_count, level)
-  }
-}
-
-proof fn count_shrinks(page_count: Size, level: Int) {
-  require page_count >= 1, 0 <= level <= 10
-  decreases level
-  claim count_at(page_count, level) == ((page_count - 1) >> (6 * level)) + 1
-
-  if level > 0 {
-    count_shrinks(page_count, level - 1)
-    prove (page_count - 1) >> (6 * level) == ((page_count - 1) >> (6 * (level - 1))) / 64 by {
-      cases level
-    }
-  }
-}
-
 proof fn enough_levels(page_count: Size, height: Int) {
   require height == max(page_count - 1, 1).bit_width().ceil_div(6)
   claim 1 <= height <= 10 and count_at(page_count, height) <= 1
-
-  prove 1 <= height <= 10
-
-  if page_count >= 1 {
-    count_shrinks(page_count, height)
-    prove (page_count - 1) >> (6 * height) == 0
-  }
 }
 
 proof fn nothing_is_buried(later: [Bool], level: Int, index: Int) {
@@ -362,9 +289,6 @@ proof fn new_level(rooms: Rooms, level: Int) {
   claim every index: Int {
     rooms.entry(level, index) == if 0 <= index < count { 512 } else { 0 }
   }
-
-  prove level == rooms.height()
-    or is_new_level(rooms.entries, rooms.upper_levels, rooms.later.size, level)
 }
 
 proof fn new_is_valid(rooms: Rooms) {
@@ -372,24 +296,15 @@ proof fn new_is_valid(rooms: Rooms) {
   claim rooms.is_valid() and every page in 0..rooms.later.size { rooms.room(page) == 512 }
 
   new_level(rooms, 0)
-  prove every level in 0..rooms.height() { rooms.fits_below_next(level) } by {
-    new_level(rooms, level)
-    new_level(rooms, level + 1)
-  }
 
-  prove rooms.has_levels()
-  level_place(rooms, 0)
   prove every level in 0..rooms.height() + 1 {
     every index in 0..rooms.width(level) { rooms.has_right_entry(level, index) }
   } by {
     nothing_is_buried(rooms.later, level, index)
-    nothing_is_buried(rooms.later, level + 1, index / 64)
     new_level(rooms, level)
-    level_place(rooms, level)
     if level > 0 {
       new_level(rooms, level - 1)
       prove rooms.entry(level - 1, index * 64) == rooms.entry(level, index)
-      prove rooms.is_largest(level - 1, index, rooms.entry(level, index))
     }
   }
 }
@@ -410,9 +325,6 @@ proof fn search_starts(rooms: Rooms, words: Int) {
   require rooms.is_valid(), 1 <= words <= rooms.top()
   claim rooms.leads_to_first(rooms.height(), 0, words)
 
-  basics(rooms)
-  level_place(rooms, rooms.height())
-  unburied_parent(rooms.later, rooms.height(), 0)
   if is_buried(rooms.later, rooms.height(), 0) { last_is_unburied(rooms, rooms.height(), 0) }
   prove every page in 0..rooms.later.size { above(page, rooms.height()) >= 0 } by {
     above_bounds(rooms, page, page, rooms.height())
@@ -427,11 +339,6 @@ proof fn search_goes_down(rooms: Rooms, level: Int, index: Int, words: Int) {
   claim rooms.is_largest(level - 1, index, rooms.entry(level, index))
     and not is_buried(rooms.later, level, index)
   claim index * 64 + 64 <= rooms.width(level - 1) and rooms.start(level) <= rooms.entries.size
-
-  prove rooms.is_right(level) and rooms.has_right_entry(level, index)
-
-  level_place(rooms, level - 1)
-  prove any child in index * 64..index * 64 + 64 { rooms.entry(level - 1, child) >= 1 }
 }
 
 proof fn search_step(rooms: Rooms, level: Int, group: Int, words: Int, has_room: u64) {
@@ -449,28 +356,17 @@ proof fn search_step(rooms: Rooms, level: Int, group: Int, words: Int, has_room:
   spec found = group * 64 + has_room.trailing_zeros()
   search_goes_down(rooms, level + 1, group, words)
   level_place(rooms, level)
-  lowest_one(has_room)
-  prove every index in group * 64..group * 64 + 64 {
-    (rooms.entry(level, index) >= words) == has_bit(has_room, index - group * 64)
-  }
 
-  prove has_room != 0
-  prove rooms.entry(level, found) >= words and found / 64 == group
   prove every page in 0..rooms.later.size {
     if above(page, level) < found { rooms.room(page) < words }
   } by {
     if rooms.is_open(page) { covers(rooms, page, level) }
-    above_bounds(rooms, page, page, level)
-    prove above(page, level + 1) == above(page, level) / 64
   }
 }
 
 proof fn search_ends(rooms: Rooms, page: Int, words: Int) {
   require rooms.is_valid(), words >= 1, rooms.leads_to_first(0, page, words)
   claim rooms.is_first_with(page, words) and page < rooms.entries.size
-
-  level_place(rooms, 0)
-  prove rooms.is_right(0) and rooms.has_right_entry(0, page)
 }
 
 pub proof fn top_has_page(rooms: Rooms) {
@@ -513,9 +409,6 @@ proof fn entry_written(before: Rooms, after: Rooms, level: Int, index: Int, room
 
   claim after.is_stale_above(level, index)
 
-  same_levels(before, after)
-  unburied_parent(before.later, level, index)
-  prove differ_only_on(before, after, level)
   prove every other in 0..after.height() + 1 {
     every at in 0..after.width(other) {
       (other == level + 1 and at == index / 64) or after.has_right_entry(other, at)
@@ -525,17 +418,6 @@ proof fn entry_written(before: Rooms, after: Rooms, level: Int, index: Int, room
     if other > 0 and other - 1 != level { level_kept(before, after, level, other - 1) }
     if other != level or at != index { entry_kept(before, after, other, at) }
   }
-}
-
-proof fn stale_entry_is_right(rooms: Rooms, level: Int, index: Int) {
-  require rooms.is_stale_above(level, index),
-    level == rooms.height() or rooms.has_right_entry(level + 1, index / 64)
-  claim rooms.is_valid()
-}
-
-proof fn root_is_last(rooms: Rooms, index: Int) {
-  require rooms.is_stale_above(rooms.height(), index)
-  claim rooms.is_valid()
 }
 
 proof fn page_written(before: Rooms, after: Rooms, page: Int, room: Room) {
@@ -554,25 +436,16 @@ proof fn page_written(before: Rooms, after: Rooms, page: Int, room: Room) {
   claim after.records(before, page, room)
   claim if room <= around and (before.room(page) != around or room == around) { after.is_valid() }
 
-  basics(before)
   level_place(before, 0)
   level_place(before, 1)
   unburied_parent(before.later, 0, page)
-  prove after.has_true_bookmark()
-  prove after.entry(0, page) == room and after.has_right_entry(0, page)
   entry_written(before, after, 0, page, u16(room))
   if room <= around and (before.room(page) != around or room == around) {
     spec group = page / 64
-    unburied_parent(before.later, 1, group)
     prove before.is_right(1) and before.has_right_entry(1, group)
     prove before.entry(1, group) == around and after.entry(1, group) == around
-    prove before.is_largest(0, group, around)
-    prove every index in group * 64..group * 64 + 64 {
-      index == page or after.entry(0, index) == before.entry(0, index)
-    }
 
     prove after.is_largest(0, group, around)
-    stale_entry_is_right(after, 0, page)
   }
 }
 
@@ -583,7 +456,6 @@ proof fn level_bounds(rooms: Rooms, level: Int, index: Int) {
     and index / 64 < rooms.width(level + 1)
   claim rooms.start(level + 2) <= rooms.entries.size
 
-  level_place(rooms, level)
   level_place(rooms, level + 1)
 }
 
@@ -605,23 +477,6 @@ proof fn measured_is_largest(rooms: Rooms, level: Int, group: Int, room: Int) {
   claim rooms.is_largest(level, group, room)
 
   level_place(rooms, level)
-  spec first = rooms.start(level) + group * 64
-  prove every k in 0..64 {
-    rooms.entry(level, group * 64 + k) == rooms.entries[first + k]
-  }
-
-  prove every index in group * 64..group * 64 + 64 {
-    rooms.entry(level, index) == rooms.entries[first + (index - group * 64)]
-  }
-}
-
-proof fn largest_in_range(rooms: Rooms, level: Int, group: Int, room: Int) {
-  require level >= 0, rooms.is_right(level), rooms.is_largest(level, group, room)
-  claim 0 <= room <= 512
-
-  prove every index in group * 64..group * 64 + 64 { 0 <= rooms.entry(level, index) <= 512 } by {
-    entry_in_range(rooms, level, index)
-  }
 }
 
 proof fn group_measured(rooms: Rooms, level: Int, index: Int, room: Int) {
@@ -636,12 +491,7 @@ proof fn group_measured(rooms: Rooms, level: Int, index: Int, room: Int) {
     rooms.is_valid()
   }
 
-  level_bounds(rooms, level, index)
-  level_place(rooms, level + 1)
   measured_is_largest(rooms, level, group, room)
-  largest_in_range(rooms, level, group, room)
-  unburied_parent(rooms.later, level + 1, group)
-  if rooms.entry(level + 1, group) == room { stale_entry_is_right(rooms, level, index) }
 }
 
 proof fn entry_refreshed(before: Rooms, after: Rooms, level: Int, index: Int, room: u16) {
@@ -659,12 +509,7 @@ proof fn entry_refreshed(before: Rooms, after: Rooms, level: Int, index: Int, ro
   claim after.is_stale_above(level + 1, group)
   claim every page in 0..after.later.size { after.room(page) == before.room(page) }
 
-  level_bounds(before, level, index)
   levels_in_order(before, 1, level + 1)
-  prove every page: Int { after.room(page) == before.room(page) }
-  level_kept(before, after, level + 1, level)
-  unburied_parent(before.later, level + 1, group)
-  prove after.entry(level + 1, group) == room and after.is_largest(level, group, room)
   entry_written(before, after, level + 1, group, room)
 }
 
@@ -718,8 +563,6 @@ proof fn run_bounds(rooms: Rooms, first: Int, last: Int, level: Int) {
   claim above(last, level) / 64 < rooms.width(level + 1)
     and rooms.start(level + 2) <= rooms.entries.size
 
-  above_bounds(rooms, first, last, level)
-  level_place(rooms, level)
   level_place(rooms, level + 1)
 }
 
@@ -734,10 +577,6 @@ proof fn pages_filled(before: Rooms, after: Rooms, first: Int, last: Int, room: 
   claim after.is_rewritten_to(before, first, last, room, 0)
 
   same_levels(before, after)
-  level_place(before, 0)
-  level_place(after, 0)
-  prove differ_only_on(before, after, 0)
-  prove after.is_rewritten(before, first, last, room, 0)
   prove every level in 1..after.height() + 1 { same_level(before, after, level) } by {
     level_kept(before, after, 0, level)
   }
@@ -788,26 +627,18 @@ proof fn level_filled(
   run_bounds(earlier, first_page, last_page, level - 1)
   level_place(earlier, level)
   level_place(after, level)
-  prove differ_only_on(earlier, after, level)
   level_kept(earlier, after, level, level - 1)
   measured_is_largest(earlier, level - 1, first, after.entry(level, first))
-  measured_is_largest(earlier, level - 1, last, after.entry(level, last))
-  prove after.is_largest(level - 1, first, after.entry(level, first))
   prove after.is_largest(level - 1, last, after.entry(level, last))
   prove same_level(before, earlier, level)
-  prove after.is_rewritten(before, first_page, last_page, room, level)
   prove every done in 0..level {
     after.is_rewritten(before, first_page, last_page, room, done)
   } by {
-    level_kept(earlier, after, level, done)
-    if done > 0 { level_kept(earlier, after, level, done - 1) }
-    level_place(after, done)
     still_rewritten(before, earlier, after, first_page, last_page, room, done)
   }
 
   prove every left in level + 1..after.height() + 1 { same_level(before, after, left) } by {
     level_kept(earlier, after, level, left)
-    prove same_level(before, earlier, left)
   }
 }
 
@@ -841,8 +672,6 @@ proof fn run_buries(
     } by {
       run_buries(taken, open, first_page, last_page, level - 1, child)
     }
-
-    cases index < first, index == first, index < last, index == last
   }
 }
 
@@ -856,21 +685,9 @@ proof fn empty_between(rooms: Rooms, first: Int, last: Int, level: Int, index: I
   above_bounds(rooms, first, last, level)
   level_place(rooms, level)
   if level > 0 {
-    above_bounds(rooms, first, last, level - 1)
     empty_between(rooms, first, last, level - 1, index * 64)
-    taken_lists(rooms, first, last)
     run_buries(with_run(rooms.later, first, last, true), rooms.later, first, last, level, index)
-    prove rooms.is_right(level) and rooms.has_right_entry(level, index)
-  } else {
-    prove rooms.room(index) == 512
   }
-}
-
-proof fn taken_lists(rooms: Rooms, first: Int, last: Int) {
-  require rooms.may_set_run(first, last, true)
-  claim adds_run(with_run(rooms.later, first, last, true), rooms.later, first, last)
-
-  prove every page in first..last + 1 { not rooms.later[page] } by { prove rooms.room(page) == 512 }
 }
 
 spec fn sets_run(before: Rooms, after: Rooms, first: Int, last: Int, is_full: Bool) -> Bool {
@@ -901,7 +718,6 @@ proof fn burial_changes(
   }
 
   if is_full {
-    taken_lists(before, first, last)
     run_buries(after.later, before.later, first, last, level, index)
   } else {
     run_buries(before.later, after.later, first, last, level, index)
@@ -936,7 +752,6 @@ proof fn entry_after_run(
     }
 
   above_bounds(after, first_page, last_page, level)
-  prove after.is_rewritten(before, first_page, last_page, if is_full { 0 } else { 512 }, level)
   if first <= index <= last and not is_in_end_group(index, first, last) {
     if is_full {
       empty_between(before, first_page, last_page, level, index)
@@ -970,13 +785,8 @@ proof fn right_after_run(
   prove before.is_right(level) and before.has_right_entry(level, index)
   if level == 0 {
     entry_after_run(before, after, first_page, last_page, is_full, level, index)
-    prove is_full or is_run(before.later, first, last)
-    if is_full { taken_lists(before, first, last) }
-    prove after.has_right_entry(0, index) by { cases index < first, index <= last }
   } else if index == first or index == last {
     prove after.is_rewritten(before, first_page, last_page, if is_full { 0 } else { 512 }, level)
-    largest_in_range(after, level - 1, index, after.entry(level, index))
-    prove after.has_right_entry(level, index)
   } else {
     entry_after_run(before, after, first_page, last_page, is_full, level, index)
     above_bounds(after, first_page, last_page, level - 1)
@@ -986,16 +796,6 @@ proof fn right_after_run(
     } by {
       entry_after_run(before, after, first_page, last_page, is_full, level - 1, child)
     }
-
-    if first < index < last {
-      prove after.entry(level - 1, index * 64) == 512
-      prove after.is_largest(level - 1, index, 512)
-    } else {
-      prove after.is_largest(level - 1, index, before.entry(level, index))
-        == before.is_largest(level - 1, index, before.entry(level, index))
-    }
-
-    prove after.has_right_entry(level, index)
   }
 }
 
@@ -1029,23 +829,13 @@ proof fn run_is_set(before: Rooms, after: Rooms, first: Int, last: Int, is_full:
     after.room(page)
       == if not first <= page <= last { before.room(page) } else if is_full { 0 } else { 512 }
   } by {
-    basics(before)
-    level_place(before, 0)
-    level_place(after, 0)
     entry_after_run(before, after, first, last, is_full, 0, page)
   }
 
   claim after.is_valid()
 
-  basics(before)
-  level_place(before, 0)
-  level_place(after, 0)
   prove after.bookmark.page <= first
-  prove every page in 0..after.bookmark.page { after.room(page) == before.room(page) } by {
-    entry_after_run(before, after, first, last, is_full, 0, page)
-  }
 
-  prove after.has_true_bookmark()
   prove every level in 0..after.height() + 1 { after.is_right(level) } by {
     levels_after_run(before, after, first, last, is_full, level)
   }

@@ -74,8 +74,6 @@ proof fn power_grows(low: Int, high: Int) {
 proof fn span_size(level: Int) {
   require 0 <= level <= 50
   claim span(level) == 64 << level and span(level) <= 1 << 56 and span(level + 1) == 2 * span(level)
-
-  power_is_shift(level)
 }
 
 proof fn leaf_count(runs: Runs) {
@@ -101,8 +99,6 @@ proof fn level_place(runs: Runs, level: Int) {
 proof fn levels_in_order(runs: Runs, low: Int, high: Int) {
   require 0 <= low < high <= runs.height
   claim 2 * runs.width(high) <= runs.width(low)
-
-  power_grows(runs.height - high, runs.height - low)
 }
 
 proof fn pages_under(leaves: Int, node: Int, level: Int) {
@@ -125,7 +121,6 @@ proof fn level_covers(runs: Runs, node: Int, level: Int) {
   claim 0 <= first and first + span(level) <= 64 * runs.leaves()
   claim node != runs.width(level) or first == 0
 
-  level_place(runs, level)
   if level > 0 {
     level_covers(runs, 2 * node, level - 1)
     level_covers(runs, 2 * node + 1, level - 1)
@@ -143,8 +138,6 @@ proof fn ends_in_level(runs: Runs, first: Int, last: Int, level: Int) {
     <= runs.nodes.size
   claim span(level) == 64 << level and span(level) <= 1 << 56
 
-  level_place(runs, level)
-  span_size(level)
   if level > 0 { ends_in_level(runs, first, last, level - 1) }
 }
 
@@ -233,38 +226,16 @@ spec fn Runs.has_right_masks(self) -> Bool {
   }
 }
 
-proof fn summary_is_within(node: Node, mask: u64) {
-  require is_summary(node, mask)
-  claim is_within(node, 64)
-
-  if node.head > node.longest { masks.shorter_run(mask, node.head, node.longest + 1) }
-  if node.tail > node.longest { masks.shorter_run(mask, node.tail, node.longest + 1) }
-}
-
 proof fn uniform_summary(node: Node, mask: u64, is_full: Bool) {
   require every bit in 0..64 { has_bit(mask, bit) != is_full }
   claim is_summary(node, mask) == is_uniform(node, if is_full { 0 } else { 64 })
 
-  prove has_bit(mask, 0) != is_full and has_bit(mask, 63) != is_full
-
-  if is_full {
-    prove masks.has_ones(mask, 0, 0)
-    prove every first in 0..64 { not masks.has_ones(mask, first, 1) } by {
-      prove not has_bit(mask, first)
-    }
-
-    if is_summary(node, mask) and node.longest > 0 { masks.shorter_run(mask, node.longest, 1) }
-  } else {
-    prove masks.has_ones(mask, 0, 64)
-    if is_summary(node, mask) { summary_is_within(node, mask) }
-  }
+  if is_full {} else { prove masks.has_ones(mask, 0, 64) }
 }
 
 proof fn node_is_within(runs: Runs, node: Int, level: Int) {
   require runs.is_valid(), runs.is_on(node, level)
   claim runs.has_right_node(node, level) and is_within(runs.node(node), span(level))
-
-  prove runs.is_right(level)
 }
 
 proof fn buried_pages(later: [Bool], leaves: Int, node: Int, level: Int) {
@@ -305,8 +276,6 @@ proof fn leaf_pages(runs: Runs, node: Int) {
   }
 
   claim is_summary(runs.node(node), runs.mask(group))
-
-  node_is_within(runs, node, 0)
 }
 
 proof fn node_ends(runs: Runs, node: Int, level: Int) {
@@ -319,36 +288,13 @@ proof fn node_ends(runs: Runs, node: Int, level: Int) {
   node_is_within(runs, node, level)
   if runs.buries(node, level) {
     buried_pages(runs.later, runs.leaves(), node, level)
-    prove is_later(runs.later, from) and is_later(runs.later, from + span(level) - 1)
   } else if level == 0 {
     leaf_pages(runs, node)
-    spec mask = runs.mask(node - runs.leaves())
-    prove runs.node(node).longest == 0 or any bit in 0..64 { has_bit(mask, bit) } by {
-      prove every first in 0..64 {
-        if runs.node(node).longest > 0 and masks.has_ones(mask, first, runs.node(node).longest) {
-          has_bit(mask, first)
-        }
-      }
-    }
   } else {
     children_are_shown(runs, node, level)
     node_ends(runs, 2 * node, level - 1)
     node_ends(runs, 2 * node + 1, level - 1)
-    joined_ends(
-      runs,
-      runs.node(node),
-      runs.node(2 * node),
-      runs.node(2 * node + 1),
-      from,
-      span(level - 1),
-    )
   }
-}
-
-proof fn joined_ends(runs: Runs, node: Node, left: Node, right: Node, from: Int, half: Int) {
-  require is_join(node, left, right, half), is_within(left, half), is_within(right, half), half > 0
-  require runs.has_ends(left, from, from + half), runs.has_ends(right, from + half, from + 2 * half)
-  claim runs.has_ends(node, from, from + 2 * half)
 }
 
 proof fn children_are_shown(runs: Runs, node: Int, level: Int) {
@@ -363,10 +309,6 @@ proof fn children_are_shown(runs: Runs, node: Int, level: Int) {
   claim first_under(runs.leaves(), 2 * node + 1, level - 1) == from + half
     and span(level) == 2 * half
 
-  level_place(runs, level)
-  node_is_within(runs, node, level)
-  node_is_within(runs, 2 * node, level - 1)
-  node_is_within(runs, 2 * node + 1, level - 1)
   pages_under(runs.leaves(), 2 * node, level - 1)
 }
 
@@ -381,17 +323,12 @@ proof fn node_covers(runs: Runs, node: Int, level: Int, from: Int, to: Int) {
 
   claim to - from <= runs.node(node).longest
 
-  prove runs.is_empty(from)
   if runs.buries(node, level) {
     buried_pages(runs.later, runs.leaves(), node, level)
-    prove is_later(runs.later, from)
   } else if level == 0 {
     leaf_pages(runs, node)
     spec mask = runs.mask(node - runs.leaves())
     prove masks.has_ones(mask, from - first, to - from)
-    if to - from > runs.node(node).longest {
-      masks.shorter_run(mask, to - from, runs.node(node).longest + 1)
-    }
   } else {
     children_are_shown(runs, node, level)
     spec middle = first + span(level - 1)
@@ -402,8 +339,6 @@ proof fn node_covers(runs: Runs, node: Int, level: Int, from: Int, to: Int) {
     } else {
       node_ends(runs, 2 * node, level - 1)
       node_ends(runs, 2 * node + 1, level - 1)
-      prove middle - from <= runs.node(2 * node).tail
-      prove to - middle <= runs.node(2 * node + 1).head
     }
   }
 }
@@ -424,7 +359,6 @@ pub proof fn top_is_real(runs: Runs) {
   claim runs.top() == 0 or any page in 0..runs.later.size { runs.is_empty(page) }
 
   root_facts(runs)
-  node_is_within(runs, 1, runs.height)
   node_ends(runs, 1, runs.height)
   if runs.top() > 0 { prove runs.first(runs.top()) + runs.top() <= runs.later.size }
 }
@@ -434,7 +368,6 @@ pub proof fn top_covers(runs: Runs, from: Int, to: Int) {
   claim to - from <= runs.top()
 
   root_facts(runs)
-  prove runs.is_empty(from) and runs.is_empty(to - 1)
   node_covers(runs, 1, runs.height, from, to)
 }
 
@@ -458,16 +391,12 @@ proof fn search_step(runs: Runs, node: Int, level: Int, pages: Int) {
   claim left.tail + right.head == 0 or middle + right.head <= runs.later.size
 
   node_is_within(runs, node, level)
-  level_place(runs, level)
   children_are_shown(runs, node, level)
   span_size(level - 1)
-  power_is_shift(level - 1)
   pages_under(runs.leaves(), 2 * node + 1, level - 1)
-  prove middle == first_under(runs.leaves(), 2 * node + 1, level - 1)
   level_covers(runs, node, level)
   node_ends(runs, 2 * node, level - 1)
   node_ends(runs, 2 * node + 1, level - 1)
-  prove left.tail + right.head == 0 or runs.is_empty(middle + right.head - 1)
 }
 
 proof fn search_leaf(runs: Runs, node: Int, pages: Int) {
@@ -483,11 +412,9 @@ proof fn search_leaf(runs: Runs, node: Int, pages: Int) {
 
   node_is_within(runs, node, 0)
   leaf_pages(runs, node)
-  masks.shorter_run(runs.mask(group), runs.node(node).longest, pages)
   masks.first_run(runs.mask(group), pages)
   spec start = group * 64 + masks.run_starts(runs.mask(group), pages).trailing_zeros()
   prove runs.are_empty(start, start + pages)
-  prove runs.is_empty(start + pages - 1)
 }
 
 // A new tree, which is built from its last node back to its first.
@@ -504,21 +431,6 @@ spec fn Runs.is_built_from(self, first: Int) -> Bool {
   }
 }
 
-proof fn new_shape(runs: Runs) {
-  require runs.nodes.size == 2 << runs.height,
-    runs.empty_pages.size <= 1 << runs.height,
-    runs.empty_pages.size == (runs.later.size + 63) / 64
-  require every page in 0..runs.later.size { not runs.later[page] }
-  require every group in 0..runs.empty_pages.size {
-    runs.empty_pages[group] == masks.run(0, min(runs.later.size - group * 64, 64))
-  }
-
-  claim runs.is_new() and runs.leaves() == 1 << runs.height
-
-  leaf_count(runs)
-  zero_has_no_bits()
-}
-
 proof fn new_leaves(runs: Runs) {
   spec end = runs.leaves() + runs.empty_pages.size
 
@@ -531,15 +443,7 @@ proof fn new_leaves(runs: Runs) {
 
   claim runs.is_built_from(runs.leaves())
 
-  zero_has_no_bits()
-  prove every node in runs.leaves()..2 * runs.leaves() { runs.is_derived(node, 0) } by {
-    if node >= end { uniform_summary(runs.nodes[node], 0, true) }
-    summary_is_within(runs.nodes[node], runs.mask(node - runs.leaves()))
-  }
-
-  prove every level in 1..runs.height + 1 { 2 * runs.width(level) <= runs.leaves() } by {
-    level_place(runs, level)
-  }
+  prove every level in 1..runs.height + 1 { 2 * runs.width(level) <= runs.leaves() }
 }
 
 proof fn level_size(runs: Runs, level: Int) {
@@ -549,13 +453,6 @@ proof fn level_size(runs: Runs, level: Int) {
     and runs.width(level - 1) == 2 * runs.width(level)
 
   power_is_shift(runs.height - level)
-  prove every h in 0..51 {
-    every l in 0..51 {
-      if l <= h {
-        (1 << h) >> l == 1 << (h - l) and (2 * (1 << h)) >> l == 2 * (1 << (h - l))
-      }
-    }
-  } by bits
 }
 
 proof fn children_are_built(runs: Runs, node: Int, level: Int) {
@@ -565,7 +462,6 @@ proof fn children_are_built(runs: Runs, node: Int, level: Int) {
     and is_within(runs.node(2 * node + 1), span(level - 1))
 
   level_place(runs, level)
-  prove runs.is_derived(2 * node, level - 1) and runs.is_derived(2 * node + 1, level - 1)
 }
 
 proof fn node_built(before: Runs, after: Runs, node: Int, level: Int) {
@@ -584,7 +480,6 @@ proof fn node_built(before: Runs, after: Runs, node: Int, level: Int) {
   claim after.is_built_from(node)
 
   children_are_built(before, node, level)
-  prove after.is_new()
   prove every other in 0..after.height + 1 {
     every at in max(node, after.width(other))..2 * after.width(other) {
       after.is_derived(at, other)
@@ -604,7 +499,6 @@ proof fn new_is_valid(runs: Runs) {
     every node in runs.width(level)..2 * runs.width(level) { runs.has_right_node(node, level) }
   } by {
     if runs.buries(node, level) { buried_pages(runs.later, runs.leaves(), node, level) }
-    prove runs.is_derived(node, level)
   }
 }
 
@@ -721,10 +615,6 @@ proof fn leaves_written(before: Runs, after: Runs, first: Int, last: Int, is_tak
     is_marked(before, after, high, first, last, is_taken)
 
   claim is_set_to(before, after, first, last, is_taken, 0)
-
-  summary_is_within(after.node(after.leaves() + low), after.mask(low))
-  summary_is_within(after.node(after.leaves() + high), after.mask(high))
-  prove sets_masks(before, after, first, last, is_taken)
 }
 
 spec fn is_marked(
@@ -764,15 +654,6 @@ proof fn level_stays_set(
   }
 
   claim is_level_set(before, after, first, last, is_taken, level)
-
-  prove every node in before.width(level)..2 * before.width(level) {
-    is_node_set(before, after, first, last, is_taken, node, level)
-  } by {
-    prove is_node_set(before, earlier, first, last, is_taken, node, level)
-    prove after.node(node) == earlier.node(node)
-      and after.node(2 * node) == earlier.node(2 * node)
-      and after.node(2 * node + 1) == earlier.node(2 * node + 1)
-  }
 }
 
 proof fn same_masks(
@@ -916,12 +797,6 @@ proof fn run_buries(
   if level > 0 {
     run_buries(taken, open, leaves, first, last, 2 * node, level - 1)
     run_buries(taken, open, leaves, first, last, 2 * node + 1, level - 1)
-  } else {
-    spec start = (node - leaves) * 64
-    prove not is_later(taken, first) and not is_later(open, first)
-    prove not is_later(taken, last + 1) and not is_later(open, last + 1)
-    prove if left < node <= right { not is_later(open, start) }
-    cases node < left, node == left, node < right, node == right
   }
 }
 
@@ -949,10 +824,6 @@ proof fn burial_changes(
   }
 
   if is_taken {
-    prove every page in first..last + 1 { not before.later[page] } by {
-      prove before.is_empty(page)
-    }
-
     run_buries(after.later, before.later, before.leaves(), first, last, node, level)
   } else {
     run_buries(before.later, after.later, before.leaves(), first, last, node, level)
@@ -975,7 +846,6 @@ proof fn mask_between(
   burial_changes(before, after, first, last, is_taken, before.leaves() + group, 0)
   prove every bit in 0..64 { has_bit(before.mask(group), bit) } by {
     prove if is_taken { before.is_empty(group * 64 + bit) } else { before.later[group * 64 + bit] }
-    prove before.has_page(group * 64 + bit)
   }
 }
 
@@ -991,9 +861,7 @@ proof fn empty_between(before: Runs, after: Runs, first: Int, last: Int, node: I
   burial_changes(before, after, first, last, true, node, level)
   if level == 0 {
     mask_between(before, after, first, last, true, node - before.leaves())
-    uniform_summary(before.node(node), before.mask(node - before.leaves()), false)
   } else {
-    ends_in_level(before, first, last, level - 1)
     empty_between(before, after, first, last, 2 * node, level - 1)
     empty_between(before, after, first, last, 2 * node + 1, level - 1)
   }
@@ -1027,7 +895,6 @@ proof fn node_after_run(
   }
 
   prove is_level_set(before, after, first, last, is_taken, level)
-  prove is_node_set(before, after, first, last, is_taken, node, level)
   if left + 1 < node < right - 1 {
     if is_taken {
       empty_between(before, after, first, last, node, level)
@@ -1059,25 +926,16 @@ proof fn right_after_run(
   burial_changes(before, after, first, last, is_taken, node - 1, level)
   burial_changes(before, after, first, last, is_taken, node, level)
   burial_changes(before, after, first, last, is_taken, node + 1, level)
-  if node == left or node == right {
-    prove is_level_set(before, after, first, last, is_taken, level)
-    prove is_node_set(before, after, first, last, is_taken, node, level)
-    return
-  }
+  if node == left or node == right { return }
 
   node_is_within(before, node, level)
   node_after_run(before, after, first, last, is_taken, node, level)
   if level > 0 {
-    level_place(before, level)
-    ends_in_level(before, first, last, level - 1)
     node_after_run(before, after, first, last, is_taken, 2 * node, level - 1)
     node_after_run(before, after, first, last, is_taken, 2 * node + 1, level - 1)
-    prove after.has_right_node(node, level) by { cases left < node < right, is_taken }
   } else if left < node < right {
     mask_between(before, after, first, last, is_taken, node - before.leaves())
     uniform_summary(after.node(node), after.mask(node - before.leaves()), false)
-  } else {
-    prove after.mask(node - before.leaves()) == before.mask(node - before.leaves())
   }
 }
 
@@ -1095,13 +953,6 @@ proof fn page_after_run(
   claim not after.later[page] or after.has_page(page) == after.buries(after.leaves() + page / 64, 0)
 
   burial_changes(before, after, first, last, is_taken, before.leaves() + page / 64, 0)
-  if first / 64 < page / 64 < last / 64 {
-    mask_between(before, after, first, last, is_taken, page / 64)
-  }
-
-  prove not before.later[page]
-    or before.has_page(page) == before.buries(before.leaves() + page / 64, 0)
-  prove if is_taken and first <= page <= last { before.is_empty(page) }
 }
 
 proof fn run_is_set(before: Runs, after: Runs, first: Int, last: Int, is_taken: Bool) {
@@ -1114,14 +965,12 @@ proof fn run_is_set(before: Runs, after: Runs, first: Int, last: Int, is_taken: 
   }
 
   ends_in_level(before, first, last, before.height)
-  level_filled(before, after, after, first, last, is_taken, before.height)
   prove every page in 0..after.later.size {
     not after.later[page] or after.has_page(page) == after.buries(after.leaves() + page / 64, 0)
   } by {
     page_after_run(before, after, first, last, is_taken, page)
   }
 
-  prove after.has_right_masks()
   prove every level in 0..after.height + 1 {
     every node in after.width(level)..2 * after.width(level) { after.has_right_node(node, level) }
   } by {

@@ -34,7 +34,6 @@ proof fn start_in_page(space: Space, word: Int) {
     0 <= word and space.vacancies.is_open(word / 512) and space.pages.is_shared(word / 8)
   }
 
-  word_in_context(space.pages, word)
   if 0 <= word < space.count() * 512 { page_facts(space, word / 512) }
 }
 
@@ -42,14 +41,6 @@ proof fn spot_in_page(space: Space, word: Int, words: Int) {
   require space.has_valid_parts(), words <= 512
   claim space.fits(word, words)
     == (space.pages.fits(word, words) and not is_later(space.later(), word / 512))
-
-  if word >= 0 and layout.may_start_at(word, words) {
-    prove space.mark(word) is :free or not space.fits(word, words)
-    prove every at in word..word + words { at / 512 == word / 512 }
-    if not is_later(space.later(), word / 512) {
-      prove every at in word..word + words { space.mark(at) == space.pages.mark(at) }
-    }
-  }
 }
 
 proof fn hinted_spots(space: Space, relative: Int, words: Int) {
@@ -77,12 +68,6 @@ proof fn hinted_spots(space: Space, relative: Int, words: Int) {
     page_facts(space, page)
     prove every word in page * 512..page * 512 + 512 {
       space.fits(word, words) == space.pages.fits(word, words)
-    } by {
-      spot_in_page(space, word, words)
-    }
-
-    if space.vacancies.room_in(page) >= words {
-      smaller_spot(space.pages, page, space.vacancies.room_in(page), words)
     }
   }
 }
@@ -96,17 +81,10 @@ proof fn whole_block(space: Space, word: Int, words: Int) {
   claim words <= 512 and 0 <= space.further(page) < space.count() - page
   claim space.has_block(word, if words < 512 { words } else { (1 + space.further(page)) * 512 })
 
-  start_in_page(space, word)
   page_facts(space, page)
-  prove every at in word..word + words { space.mark(at) == space.pages.mark(at) }
   if space.further(page) > 0 {
-    prove word == page * 512
-    prove words == 512
     spec end = (page + space.further(page) + 1) * 512
     word_in_context(space.pages, end)
-    prove every at in word + 512..end { space.mark(at) is :later } by {
-      prove is_later(space.later(), at / 512)
-    }
   }
 }
 
@@ -126,11 +104,7 @@ proof fn block_in_page(space: Space, word: Int, words: Int) {
     and space.vacancies.is_open(word / 512)
   claim space.further(word / 512) == 0 and not is_later(space.later(), word / 512 + 1)
 
-  start_in_page(space, word)
   page_facts(space, word / 512)
-  word_in_context(space.pages, word + words)
-  prove every at in word..word + words { space.mark(at) == space.pages.mark(at) }
-  prove space.pages.has_block(word, words)
 }
 
 proof fn block_is_run(space: Space, word: Int, words: Int) {
@@ -141,13 +115,8 @@ proof fn block_is_run(space: Space, word: Int, words: Int) {
   claim space.further(page) == words / 512 - 1
     and is_run(space.later(), page, page + words / 512 - 1)
 
-  start_in_page(space, word)
   page_facts(space, page)
-  word_in_context(space.pages, word + 512)
-  prove space.mark(word + 512) is :later
   whole_block(space, word, 512)
-  block_length(space, word, words)
-  block_length(space, word, (1 + space.further(page)) * 512)
 }
 
 // Changing one page.
@@ -181,11 +150,7 @@ proof fn same_page(before: Pages, after: Pages, page: Int, room: Int) {
 
   word_in_context(before, page * 512 + 512)
   word_in_context(after, page * 512 + 512)
-  prove every words in 1..513 { after.has_spot(page, words) == before.has_spot(page, words) } by {
-    prove every word in page * 512..page * 512 + 512 {
-      after.fits(word, words) == before.fits(word, words)
-    }
-  }
+  prove every words in 1..513 { after.has_spot(page, words) == before.has_spot(page, words) }
 }
 
 // The pages that a change inside another one leaves alone.
@@ -211,12 +176,6 @@ proof fn room_recorded(before: Space, after: Space, page: Int) {
   require after.vacancies.records(before.vacancies, page, after.vacancies.room_in(page))
   require after.pages.has_room(page, after.vacancies.room_in(page))
   claim after.is_valid()
-
-  prove every other in 0..after.count() {
-    after.has_right_run(other) and after.has_right_room(other)
-  } by {
-    other_page(before, after, other)
-  }
 }
 
 // Adding a block takes away just the spots that overlap it.
@@ -228,14 +187,6 @@ proof fn spots_after_adding(before: Pages, after: Pages, word: Int, words: Int, 
   claim if before.has_spot(page, size)
       and (every start in word - size + 1..word + words { not before.fits(start, size) }) {
     after.has_spot(page, size)
-  }
-
-  prove every start in page * 512..page * 512 + 512 {
-    after.fits(start, size) == (before.fits(start, size) and not word - size < start < word + words)
-  } by {
-    if word - size < start < word + words and size >= 1 {
-      prove after.mark(max(start, word)) is not :free
-    }
   }
 }
 
@@ -252,17 +203,12 @@ proof fn added_in_page(before: Space, after: Space, word: Int, words: Int) {
   claim after.awaits_measuring(page) and after.adds_marks(before, word, words)
 
   page_facts(before, page)
-  spot_in_page(before, word, words)
-  prove before.pages.mark(word) is :free
-  prove after.has_right_run(page)
   prove every other in 0..after.count() {
     after.has_right_run(other) and (other == page or after.has_right_room(other))
   } by {
-    page_facts(before, other)
     if other != page { other_page(before, after, other) }
   }
 
-  largest_covers_room(before.vacancies, page)
   prove every size in before.vacancies.room_in(page) + 1..513 {
     not after.pages.has_spot(page, size)
   } by {
@@ -285,12 +231,8 @@ proof fn placed_in_page(before: Space, after: Space, placed: Placed, words: Int)
 
   spec room = before.vacancies.room_in(page)
   added_in_page(before, after, placed.address / 8, words)
-  page_facts(before, page)
-  prove 1 <= placed.gap <= 512
-  prove placed.gap <= room
   if placed.gap < room {
     spots_after_adding(before.pages, after.pages, placed.address / 8, words, room)
-    prove after.has_right_room(page)
   }
 }
 
@@ -304,18 +246,7 @@ proof fn page_has_gap(before: Space, after: Space, page: Int, gap: Int) {
     gap % 8 == 0 or gap == before.most_words()
   claim after.is_valid() and after.pages.has_spot(page, gap)
 
-  page_facts(before, page)
-  prove every other in 0..after.count() {
-    after.has_right_run(other) and after.has_right_room(other)
-  } by {
-    page_facts(before, other)
-    other_page(before, after, other)
-  }
-
   largest_covers_room(before.vacancies, page)
-  if gap < before.vacancies.room_in(page) {
-    smaller_spot(before.pages, page, before.vacancies.room_in(page), gap)
-  }
 }
 
 proof fn removed_from_page(before: Space, after: Space, word: Int, words: Int, gap: Int) {
@@ -333,35 +264,20 @@ proof fn removed_from_page(before: Space, after: Space, word: Int, words: Int, g
   spot_in_page(after, word, words)
   prove 1 <= gap <= 512
   spots_after_adding(after.pages, before.pages, word, words, room)
-  prove every size in max(room, gap) + 1..513 { not after.pages.has_spot(page, size) } by {
-    spots_after_adding(after.pages, before.pages, word, words, size)
-  }
+  prove every size in max(room, gap) + 1..513 { not after.pages.has_spot(page, size) }
 
-  prove after.has_right_run(page) and after.has_right_room(page)
   prove every other in 0..after.count() {
     after.has_right_run(other) and after.has_right_room(other)
   } by {
-    page_facts(before, other)
     if other != page { other_page(before, after, other) }
   }
 }
 
 // Blocks of several pages.
 
-proof fn empty_page(pages: Pages, page: Int, room: Int) {
-  require pages.has_room(page, room), page >= 0
-  claim (room == 512) == pages.fits(page * 512, 512)
-}
-
 proof fn full_page(pages: Pages, page: Int) {
   require every word in page * 512..page * 512 + 512 { pages.mark(word) is not :free }
   claim pages.has_room(page, 0)
-
-  prove every words in 1..513 {
-    every word in page * 512..page * 512 + 512 { not pages.fits(word, words) }
-  } by {
-    prove pages.mark(word) is not :free
-  }
 }
 
 proof fn page_is_empty(space: Space, page: Int) {
@@ -369,10 +285,7 @@ proof fn page_is_empty(space: Space, page: Int) {
   claim space.vacancies.is_open(page) and space.pages.fits(page * 512, 512)
   claim space.further(page) == 0 and not is_later(space.later(), page + 1)
 
-  parts_are_valid(space)
   page_facts(space, page)
-  empty_page(space.pages, page, 512)
-  prove space.pages.mark(page * 512) is :free
 }
 
 proof fn run_is_empty(space: Space, first: Int, last: Int) {
@@ -413,11 +326,6 @@ proof fn page_outside_run(taken: Space, open: Space, first: Int, last: Int, page
   claim taken.has_right_room(page) == open.has_right_room(page)
 
   same_page(open.pages, taken.pages, page, open.vacancies.room_in(page))
-  spec end = page + open.further(page)
-  prove is_run(taken.later(), page, end) == is_run(open.later(), page, end) by {
-    prove not is_later(open.later(), first) and not is_later(taken.later(), first)
-    cases page > last, end < first
-  }
 }
 
 proof fn marks_of_run(taken: Space, open: Space, first: Int, last: Int) {
@@ -427,17 +335,6 @@ proof fn marks_of_run(taken: Space, open: Space, first: Int, last: Int) {
 
   prove every at in first * 512..last * 512 + 512 { open.mark(at) is :free } by {
     prove open.pages.fits(at / 512 * 512, 512) and not is_later(open.later(), at / 512)
-  }
-
-  prove every at in 0..open.count() * 512 {
-    taken.mark(at)
-      == if first * 512 <= at < last * 512 + 512 {
-        block_mark(at - first * 512)
-      } else {
-        open.mark(at)
-      }
-  } by {
-    cases at / 512 == first, first < at / 512 <= last
   }
 }
 
@@ -460,7 +357,6 @@ proof fn run_added(before: Space, after: Space, first: Int, last: Int) {
 
   claim after.is_valid() and after.adds_marks(before, first * 512, (last - first + 1) * 512)
 
-  parts_are_valid(before)
   prove every page in first..last + 1 {
     before.vacancies.is_open(page)
       and before.further(page) == 0
@@ -469,18 +365,13 @@ proof fn run_added(before: Space, after: Space, first: Int, last: Int) {
     page_is_empty(before, page)
   }
 
-  prove adds_pages(after, before, first, last)
-  marks_of_run(after, before, first, last)
   full_page(after.pages, first)
-  word_in_context(after.pages, first * 512 + 512)
   prove after.pages.has_block(first * 512, 512)
   prove every page in 0..after.count() {
     after.has_right_run(page) and after.has_right_room(page)
   } by {
-    page_facts(before, page)
     if first < page <= last { same_page(before.pages, after.pages, page, 0) }
     if not first <= page <= last { page_outside_run(after, before, first, last, page) }
-    cases page == first, first < page <= last
   }
 }
 
@@ -504,29 +395,16 @@ proof fn run_removed(before: Space, after: Space, first: Int, last: Int) {
 
   claim after.is_valid() and before.adds_marks(after, first * 512, (last - first + 1) * 512)
 
-  parts_are_valid(before)
-  page_facts(before, first)
   full_page(before.pages, first)
-  prove before.vacancies.room_in(first) == 0
-  prove adds_pages(before, after, first, last)
   prove every page in first..last + 1 {
     after.further(page) == 0 and after.pages.fits(page * 512, 512)
-  } by {
-    page_facts(before, page)
-    if page > first { same_page(before.pages, after.pages, page, 0) }
   }
 
   marks_of_run(before, after, first, last)
   prove every page in 0..after.count() {
     after.has_right_run(page) and after.has_right_room(page)
   } by {
-    page_facts(before, page)
-    if first <= page <= last {
-      prove after.pages.fits(page * 512, 512) and after.pages.has_room(page, 512)
-      prove is_run(after.later(), page, page)
-    } else {
-      page_outside_run(before, after, first, last, page)
-    }
+    if first <= page <= last {} else { page_outside_run(before, after, first, last, page) }
   }
 }
 
@@ -540,10 +418,6 @@ proof fn new_is_valid(space: Space) {
   }
 
   claim space.is_valid() and every word in 0..space.count() * 512 { space.mark(word) is :free }
-
-  prove every page in 0..space.count() { not is_later(space.later(), page) } by {
-    prove space.vacancies.is_open(page)
-  }
 
   prove every page in 0..space.count() {
     space.has_right_run(page) and space.has_right_room(page)
