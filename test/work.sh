@@ -1,5 +1,5 @@
 #!/bin/sh
-# Counts the instructions that the hardest requests take, in arenas of 4 MB and 256 MB. Unlike a
+# Counts the instructions that the hardest requests take, in arenas of 16 MB and 1 GB. Unlike a
 # time, a count doesn't depend on how busy the machine is, so its limits can be tight.
 set -e
 if ! command -v valgrind > /dev/null; then
@@ -25,12 +25,12 @@ per_step() {
 jobs=$(tmp/work)
 test -n "$jobs"
 for job in $jobs; do
-  small=$(per_step "$job" 1024)
-  large=$(per_step "$job" 65536)
+  small=$(per_step "$job" 4096)
+  large=$(per_step "$job" 262144)
   echo "$job: $small instructions, and $large in the large arena"
 
   # A refusal reads no tree. Another step may walk both, which are taller in the large arena, so
-  # it takes up to 1.7 times as many instructions there. A scan would be 64 times as long.
+  # it takes up to 1.6 times as many instructions there. A scan would be 64 times as long.
   case $job in
     refuse_*) limit=150 ;;
     *) limit=$((small * 2)) ;;
