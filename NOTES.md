@@ -5,7 +5,7 @@
 - **What is a "fitting spot"?** For a block of up to a line, it's enough free 8-byte words in a row inside one line. A larger block takes whole lines inside one page, and one that's larger than a page takes whole pages. So a 72-byte block needs two empty lines in a row.
 - **What is a "bad hint"?** It's taken to be any number that isn't the address of a live block: a freed block, the middle of a block, or a place outside the arena. It counts as no hint.
 - **How bounded is "bounded work"?** Placing a block beside its hint looks at one page's masks. Finding another page, and recording what room is left, walk trees whose height is the logarithm of the page count. Nothing grows with the number of blocks or the size of the request.
-- **How much room should an unhinted block leave?** The rest of its line, and 32 empty lines after it in its page. The caller can choose another number of lines.
+- **How much room should an unhinted block leave?** The rest of its line, and 32 empty lines after it in its page. The caller can choose another number of lines. A block that's larger than a page fills its own pages, so it leaves none.
 
 ## Rules that must always hold
 1. No two live blocks share a byte, and each is inside the arena and as large as I asked.

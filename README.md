@@ -72,15 +72,29 @@ demo/ builds one search tree of 50,000 keys with and without hints, and demo/tre
 bench/load.stet is a whole program on a 256 MB arena. It builds a tree and 10,000 lists, with 4 million nodes in all, replaces 4 million nodes at random, reads and meters them, and frees everything. `stet build bench/load.stet -o tmp/load && tmp/load 1` runs one round, which takes 4 to 5.5 s and about 300 MB. Most of that time is the program waiting for its own nodes to arrive from memory.
 
 ## What's proved
-These hold for every call that returns or fails. That calls don't panic is only tested.
+These hold for an arena of any size, after any calls. A *fitting spot* is as NOTES.md defines it, and the claims work it out from the live blocks, not from the masks or the index.
+- No two live blocks share a byte, and each is inside the arena.
+- A new block goes where no block was, and has the size that was asked for, rounded up. `allocate` and `free` change no other block and no byte of memory.
 - A block no larger than a line never straddles two.
-- If the masks show a fitting spot in the hinted line, a request that succeeds goes in that line.
-- Whether a request fails doesn't depend on its hint, and a failure changes nothing.
-- A hint that names no live block gets the same answer as no hint, and leaves the same arena (proved.stet).
-- `free` succeeds exactly when the masks show a block at that address. Afterward they don't, and a refusal changes nothing.
+- If the hinted line has a fitting spot, the request succeeds and goes in that line. The same is true of the hinted page.
+- Any other block of up to a page starts a free stretch that holds its own lines and `spare_lines` more, or else a whole page. If no stretch is that long, it gets the longest. That's about the moment when it's placed, since later blocks may use the spare lines.
+- A request fails exactly when there's no fitting spot anywhere, which is exactly when it's larger than `largest_fit()` or the arena is full. A failure changes nothing.
+- A hint that names no live block gets the same answer as no hint, and leaves the same arena.
+- `free` succeeds exactly when a live block starts at the address, and that block is then gone. A refusal changes nothing.
+- A new arena is all zeros and has no blocks. `size_of` gives a live block's size, `bytes` gives just that block's bytes, and `bytes_in_use` is the total of the sizes.
+- A meter's `lines` and `pages()` are the numbers of different lines and pages that have had a byte touched since it was made or reset.
+- `allocate`, `free`, `size_of`, `bytes`, `largest_fit`, `Meter.new`, `touch` and `reset` never panic.
 - `allocate` and `free` always end, and never use the program's own heap.
 
-## What's only tested
-tests/model.tests compares the arena with a plain model that tries every address. It checks that each block gets exactly the address that "Where a block goes" says, that the masks match the blocks that were handed out, that blocks never overlap, that the hinted page is used when it has a fitting spot, that a request fails only when nothing fits, and that unhinted blocks leave room. The meter is compared with counting byte by byte. test/load.sh checks a digest of every answer in the load against the one that the untuned arena gave.
+The claims to read are in nearby.stet, at the top of internal/meter.stet, and in proved.stet, which has the laws about several calls. They rest on claims that the masks, the count of further pages and both trees agree, stale entries included. The lemmas are in proofs/ and internal/proofs/.
 
-Work is bounded by design: a call reads one or two pages' masks, and walks each of two trees over the pages at most twice. test/large.sh checks that its time doesn't grow in step with the arena.
+The proofs stop here:
+- `Arena.new` can panic, as it does if it's asked for more bytes than a list can hold. No proof covers running out of memory.
+- `memory()` lends every byte, so a caller can still write outside its own block. That can't damage the allocator's records.
+
+`stet prove` in your own program proves the conditions of this package's inner calls again, which takes some seconds the first time.
+
+## What's only tested
+**Which spot a block gets,** among those that the rules above allow: the nearest line, the first gap or the first run of pages. tests/model.tests compares every address with a plain model of "Where a block goes", and checks the other rules of placing blocks again. test/load.sh checks a digest of every answer in the load against the one that the untuned arena gave.
+
+**That work is bounded.** By design, a call reads one or two pages' masks, and walks each of two trees over the pages at most twice. test/work.sh counts the instructions of nine hard jobs, four of which are requests that fail. In a 1 GB arena a failure may take 150, and any other job at most twice what it takes in 16 MB. It needs valgrind, and is skipped without it. test/large.sh compares times instead, with a wide margin.
