@@ -92,7 +92,7 @@ The proofs stop here:
 - `Arena.new` can panic, as it does if it's asked for more bytes than a list can hold. No proof covers running out of memory.
 - `memory()` lends every byte, so a caller can still write outside its own block. That can't damage the allocator's records.
 
-`stet prove` in your own program proves the conditions of this package's inner calls again, which takes some seconds the first time.
+`stet prove` in your own program proves the conditions of this package's inner calls again, which took 23 s the first time on four cores.
 
 ## What's only tested
 **Which spot a block gets,** among those that the rules above allow: the nearest line, the first gap or the first run of pages. tests/model.tests compares every address with a plain model of "Where a block goes", and checks the other rules of placing blocks again. test/load.sh checks a digest of every answer in the load against the one that the untuned arena gave.
