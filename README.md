@@ -83,13 +83,14 @@ These hold for an arena of any size, after any calls. A *fitting spot* is as NOT
 - `free` succeeds exactly when a live block starts at the address, and that block is then gone. A refusal changes nothing.
 - A new arena is all zeros and has no blocks. `size_of` gives a live block's size, `bytes` gives just that block's bytes, and `bytes_in_use` is the total of the sizes.
 - A meter's `lines` and `pages()` are the numbers of different lines and pages that have had a byte touched since it was made or reset.
-- `allocate`, `free`, `size_of`, `bytes`, `largest_fit`, `Meter.new`, `touch` and `reset` never panic.
+- `Arena.new`, `allocate`, `free`, `size_of`, `bytes`, `largest_fit`, `Meter.new`, `touch` and `reset` never panic.
 - `allocate` and `free` take at most 3,000 steps, however large, full or fragmented the arena is, and never use the program's own heap. A step is Stet's measure of work, about one pass of a loop.
 
 The claims to read are in nearby.stet, at the top of internal/meter.stet, and in proved.stet, which has the laws about several calls. They rest on claims that the masks, the count of further pages and both trees agree, stale entries included. The lemmas are in proofs/ and internal/proofs/.
 
 The proofs stop here:
-- `Arena.new` can panic, as it does if it's asked for more bytes than a list can hold. No proof covers running out of memory.
+- An argument outside its type panics in the caller. That's a negative size, a negative address for `touch`, either of those above 2^56, or more than 2^44 pages. A hint, or an address for `free`, `size_of` or `bytes`, can be any Int.
+- No proof covers running out of memory, which stops the program. `Arena.new` can run out, and so can `touch`, since a meter keeps a record of each page that it has seen.
 - `memory()` lends every byte, so a caller can still write outside its own block. That can't damage the allocator's records.
 
 `stet prove` in your own program proves the conditions of this package's inner calls again, which took 23 s the first time on four cores.

@@ -18,6 +18,9 @@ pub type Meter = meter.Meter
 // The position of a block's first byte in its arena's memory.
 pub type Address = Int
 
+// How many pages an arena has. The limit keeps its number of bytes a Size.
+pub type PageCount = Int where 0 <= it <= (1 << 56) / page_size
+
 // How many empty lines of its page a block without a hint leaves for its relatives.
 pub type SpareLines = space.SpareLines
 
@@ -54,13 +57,14 @@ pub type Arena {
 // An arena of up to `eager_limit` bytes takes all of its memory from the system at once, which
 // makes following links much faster. A larger one takes each page when it's first written.
 pub fn Arena.new(
-  page_count: Size,
+  page_count: PageCount,
   spare_lines: SpareLines = 32,
   eager_limit: Size = 1 << 30,
 ) -> Arena {
   claim result.capacity() == page_count * 4096 and result.spare_lines() == spare_lines
   claim every address: Address { not result.is_live(address) }
   claim every byte in result.contents { byte == 0 }
+  claim never panics
 
   contents = zeros(page_count * page_size, eager_limit)
   records = Space.new(page_count, spare_lines)
