@@ -12,6 +12,9 @@ import ./internal/space { Space }
 pub const line_size = layout.line_size
 pub const page_size = layout.page_size
 
+// The other claims spell these numbers out.
+claim line_size == 64 and page_size == 4096
+
 // Counts the lines and pages that a traversal touches.
 pub type Meter = meter.Meter
 
@@ -161,6 +164,7 @@ pub simd fn Arena.free(edit self, address: Address) fails NotABlock {
   // Just the live blocks can be freed, and only once.
   claim succeeds == (old self).is_live(address)
   claim if succeeds { not @is_live(address) } else { identical(self, old self) }
+  claim if fails problem { problem.address == address }
 
   // No other block changes, and nor does any byte.
   claim @differs_only_at(old self, address)
