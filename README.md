@@ -49,7 +49,7 @@ Hints can only help while there's room, so give an arena about twice what it wil
 Lines and pages are counted from the start of the arena's memory, and Stet has no way to ask for its alignment. Measured on Linux, lists of a page or more started on a line boundary but not on a page boundary. So an arena's line is a real cache line, while its page may lie across two of the processor's.
 
 ## When memory is taken
-An arena from 4 MB up to `eager_limit` bytes (1 GB unless you say otherwise) takes all of its memory from the system when it's made. On Linux that gets it huge pages, which made the load below about 1.4 times faster. Any other arena takes each page when it's first written. So pass `eager_limit: 0` for an arena that will stay mostly empty, and a higher limit for a very large one that won't.
+An arena from 4 MB up to `eager_limit` bytes (1 GB unless you say otherwise) takes all of its memory from the system when it's made. On Linux that gets it huge pages, which made the load below about 1.4 times faster. Any other arena takes only its records at first, and each page when it's first written. So pass `eager_limit: 0` for an arena that will stay mostly empty, and a higher limit for a very large one that won't.
 
 ## Demo and benchmarks
 demo/ builds one search tree of 50,000 keys with and without hints, and demo/tree.stet is a good place to start your own structure.
@@ -91,11 +91,14 @@ The claims to read are in nearby.stet, at the top of internal/meter.stet, and in
 The proofs stop here:
 - An argument outside its type panics in the caller. That's a negative size, a negative address for `touch`, either of those above 2^56, or more than 2^44 pages. A hint, or an address for `free`, `size_of` or `bytes`, can be any Int.
 - No proof covers running out of memory, which stops the program. `Arena.new` can run out, and so can `touch`, since a meter keeps a record of each page that it has seen.
+- The lines and pages in these rules are the arena's. That its lines are the processor's is only measured, and its pages usually aren't.
 - `memory()` lends every byte, so a caller can still write outside its own block. That can't damage the allocator's records.
 
-`stet prove` in your own program proves the conditions of this package's inner calls again, which took 23 s the first time on four cores.
+`stet prove` in your own program proves the conditions of this package's inner calls again, which took 23 s the first time on four cores. To prove that your own calls never panic, put `claim never panics` on your function. The line `must not panic` doesn't use a package's claims, so it refuses this one's calls.
 
 ## What's only tested
 **Which spot a block gets,** among those that the rules above allow: the nearest line, the first gap or the first run of pages. tests/model.tests compares every address with a plain model of "Where a block goes", and checks the other rules of placing blocks again. test/load.sh checks a digest of every answer in the load against the one that the untuned arena gave.
 
 **That a call does far less work than the proved limit,** which allows for the largest arena there could be. By design, a call reads one or two pages' masks, and walks each of two trees over the pages at most twice. test/work.sh counts the instructions of nine hard jobs, four of which are requests that fail. In a 1 GB arena a failure may take 150, and any other job at most twice what it takes in 16 MB. It needs valgrind, and is skipped without it. test/large.sh compares times instead, with a wide margin.
+
+No test checks **when memory is taken,** or how much. Those were measured by hand.

@@ -96,7 +96,7 @@ const step_limit = 3000
 // `near` is the address of a block that will be visited along with this one. The new block goes in
 // the line where that one starts if it fits there, or else in the same page. If neither has room,
 // or no live block starts at `near`, it's placed as if there were no hint: in a line of its own,
-// with room after it for its relatives.
+// with room after it for its relatives, or failing that in the largest gap.
 pub simd fn Arena.allocate(edit self, size: Size, near: Address? = none) -> Address
     fails OutOfSpace {
   spec before = old self
