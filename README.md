@@ -84,7 +84,7 @@ These hold for an arena of any size, after any calls. A *fitting spot* is as NOT
 - A new arena is all zeros and has no blocks. `size_of` gives a live block's size, `bytes` gives just that block's bytes, and `bytes_in_use` is the total of the sizes.
 - A meter's `lines` and `pages()` are the numbers of different lines and pages that have had a byte touched since it was made or reset.
 - `Arena.new`, `allocate`, `free`, `size_of`, `bytes`, `largest_fit`, `Meter.new`, `touch` and `reset` never panic.
-- `allocate` and `free` take at most 3,000 steps, however large, full or fragmented the arena is, and never use the program's own heap. A step is Stet's measure of work, about one pass of a loop.
+- `allocate` and `free` always end, and never use the program's own heap.
 
 The claims to read are in nearby.stet, at the top of internal/meter.stet, and in proved.stet, which has the laws about several calls. They rest on claims that the masks, the count of further pages and both trees agree, stale entries included. The lemmas are in proofs/ and internal/proofs/.
 
@@ -99,6 +99,6 @@ The proofs stop here:
 ## What's only tested
 **Which spot a block gets,** among those that the rules above allow: the nearest line, the first gap or the first run of pages. tests/model.tests compares every address with a plain model of "Where a block goes", and checks the other rules of placing blocks again. test/load.sh checks a digest of every answer in the load against the one that the untuned arena gave.
 
-**That a call does far less work than the proved limit,** which allows for the largest arena there could be. By design, a call reads one or two pages' masks, and walks each of two trees over the pages at most twice. test/work.sh counts the instructions of nine hard jobs, four of which are requests that fail. In a 1 GB arena a failure may take 150, and any other job at most twice what it takes in 16 MB. It needs valgrind, and is skipped without it. test/large.sh compares times instead, with a wide margin.
+**That work is bounded.** By design, a call reads one or two pages' masks, and walks each of two trees over the pages at most twice. test/work.sh counts the instructions of nine hard jobs, four of which are requests that fail. In a 1 GB arena a failure may take 150, and any other job at most twice what it takes in 16 MB. It needs valgrind, and is skipped without it. test/large.sh compares times instead, with a wide margin.
 
 No test checks **when memory is taken,** or how much. Those were measured by hand.

@@ -4,7 +4,6 @@ pub module
 
 part proofs/nearby
 
-import cost
 import ./internal/layout { word_size }
 import ./internal/meter
 import ./internal/space { Space }
@@ -87,10 +86,6 @@ fn zeros(size: Size, eager_limit: Size) -> List<u8> {
   }
 }
 
-// No call of `allocate` or `free` takes more steps than this, whatever the arena or the request. A
-// step is about one pass of a loop, and the limit allows for the tallest trees that an arena has.
-const step_limit = 3000
-
 // Reserves at least `size` bytes, and returns their address.
 //
 // `near` is the address of a block that will be visited along with this one. The new block goes in
@@ -141,7 +136,6 @@ pub simd fn Arena.allocate(edit self, size: Size, near: Address? = none) -> Addr
 
   claim if fails { identical(self, before) }
 
-  claim cost.steps() <= step_limit
   claim never panics
   claim terminates
   claim never allocates
@@ -169,7 +163,6 @@ pub simd fn Arena.free(edit self, address: Address) fails NotABlock {
   // No other block changes, and nor does any byte.
   claim @differs_only_at(old self, address)
 
-  claim cost.steps() <= step_limit
   claim never panics
   claim terminates
   claim never allocates

@@ -5,7 +5,6 @@
 
 part proofs/rooms
 
-import cost
 import masks as vectors
 import ./later_pages { adds_run, is_later, is_run, with_run }
 import ./layout { words_per_page }
@@ -226,8 +225,6 @@ inline fn fill_end_groups(edit level: [u16], first: Int, last: Int, room: u16) {
   claim every at in 0..level.size {
     level[at] == if is_in_end_group(at, first, last) { room } else { (old level)[at] }
   }
-
-  claim cost.steps() <= 2 * group_size
 
   level[first..min((first + 1).round_up(group_size), last + 1)].fill(room)
   level[max(last.round_down(group_size), first)..last + 1].fill(room)

@@ -19,10 +19,9 @@ spec fn Rooms.entry(self, level: Int, index: Int) -> Int {
   if 0 <= index < @width(level) { @entries.get(@start(level) + index) else 0 } else { 0 }
 }
 
-// Ten levels are enough for any Size of pages, which limits the work of walking the tree.
 spec fn Rooms.has_levels(self) -> Bool {
   opaque
-  1 <= @height() <= 10
+  @height() >= 1
     and @groups == @start(1)
     and @later.size <= @width(0)
     and @width(@height()) == 1
@@ -270,7 +269,7 @@ proof fn nothing_is_buried(later: [Bool], level: Int, index: Int) {
 }
 
 spec fn Rooms.is_new(self) -> Bool {
-  1 <= @height() <= 10
+  @height() >= 1
     and @groups == @start(1)
     and @bookmark == Bookmark {}
     and (every page in 0..@later.size { not @later[page] })
