@@ -99,6 +99,6 @@ The proofs stop here:
 ## What's only tested
 **Which spot a block gets,** among those that the rules above allow: the nearest line, the first gap or the first run of pages. tests/model.tests compares every address with a plain model of "Where a block goes", and checks the other rules of placing blocks again. test/load.sh checks a digest of every answer in the load against the one that the untuned arena gave.
 
-**That work is bounded.** By design, a call reads one or two pages' masks, and walks each of two trees over the pages at most twice. test/work.sh counts the instructions of nine hard jobs, four of which are requests that fail. In a 1 GB arena a failure may take 150, and any other job at most twice what it takes in 16 MB. It needs valgrind, and is skipped without it. test/large.sh compares times instead, with a wide margin.
+**That work is bounded.** By design, a call reads one or two pages' masks, and walks each of two trees over the pages at most twice. test/work.sh counts the instructions of nine hard jobs, four of which are requests that fail. In a 1 GB arena a failure may take 150, and any other job at most twice what it takes in 16 MB. It holds 385 more requests to that limit one by one: every rounded size up to a page and six larger ones, with five kinds of hint. It needs valgrind, and is skipped without it. test/large.sh compares times instead, with a wide margin.
 
 No test checks **when memory is taken,** or how much. Those were measured by hand.

@@ -1,5 +1,5 @@
 // Repeats one of the requests that make the allocator work hardest, for test/work.sh to count.
-// With no arguments it lists the jobs.
+// With no arguments it lists the jobs, and `sweep` makes one request of every kind.
 
 import nearby { Arena, page_size }
 
@@ -65,6 +65,30 @@ fn borrow(edit arena: Arena, size: Size, hint: Int?, expected: Int) {
   arena.free(address)
 }
 
+// Allocates and frees each rounded size up to a page, and some larger ones, with each kind of hint.
+// A line is logged before each request and after the last, so that they can be counted one by one.
+fn sweep(pages: Size) {
+  var arena = crowded_arena(pages)
+  in_roomy_line = arena.allocate(8)
+  in_full_line = arena.allocate(64)
+  in_crowded_page = 0
+  hints: List<Int?> = [none, -1, in_roomy_line, in_full_line, in_crowded_page]
+
+  var sizes = List<Size>()
+  for size in 8..=64 by 8 { sizes.push(size) }
+  for size in 128..=page_size by 64 { sizes.push(size) }
+  for count in [2, 3, 63, 64, 65, pages / 4] { sizes.push(count * page_size) }
+
+  for index, hint in hints {
+    for size in sizes {
+      Log.line("{size} bytes with hint {index}")
+      arena.free(arena.allocate(size, near: hint))
+    }
+  }
+
+  Log.line("done")
+}
+
 fn main() -> u8 {
   args = Env.args()
   if args.is_empty() {
@@ -73,9 +97,15 @@ fn main() -> u8 {
   }
 
   pages = args.get(1)?.to_int() else 0
+  if pages < 4 or pages % 4 != 0 { return usage() }
+  if args[0].utf8_lossy() == "sweep" {
+    sweep(pages)
+    return 0
+  }
+
   repeats = args.get(2)?.to_int() else -1
   job = Job.from_name(args[0].utf8_lossy()) else return usage()
-  if pages < 4 or pages % 4 != 0 or repeats < 0 { return usage() }
+  if repeats < 0 { return usage() }
 
   var arena = crowded_arena(pages)
   prepare(edit arena, job, pages)
@@ -84,6 +114,6 @@ fn main() -> u8 {
 }
 
 fn usage() -> u8 {
-  Log.line("usage: work [JOB PAGES REPEATS], where PAGES is a multiple of 4")
+  Log.line("usage: work [JOB PAGES REPEATS | sweep PAGES], where PAGES is a multiple of 4")
   2
 }

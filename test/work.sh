@@ -40,3 +40,22 @@ for job in $jobs; do
   test "$large" -le "$limit"
   test "$large" -le 6000
 done
+
+# Prints a count for each request of the sweep. Each Log.line starts a new count, so the first is
+# the setting up, and the last is the exit.
+sweep() {
+  timeout 120 valgrind -q --tool=callgrind --callgrind-out-file=tmp/work.out \
+    --dump-before=stet_v_Log_line --combine-dumps=yes tmp/work sweep "$1" 2> tmp/sweep.log
+  awk '/^summary:/ { print $2 }' tmp/work.out | sed '1d; $d'
+}
+
+# Each request is judged alone, since a total would hide a scan that only one size or hint causes.
+sweep 4096 > tmp/sweep-small.txt
+sweep 262144 > tmp/sweep-large.txt
+grep ' bytes with ' tmp/sweep.log | paste tmp/sweep-small.txt tmp/sweep-large.txt - | awk -F '\t' '
+  !($2 > 0 && $2 <= 2 * $1 && $2 <= 6000) {
+    print $3 ": " $1 " instructions, and " $2 " in the large arena"
+    has_grown = 1
+  }
+  END { exit has_grown || NR != 385 }
+'
