@@ -1,27 +1,30 @@
 # Notes
 
 ## Open questions about the spec
-- **How large are a line and a page?** The spec doesn't say. They're fixed at 64 and 4,096 bytes.
-- **Does a page have to be one of the processor's?** Pages are counted from the start of the arena, which Stet can't align, so one may lie across two real pages. The demo's hinted search touches 3.7 pages by the meter, but 5.6 real ones if the arena starts in the middle of a page. The alternative is to get the memory from foreign code.
-- **What is a "fitting spot"?** For a block of up to a line, it's enough free 8-byte words in a row inside one line. A larger block takes whole lines inside one page, and one that's larger than a page takes whole pages. So a 72-byte block needs two empty lines in a row.
-- **What is a "bad hint"?** It's taken to be any number that isn't the address of a live block: a freed block, the middle of a block, or a place outside the arena. It counts as no hint.
-- **How bounded is "bounded work"?** Placing a block beside its hint looks at one page's masks. Finding another page, and recording what room is left, walk trees whose height is the logarithm of the page count. Nothing grows with the number of blocks or the size of the request.
-- **How much room should an unhinted block leave?** The rest of its line, and 32 empty lines after it in its page. The caller can choose another number of lines. They aren't reserved: up to 32 small unhinted blocks share a page's last 32 lines, and one's relatives can take them all. The alternative is to keep lines for each block, as `spare_lines: 63` does with a page each. A block that's larger than a page fills its own pages, so it leaves none.
-- **May leaving room cost a later request its spot?** It does now. After 16,384 unhinted blocks of 8 bytes, a 1 MB arena is an eighth full and refuses 64 bytes. It refuses a whole page from a sixteenth full. The alternative is to pack unhinted blocks together once empty pages run low, which leaves their relatives less room.
+- **May a gather borrow as much memory as its blocks hold?** "In proportion to the listed blocks" is taken to mean their bytes as well as their number. So a gather keeps a copy of all of them, and gathering most of an arena borrows about that much again. The alternative is to swap blocks in place, which is slower when their sizes differ.
 
 ## Rules that must always hold
-1. No two live blocks share a byte, and each is inside the arena and as large as I asked.
-2. If my hint's line has a fitting spot, my block goes in that line. If not, and my hint's page has one, it goes in that page.
-3. A block no larger than a line never straddles two.
-4. My request fails only if there's no fitting spot anywhere, whatever hint I gave, and then nothing changes.
-5. A block of up to a page that has no hint is placed with room for its relatives, if the arena has room to leave.
-6. Placing a block takes bounded work, however full or fragmented the arena is.
+1. No two live blocks share a byte, and each is inside the arena and as large as I asked, even after it has been moved.
+2. If my hint's line has a fitting spot, my new block goes in that line. If not, and my hint's page has one, it goes in that page.
+3. A block no larger than a line never straddles two, even after it has been moved.
+4. My request for a new block fails only if there's no fitting spot anywhere, whatever hint I gave, and then nothing changes.
+5. A new block of up to a page that has no hint is placed with room for its relatives, if the arena has room to leave.
+6. Placing or moving a block takes bounded work, however full or fragmented the arena is. So does each block of a gather, apart from copying it.
 7. The meter counts each line and each page that I touched exactly once.
+8. After a move or a gather, each of my blocks, named or not, has its size and all of its bytes as before, and only the named ones have new addresses.
+9. A move or a gather that fails changes nothing that I can observe, then or later.
+10. Neither a move nor a gather writes outside the blocks' new places.
+11. A gather of blocks that all have one rounded size never runs out of space.
+12. A move doesn't use my program's heap. A gather may borrow memory in proportion to its blocks, but never to the arena.
 
 ## Other rules
+- A *fitting spot* for a block of up to a line is enough free 8-byte words in a row inside one line. A larger block takes whole lines inside one page, and one that's larger than a page takes whole pages. So a 72-byte block needs two empty lines in a row.
+- A *bad hint* is any number that isn't the address of a live block: a freed block, the middle of a block, or a place outside the arena.
+- *Bounded work* may read a few pages' masks, and walk trees whose height is the logarithm of the page count. It doesn't grow with the number of blocks or the size of the request.
+- Spare lines aren't reserved: up to 32 small unhinted blocks share a page's last 32 lines, and one's relatives can take them all. A block that's larger than a page leaves none.
 - A request for 0 bytes gets a block of 8, so that it has an address of its own.
 - Address 0 is a real block. A negative or odd number never is, so one can stand for "no link".
-- A new arena is all zeros, but a block isn't cleared when it's freed or reused.
-- An address doesn't remember its block. Once a new block starts at a freed address, the address names that one, as a hint and to `free`.
+- A new arena is all zeros, but a block's place isn't cleared when it's freed, left or reused.
+- An address doesn't remember its block. Once another block starts at an address that was freed or left, the address names that one, in every call.
 - When two lines are equally near the hint, the later one is used.
 - Touching 0 bytes counts nothing on the meter.
