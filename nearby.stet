@@ -45,7 +45,7 @@ NotABlock is Shown {
 // A fixed amount of memory, and the record of which parts are in use. The record is kept apart
 // from the memory, so blocks have no headers, and a stray write can't damage the allocator.
 //
-// `allocate` and `free` are marked `simd` for the reason that internal/space.stet gives.
+// `allocate`, `free` and `move` are marked `simd` for the reason that internal/space.stet gives.
 pub type Arena {
   contents: List<u8>,
   space: Space,
@@ -170,6 +170,21 @@ pub simd fn Arena.free(edit self, address: Address) fails NotABlock {
   if not @space.has_block_at(address) { fail NotABlock { address } }
   @space.release(address, edit @bytes_in_use)
   proof space.block_placed(@space, old @space, address, (old @space).words_from(address / 8))
+}
+
+// Moves a block closer to the one at `near`, and returns its address afterward. The caller has to
+// rewrite any links to it.
+//
+// A block from outside the line where `near` starts goes to that line if it fits there. Failing
+// that, one from outside its page goes to that page. It gets the spot that `allocate` would give.
+// In any other case, such as a bad hint, nothing changes.
+pub simd fn Arena.move(edit self, address: Address, near: Address) -> Address fails NotABlock {
+  size = @size_of(address) else fail NotABlock { address }
+  if not @space.has_closer_spot(address, size / word_size, near) { return address }
+  moved = @allocate(size, near) catch _ { never }
+  @contents.copy_items(address, moved, size)
+  @free(address) catch _ { never }
+  moved
 }
 
 // The size of the block at an address, after rounding, or none if no live block starts there.

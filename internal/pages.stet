@@ -99,6 +99,11 @@ pub inline fn Pages.room(self, page: Size) -> Int {
   room
 }
 
+// The size of the largest gap in the line where a block starts.
+pub inline fn Pages.room_beside(self, address: Size) -> Int {
+  @lines[address / line_size].longest_gap()
+}
+
 inline fn Pages.lines_in(self, page: Size) -> [Line] {
   @lines[page * lines_per_page..page * lines_per_page + lines_per_page]
 }

@@ -6,7 +6,7 @@
 part proofs/space, proofs/blocks
 
 import ./later_pages { is_later, is_run, with_run }
-import ./layout { lines_per_page, page_size, word_size, words_per_line, words_per_page }
+import ./layout { line_size, lines_per_page, page_size, word_size, words_per_line, words_per_page }
 import ./layout { Mark, block_mark, may_lie_at }
 import ./line
 import ./pages { Pages, Placed, page_of, smaller_spot, spot_is_shared, word_in_context }
@@ -64,6 +64,13 @@ pub inline fn Space.words_at(self, address: Size) -> Int {
   } else {
     (1 + @further_pages[page_of(address)]) * words_per_page
   }
+}
+
+// Whether a block would fit in a line or page of its hint's that it isn't already in.
+pub inline fn Space.has_closer_spot(self, address: Size, words: Int, hint: Int) -> Bool {
+  if not @pages.has_block_at(hint) or address / line_size == hint / line_size { return false }
+  if page_of(address) == page_of(hint) { return @pages.room_beside(hint) >= words }
+  @vacancies.room(page_of(hint)) >= words
 }
 
 // Places a block that's no larger than `largest`, and returns its address.

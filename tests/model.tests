@@ -2,6 +2,7 @@
 // written from the rules in NOTES.md and README.md, and finds a spot by trying every address.
 import nearby { Arena, NotABlock, OutOfSpace }
 import random
+import ./checked
 
 data Block { address: Int, size: Int }
 type Model { is_used: List<Bool>, blocks: List<Block> = [] }
@@ -62,6 +63,13 @@ fn Model.place(self, size: Int, relative: Int?, spare_lines: Int, largest: Int) 
   @first_fit(0, @is_used.size * 8, min(min(own_lines + spare_lines * 64, 4096), largest))
 }
 
+// Whether a move should take a block from its place.
+fn Model.has_closer_spot(self, block: Block, hint: Int) -> Bool {
+  @blocks.any(other => other.address == hint) and [64, 4096].any(span => {
+    block.address / span != hint / span and @fits_within(hint / span * span, span, block.size)
+  })
+}
+
 fn Model.mark(edit self, block: Block, is_used: Bool) {
   @is_used[block.address / 8..(block.address + block.size) / 8].fill(is_used)
 }
@@ -80,7 +88,7 @@ fn Trial.allocate(edit self, size: Size, hint: Int?) {
   }
 
   largest = @arena.largest_fit()  // expect_same_totals has checked this.
-  address = @arena.allocate(size, near: hint)
+  address = checked.allocate(edit @arena, size, near: hint)
   expect @model.fits_at(address, size)
 
   relative = @model.blocks.first_where(block => block.address == hint)?.address
@@ -116,6 +124,26 @@ fn Trial.free(edit self, address: Int) {
   @model.mark(@model.blocks.swap_remove(index), false)
 }
 
+fn Trial.move(edit self, address: Int, hint: Int) {
+  index = @model.blocks.find_where(block => block.address == address) else {
+    expect checked.move(edit @arena, address, hint) fails NotABlock { .. }
+    return
+  }
+
+  block = @model.blocks[index]
+  largest = @arena.largest_fit()
+  moved = checked.move(edit @arena, address, hint)
+  if @model.has_closer_spot(block, hint) {
+    expect moved == @model.place(block.size, hint, @spare_lines, largest)
+  } else {
+    expect moved == address
+  }
+
+  @model.mark(block, false)
+  @model.blocks[index].address = moved
+  @model.mark(@model.blocks[index], true)
+}
+
 fn Trial.expect_same_totals(self) {
   expect @arena.bytes_in_use == @model.blocks.sum(block => block.size)
   largest = @arena.largest_fit()
@@ -140,7 +168,7 @@ type Medium = Int where 65 <= it <= 4096
 type Large = Int where 4097 <= it <= 6 * 4096
 type Request = small(Small) | medium(Medium) | large(Large)
 type Target = live(u8) | word(u16) | number(Int)
-type Step = allocate(Request, Target?) | free(Target)
+type Step = allocate(Request, Target?) | free(Target) | move(Target, Target)
 type PageCount = Int where 0 <= it <= 5
 
 fn Trial.address_of(self, target: Target) -> Int {
@@ -167,6 +195,7 @@ test "any steps keep the rules" (pages: PageCount, spare: nearby.SpareLines, ste
         trial.allocate(size, hint)
       }
       :free(target) => trial.free(trial.address_of(target))
+      :move(target, hint) => trial.move(trial.address_of(target), trial.address_of(hint))
     }
 
     trial.expect_same_totals()
@@ -201,4 +230,31 @@ test "long runs in a crowded arena keep the rules" {
   }
 
   trial.finish()
+}
+
+// Each round replaces a few blocks, which keeps the arena about this full, and then moves some.
+test "long runs of moves keep the rules" {
+  (pages, largest) = each((1, 24), (2, 64), (3, 300), (5, 4096), (27, 20_000))
+  percent_full = each(50, 100)
+  var trial = Trial.new(pages, each(0, 32, 63)), rng = random.new(largest + percent_full)
+  for _ in 0..40 {
+    for _ in 0..2 { trial.free(trial.random_block(edit rng)) }
+    for _ in 0..20 {
+      if trial.arena.bytes_in_use * 100 >= pages * 4096 * percent_full { break }
+      size = rng.below(1 + if rng.chance(0.7) { min(largest, 64) } else { largest })
+      trial.allocate(size, trial.random_block(edit rng))
+    }
+
+    for _ in 0..4 {
+      trial.move(trial.random_block(edit rng), trial.random_block(edit rng))
+    }
+
+    trial.expect_same_totals()
+  }
+
+  trial.finish()
+}
+
+fn Trial.random_block(self, edit rng: random.Rng) -> Int {
+  rng.choice(@model.blocks)?.address else 0
 }

@@ -1,0 +1,46 @@
+// The arena's calls, with checks of what they do to every block and every byte.
+import nearby { Address, Arena }
+import random
+
+// Fills the new block, to its rounded size, with bytes of its own.
+pub fn allocate(edit arena: Arena, size: Size, near: Address? = none) -> Address {
+  address = arena.allocate(size, near)
+  var rng = random.new((arena.bytes_in_use << 32) + address)
+  edit bytes = arena.bytes(address) else panic("the new block is live")
+  for at in 0..bytes.size by 4 { bytes.store_le32(at, u32(rng.below(1 << 32))) }
+  address
+}
+
+pub fn move(edit arena: Arena, address: Address, near: Address) -> Address {
+  before = copy arena
+  moved = arena.move(address, near) catch problem {
+    expect_moved(before, arena, [], [])
+    fail problem
+  }
+
+  expect_moved(before, arena, [address], [moved])
+  moved
+}
+
+// Checks that just these blocks have moved, and that nothing was written outside their new places.
+fn expect_moved(before: Arena, after: Arena, from: [Address], to: [Address]) {
+  expect from.size == to.size
+  var memory = copy before.memory(), sizes = size_at_each_word(before)
+  for address in from { sizes[address / 8] = 0 }
+  for index, address in to {
+    bytes = before.bytes(from[index]) else panic("only a live block can be moved")
+    expect sizes[address / 8] == 0
+    expect bytes.size > 64 or address / 64 == (address + bytes.size - 1) / 64
+    sizes[address / 8] = bytes.size
+    memory[address..address + bytes.size].copy_from(bytes)
+  }
+
+  expect size_at_each_word(after) == sizes
+  expect after.memory() == memory
+  expect after.bytes_in_use == before.bytes_in_use
+  expect from != to or after.largest_fit() == before.largest_fit()
+}
+
+fn size_at_each_word(arena: Arena) -> List<Int> {
+  List.filled_by(arena.memory().size / 8, word => arena.size_of(word * 8) else 0)
+}
