@@ -129,6 +129,24 @@ pub fn Runs.first(self, pages: Int) -> Size {
   group * group_size + masks.run_starts(@empty_pages[group], pages).trailing_zeros()
 }
 
+// How many empty pages there are in a row from this one, which can't be one of a run's later pages.
+pub fn Runs.length_from(self, page: Size) -> Int {
+  group = page / group_size
+  var length = (~(@empty_pages[group] >> (page % group_size))).trailing_zeros()
+  var node = (1 << @height) + group, node_end = (group + 1) * group_size
+  for level in 0..@height {
+    if page + length < node_end { return length }
+    if node % 2 == 0 {
+      length += @nodes[node + 1].head
+      node_end += group_size << level
+    }
+
+    node /= 2
+  }
+
+  length
+}
+
 // Marks a run of empty pages as taken, or marks exactly the same run as empty again.
 //
 // Only the two nodes at each end of the run are written on each level, so a long run costs no more

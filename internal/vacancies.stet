@@ -66,6 +66,11 @@ pub fn Vacancies.first_run(self, pages: Int) -> Size {
   @runs.first(pages)
 }
 
+// Whether this many empty pages begin at a page, which can't be one of a run's later pages.
+pub fn Vacancies.has_run_at(self, first: Size, pages: Int) -> Bool {
+  @runs.length_from(first) >= pages
+}
+
 // Records a page's largest gap, now that a block has left it.
 pub inline fn Vacancies.raise_room(edit self, page: Size, room: Room) {
   proved require @is_valid()

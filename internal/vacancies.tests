@@ -40,6 +40,17 @@ fn expect_same_answers(edit vacancies: Vacancies, rooms: [Int]) {
   expect vacancies.largest == largest
 }
 
+// Asks at every page but the later ones of the runs that are taken.
+fn expect_same_runs(vacancies: Vacancies, rooms: [Int], taken: [(Int, Int)]) {
+  var is_later_page = List.filled(rooms.size, false), length = 0
+  for (first, pages) in taken { is_later_page[first + 1..first + pages].fill(true) }
+  for page, room in reverse rooms {
+    length = if room == 512 { length + 1 } else { 0 }
+    if is_later_page[page] { continue }
+    expect vacancies.has_run_at(page, length) and not vacancies.has_run_at(page, length + 1)
+  }
+}
+
 fn try_changes(count: Size, changes: [Change]) {
   var vacancies = Vacancies.new(count), rooms = List.filled(count, 512), taken = List<(Int, Int)>()
   for change in changes {
@@ -66,6 +77,7 @@ fn try_changes(count: Size, changes: [Change]) {
     }
 
     expect_same_answers(edit vacancies, rooms)
+    expect_same_runs(vacancies, rooms, taken)
   }
 }
 
