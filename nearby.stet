@@ -2,7 +2,7 @@
 
 pub module
 
-part proofs/nearby
+part internal/gather, proofs/nearby
 
 import ./internal/layout { word_size }
 import ./internal/meter
@@ -40,6 +40,13 @@ pub data NotABlock { address: Address }
 
 NotABlock is Shown {
   fn text(self) -> Text { "no block starts at address {@address}" }
+}
+
+// A gather's list has this address more than once.
+pub data RepeatedBlock { address: Address }
+
+RepeatedBlock is Shown {
+  fn text(self) -> Text { "the block at address {@address} is repeated" }
 }
 
 // A fixed amount of memory, and the record of which parts are in use. The record is kept apart
@@ -185,6 +192,35 @@ pub simd fn Arena.move(edit self, address: Address, near: Address) -> Address fa
   @contents.copy_items(address, moved, size)
   @free(address) catch _ { never }
   moved
+}
+
+// Brings blocks together in the order in which they're listed, and returns their new addresses in
+// that order. The caller has to rewrite any links to them.
+//
+// All of their old places count as free first. Each block then takes the lowest address after the
+// one before it that its size allows. The first, and any that doesn't fit there, goes where a
+// request with no hint would. The call borrows memory for a copy of the blocks.
+pub fn Arena.gather(edit self, addresses: [Address]) -> List<Address>
+    fails NotABlock | RepeatedBlock | OutOfSpace {
+  sizes = @free_in_turn(addresses)
+  if addresses.get(sizes.size) is some(address) {
+    @put_back(addresses, sizes)
+
+    // If it's live again, an earlier entry had freed it.
+    if @space.has_block_at(address) { fail RepeatedBlock { address } }
+    fail NotABlock { address }
+  }
+
+  placed = @place_in_turn(sizes)
+  if sizes.get(placed.size) is some(size) {
+    largest = @largest_fit()
+    _ = @free_in_turn(placed)
+    @put_back(addresses, sizes)
+    fail OutOfSpace { size, largest }
+  }
+
+  copy_blocks(edit @contents, addresses, placed, sizes)
+  placed
 }
 
 // The size of the block at an address, after rounding, or none if no live block starts there.

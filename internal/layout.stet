@@ -24,6 +24,17 @@ expect [0, 1, 8, 9, 64].map(size => footprint(size)) == [1, 1, 1, 2, 8]
 expect [65, 128, 129, 4096].map(size => footprint(size)) == [16, 16, 24, 512]
 expect [4097, 8192, 8193].map(size => footprint(size)) == [1024, 1024, 1536]
 
+// The first word, from this one on, at which a block with this footprint may start.
+pub inline fn next_start(word: Size, words: Size) -> Int {
+  if word % words_per_line + words <= words_per_line { return word }
+  next_line = word.round_up(words_per_line)
+  if next_line % words_per_page + words <= words_per_page { return next_line }
+  word.round_up(words_per_page)
+}
+
+expect [2, 3, 8, 504, 512, 1024].map(words => next_start(6, words)) == [6, 8, 8, 8, 512, 512]
+expect [1, 8, 512, 1024].all(words => next_start(512, words) == 512)
+
 // What the records say about a word. A block is a `first` word, and all the `later` ones after it.
 pub type Mark = free | first | later
 

@@ -80,6 +80,10 @@ pub inline fn Line.first_gap(self, words: Words) -> Slot? {
   Slot.of(first_gaps[words - 1][@used()])
 }
 
+pub inline fn Line.has_spot_at(self, slot: Slot, words: Words) -> Bool {
+  (u64(@used()) & masks.run(slot, words)) == 0
+}
+
 pub inline fn Line.has_block_at(self, slot: Slot) -> Bool {
   ((u64(@bits) >> (slot + words_per_line)) & 1) == 1
 }

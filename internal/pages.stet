@@ -133,6 +133,17 @@ inline fn Pages.empty_runs(self, page: Size, words: Words) -> u64 {
   masks.run_starts(@empty[page], words / words_per_line)
 }
 
+// Whether all of a block's words are free, at an address where it may start.
+pub inline fn Pages.has_spot_at(self, address: Size, words: Words) -> Bool {
+  page = page_of(address)
+  if words >= words_per_line {
+    return (masks.run(line_of(address), words / words_per_line) & ~@empty[page]) == 0
+  }
+
+  ((@continued[page] >> line_of(address)) & 1) == 0
+    and @lines[address / line_size].has_spot_at(slot_of(address), words)
+}
+
 // Puts a block in the same line as an address, if it fits there. That line isn't empty.
 pub inline fn Pages.occupy_beside(edit self, address: Size, words: line.Words) -> Placed? {
   spec before = old self

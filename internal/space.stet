@@ -186,12 +186,38 @@ fn Space.occupy_pages(edit self, count: Int) -> Int {
   claim never panics
 
   first = @vacancies.first_run(count)
+  @occupy_run(first, count)
+  first * page_size
+}
+
+inline fn Space.occupy_run(edit self, first: Size, count: Int) {
   proof run_is_empty(self, first, first + count - 1)
   @pages.occupy(first * page_size, words_per_page)
   @further_pages[first] = count - 1
   @vacancies.set_run(first, count, is_full: true)
   proof run_added(old self, self, first, first + count - 1)
-  first * page_size
+}
+
+// The lowest address that a block may have after one that ends at `end`, if it fits there.
+pub inline fn Space.spot_after(self, end: Size, words: Size) -> Int? {
+  address = layout.next_start(end / word_size, words) * word_size
+  if page_of(address) >= @further_pages.size { return none }
+
+  // A block ends in this page or just before it, so it isn't a later page, whose records are stale.
+  is_free = if words > words_per_page {
+    @vacancies.has_run_at(page_of(address), words / words_per_page)
+  } else {
+    @pages.has_spot_at(address, words)
+  }
+
+  if is_free { address } else { none }
+}
+
+// Places a block at an address where it fits.
+pub inline fn Space.occupy_at(edit self, address: Size, words: Int) {
+  if words > words_per_page { return @occupy_run(page_of(address), words / words_per_page) }
+  @pages.occupy(address, words)
+  @measure_room(page_of(address))
 }
 
 simd fn Space.measure_room(edit self, page: Size) {

@@ -22,6 +22,17 @@ pub fn move(edit arena: Arena, address: Address, near: Address) -> Address {
   moved
 }
 
+pub fn gather(edit arena: Arena, addresses: [Address]) -> List<Address> {
+  before = copy arena
+  gathered = arena.gather(addresses) catch problem {
+    expect_moved(before, arena, [], [])
+    fail problem
+  }
+
+  expect_moved(before, arena, addresses, gathered)
+  gathered
+}
+
 // Checks that just these blocks have moved, and that nothing was written outside their new places.
 fn expect_moved(before: Arena, after: Arena, from: [Address], to: [Address]) {
   expect from.size == to.size

@@ -1,0 +1,83 @@
+import nearby { Arena, NotABlock, OutOfSpace, RepeatedBlock }
+import ./checked { allocate, gather }
+
+test "blocks can take each other's places" {
+  var arena = Arena.new(1)
+  expect List.filled_by(3, _ => allocate(edit arena, 24)) == [0, 64, 128]
+  expect gather(edit arena, [128, 64, 0]) == [0, 24, 64]
+  expect arena.bytes_in_use == 72
+}
+
+test "each block takes the next address that its size allows" {
+  var arena = Arena.new(4)
+  blocks = [16, 100, 5000, 8].map(size => allocate(edit arena, size))
+  expect blocks == [0, 64, 4096, 192]
+  expect gather(edit arena, blocks) == [0, 64, 4096, 12_288]
+}
+
+test "a block that would run outside the arena takes the largest gap" {
+  var arena = Arena.new(1)
+  expect [4032, 32, 32].map(size => allocate(edit arena, size)) == [0, 4032, 4064]
+  expect gather(edit arena, [4032, 0, 4064]) == [0, 64, 32]
+}
+
+test "a small block doesn't follow into a spot whose end is taken, or look further in that line" {
+  var arena = Arena.new(1, spare_lines: 0)
+  expect [64, 8, 8, 16].map(size => allocate(edit arena, size, near: 64)) == [0, 64, 72, 80]
+  arena.free(64)
+  expect gather(edit arena, [0, 80]) == [0, 128]
+}
+
+test "a large block doesn't follow into a spot whose end is taken" {
+  (size, stranger, expected) =
+    each((128, 192, 256), (2 * 4096, 3 * 4096, 4 * 4096), (70 * 4096, 139 * 4096, 140 * 4096))
+
+  // This leaves the stranger alone at the start of the arena, and two blocks further on.
+  var arena = Arena.new(4 * size.ceil_div(4096), spare_lines: 0)
+  padding = allocate(edit arena, stranger)
+  expect allocate(edit arena, 8, near: padding) == stranger
+  blocks = List.filled_by(2, _ => allocate(edit arena, size))
+  arena.free(padding)
+  expect gather(edit arena, blocks) == [0, expected]
+}
+
+test "one order runs out of space, and another then fits" {
+  var arena = Arena.new(1)
+  requests: List<(Size, Int?)> = [(3968, none), (40, none), (24, 3968), (40, none), (24, 4032)]
+  blocks = requests.map(((size, hint)) => allocate(edit arena, size, near: hint))
+  expect blocks == [0, 3968, 4008, 4032, 4072]
+  expect gather(edit arena, [4008, 4072, 3968, 4032]) fails OutOfSpace { size: 40, largest: 24 }
+  expect arena.largest_fit() == 0
+  expect gather(edit arena, [4032, 4072, 3968, 4008]) == [3968, 4008, 4032, 4072]
+
+  // A wrong entry decides, even after one that wouldn't fit.
+  expect gather(edit arena, [4008, 4072, 3968, 4032, 8]) fails NotABlock { address: 8 }
+  expect gather(edit arena, [4008, 4072, 3968, 4032, 4072]) fails RepeatedBlock { address: 4072 }
+}
+
+test "the first wrong entry decides" {
+  var arena = Arena.new(1)
+  expect List.filled_by(2, _ => allocate(edit arena, 8)) == [0, 64]
+  expect gather(edit arena, []) == []
+
+  wrong = each(8, 1, -8, 4096, Int.min_value(), Int.max_value())
+  expect gather(edit arena, [0, wrong, 0]) fails NotABlock { address: wrong }
+  expect gather(edit arena, [wrong, wrong]) fails NotABlock { address: wrong }
+  expect gather(edit arena, [64, 64, wrong]) fails RepeatedBlock { address: 64 }
+}
+
+test "an arena of no pages can gather nothing" {
+  var arena = Arena.new(0)
+  expect gather(edit arena, []) == []
+  expect gather(edit arena, [0]) fails NotABlock { address: 0 }
+}
+
+test "gathering small blocks makes room for a large one" {
+  var arena = Arena.new(256)
+  blocks = List.filled_by(16_384, _ => allocate(edit arena, 8))
+  expect arena.largest_fit() == 56
+  expect gather(edit arena, blocks) == List.filled_by(16_384, index => index * 8)
+  expect arena.largest_fit() == 917_504
+}
+
+expect "{RepeatedBlock { address: 64 }}" == "the block at address 64 is repeated"
