@@ -1,4 +1,5 @@
 import nearby { Arena, NotABlock, OutOfSpace, RepeatedBlock }
+import random
 import ./checked { allocate, gather }
 
 test "blocks can take each other's places" {
@@ -78,6 +79,21 @@ test "gathering small blocks makes room for a large one" {
   expect arena.largest_fit() == 56
   expect gather(edit arena, blocks) == List.filled_by(16_384, index => index * 8)
   expect arena.largest_fit() == 917_504
+}
+
+test "blocks of one size can be gathered in an arena that's full" {
+  size = each(8, 16, 24, 32, 40, 48, 56, 64, 128, 192, 1344, 2112, 4096, 2 * 4096, 3 * 4096)
+  var arena = Arena.new(4 + size / 256, each(0, 32, 63)), rng = random.new(size)
+  var blocks = List<Int>()
+  while arena.largest_fit() > 0 {
+    wanted = min(if rng.chance(0.7) { size } else { rng.below(2 * size) }, arena.largest_fit())
+    blocks.push(allocate(edit arena, wanted, near: rng.choice(blocks)))
+  }
+
+  blocks.retain(address => arena.size_of(address) == size)
+  rng.shuffle(edit blocks)
+  blocks.truncate(blocks.size / each(1, 2))
+  expect blocks.size > 1 and gather(edit arena, blocks).size == blocks.size
 }
 
 expect "{RepeatedBlock { address: 64 }}" == "the block at address 64 is repeated"

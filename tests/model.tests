@@ -1,6 +1,6 @@
 // Checks the arena against a plain model, which knows only which words are in use. The model is
 // written from the rules in NOTES.md and README.md, and finds a spot by trying every address.
-import nearby { Arena, NotABlock, OutOfSpace }
+import nearby { Arena, NotABlock, OutOfSpace, RepeatedBlock }
 import random
 import ./checked
 
@@ -14,11 +14,17 @@ fn unit(size: Int) -> Int {
 
 fn rounded(size: Int) -> Int { max(size, 1).round_up(unit(size)) }
 
+// Whether the rules on lines and pages let a block start here, whatever is there now.
+fn is_allowed(address: Int, size: Int) -> Bool {
+  last = address + rounded(size) - 1
+  address % unit(size) == 0
+    and (size > 64 or address / 64 == last / 64)
+    and (size > 4096 or address / 4096 == last / 4096)
+}
+
 fn Model.fits_at(self, address: Int, size: Int) -> Bool {
   end = address + rounded(size)
-  if address < 0 or address % unit(size) != 0 or end > @is_used.size * 8 { return false }
-  if size <= 64 and address / 64 != (end - 1) / 64 { return false }
-  if size <= 4096 and address / 4096 != (end - 1) / 4096 { return false }
+  if address < 0 or end > @is_used.size * 8 or not is_allowed(address, size) { return false }
   not @is_used[address / 8..end / 8].has(true)
 }
 
@@ -72,6 +78,23 @@ fn Model.has_closer_spot(self, block: Block, hint: Int) -> Bool {
 
 fn Model.mark(edit self, block: Block, is_used: Bool) {
   @is_used[block.address / 8..(block.address + block.size) / 8].fill(is_used)
+}
+
+fn Model.largest_fit(self) -> Int {
+  var largest = 0
+  while @fits_anywhere(largest + 1) { largest = rounded(largest + 1) }
+  largest
+}
+
+// The exact address that a gathered block should get, given the one before it.
+fn Model.follow(self, previous: Block?, size: Int, spare_lines: Int) -> Int? {
+  if previous is some(block) {
+    var address = block.address + block.size
+    while not is_allowed(address, size) { address += 8 }
+    if @fits_at(address, size) { return address }
+  }
+
+  if @fits_anywhere(size) { @place(size, none, spare_lines, @largest_fit()) } else { none }
 }
 
 type Trial { arena: Arena, model: Model, spare_lines: Int }
@@ -144,6 +167,42 @@ fn Trial.move(edit self, address: Int, hint: Int) {
   @model.mark(@model.blocks[index], true)
 }
 
+// The model is only replaced if the gather succeeds, so later steps check that a failure left no
+// trace.
+fn Trial.gather(edit self, addresses: [Int]) {
+  var model = copy @model, sizes = List<Int>(), placed = List<Block>()
+  for index, address in addresses {
+    block = @model.blocks.first_where(live => live.address == address) else {
+      expect checked.gather(edit @arena, addresses) fails NotABlock { address: address }
+      return
+    }
+
+    if addresses[..index].has(address) {
+      expect checked.gather(edit @arena, addresses) fails RepeatedBlock { address: address }
+      return
+    }
+
+    model.mark(block, false)
+    sizes.push(block.size)
+  }
+
+  for size in sizes {
+    address = model.follow(placed.last(), size, @spare_lines) else {
+      left = model.largest_fit()
+      expect checked.gather(edit @arena, addresses) fails OutOfSpace { size: size, largest: left }
+      expect sizes.any(other => other != size)
+      return
+    }
+
+    placed.push(Block { address, size })
+    model.mark(Block { address, size }, true)
+  }
+
+  expect checked.gather(edit @arena, addresses) == placed.map(block => block.address)
+  model.blocks = model.blocks.filter(block => not addresses.has(block.address)) + placed
+  @model = model
+}
+
 fn Trial.expect_same_totals(self) {
   expect @arena.bytes_in_use == @model.blocks.sum(block => block.size)
   largest = @arena.largest_fit()
@@ -168,7 +227,7 @@ type Medium = Int where 65 <= it <= 4096
 type Large = Int where 4097 <= it <= 6 * 4096
 type Request = small(Small) | medium(Medium) | large(Large)
 type Target = live(u8) | word(u16) | number(Int)
-type Step = allocate(Request, Target?) | free(Target) | move(Target, Target)
+type Step = allocate(Request, Target?) | free(Target) | move(Target, Target) | gather(List<Target>)
 type PageCount = Int where 0 <= it <= 5
 
 fn Trial.address_of(self, target: Target) -> Int {
@@ -196,6 +255,7 @@ test "any steps keep the rules" (pages: PageCount, spare: nearby.SpareLines, ste
       }
       :free(target) => trial.free(trial.address_of(target))
       :move(target, hint) => trial.move(trial.address_of(target), trial.address_of(hint))
+      :gather(targets) => trial.gather(targets.map(target => trial.address_of(target)))
     }
 
     trial.expect_same_totals()
@@ -232,8 +292,8 @@ test "long runs in a crowded arena keep the rules" {
   trial.finish()
 }
 
-// Each round replaces a few blocks, which keeps the arena about this full, and then moves some.
-test "long runs of moves keep the rules" {
+// Each round first replaces a few blocks, which keeps the arena about this full.
+test "long runs of moves and gathers keep the rules" {
   (pages, largest) = each((1, 24), (2, 64), (3, 300), (5, 4096), (27, 20_000))
   percent_full = each(50, 100)
   var trial = Trial.new(pages, each(0, 32, 63)), rng = random.new(largest + percent_full)
@@ -250,6 +310,8 @@ test "long runs of moves keep the rules" {
     }
 
     trial.expect_same_totals()
+    trial.gather(trial.random_list(edit rng))
+    trial.expect_same_totals()
   }
 
   trial.finish()
@@ -257,4 +319,21 @@ test "long runs of moves keep the rules" {
 
 fn Trial.random_block(self, edit rng: random.Rng) -> Int {
   rng.choice(@model.blocks)?.address else 0
+}
+
+// Some live blocks in any order. They may all have one size, and one entry may be wrong.
+fn Trial.random_list(self, edit rng: random.Rng) -> List<Int> {
+  var blocks = copy @model.blocks
+  rng.shuffle(edit blocks)
+  if rng.chance(0.3) and blocks.first()?.size is some(size) {
+    blocks.retain(block => block.size == size)
+  }
+
+  if rng.chance(0.7) { blocks.truncate(rng.below(blocks.size + 1)) }
+  var addresses = blocks.map(block => block.address)
+  if rng.chance(0.2) {
+    addresses.insert(rng.below(addresses.size + 1), @random_block(edit rng) + 8 * rng.below(2))
+  }
+
+  addresses
 }
