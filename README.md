@@ -1,5 +1,5 @@
 # nearby
-An allocator that keeps linked structures close together. A request may name a block that will be visited along with the new one, and the new block goes in the same cache line (64 bytes), or else in the same page (4,096 bytes). A block without a hint leaves room for its future relatives, and a meter counts the lines and pages that a traversal touches.
+An allocator that keeps linked structures close together. A request may name a block that will be visited along with the new one, and the new block goes in the same cache line (64 bytes), or else in the same page (4,096 bytes). A block without a hint leaves room for its future relatives, and a meter counts the lines and pages that a traversal touches. Blocks that have drifted apart can be moved or gathered together again.
 
 Add it to your program with `stet add PATH/TO/THIS/FOLDER local/nearby`.
 
@@ -29,6 +29,8 @@ fn main() {
 | `Arena.new(page_count, spare_lines = 32, eager_limit = 1 << 30)` | Makes an arena, which never grows. Its records take under 4% more memory. |
 | `allocate(size, near = none)` | Returns a block's address, or fails with `OutOfSpace` if it fits nowhere. |
 | `free(address)` | Gives a block back, or fails with `NotABlock` if no live block starts there. |
+| `move(address, near)` | Moves a block to its hint's line or page if it can, and returns its address afterward. It fails as `free` does. |
+| `gather(addresses)` | Places the listed blocks one after another, and returns their new addresses. It can fail with `NotABlock`, `RepeatedBlock` or `OutOfSpace`. |
 | `bytes(address)`, `size_of(address)` | A live block's bytes, to read or write, and its rounded size. They're none for any other address. |
 | `memory()` | All of the arena's bytes. It doesn't check that a block is live, so it's the fast way to traverse. |
 | `bytes_in_use`, `largest_fit()` | The total size of the live blocks, and the largest request that would succeed. |
@@ -44,9 +46,78 @@ A size is rounded up to a multiple of 8 bytes. Above a line it's rounded to whol
 
 A block that's larger than a page takes the first run of empty pages that's long enough.
 
-Hints can only help while there's room, so give an arena about twice what it will hold. Many small blocks without hints spread over the whole arena before they share lines, which can leave no room for a large block.
+Hints can only help while there's room, so give an arena about twice what it will hold. Many small blocks without hints spread over the whole arena before they share lines, which can leave no room for a large block. Small unrelated blocks pack tightly if each is hinted at the one before.
 
 Lines and pages are counted from the start of the arena's memory, and Stet has no way to ask for its alignment. Measured on Linux, lists of a page or more started on a line boundary but not on a page boundary. So an arena's line is a real cache line, while its page may lie across two of the processor's.
+
+## Moving and gathering
+Both calls keep every block's size and bytes, and write only in the blocks' new places. One that fails changes nothing. Neither knows where your links are, so rewrite them from the addresses that it returns.
+
+`move` is for a node that has just been linked to a new neighbor. A block from outside the hint's line goes to that line if it fits there. Failing that, one from outside the hint's page goes to that page if it fits there. It gets the spot that a new request with that hint would. In any other case it stays, as it does if the hint is bad or is the block itself.
+
+`gather` is for a whole structure, listed in the order in which it's visited. All of the old places count as free first. The first block goes where a request with no hint would. Each later one takes the lowest address, from the end of the one before, that its size allows. If that's taken or runs outside the arena, it too goes where a request with no hint would.
+
+```stet
+import local/nearby { Address, Arena, Meter }
+
+// A node is two numbers of eight bytes: the address of the next node, and a value.
+const node_size = 16
+const end_of_list = -1
+
+fn set_next(edit arena: Arena, node: Address, next: Address) {
+  arena.memory().store_le64(node, u64.wrap(next))
+}
+
+fn nodes_from(arena: Arena, head: Address) -> List<Address> {
+  var nodes = List<Address>(), node = head
+  while node != end_of_list {
+    nodes.push(node)
+    node = Int.wrap(arena.memory().load_le64(node))
+  }
+
+  nodes
+}
+
+fn report(label: Str, arena: Arena, head: Address) {
+  var meter = Meter.new(), total: u64 = 0
+  for node in nodes_from(arena, head) {
+    meter.touch(node, node_size)
+    total += arena.memory().load_le64(node + 8)
+  }
+
+  pages = meter.pages().with_noun("page", "pages")
+  Console.print("{label} the sum is {total}, from {meter.lines} lines in {pages}")
+}
+
+fn main() {
+  var arena = Arena.new(16), head = end_of_list
+  for value in 1..=200 {
+    node = arena.allocate(node_size)
+    set_next(edit arena, node, head)
+    arena.memory().store_le64(node + 8, u64(value))
+    head = node
+  }
+
+  report("Before,", arena, head)
+
+  // The nodes keep their bytes, so their links are stale until they're rewritten. So is the head.
+  nodes = arena.gather(nodes_from(arena, head))
+  for index, node in nodes {
+    set_next(edit arena, node, nodes.get(index + 1) else end_of_list)
+  }
+
+  head = nodes.first() else end_of_list
+
+  report("After, ", arena, head)
+}
+```
+
+That's demo/list.stet, which prints:
+
+    Before, the sum is 20100, from 200 lines in 7 pages
+    After,  the sum is 20100, from 50 lines in 1 page
+
+The first wrong entry in the list fails, with `NotABlock` if no live block starts there, or with `RepeatedBlock` if it was listed earlier. Otherwise a block that fits nowhere at its turn fails with `OutOfSpace`, which has its rounded size and the largest fit at that turn. That can't happen if the blocks all have one rounded size.
 
 ## When memory is taken
 An arena from 4 MB up to `eager_limit` bytes (1 GB unless you say otherwise) takes all of its memory from the system when it's made. On Linux that gets it huge pages, which made the load below about 1.4 times faster. Any other arena takes only its records at first, and each page when it's first written. So pass `eager_limit: 0` for an arena that will stay mostly empty, and a higher limit for a very large one that won't.

@@ -58,3 +58,13 @@ test "a bad hint is the same as none" {
   hint = each(freed, block + 1, block + 8, -1, -8, 8192, Int.min_value(), Int.max_value())
   expect arena.allocate(8, near: hint) == 4096
 }
+
+test "small blocks pack tightly if each is hinted at the one before" {
+  var arena = Arena.new(256), last: Int? = none
+  for index in 0..16_384 {
+    last = arena.allocate(8, near: last)
+    expect last == index * 8
+  }
+
+  expect arena.largest_fit() == 917_504
+}
