@@ -8,7 +8,7 @@ const node_size = 16
 const list_count = 1024
 const end_of_list = -1
 
-fn timed(label: Str, count: Int, work: fn() fails nearby.OutOfSpace | nearby.NotABlock) {
+fn timed<E>(label: Str, count: Int, work: fn() fails E) fails E {
   start = Clock.monotonic()
   work()
   nanoseconds = (Clock.monotonic() - start).float_seconds() * 1e9 / F64(count)
@@ -107,6 +107,35 @@ fn walk(arena: Arena, head: Address, visit: fn(Address)) {
   }
 }
 
+// Fills three quarters of the arena, moves each block toward a random one, and gathers them all.
+fn time_gathering(pages: Size) {
+  var arena = Arena.new(pages), rng = random.new(1), nodes = List<Address>()
+  count = pages * page_size / node_size / 4 * 3
+  for _ in 0..count { nodes.push(arena.allocate(node_size)) }
+  rng.shuffle(edit nodes)
+  for index, node in nodes { arena.memory().store_le64(node + 8, u64(index)) }
+
+  timed("move toward a random block", count, () => {
+    for index in 1..count {
+      nodes[index] = arena.move(nodes[index], near: nodes[index - 1])
+    }
+  })
+
+  with_repeat = nodes + [nodes[0]]
+  timed("gather and fail at the last block", count, () => {
+    _ = arena.gather(with_repeat) catch nearby.RepeatedBlock(_) { return }
+    panic("the gather should have been refused")
+  })
+
+  for label in ["gather blocks from all over the arena", "gather them again"] {
+    timed(label, count, () => { nodes = arena.gather(nodes) })
+    for index, node in nodes {
+      if node != index * node_size { panic("the blocks should be in order") }
+      if arena.memory().load_le64(node + 8) != u64(index) { panic("a block lost its bytes") }
+    }
+  }
+}
+
 fn main() -> u8 {
   pages = Env.args().first()?.to_int() else 0
   if pages < 64 {
@@ -118,5 +147,6 @@ fn main() -> u8 {
   time_churn(pages)
   time_large_blocks(pages)
   for uses_hints in [false, true] { time_lists(pages, uses_hints) }
+  time_gathering(pages)
   0
 }

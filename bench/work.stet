@@ -13,6 +13,11 @@ type Job =
   | hinted_line_is_full
   | two_pages
   | half_the_arena
+  | move_to_line
+  | move_to_page
+  | move_nowhere
+  | gather_three
+  | gather_and_fail
 
 // Each page in the first half has just one free word, in its last line. The second half is empty.
 fn crowded_arena(pages: Size) -> Arena {
@@ -33,12 +38,17 @@ fn prepare(edit arena: Arena, job: Job, pages: Size) {
       arena.free(page * page_size)
       arena.free((page + 1) * page_size - 64)
     }
+    :move_nowhere | :gather_and_fail => for count in [2, pages / 2 - 2] {
+      _ = arena.allocate(count * page_size)
+    }
     :unhinted | :hinted_page_is_full | :hinted_line_is_full => {}
+    :move_to_line | :move_to_page | :gather_three => {}
   }
 }
 
 fn step(edit arena: Arena, job: Job, pages: Size) {
   middle = pages / 2 * page_size
+  huge = middle + 2 * page_size
   match job {
     :refuse_small => expect_refusal(edit arena, 16, none)
     :refuse_hinted => expect_refusal(edit arena, 16, 0)
@@ -50,6 +60,16 @@ fn step(edit arena: Arena, job: Job, pages: Size) {
     :hinted_line_is_full => borrow(edit arena, 8, 0, page_size - 8)
     :two_pages => borrow(edit arena, 2 * page_size, none, middle)
     :half_the_arena => borrow(edit arena, middle, none, middle)
+    :move_to_line => move_to_first_gap(edit arena, page_size - 64)
+    :move_to_page => move_to_first_gap(edit arena, 0)
+    :move_nowhere => if arena.move(huge, near: 0) != huge { panic("the block should have stayed") }
+    :gather_three => gather_three(edit arena, middle)
+    // The huge block follows the small one, which leaves one page for a block of two. Nothing is
+    // copied, so all of this work has to be bounded.
+    :gather_and_fail => {
+      _ = arena.gather([page_size - 64, huge, middle]) catch nearby.OutOfSpace(_) { return }
+      panic("the gather should have been refused")
+    }
   }
 }
 
@@ -63,6 +83,25 @@ fn borrow(edit arena: Arena, size: Size, hint: Int?, expected: Int) {
   address = arena.allocate(size, near: hint)
   if address != expected { panic("the block should be at {expected}, not {address}") }
   arena.free(address)
+}
+
+fn move_to_first_gap(edit arena: Arena, hint: Int) {
+  moved = arena.move(arena.allocate(8), near: hint)
+  if moved != page_size - 8 {
+    panic("the block should be in the first page, not at {moved}")
+  }
+
+  arena.free(moved)
+}
+
+fn gather_three(edit arena: Arena, start: Int) {
+  blocks = [8, 16, 128].map(size => arena.allocate(size))
+  gathered = arena.gather(blocks)
+  if gathered != [start, start + 8, start + 64] {
+    panic("each block should follow the one before it")
+  }
+
+  for block in gathered { arena.free(block) }
 }
 
 // Allocates and frees each rounded size up to a page, and some larger ones, with each kind of hint.
@@ -97,7 +136,7 @@ fn main() -> u8 {
   }
 
   pages = args.get(1)?.to_int() else 0
-  if pages < 4 or pages % 4 != 0 { return usage() }
+  if pages < 8 or pages % 4 != 0 { return usage() }
   if args[0].utf8_lossy() == "sweep" {
     sweep(pages)
     return 0
@@ -114,6 +153,6 @@ fn main() -> u8 {
 }
 
 fn usage() -> u8 {
-  Log.line("usage: work [JOB PAGES REPEATS | sweep PAGES], where PAGES is a multiple of 4")
+  Log.line("usage: work [JOB PAGES REPEATS | sweep PAGES], where PAGES is 8, 12, 16 and so on")
   2
 }

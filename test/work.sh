@@ -38,7 +38,12 @@ for job in $jobs; do
 
   test "$small" -gt 0
   test "$large" -le "$limit"
-  test "$large" -le 6000
+
+  # Each gather has three blocks.
+  case $job in
+    gather_*) test "$large" -le 18000 ;;
+    *) test "$large" -le 6000 ;;
+  esac
 done
 
 # Prints a count for each request of the sweep. Each Log.line starts a new count, so the first is
