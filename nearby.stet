@@ -186,7 +186,35 @@ pub simd fn Arena.free(edit self, address: Address) fails NotABlock {
 // that, one from outside its page goes to that page. It gets the spot that `allocate` would give.
 // In any other case, such as a bad hint, nothing changes.
 pub simd fn Arena.move(edit self, address: Address, near: Address) -> Address fails NotABlock {
+  spec before = old self
+  spec old_size = before.block_size(address)
+  spec can_join_line = address / 64 != near / 64 and before.fits_near(near, 64, old_size)
+  spec can_join_page = address / 4096 != near / 4096 and before.fits_near(near, 4096, old_size)
+
+  // Just the live blocks can be moved.
+  claim succeeds == before.is_live(address)
+  claim if fails problem { problem.address == address and identical(self, before) }
+
+  // The block goes to a fitting spot in the hint's line, or else in its page, or else it stays.
+  claim if succeeds and can_join_line { result / 64 == near / 64 }
+  claim if succeeds {
+    if can_join_line or can_join_page {
+      result / 4096 == near / 4096 and before.fits_at(result, old_size)
+    } else {
+      result == address and identical(self, before)
+    }
+  }
+
+  // It keeps its size and its bytes, and nothing else changes.
+  claim if succeeds { @has_moved(before, [address], [result]) }
+
+  claim never panics
+  claim terminates
+  claim never allocates
+
   size = @size_of(address) else fail NotABlock { address }
+  proof block_is_in_place(self, address)
+  proof spots_near(self, near, size)
   if not @space.has_closer_spot(address, size / word_size, near) { return address }
   moved = @allocate(size, near) catch _ { never }
   @contents.copy_items(address, moved, size)
@@ -266,6 +294,14 @@ pub proof fn blocks_never_overlap(arena: Arena, first: Address, second: Address)
   space.block_is_measured(arena.space, first)
 }
 
+// However a block came to its place, one that's no larger than a line never straddles two.
+pub proof fn small_blocks_never_straddle(arena: Arena, address: Address) {
+  require 0 < arena.block_size(address) <= 64
+  claim address / 64 == (address + arena.block_size(address) - 1) / 64
+
+  block_is_in_place(arena, address)
+}
+
 // The terms that the claims use. They're written from NOTES.md, and share nothing with the code
 // that rounds a size or finds a spot.
 
@@ -324,4 +360,42 @@ pub spec fn Arena.differs_only_at(self, before: Arena, address: Address) -> Bool
     and every other: Address {
       other == address or @block_size(other) == before.block_size(other)
     }
+}
+
+// Whether all is as it was in `before`, but that each block in `from` has gone to its place in
+// `to`.
+pub spec fn Arena.has_moved(self, before: Arena, from: [Address], to: [Address]) -> Bool {
+  to.size == from.size
+    and are_distinct(to)
+    and @capacity() == before.capacity()
+    and @spare_lines() == before.spare_lines()
+    and @bytes_in_use == before.bytes_in_use
+    and (every index in 0..from.size { @has_block_from(before, from[index], to[index]) })
+    and (every address in to { from.has(address) or not before.is_live(address) })
+    and (every other: Address {
+      to.has(other)
+        or @block_size(other) == if from.has(other) { 0 } else { before.block_size(other) }
+    })
+    and every at in 0..@capacity() {
+      @contents[at] == before.contents[at]
+        or any address in to { address <= at < address + @block_size(address) }
+    }
+}
+
+// Whether the block at `to` has the size and the bytes that the one at `from` had in `before`.
+pub spec fn Arena.has_block_from(self, before: Arena, from: Address, to: Address) -> Bool {
+  size = before.block_size(from)
+  size > 0 and @block_size(to) == size and is_copy(before.contents, from, @contents, to, size)
+}
+
+spec fn is_copy(source: [u8], from: Int, target: [u8], to: Int, size: Int) -> Bool {
+  0 <= from <= source.size - size
+    and 0 <= to <= target.size - size
+    and every at in to..to + size { target[at] == source[at - to + from] }
+}
+
+pub spec fn are_distinct(addresses: [Address]) -> Bool {
+  every later in 0..addresses.size {
+    every earlier in 0..later { addresses[earlier] != addresses[later] }
+  }
 }

@@ -101,6 +101,12 @@ pub inline fn Pages.room(self, page: Size) -> Int {
 
 // The size of the largest gap in the line where a block starts.
 pub inline fn Pages.room_beside(self, address: Size) -> Int {
+  proved require @is_valid() and @is_shared(address / 64)
+  claim result <= 8
+  claim every words in 1..9 { (result >= words) == @has_spot_in_line(address / 64, words) } by {
+    spots_in_line(self, address / 64, words)
+  }
+
   @lines[address / line_size].longest_gap()
 }
 

@@ -68,6 +68,17 @@ pub inline fn Space.words_at(self, address: Size) -> Int {
 
 // Whether a block would fit in a line or page of its hint's that it isn't already in.
 pub inline fn Space.has_closer_spot(self, address: Size, words: Int, hint: Int) -> Bool {
+  spec line_fits = words <= 8 and @fits_between(hint / 64 * 8, hint / 64 * 8 + 8, words)
+  spec page_fits = words <= 512 and @fits_between(hint / 4096 * 512, hint / 4096 * 512 + 512, words)
+  proved require @is_valid() and may_lie_at(0, words)
+  claim result
+    == (@is_live(hint)
+      and ((address / 64 != hint / 64 and line_fits)
+        or (address / 4096 != hint / 4096 and page_fits)))
+  claim never panics
+
+  proof hinted_spots(self, hint, words)
+
   if not @pages.has_block_at(hint) or address / line_size == hint / line_size { return false }
   if page_of(address) == page_of(hint) { return @pages.room_beside(hint) >= words }
   @vacancies.room(page_of(hint)) >= words

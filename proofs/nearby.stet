@@ -40,9 +40,8 @@ proof fn spots_near(arena: Arena, hint: Address, size: Size) {
   spec line = hint / 64 * 8
   spec page = hint / 4096 * 512
   claim arena.is_live(hint) == arena.space.is_live(hint)
-  claim if arena.fits_near(hint, 64, size) {
-    words <= 8 and arena.space.fits_between(line, line + 8, words)
-  }
+  claim arena.fits_near(hint, 64, size)
+    == (arena.is_live(hint) and words <= 8 and arena.space.fits_between(line, line + 8, words))
 
   claim arena.fits_near(hint, 4096, size)
     == (arena.is_live(hint) and words <= 512 and arena.space.fits_between(page, page + 512, words))
@@ -60,7 +59,10 @@ proof fn spots_near(arena: Arena, hint: Address, size: Size) {
     }
 
     prove every word in page..page + 512 {
-      if arena.space.fits(word, words) { arena.fits_near(hint, 4096, size) }
+      if arena.space.fits(word, words) {
+        arena.fits_near(hint, 4096, size)
+          and (word / 8 != hint / 64 or arena.fits_near(hint, 64, size))
+      }
     } by {
       same_spots(arena, word * 8, size)
     }
@@ -105,4 +107,16 @@ proof fn placement_keeps_rules(arena: Arena, size: Size, near: Address?, address
 
   same_spots(arena, address, size)
   if near is some(hint) { spots_near(arena, hint, size) }
+}
+
+proof fn block_is_in_place(arena: Arena, address: Address) {
+  require arena.is_live(address)
+
+  spec size = arena.block_size(address)
+  claim 0 <= address and address + size <= arena.capacity() <= 1 << 56
+  claim address % 8 == 0 and size % 8 == 0 and layout.may_lie_at(address / 8, size / 8)
+  claim rounded(size) == size and layout.footprint(size) == size / 8
+
+  space.block_is_measured(arena.space, address)
+  space.block_is_whole(arena.space, address)
 }

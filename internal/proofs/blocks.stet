@@ -44,6 +44,14 @@ pub proof fn block_is_measured(space: Space, address: Int) {
   if space.is_live(address) { block_extent(space, address / 8) }
 }
 
+pub proof fn block_is_whole(space: Space, address: Int) {
+  require space.is_valid(), space.is_live(address)
+  claim space.has_block(address / 8, space.words_from(address / 8))
+
+  block_is_measured(space, address)
+  block_length(space, address / 8, space.words_at(address))
+}
+
 // The first word of the block that a word is in.
 spec fn Space.start_of(self, word: Int) -> Int {
   decreases word
