@@ -26,6 +26,8 @@ expect [4097, 8192, 8193].map(size => footprint(size)) == [1024, 1024, 1536]
 
 // The first word, from this one on, at which a block with this footprint may start.
 pub inline fn next_start(word: Size, words: Size) -> Int {
+  claim if may_lie_at(0, words) { is_next_start(result, word, words) }
+
   if word % words_per_line + words <= words_per_line { return word }
   next_line = word.round_up(words_per_line)
   if next_line % words_per_page + words <= words_per_page { return next_line }
@@ -56,4 +58,11 @@ pub spec fn may_start_at(word: Int, words: Int) -> Bool {
 // The same, for a block of any size. One that's larger than a page takes whole pages.
 pub spec fn may_lie_at(word: Int, words: Int) -> Bool {
   if words <= 512 { may_start_at(word, words) } else { word % 512 == 0 and words % 512 == 0 }
+}
+
+// Whether `start` is the first word, from this one on, at which a block may lie.
+pub spec fn is_next_start(start: Int, word: Int, words: Int) -> Bool {
+  word <= start < word + 512
+    and may_lie_at(start, words)
+    and every earlier in word..start { not may_lie_at(earlier, words) }
 }

@@ -81,6 +81,9 @@ pub inline fn Line.first_gap(self, words: Words) -> Slot? {
 }
 
 pub inline fn Line.has_spot_at(self, slot: Slot, words: Words) -> Bool {
+  proved require slot + words <= 8
+  claim result == @fits_at(slot, words)
+
   (u64(@used()) & masks.run(slot, words)) == 0
 }
 

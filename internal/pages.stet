@@ -141,11 +141,15 @@ inline fn Pages.empty_runs(self, page: Size, words: Words) -> u64 {
 
 // Whether all of a block's words are free, at an address where it may start.
 pub inline fn Pages.has_spot_at(self, address: Size, words: Words) -> Bool {
+  proved require @is_valid() and address < @count() * 4096 and may_start_at(address / 8, words)
+  claim result == @fits(address / 8, words)
+
   page = page_of(address)
   if words >= words_per_line {
-    return (masks.run(line_of(address), words / words_per_line) & ~@empty[page]) == 0
+    return ((@empty_runs(page, words) >> line_of(address)) & 1) == 1
   }
 
+  proof fits_words(self, address / 64, address / 8 % 8, words)
   ((@continued[page] >> line_of(address)) & 1) == 0
     and @lines[address / line_size].has_spot_at(slot_of(address), words)
 }

@@ -131,10 +131,19 @@ pub fn Runs.first(self, pages: Int) -> Size {
 
 // How many empty pages there are in a row from this one, which can't be one of a run's later pages.
 pub fn Runs.length_from(self, page: Size) -> Int {
+  proved require @is_valid() and page < @later.size and not @later[page]
+  claim result >= 0 and @are_empty(page, page + result) and not @is_empty(page + result)
+  claim never panics
+
+  proof climb_starts(self, page)
+
   group = page / group_size
   var length = (~(@empty_pages[group] >> (page % group_size))).trailing_zeros()
   var node = (1 << @height) + group, node_end = (group + 1) * group_size
   for level in 0..@height {
+    invariant @has_counted(page, length, node, level, node_end)
+
+    proof climb_step(self, page, length, node, level, node_end)
     if page + length < node_end { return length }
     if node % 2 == 0 {
       length += @nodes[node + 1].head
@@ -144,6 +153,7 @@ pub fn Runs.length_from(self, page: Size) -> Int {
     node /= 2
   }
 
+  proof climb_ends(self, page, length, node, node_end)
   length
 }
 

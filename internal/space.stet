@@ -202,7 +202,13 @@ fn Space.occupy_pages(edit self, count: Int) -> Int {
 }
 
 inline fn Space.occupy_run(edit self, first: Size, count: Int) {
+  proved require @is_valid() and count >= 2
+  proved require every page in first..first + count { @vacancies.room_in(page) == 512 }
+  claim @places(old self, first * 4096, count * 512)
+  claim never panics
+
   proof run_is_empty(self, first, first + count - 1)
+
   @pages.occupy(first * page_size, words_per_page)
   @further_pages[first] = count - 1
   @vacancies.set_run(first, count, is_full: true)
@@ -211,10 +217,18 @@ inline fn Space.occupy_run(edit self, first: Size, count: Int) {
 
 // The lowest address that a block may have after one that ends at `end`, if it fits there.
 pub inline fn Space.spot_after(self, end: Size, words: Size) -> Int? {
+  spec start = layout.next_start(end / 8, words)
+  proved require @is_valid() and may_lie_at(0, words) and @mark(end / 8) is not :later
+  claim (result is not none) == @fits(start, words)
+  claim if result is some(spot) { spot == start * 8 }
+  claim never panics
+
   address = layout.next_start(end / word_size, words) * word_size
   if page_of(address) >= @further_pages.size { return none }
 
   // A block ends in this page or just before it, so it isn't a later page, whose records are stale.
+  proof next_page_is_open(self, end / 8, start)
+  proof spot_in_open_page(self, start, words)
   is_free = if words > words_per_page {
     @vacancies.has_run_at(page_of(address), words / words_per_page)
   } else {
@@ -226,8 +240,15 @@ pub inline fn Space.spot_after(self, end: Size, words: Size) -> Int? {
 
 // Places a block at an address where it fits.
 pub inline fn Space.occupy_at(edit self, address: Size, words: Int) {
+  proved require @is_valid() and address % 8 == 0 and @fits(address / 8, words)
+  claim @places(old self, address, words)
+  claim never panics
+
+  proof spot_in_open_page(self, address / 8, words)
+
   if words > words_per_page { return @occupy_run(page_of(address), words / words_per_page) }
   @pages.occupy(address, words)
+  proof added_in_page(old self, self, address / 8, words)
   @measure_room(page_of(address))
 }
 

@@ -68,6 +68,10 @@ pub fn Vacancies.first_run(self, pages: Int) -> Size {
 
 // Whether this many empty pages begin at a page, which can't be one of a run's later pages.
 pub fn Vacancies.has_run_at(self, first: Size, pages: Int) -> Bool {
+  proved require @is_valid() and @is_open(first)
+  claim result == every page in first..first + pages { @room_in(page) == 512 }
+  claim never panics
+
   @runs.length_from(first) >= pages
 }
 

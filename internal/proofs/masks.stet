@@ -81,6 +81,13 @@ proof fn ones_around(mask: u64, bit: Bit, upward: Int, downward: Int) {
   } by bits
 }
 
+pub proof fn ones_from(mask: u64, bit: Bit, length: Int) {
+  require length == (~(mask >> bit)).trailing_zeros()
+  claim has_ones(mask, bit, length) and not has_bit(mask, bit + length)
+
+  ones_around(mask, bit, length, (~(mask <<% (63 ^ bit))).leading_zeros())
+}
+
 pub proof fn ones_after(mask: u64, bit: Bit, length: Int) {
   require length == (~((mask >> bit) >> 1)).trailing_zeros()
   claim 0 <= length < 64 - bit and not has_bit(mask, bit + length + 1) by bits

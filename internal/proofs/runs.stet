@@ -417,6 +417,59 @@ proof fn search_leaf(runs: Runs, node: Int, pages: Int) {
   prove runs.are_empty(start, start + pages)
 }
 
+// Climbing from a page to the root.
+
+// Whether a page is under a node that ends at `end`, and `length` of the node's pages from that one
+// on are empty.
+spec fn Runs.has_counted(self, page: Int, length: Int, node: Int, level: Int, end: Int) -> Bool {
+  @is_on(node, level)
+    and first_under(@leaves(), node, level) <= page < end
+    and end == first_under(@leaves(), node, level) + span(level)
+    and 0 <= length <= end - page
+    and @are_empty(page, page + length)
+    and (page + length == end or not @is_empty(page + length))
+    and not @buries(node, level)
+}
+
+proof fn climb_starts(runs: Runs, page: Int) {
+  require runs.is_valid(), 0 <= page < runs.later.size, not runs.later[page]
+
+  spec group = page / 64
+  spec length = (~(runs.mask(group) >> (page % 64))).trailing_zeros()
+  claim runs.has_shape() and runs.leaves() == 1 << runs.height and runs.leaves() <= 1 << 50
+  claim runs.has_counted(page, length, runs.leaves() + group, 0, (group + 1) * 64)
+
+  root_facts(runs)
+  leaf_pages(runs, runs.leaves() + group)
+  masks.ones_from(runs.mask(group), page % 64, length)
+}
+
+proof fn climb_step(runs: Runs, page: Int, length: Int, node: Int, level: Int, end: Int) {
+  require runs.is_valid(), runs.has_counted(page, length, node, level, end), level < runs.height
+
+  spec head = runs.node(node + 1).head
+  claim span(level) == 64 << level and span(level) <= 1 << 56 and end <= 64 * runs.leaves()
+  claim if node % 2 == 0 { node + 1 < runs.nodes.size and 0 <= head <= span(level) }
+  claim if node % 2 == 0 and page + length == end {
+    runs.has_counted(page, length + head, node / 2, level + 1, end + span(level))
+  }
+
+  claim if node % 2 != 0 { runs.has_counted(page, length, node / 2, level + 1, end) }
+
+  span_size(level)
+  level_place(runs, level)
+  level_covers(runs, node, level)
+  children_are_shown(runs, node / 2, level + 1)
+  if node % 2 == 0 { node_ends(runs, node + 1, level) }
+}
+
+proof fn climb_ends(runs: Runs, page: Int, length: Int, node: Int, end: Int) {
+  require runs.is_valid(), runs.has_counted(page, length, node, runs.height, end)
+  claim not runs.is_empty(page + length)
+
+  root_facts(runs)
+}
+
 // A new tree, which is built from its last node back to its first.
 
 spec fn Runs.is_new(self) -> Bool {

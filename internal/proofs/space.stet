@@ -425,3 +425,39 @@ proof fn new_is_valid(space: Space) {
     prove space.pages.fits(page * 512, 512) and not is_later(space.later(), page + 1)
   }
 }
+
+// A spot at a given address.
+
+proof fn next_page_is_open(space: Space, end: Int, start: Int) {
+  require space.is_valid(), space.mark(end) is not :later
+  require 0 <= end <= start < space.count() * 512, start < end + 512
+  claim space.vacancies.is_open(start / 512)
+
+  page_facts(space, end / 512)
+}
+
+proof fn spot_in_open_page(space: Space, word: Int, words: Int) {
+  spec first = word / 512
+
+  require space.is_valid(), word >= 0, space.vacancies.is_open(first), may_lie_at(word, words)
+
+  claim space.has_valid_parts()
+  claim if words <= 512 { space.fits(word, words) == space.pages.fits(word, words) }
+  claim if words > 512 {
+    space.fits(word, words)
+      == every page in first..first + words / 512 { space.vacancies.room_in(page) == 512 }
+  }
+
+  if words <= 512 {
+    spot_in_page(space, word, words)
+  } else if space.fits(word, words) {
+    prove every page in first..first + words / 512 { space.vacancies.room_in(page) == 512 } by {
+      page_facts(space, page)
+    }
+  } else if every page in first..first + words / 512 { space.vacancies.room_in(page) == 512 } {
+    page_is_empty(space, first + words / 512 - 1)
+    prove every at in word..word + words { space.mark(at) is :free } by {
+      page_is_empty(space, at / 512)
+    }
+  }
+}
