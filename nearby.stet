@@ -2,7 +2,7 @@
 
 pub module
 
-part internal/gather, proofs/nearby
+part internal/gather, proofs/gather, proofs/nearby
 
 import ./internal/layout { word_size }
 import ./internal/meter
@@ -230,24 +230,67 @@ pub simd fn Arena.move(edit self, address: Address, near: Address) -> Address fa
 // request with no hint would. The call borrows memory for a copy of the blocks.
 pub fn Arena.gather(edit self, addresses: [Address]) -> List<Address>
     fails NotABlock | RepeatedBlock | OutOfSpace {
+  spec before = old self
+
+  // Each block keeps its size and its bytes, and nothing else changes.
+  claim if succeeds { @has_moved(before, addresses, result) }
+
+  // A failure leaves every block and every byte as it was.
+  claim if fails {
+    @has_state_of(before) and @largest_fit() == before.largest_fit()
+  }
+
+  // The first wrong entry decides, before any lack of space.
+  claim if fails NotABlock(problem) {
+    before.is_first_wrong(addresses, problem.address) and not before.is_live(problem.address)
+  }
+
+  claim if fails RepeatedBlock(problem) {
+    before.is_first_wrong(addresses, problem.address) and before.is_live(problem.address)
+  }
+
+  claim if fails OutOfSpace(problem) {
+    before.are_blocks(addresses)
+      and problem.size > problem.largest
+      and any address in addresses { before.block_size(address) == problem.size }
+  }
+
+  claim if succeeds { before.are_blocks(addresses) }
+
+  claim never panics
+  claim terminates
+
   sizes = @free_in_turn(addresses)
+  spec freed = self
   if addresses.get(sizes.size) is some(address) {
+    proof old_places_are_free(before, freed, self, addresses, sizes)
     @put_back(addresses, sizes)
+    proof blocks_are_back(before, freed, freed, self, addresses, sizes)
+    proof wrong_entry_is_first(before, freed, addresses, sizes)
 
     // If it's live again, an earlier entry had freed it.
     if @space.has_block_at(address) { fail RepeatedBlock { address } }
     fail NotABlock { address }
   }
 
+  proof added_blocks_are_apart(before, freed, addresses, sizes)
   placed = @place_in_turn(sizes)
   if sizes.get(placed.size) is some(size) {
     largest = @largest_fit()
-    _ = @free_in_turn(placed)
+    spec stuck = self
+    _undone = @free_in_turn(placed)
+    spec freed_again = self
+    proof blocks_are_gone(stuck, freed, self, placed, sizes[..placed.size], _undone)
+    proof old_places_are_free(before, freed, self, addresses, sizes)
     @put_back(addresses, sizes)
+    proof blocks_are_back(before, freed, freed_again, self, addresses, sizes)
     fail OutOfSpace { size, largest }
   }
 
+  spec recorded = self
+  proof added_blocks_are_apart(self, freed, placed, sizes)
   copy_blocks(edit @contents, addresses, placed, sizes)
+  proof blocks_have_moved(before, freed, recorded, self, addresses, placed, sizes)
   placed
 }
 
@@ -398,4 +441,25 @@ pub spec fn are_distinct(addresses: [Address]) -> Bool {
   every later in 0..addresses.size {
     every earlier in 0..later { addresses[earlier] != addresses[later] }
   }
+}
+
+// Whether each address names a live block, and none is repeated.
+pub spec fn Arena.are_blocks(self, addresses: [Address]) -> Bool {
+  are_distinct(addresses) and every address in addresses { @is_live(address) }
+}
+
+pub spec fn Arena.is_first_wrong(self, addresses: [Address], wrong: Address) -> Bool {
+  any index, address in addresses {
+    address == wrong
+      and @are_blocks(addresses[..index])
+      and (not @is_live(wrong) or addresses[..index].has(wrong))
+  }
+}
+
+// Whether two arenas have the same blocks and the same bytes.
+pub spec fn Arena.has_state_of(self, other: Arena) -> Bool {
+  @contents == other.contents
+    and @spare_lines() == other.spare_lines()
+    and @bytes_in_use == other.bytes_in_use
+    and every address: Address { @block_size(address) == other.block_size(address) }
 }

@@ -4,11 +4,19 @@ part of nearby
 
 // Frees the blocks in turn, and returns their sizes. It stops at an address where no block is live.
 simd fn Arena.free_in_turn(edit self, addresses: [Address]) -> List<Size> {
+  claim (old self).adds_blocks(self, addresses, result)
+  claim result.size == addresses.size or not @is_live(addresses[result.size])
+  claim never panics
+
   var sizes = List<Size>()
   sizes.reserve(addresses.size)
-  for address in addresses {
+  for index, address in addresses {
+    invariant sizes.size == index and (old self).adds_blocks(self, addresses, sizes)
+
+    spec earlier = self
     size = @size_of(address) else break
     @free(address) catch _ { never }
+    proof one_more_freed(old self, earlier, self, addresses, sizes, size)
     sizes.push(size)
   }
 
@@ -17,43 +25,171 @@ simd fn Arena.free_in_turn(edit self, addresses: [Address]) -> List<Size> {
 
 // Undoes `free_in_turn`.
 simd fn Arena.put_back(edit self, addresses: [Address], sizes: [Size]) {
-  for index, size in sizes { @allocate_at(addresses[index], size) }
+  proved require @has_spots_for(addresses, sizes)
+  claim @adds_blocks(old self, addresses, sizes)
+  claim never panics
+
+  for index, size in sizes {
+    invariant @adds_blocks(old self, addresses, sizes[..index])
+
+    spec earlier = self
+    proof spot_is_still_free(old self, self, addresses, sizes, index)
+    @allocate_at(addresses[index], size)
+    proof one_more_added(old self, earlier, self, addresses, addresses, sizes, index)
+  }
 }
 
 // Places blocks of these sizes in turn, and returns their addresses. It stops at one that fits
 // nowhere.
 simd fn Arena.place_in_turn(edit self, sizes: [Size]) -> List<Address> {
+  proved require every size in sizes { rounded(size) == size }
+  claim result.size <= sizes.size and @adds_blocks(old self, result, sizes[..result.size])
+  claim result.size == sizes.size or sizes[result.size] > @largest_fit()
+  claim never panics
+
   var placed = List<Address>()
   placed.reserve(sizes.size)
   for index, size in sizes {
-    if index > 0
-        and @space.spot_after(placed[index - 1] + sizes[index - 1], size / word_size)
-          is some(spot) {
-      @allocate_at(spot, size)
-      placed.push(spot)
-    } else {
-      placed.push(@allocate(size) catch _ { break })
-    }
+    invariant placed.size == index and @adds_blocks(old self, placed, sizes[..index])
+
+    spec earlier = self
+    address = @allocate_after(placed.last(), size) catch _ { break }
+    proof one_more_added(old self, earlier, self, placed, placed + [address], sizes, index)
+    placed.push(address)
   }
 
   placed
 }
 
+// Places a block after another if it fits there, or else as if it had no hint.
+inline fn Arena.allocate_after(edit self, previous: Address?, size: Size) -> Address
+    fails OutOfSpace {
+  spec before = old self
+  proved require rounded(size) == size and if previous is some(block) { @is_live(block) }
+  claim if succeeds {
+    @adds_block(before, result, size)
+  } else {
+    identical(self, before) and size > @largest_fit()
+  }
+
+  claim never panics
+
+  if previous is some(block) and @spot_after(block, size) is some(spot) {
+    @allocate_at(spot, size)
+    return spot
+  }
+
+  @allocate(size)
+}
+
+inline fn Arena.spot_after(self, block: Address, size: Size) -> Address? {
+  proved require @is_live(block) and rounded(size) == size
+  claim if result is some(spot) { @fits_at(spot, size) }
+  claim never panics
+
+  end = block + (@size_of(block) else never)
+  proof next_spots_agree(self, block, size)
+  @space.spot_after(end, size / word_size)
+}
+
 // Takes a fitting spot for a size that's already rounded.
 inline fn Arena.allocate_at(edit self, address: Address, size: Size) {
+  proved require rounded(size) == size and @fits_at(address, size)
+  claim @adds_block(old self, address, size)
+  claim never panics
+
+  proof request_is_judged(self, size)
+  proof same_spots(self, address, size)
+
   @bytes_in_use += size
   @space.occupy_at(address, size / word_size)
+  proof space.block_placed(old @space, @space, address, size / 8)
 }
 
 // One block's new place may be another's old one, so all are read before any is written.
 fn copy_blocks(edit memory: [u8], from: [Address], to: [Address], sizes: [Size]) {
+  spec before = old memory
+  proved require are_apart(from, sizes, memory.size) and are_apart(to, sizes, memory.size)
+  proved require sizes.sum() <= memory.size
+  claim has_copies(before, memory, from, to, sizes, sizes.size)
+  claim never panics
+
   var saved = List<u8>()
   saved.reserve(sizes.sum())
-  for index, size in sizes { saved.extend(memory[from[index]..from[index] + size]) }
+  for index, size in sizes {
+    invariant saved.size == sizes[..index].sum()
+    invariant every done in 0..index {
+      is_copy(memory, from[done], saved, sizes[..done].sum(), sizes[done])
+    }
+
+    saved.extend(memory[from[index]..from[index] + size])
+  }
 
   var start = 0
   for index, size in sizes {
+    invariant start == sizes[..index].sum() and has_copies(before, memory, from, to, sizes, index)
+
     memory[to[index]..to[index] + size].copy_from(saved[start..start + size])
     start += size
   }
+}
+
+// In what follows, the lists describe as many blocks as there are sizes.
+
+spec fn Arena.adds_block(self, before: Arena, address: Address, size: Int) -> Bool {
+  @differs_only_at(before, address)
+    and not before.is_live(address)
+    and @block_size(address) == size
+    and size > 0
+}
+
+// Whether this is `base`, with these blocks as well.
+spec fn Arena.adds_blocks(self, base: Arena, addresses: [Address], sizes: [Size]) -> Bool {
+  opaque
+  sizes.size <= addresses.size
+    and are_distinct(addresses[..sizes.size])
+    and @contents == base.contents
+    and @spare_lines() == base.spare_lines()
+    and @bytes_in_use == base.bytes_in_use + sizes.sum()
+    and (every index, size in sizes {
+      size > 0 and @block_size(addresses[index]) == size and base.block_size(addresses[index]) == 0
+    })
+    and every other: Address {
+      addresses[..sizes.size].has(other) or @block_size(other) == base.block_size(other)
+    }
+}
+
+// Whether these blocks could all be placed, in any order.
+spec fn Arena.has_spots_for(self, addresses: [Address], sizes: [Size]) -> Bool {
+  opaque
+  are_apart(addresses, sizes, @capacity())
+    and every index, size in sizes { rounded(size) == size and @fits_at(addresses[index], size) }
+}
+
+// Whether the blocks are inside the memory, and no two share a byte.
+spec fn are_apart(addresses: [Address], sizes: [Size], capacity: Int) -> Bool {
+  sizes.size <= addresses.size and every index, size in sizes {
+    0 <= addresses[index] <= capacity - size and every earlier in 0..index {
+      addresses[earlier] + sizes[earlier] <= addresses[index]
+        or addresses[index] + size <= addresses[earlier]
+    }
+  }
+}
+
+// Whether the first `count` blocks have been copied, and nothing else has been written.
+spec fn has_copies(
+  before: [u8],
+  after: [u8],
+  from: [Address],
+  to: [Address],
+  sizes: [Size],
+  count: Int,
+) -> Bool {
+  after.size == before.size
+    and count <= min(sizes.size, min(from.size, to.size))
+    and (every index in 0..count { is_copy(before, from[index], after, to[index], sizes[index]) })
+    and every at in 0..after.size {
+      after[at] == before[at]
+        or any index in 0..count { to[index] <= at < to[index] + sizes[index] }
+    }
 }

@@ -223,6 +223,9 @@ pub proof fn largest_is_real(vacancies: Vacancies) {
   require vacancies.is_valid()
   claim vacancies.largest % 512 == 0
     or any page in 0..vacancies.later().size { vacancies.room_in(page) >= vacancies.largest }
+  claim vacancies.largest < 512
+    or any page in 0..vacancies.later().size { vacancies.room_in(page) == 512 }
 
+  empty_page_has_room(vacancies)
   if vacancies.rooms.top() >= 1 { top_has_page(vacancies.rooms) }
 }

@@ -218,3 +218,29 @@ pub proof fn largest_is_a_size(space: Space) {
     largest_covers_room(space.vacancies, page)
   }
 }
+
+pub proof fn largest_has_spot(space: Space) {
+  require space.is_valid()
+
+  spec largest = space.most_words()
+  claim largest <= 0 or space.fits_between(0, space.count() * 512, largest)
+
+  parts_are_valid(space)
+  largest_is_a_size(space)
+  if largest > 512 {
+    spot_in_open_page(space, space.vacancies.first_run(largest / 512) * 512, largest)
+  } else if largest > 0 {
+    largest_is_real(space.vacancies)
+    prove every page in 0..space.count() {
+      if space.vacancies.room_in(page) >= largest {
+        space.fits_between(0, space.count() * 512, largest)
+      }
+    } by {
+      page_facts(space, page)
+      largest_covers_room(space.vacancies, page)
+      prove every word in page * 512..page * 512 + 512 {
+        space.fits(word, largest) == space.pages.fits(word, largest)
+      }
+    }
+  }
+}

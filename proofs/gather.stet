@@ -1,0 +1,211 @@
+// Lemmas for the steps of a gather. `base` is the arena without the listed blocks.
+
+part of nearby
+
+// Freeing and adding blocks in turn.
+
+proof fn one_more_freed(
+  full: Arena,
+  before: Arena,
+  after: Arena,
+  addresses: [Address],
+  sizes: [Size],
+  size: Size,
+) {
+  require full.adds_blocks(before, addresses, sizes), sizes.size < addresses.size
+  require before.adds_block(after, addresses[sizes.size], size)
+  claim full.adds_blocks(after, addresses, sizes + [size])
+}
+
+proof fn one_more_added(
+  base: Arena,
+  before: Arena,
+  after: Arena,
+  placed: [Address],
+  addresses: [Address],
+  sizes: [Size],
+  index: Int,
+) {
+  require 0 <= index < min(sizes.size, addresses.size),
+    before.adds_blocks(base, placed, sizes[..index])
+  require placed.is_prefix_of(addresses), after.adds_block(before, addresses[index], sizes[index])
+  claim after.adds_blocks(base, addresses, sizes[..index + 1])
+}
+
+proof fn added_blocks_are_apart(full: Arena, base: Arena, addresses: [Address], sizes: [Size]) {
+  require full.adds_blocks(base, addresses, sizes)
+  claim are_apart(addresses, sizes, full.capacity()) and sizes.sum() <= full.capacity()
+  claim every size in sizes { rounded(size) == size }
+
+  space.total_is_bounded(full.space)
+  space.total_is_bounded(base.space)
+  prove every index, size in sizes {
+    0 <= addresses[index] <= full.capacity() - size and rounded(size) == size
+  } by {
+    block_is_in_place(full, addresses[index])
+  }
+
+  prove every index, size in sizes {
+    every earlier in 0..index {
+      addresses[earlier] + sizes[earlier] <= addresses[index]
+        or addresses[index] + size <= addresses[earlier]
+    }
+  } by {
+    blocks_never_overlap(full, addresses[index], addresses[earlier])
+    blocks_never_overlap(full, addresses[earlier], addresses[index])
+  }
+}
+
+proof fn next_spots_agree(arena: Arena, block: Address, size: Size) {
+  require arena.is_live(block), rounded(size) == size
+
+  spec end = block + arena.block_size(block)
+  claim 0 <= end <= 1 << 56
+    and arena.space.mark(end / 8) is not :later
+    and layout.may_lie_at(0, size / 8)
+  claim if 0 <= end <= 1 << 56 {
+    start = layout.next_start(end / 8, size / 8)
+    arena.fits_at(start * 8, size) == arena.space.fits(start, size / 8)
+  }
+
+  block_is_in_place(arena, block)
+  space.block_is_whole(arena.space, block)
+  footprint_is_rounded(size)
+  same_spots(arena, layout.next_start(end / 8, size / 8) * 8, size)
+}
+
+// Undoing a gather that fails.
+
+proof fn wrong_entry_is_first(full: Arena, base: Arena, addresses: [Address], sizes: [Size]) {
+  require full.adds_blocks(base, addresses, sizes), sizes.size < addresses.size
+  require not base.is_live(addresses[sizes.size])
+  claim full.is_first_wrong(addresses, addresses[sizes.size])
+
+  prove full.are_blocks(addresses[..sizes.size])
+}
+
+proof fn blocks_are_gone(
+  full: Arena,
+  base: Arena,
+  after: Arena,
+  addresses: [Address],
+  sizes: [Size],
+  freed: [Size],
+) {
+  require full.adds_blocks(base, addresses, sizes), sizes.size == addresses.size
+  require full.adds_blocks(after, addresses, freed)
+  require freed.size >= addresses.size or not after.is_live(addresses[freed.size])
+  claim after.has_state_of(base)
+
+  prove freed.size == sizes.size
+  prove freed == sizes
+}
+
+proof fn old_places_are_free(
+  full: Arena,
+  base: Arena,
+  arena: Arena,
+  addresses: [Address],
+  sizes: [Size],
+) {
+  require full.adds_blocks(base, addresses, sizes), arena.has_state_of(base)
+  claim arena.has_spots_for(addresses, sizes)
+
+  added_blocks_are_apart(full, base, addresses, sizes)
+  prove every other: Address {
+    not arena.is_live(other) or arena.block_size(other) == full.block_size(other)
+  }
+
+  prove every index, size in sizes { arena.fits_at(addresses[index], size) } by {
+    old_place_is_free(full, arena, addresses[index])
+  }
+}
+
+proof fn old_place_is_free(full: Arena, arena: Arena, address: Address) {
+  require full.is_live(address), not arena.is_live(address), arena.capacity() == full.capacity()
+  require every other: Address {
+    not arena.is_live(other) or arena.block_size(other) == full.block_size(other)
+  }
+
+  claim arena.fits_at(address, full.block_size(address))
+
+  block_is_in_place(full, address)
+  prove every other in 0..address + full.block_size(address) {
+    if arena.is_live(other) { other + arena.block_size(other) <= address }
+  } by {
+    blocks_never_overlap(full, other, address)
+    blocks_never_overlap(full, address, other)
+  }
+}
+
+proof fn spot_is_still_free(
+  base: Arena,
+  arena: Arena,
+  addresses: [Address],
+  sizes: [Size],
+  index: Int,
+) {
+  require base.has_spots_for(addresses, sizes), 0 <= index < sizes.size
+  require arena.adds_blocks(base, addresses, sizes[..index])
+  claim index < addresses.size
+    and rounded(sizes[index]) == sizes[index]
+    and arena.fits_at(addresses[index], sizes[index])
+
+  prove index < addresses.size and base.fits_at(addresses[index], sizes[index])
+  prove every other in 0..addresses[index] + sizes[index] {
+    if arena.is_live(other) { other + arena.block_size(other) <= addresses[index] }
+  }
+}
+
+proof fn blocks_are_back(
+  full: Arena,
+  base: Arena,
+  same: Arena,
+  after: Arena,
+  addresses: [Address],
+  sizes: [Size],
+) {
+  require full.adds_blocks(base, addresses, sizes), same.has_state_of(base)
+  require after.adds_blocks(same, addresses, sizes)
+  claim after.has_state_of(full) and after.largest_fit() == full.largest_fit()
+
+  prove after.has_state_of(full)
+
+  largest_fit_is_kept(full, after)
+  largest_fit_is_kept(after, full)
+}
+
+proof fn largest_fit_is_kept(before: Arena, after: Arena) {
+  require after.has_state_of(before)
+  claim after.largest_fit() >= before.largest_fit()
+
+  spec size = before.largest_fit()
+  space.largest_is_a_size(before.space)
+  space.largest_is_a_size(after.space)
+  space.largest_has_spot(before.space)
+  request_is_judged(after, size)
+  prove every word in 0..before.space.count() * 512 {
+    if before.space.fits(word, size / 8) { after.fits_anywhere(size) }
+  } by {
+    same_spots(before, word * 8, size)
+    prove after.fits_at(word * 8, size)
+  }
+}
+
+// A gather that succeeds.
+
+proof fn blocks_have_moved(
+  before: Arena,
+  base: Arena,
+  recorded: Arena,
+  after: Arena,
+  from: [Address],
+  to: [Address],
+  sizes: [Size],
+) {
+  require before.adds_blocks(base, from, sizes), recorded.adds_blocks(base, to, sizes)
+  require from.size == sizes.size, to.size == sizes.size
+  require identical(after.space, recorded.space), after.bytes_in_use == recorded.bytes_in_use
+  require has_copies(recorded.contents, after.contents, from, to, sizes, sizes.size)
+  claim after.has_moved(before, from, to)
+}
