@@ -235,6 +235,11 @@ pub fn Arena.gather(edit self, addresses: [Address]) -> List<Address>
   // Each block keeps its size and its bytes, and nothing else changes.
   claim if succeeds { @has_moved(before, addresses, result) }
 
+  // Each block after the first follows the one before it, if that spot is free at its turn.
+  claim if succeeds {
+    every index in 1..result.size { @follows(result, index) }
+  }
+
   // A failure leaves every block and every byte as it was.
   claim if fails {
     @has_state_of(before) and @largest_fit() == before.largest_fit()
@@ -365,15 +370,28 @@ spec fn unit(size: Int) -> Int {
 
 pub spec fn rounded(size: Int) -> Int { (max(size, 1) + unit(size) - 1) / unit(size) * unit(size) }
 
+// Whether the rules on lines and pages let a block start at this address, whatever is there now.
+pub spec fn is_allowed(address: Address, size: Int) -> Bool {
+  end = address + rounded(size)
+  address % unit(size) == 0
+    and (size > 64 or address / 64 == (end - 1) / 64)
+    and (size > 4096 or address / 4096 == (end - 1) / 4096)
+}
+
+pub spec fn is_lowest_allowed(address: Address, from: Address, size: Int) -> Bool {
+  opaque
+  from <= address
+    and is_allowed(address, size)
+    and every lower in from..address { not is_allowed(lower, size) }
+}
+
 // Whether there's a "fitting spot" for a request at this address.
 pub spec fn Arena.fits_at(self, address: Address, size: Int) -> Bool {
   opaque
   end = address + rounded(size)
   0 <= address
     and end <= @capacity()
-    and address % unit(size) == 0
-    and (size > 64 or address / 64 == (end - 1) / 64)
-    and (size > 4096 or address / 4096 == (end - 1) / 4096)
+    and is_allowed(address, size)
     and every other in 0..end { not @is_live(other) or other + @block_size(other) <= address }
 }
 
@@ -440,6 +458,24 @@ spec fn is_copy(source: [u8], from: Int, target: [u8], to: Int, size: Int) -> Bo
 pub spec fn are_distinct(addresses: [Address]) -> Bool {
   every later in 0..addresses.size {
     every earlier in 0..later { addresses[earlier] != addresses[later] }
+  }
+}
+
+// Whether a gathered block has the lowest address that's allowed after the one before it, unless
+// that spot runs outside the arena, or is taken by a block that was there before its turn.
+pub spec fn Arena.follows(self, gathered: [Address], index: Int) -> Bool {
+  opaque
+
+  require 1 <= index < gathered.size
+
+  from = gathered[index - 1] + @block_size(gathered[index - 1])
+  size = @block_size(gathered[index])
+  every spot in from..@capacity() - size + 1 {
+    if is_lowest_allowed(spot, from, size) and gathered[index] != spot {
+      any other in 0..spot + size {
+        @is_live(other) and other + @block_size(other) > spot and not gathered[index..].has(other)
+      }
+    }
   }
 }
 

@@ -44,6 +44,7 @@ simd fn Arena.put_back(edit self, addresses: [Address], sizes: [Size]) {
 simd fn Arena.place_in_turn(edit self, sizes: [Size]) -> List<Address> {
   proved require every size in sizes { rounded(size) == size }
   claim result.size <= sizes.size and @adds_blocks(old self, result, sizes[..result.size])
+  claim every index in 1..result.size { @follows(result, index) }
   claim result.size == sizes.size or sizes[result.size] > @largest_fit()
   claim never panics
 
@@ -51,10 +52,12 @@ simd fn Arena.place_in_turn(edit self, sizes: [Size]) -> List<Address> {
   placed.reserve(sizes.size)
   for index, size in sizes {
     invariant placed.size == index and @adds_blocks(old self, placed, sizes[..index])
+    invariant every done in 1..placed.size { @follows(placed, done) }
 
     spec earlier = self
     address = @allocate_after(placed.last(), size) catch _ { break }
     proof one_more_added(old self, earlier, self, placed, placed + [address], sizes, index)
+    proof blocks_still_follow(earlier, self, placed, address, size)
     placed.push(address)
   }
 
@@ -72,6 +75,7 @@ inline fn Arena.allocate_after(edit self, previous: Address?, size: Size) -> Add
     identical(self, before) and size > @largest_fit()
   }
 
+  claim if succeeds and previous is some(block) { before.takes_next_spot(block, size, result) }
   claim never panics
 
   if previous is some(block) and @spot_after(block, size) is some(spot) {
@@ -85,6 +89,7 @@ inline fn Arena.allocate_after(edit self, previous: Address?, size: Size) -> Add
 inline fn Arena.spot_after(self, block: Address, size: Size) -> Address? {
   proved require @is_live(block) and rounded(size) == size
   claim if result is some(spot) { @fits_at(spot, size) }
+  claim @takes_next_spot(block, size, result)
   claim never panics
 
   end = block + (@size_of(block) else never)
@@ -141,6 +146,14 @@ spec fn Arena.adds_block(self, before: Arena, address: Address, size: Int) -> Bo
     and not before.is_live(address)
     and @block_size(address) == size
     and size > 0
+}
+
+// Whether `chosen` is the lowest address that's allowed after a block, if that's a fitting spot.
+spec fn Arena.takes_next_spot(self, block: Address, size: Int, chosen: Address?) -> Bool {
+  from = block + @block_size(block)
+  every spot in from..@capacity() {
+    if is_lowest_allowed(spot, from, size) and @fits_at(spot, size) { chosen == spot }
+  }
 }
 
 // Whether this is `base`, with these blocks as well.

@@ -66,12 +66,42 @@ proof fn next_spots_agree(arena: Arena, block: Address, size: Size) {
   claim if 0 <= end <= 1 << 56 {
     start = layout.next_start(end / 8, size / 8)
     arena.fits_at(start * 8, size) == arena.space.fits(start, size / 8)
+      and every spot in end..arena.capacity() {
+        is_lowest_allowed(spot, end, size) == (spot == start * 8)
+      }
   }
 
   block_is_in_place(arena, block)
   space.block_is_whole(arena.space, block)
   footprint_is_rounded(size)
   same_spots(arena, layout.next_start(end / 8, size / 8) * 8, size)
+  next_start_is_lowest(end, size, layout.next_start(end / 8, size / 8))
+}
+
+proof fn next_start_is_lowest(end: Size, size: Size, start: Int) {
+  require end % 8 == 0, rounded(size) == size, layout.is_next_start(start, end / 8, size / 8)
+  claim is_lowest_allowed(start * 8, end, size)
+
+  prove every address in end..start * 8 + 1 {
+    is_allowed(address, size) == (address % 8 == 0 and layout.may_lie_at(address / 8, size / 8))
+  }
+}
+
+proof fn blocks_still_follow(
+  before: Arena,
+  after: Arena,
+  placed: [Address],
+  address: Address,
+  size: Size,
+) {
+  require after.adds_block(before, address, size), rounded(size) == size
+  require every block in placed { before.is_live(block) }
+  require every index in 1..placed.size { before.follows(placed, index) }
+  require if placed.last() is some(block) { before.takes_next_spot(block, size, address) }
+  claim every index in 1..placed.size + 1 { after.follows(placed + [address], index) }
+
+  prove every index in 1..placed.size { after.follows(placed + [address], index) }
+  prove placed.size == 0 or after.follows(placed + [address], placed.size)
 }
 
 // Undoing a gather that fails.
