@@ -134,6 +134,9 @@ pub simd fn Arena.allocate(edit self, size: Size, near: Address? = none) -> Addr
     }
   }
 
+  // With no hint, the block goes at the start of a gap, so it doesn't split one.
+  claim if succeeds and near is none { before.starts_gap(result, size) }
+
   // A request fails only if it fits nowhere, whatever its hint, and then nothing changes.
   claim fails == not before.fits_anywhere(size)
   claim fails == (max(size, 1) > before.largest_fit())
@@ -157,6 +160,7 @@ pub simd fn Arena.allocate(edit self, size: Size, near: Address? = none) -> Addr
   address = @space.occupy(words, near)
   proof space.block_placed(before.space, @space, address, words)
   proof placement_keeps_rules(before, size, near, address)
+  proof if near is none { same_gap_starts(before, address, size) }
   address
 }
 
@@ -397,6 +401,12 @@ pub spec fn Arena.fits_at(self, address: Address, size: Int) -> Bool {
 
 pub spec fn Arena.fits_anywhere(self, size: Int) -> Bool {
   any address in 0..@capacity() { @fits_at(address, size) }
+}
+
+// Whether no lower fitting spot for a request overlaps the one at this address.
+pub spec fn Arena.starts_gap(self, address: Address, size: Int) -> Bool {
+  opaque
+  every lower in address - rounded(size) + 1..address { not @fits_at(lower, size) }
 }
 
 // Whether a hint names a live block, whose line or page has a fitting spot. `span` is the size of

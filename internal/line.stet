@@ -75,6 +75,10 @@ pub inline fn Line.partial_gap(self) -> u8 {
 // The first slot at which a block of this size fits.
 pub inline fn Line.first_gap(self, words: Words) -> Slot? {
   claim if result is some(slot) { @fits_at(slot, words) }
+  claim every lower in 0..8 {
+    if result is some(slot) and lower < slot { not @fits_at(lower, words) }
+  }
+
   claim (result is not none) == @has_gap(words)
 
   Slot.of(first_gaps[words - 1][@used()])

@@ -226,8 +226,10 @@ pub inline fn Pages.lines_near(self, address: Size, words: Words) -> Int {
 pub inline fn Pages.first_gap(self, page: Size, words: Words) -> Int {
   proved require @is_valid() and page < @count() and @has_spot(page, words)
   claim result % 8 == 0 and result / 4096 == page and @fits(result / 8, words)
+  claim every lower in result / 8 - words + 1..result / 8 { not @fits(lower, words) }
 
   if words >= words_per_line {
+    proof first_lines_start_gap(self, page, words, @empty_runs(page, words))
     return address_of(page, @empty_runs(page, words).trailing_zeros())
   }
 
@@ -235,6 +237,7 @@ pub inline fn Pages.first_gap(self, page: Size, words: Words) -> Int {
   proof first_line_with(self, page, words, @partial_lines_with(page, words))
   slot = @lines_in(page)[first].first_gap(words) else panic("the line has a gap")
   proof fits_words(self, page * 64 + first, slot, words)
+  proof first_slot_starts_gap(self, page * 64 + first, slot, words)
   address_of(page, first) + slot * word_size
 }
 

@@ -103,6 +103,7 @@ pub fn Runs.first(self, pages: Int) -> Size {
   require 1 <= pages <= @longest()
   proved require @is_valid()
   claim @are_empty(result, result + pages) and result + pages <= @later.size
+  claim not @is_empty(result - 1)
   claim never panics
 
   proof root_facts(self)
@@ -112,7 +113,9 @@ pub fn Runs.first(self, pages: Int) -> Size {
   for child_level in reverse 0..@height {
     // The search never enters a stale node, or one without a run that's long enough.
     invariant @is_shown(node, child_level) and @nodes[node].longest >= pages
+    invariant not @has_run_before(first_under(leaves, node, child_level), pages)
 
+    proof search_skips_nothing(self, node, child_level + 1, pages)
     proof search_step(self, node, child_level + 1, pages)
     left = @nodes[2 * node]
     if left.longest >= pages {
@@ -125,6 +128,7 @@ pub fn Runs.first(self, pages: Int) -> Size {
   }
 
   proof search_leaf(self, node, pages)
+  proof leaf_skips_nothing(self, node, pages)
   group = node - leaves
   group * group_size + masks.run_starts(@empty_pages[group], pages).trailing_zeros()
 }

@@ -88,6 +88,7 @@ pub inline fn Space.has_closer_spot(self, address: Size, words: Int, hint: Int) 
 pub inline fn Space.occupy(edit self, words: Int, near: Int?) -> Int {
   proved require @is_valid() and @can_take(words)
   claim @places(old self, result, words) and (old self).honors(near, result, words)
+  claim if near is none { (old self).starts_gap(result / 8, words) }
   claim never panics
 
   proof if near is some(relative) { hinted_spots(self, relative, words) }
@@ -155,6 +156,7 @@ simd fn Space.occupy_with_room(edit self, words: pages.Words) -> Int {
   spec before = old self
   proved require @is_valid() and @can_take(words)
   claim @places(before, result, words) and before.leaves_room(result, words)
+  claim before.starts_gap(result / 8, words)
   claim never panics
 
   with_relatives = words.round_up(words_per_line) + @spare_lines * words_per_line
@@ -163,6 +165,7 @@ simd fn Space.occupy_with_room(edit self, words: pages.Words) -> Int {
   spec searched = self
   proof page_has_gap(before, self, page, gap)
   address = @pages.first_gap(page, gap)
+  proof gap_starts_in_page(before, address / 8, words, gap)
   @pages.occupy(address, words)
   proof added_in_page(searched, self, address / 8, words)
   @measure_room(page)
@@ -173,6 +176,7 @@ simd fn Space.occupy_with_room(edit self, words: pages.Words) -> Int {
 simd fn Space.occupy_large(edit self, words: Int, near: Int?) -> Int {
   proved require @is_valid() and @can_take(words) and words > 8
   claim @places(old self, result, words) and (old self).honors(near, result, words)
+  claim if near is none { (old self).starts_gap(result / 8, words) }
   claim never panics
 
   proof if near is some(relative) { hinted_spots(self, relative, words) }
@@ -193,10 +197,11 @@ simd fn Space.occupy_large(edit self, words: Int, near: Int?) -> Int {
 
 fn Space.occupy_pages(edit self, count: Int) -> Int {
   proved require @is_valid() and count >= 2 and @can_take(count * 512)
-  claim @places(old self, result, count * 512)
+  claim @places(old self, result, count * 512) and (old self).starts_gap(result / 8, count * 512)
   claim never panics
 
   first = @vacancies.first_run(count)
+  proof run_starts_gap(self, first, count)
   @occupy_run(first, count)
   first * page_size
 }
@@ -399,6 +404,12 @@ pub spec fn Space.fits(self, word: Int, words: Int) -> Bool {
 // Whether a block fits with its first word in this range.
 pub spec fn Space.fits_between(self, from: Int, to: Int, words: Int) -> Bool {
   any word in from..to { @fits(word, words) }
+}
+
+// Whether no lower spot for a block overlaps the one at this word.
+pub spec fn Space.starts_gap(self, word: Int, words: Int) -> Bool {
+  opaque
+  every lower in word - words + 1..word { not @fits(lower, words) }
 }
 
 pub spec fn Space.most_words(self) -> Int { @vacancies.largest }

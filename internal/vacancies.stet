@@ -59,6 +59,7 @@ pub fn Vacancies.first_run(self, pages: Int) -> Size {
   proved require @is_valid() and 2 <= pages and pages * 512 <= @largest
   claim result + pages <= @later().size
     and every page in result..result + pages { @room_in(page) == 512 }
+  claim @room_in(result - 1) != 512
   claim never panics
 
   proof room_is_covered(@rooms, 0)

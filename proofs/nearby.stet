@@ -16,6 +16,16 @@ proof fn same_spots(arena: Arena, address: Int, size: Size) {
   }
 }
 
+proof fn same_gap_starts(arena: Arena, address: Int, size: Size) {
+  require address % 8 == 0, arena.space.starts_gap(address / 8, layout.footprint(size))
+  claim arena.starts_gap(address, size)
+
+  footprint_is_rounded(size)
+  prove every lower in address - rounded(size) + 1..address { not arena.fits_at(lower, size) } by {
+    same_spots(arena, lower, size)
+  }
+}
+
 proof fn request_is_judged(arena: Arena, size: Size) {
   spec words = layout.footprint(size)
   claim words * 8 == rounded(size)

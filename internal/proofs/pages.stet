@@ -246,6 +246,28 @@ proof fn first_line_with(pages: Pages, page: Int, words: Int, partial: u64) {
   partial_spots(pages, page * 64 + first, words)
 }
 
+proof fn first_lines_start_gap(pages: Pages, page: Int, words: Int, starts: u64) {
+  require words >= 8, starts != 0, page >= 0
+  require every k in 0..64 { has_bit(starts, k) == pages.fits(page * 512 + k * 8, words) }
+
+  spec word = page * 512 + starts.trailing_zeros() * 8
+  claim every lower in word - words + 1..word { not pages.fits(lower, words) } by {
+    prove not has_bit(starts, lower / 8 - page * 64)
+  }
+
+  masks.lowest_one(starts)
+}
+
+proof fn first_slot_starts_gap(pages: Pages, line: Int, slot: Slot, words: Int) {
+  require pages.is_valid(), 0 <= line < pages.lines.size, 1 <= words <= 8
+  require every lower in 0..slot { not pages.lines[line].fits_at(lower, words) }
+
+  spec word = line * 8 + slot
+  claim every lower in word - words + 1..word { not pages.fits(lower, words) } by {
+    if lower >= line * 8 { fits_words(pages, line, lower - line * 8, words) }
+  }
+}
+
 // Adding and removing a block.
 
 // What the masks have become, once the block in these lines has been added or removed.

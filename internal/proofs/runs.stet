@@ -417,6 +417,50 @@ proof fn search_leaf(runs: Runs, node: Int, pages: Int) {
   prove runs.are_empty(start, start + pages)
 }
 
+// Whether enough empty pages begin one page before this one.
+spec fn Runs.has_run_before(self, page: Int, pages: Int) -> Bool {
+  @are_empty(page - 1, page - 1 + pages)
+}
+
+proof fn search_skips_nothing(runs: Runs, node: Int, level: Int, pages: Int) {
+  require runs.is_valid(),
+    runs.is_shown(node, level),
+    level >= 1,
+    1 <= pages <= runs.node(node).longest
+  require not runs.has_run_before(first_under(runs.leaves(), node, level), pages)
+
+  spec tail = runs.node(2 * node).tail
+  spec right = runs.node(2 * node + 1)
+  spec middle = first_under(runs.leaves(), 2 * node + 1, level - 1)
+  claim middle == (((2 * node + 1) << (level - 1)) - runs.leaves()) * 64
+  claim not runs.has_run_before(middle - tail, pages)
+  claim if tail + right.head < pages <= right.longest { not runs.has_run_before(middle, pages) }
+
+  node_is_within(runs, node, level)
+  children_are_shown(runs, node, level)
+  span_size(level - 1)
+  pages_under(runs.leaves(), 2 * node + 1, level - 1)
+  node_ends(runs, 2 * node, level - 1)
+  node_ends(runs, 2 * node + 1, level - 1)
+}
+
+proof fn leaf_skips_nothing(runs: Runs, node: Int, pages: masks.RunLength) {
+  spec group = node - runs.leaves()
+
+  require runs.is_valid(), runs.is_shown(node, 0), pages <= runs.node(node).longest
+  require not runs.has_run_before(group * 64, pages)
+
+  spec starts = masks.run_starts(runs.mask(group), pages)
+  claim not runs.has_run_before(group * 64 + starts.trailing_zeros(), pages)
+
+  node_is_within(runs, node, 0)
+  leaf_pages(runs, node)
+  masks.first_run(runs.mask(group), pages)
+  masks.starts_are_ones(runs.mask(group), pages)
+  masks.lowest_one(starts)
+  prove not masks.has_ones(runs.mask(group), starts.trailing_zeros() - 1, pages)
+}
+
 // Climbing from a page to the root.
 
 // Whether a page is under a node that ends at `end`, and `length` of the node's pages from that one

@@ -461,3 +461,24 @@ proof fn spot_in_open_page(space: Space, word: Int, words: Int) {
     }
   }
 }
+
+// A block with no hint goes at the start of a gap.
+
+proof fn gap_starts_in_page(space: Space, word: Int, words: Int, gap: Int) {
+  require space.is_valid(), space.pages.fits(word, gap), words <= gap <= 512
+  require every lower in word - gap + 1..word { not space.pages.fits(lower, gap) }
+  claim space.starts_gap(word, words)
+
+  prove every lower in word - words + 1..word { not space.fits(lower, words) } by {
+    spot_in_page(space, lower, words)
+    prove not space.pages.fits(lower, gap)
+  }
+}
+
+proof fn run_starts_gap(space: Space, first: Int, count: Int) {
+  require space.is_valid(), count >= 2, space.vacancies.room_in(first - 1) != 512
+  claim space.starts_gap(first * 512, count * 512)
+
+  if 1 <= first <= space.count() { page_facts(space, first - 1) }
+  prove not space.fits((first - 1) * 512, 512)
+}
