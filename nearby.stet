@@ -266,6 +266,13 @@ pub fn Arena.gather(edit self, addresses: [Address]) -> List<Address>
 
   claim if succeeds { before.are_blocks(addresses) }
 
+  // Blocks that all have one size never run out of space.
+  spec have_one_size = every address in addresses {
+    before.block_size(address) == before.block_size(addresses[0])
+  }
+
+  claim if before.are_blocks(addresses) and have_one_size { succeeds }
+
   claim never panics
   claim terminates
 
@@ -283,6 +290,7 @@ pub fn Arena.gather(edit self, addresses: [Address]) -> List<Address>
   }
 
   proof added_blocks_are_apart(before, freed, addresses, sizes)
+  proof old_places_hold_them(before, freed, addresses, sizes)
   placed = @place_in_turn(sizes)
   if sizes.get(placed.size) is some(size) {
     largest = @largest_fit()

@@ -46,6 +46,7 @@ simd fn Arena.place_in_turn(edit self, sizes: [Size]) -> List<Address> {
   claim result.size <= sizes.size and @adds_blocks(old self, result, sizes[..result.size])
   claim every index in 1..result.size { @follows(result, index) }
   claim result.size == sizes.size or sizes[result.size] > @largest_fit()
+  claim if (old self).holds_equal_blocks(sizes) { result.size == sizes.size }
   claim never panics
 
   var placed = List<Address>()
@@ -53,11 +54,16 @@ simd fn Arena.place_in_turn(edit self, sizes: [Size]) -> List<Address> {
   for index, size in sizes {
     invariant placed.size == index and @adds_blocks(old self, placed, sizes[..index])
     invariant every done in 1..placed.size { @follows(placed, done) }
+    invariant if (old self).holds_equal_blocks(sizes) { @holds_equal_blocks(sizes[index..]) }
 
     spec earlier = self
     address = @allocate_after(placed.last(), size) catch _ { break }
     proof one_more_added(old self, earlier, self, placed, placed + [address], sizes, index)
     proof blocks_still_follow(earlier, self, placed, address, size)
+    proof if earlier.holds_equal_blocks(sizes[index..]) {
+      the_rest_still_fit(earlier, self, address, sizes[index..])
+    }
+
     placed.push(address)
   }
 
@@ -69,10 +75,12 @@ inline fn Arena.allocate_after(edit self, previous: Address?, size: Size) -> Add
     fails OutOfSpace {
   spec before = old self
   proved require rounded(size) == size and if previous is some(block) { @is_live(block) }
+  claim if fails {
+    identical(self, before) and size > @largest_fit() and not @fits_anywhere(size)
+  }
+
   claim if succeeds {
-    @adds_block(before, result, size)
-  } else {
-    identical(self, before) and size > @largest_fit()
+    @adds_block(before, result, size) and before.starts_gap(result, size)
   }
 
   claim if succeeds and previous is some(block) { before.takes_next_spot(block, size, result) }
@@ -88,7 +96,7 @@ inline fn Arena.allocate_after(edit self, previous: Address?, size: Size) -> Add
 
 inline fn Arena.spot_after(self, block: Address, size: Size) -> Address? {
   proved require @is_live(block) and rounded(size) == size
-  claim if result is some(spot) { @fits_at(spot, size) }
+  claim if result is some(spot) { @fits_at(spot, size) and @starts_gap(spot, size) }
   claim @takes_next_spot(block, size, result)
   claim never panics
 
@@ -177,6 +185,21 @@ spec fn Arena.has_spots_for(self, addresses: [Address], sizes: [Size]) -> Bool {
   opaque
   are_apart(addresses, sizes, @capacity())
     and every index, size in sizes { rounded(size) == size and @fits_at(addresses[index], size) }
+}
+
+// Whether the sizes are all the same, and there's a separate fitting spot for each.
+spec fn Arena.holds_equal_blocks(self, sizes: [Size]) -> Bool {
+  opaque
+  sizes.is_empty()
+    or ((every size in sizes { size == sizes[0] })
+      and any spots: List<Address> { spots.size == sizes.size and @are_spots(spots, sizes[0]) })
+}
+
+spec fn Arena.are_spots(self, spots: [Address], size: Int) -> Bool {
+  opaque
+  every index, spot in spots {
+    @fits_at(spot, size) and every earlier in 0..index { (spots[earlier] - spot).abs() >= size }
+  }
 }
 
 // Whether the blocks are inside the memory, and no two share a byte.

@@ -66,6 +66,7 @@ proof fn next_spots_agree(arena: Arena, block: Address, size: Size) {
   claim if 0 <= end <= 1 << 56 {
     start = layout.next_start(end / 8, size / 8)
     arena.fits_at(start * 8, size) == arena.space.fits(start, size / 8)
+      and arena.starts_gap(start * 8, size)
       and every spot in end..arena.capacity() {
         is_lowest_allowed(spot, end, size) == (spot == start * 8)
       }
@@ -238,4 +239,60 @@ proof fn blocks_have_moved(
   require identical(after.space, recorded.space), after.bytes_in_use == recorded.bytes_in_use
   require has_copies(recorded.contents, after.contents, from, to, sizes, sizes.size)
   claim after.has_moved(before, from, to)
+}
+
+// Blocks of one size. Their old places are enough spots for them all. Each goes at the start of a
+// gap, where it can overlap only one of those spots, so enough are left for the rest.
+
+proof fn old_places_hold_them(full: Arena, base: Arena, addresses: List<Address>, sizes: [Size]) {
+  require full.adds_blocks(base, addresses, sizes), addresses.size == sizes.size
+  claim if every size in sizes { size == sizes[0] } { base.holds_equal_blocks(sizes) }
+
+  old_places_are_free(full, base, base, addresses, sizes)
+  if sizes.size > 0 and every size in sizes { size == sizes[0] } {
+    prove base.are_spots(addresses, sizes[0])
+  }
+}
+
+proof fn the_rest_still_fit(before: Arena, after: Arena, address: Address, sizes: [Size]) {
+  require sizes.size > 0, before.holds_equal_blocks(sizes)
+
+  spec size = sizes[0]
+
+  require rounded(size) == size,
+    after.adds_block(before, address, size),
+    before.starts_gap(address, size)
+
+  claim after.holds_equal_blocks(sizes[1..])
+
+  prove every spots: List<Address> {
+    if spots.size == sizes.size and before.are_spots(spots, size) {
+      after.holds_equal_blocks(sizes[1..])
+    }
+  } by {
+    spec lost = spots.find_where(spot => address <= spot < address + size) else 0
+    one_spot_is_lost(before, after, address, size, spots, lost)
+  }
+}
+
+proof fn one_spot_is_lost(
+  before: Arena,
+  after: Arena,
+  address: Address,
+  size: Size,
+  spots: [Address],
+  lost: Int,
+) {
+  require rounded(size) == size,
+    after.adds_block(before, address, size),
+    before.starts_gap(address, size)
+  require before.are_spots(spots, size), 0 <= lost < spots.size
+  require every index, spot in spots { index == lost or not address <= spot < address + size }
+  claim after.are_spots(spots.without(lost), size)
+
+  prove every index, spot in spots {
+    if index != lost { after.fits_at(spot, size) }
+  } by {
+    prove before.fits_at(spot, size) and (spot - address).abs() >= size
+  }
 }
