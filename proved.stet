@@ -72,6 +72,64 @@ pub fn relative_joins_its_parent(
   proof_only(not applies or (child is some(address) and address / 64 == parent / 64))
 }
 
+// Whichever block is moved, and even if that fails, I can still read all of mine.
+pub fn moving_loses_no_block(arena: Arena, named: Address, hint: Address, mine: Address) -> Bool {
+  claim result
+
+  bytes = arena.bytes(mine) else return true
+  var changed = copy arena
+  moved = changed.move(named, near: hint) catch _ { named }
+  proof if arena.is_live(named) and mine != named {
+    unnamed_block_stays(arena, changed, [named], [moved], mine)
+  }
+
+  changed.bytes(if mine == named { moved } else { mine }) is some(kept) and kept == bytes
+}
+
+// The same is true of a gather, whether or not my block is in its list.
+pub fn gathering_loses_no_block(arena: Arena, named: [Address], mine: Address) -> Bool {
+  claim result
+
+  bytes = arena.bytes(mine) else return true
+  var changed = copy arena
+  gathered = changed.gather(named) catch _ {
+    return changed.bytes(mine) is some(kept) and kept == bytes
+  }
+
+  proof if not named.has(mine) { unnamed_block_stays(arena, changed, named, gathered, mine) }
+  address = if named.find(mine) is some(index) { gathered[index] } else { mine }
+  changed.bytes(address) is some(kept) and kept == bytes
+}
+
+// A block that moves gets the spot that a new request with its size and that hint would get.
+pub fn moving_agrees_with_allocating(arena: Arena, address: Address, hint: Address) -> Bool {
+  claim result
+
+  size = arena.size_of(address) else return true
+  var moving = copy arena, allocating = copy arena
+  moved = moving.move(address, near: hint) catch _ { return false }
+  moved == address or moved == try_allocate(edit allocating, size, hint)
+}
+
+proof fn unnamed_block_stays(
+  before: Arena,
+  after: Arena,
+  from: [Address],
+  to: [Address],
+  mine: Address,
+) {
+  require after.has_moved(before, from, to), before.is_live(mine), not from.has(mine)
+  claim after.has_block_from(before, mine, mine)
+
+  blocks_never_overlap(before, mine, mine)
+  prove every address in to {
+    address + after.block_size(address) <= mine or mine + after.block_size(mine) <= address
+  } by {
+    blocks_never_overlap(after, mine, address)
+    blocks_never_overlap(after, address, mine)
+  }
+}
+
 fn try_allocate(edit arena: Arena, size: Size, hint: Address?) -> Address? {
   arena.allocate(size, near: hint) catch _ { return none }
 }

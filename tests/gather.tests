@@ -96,4 +96,40 @@ test "blocks of one size can be gathered in an arena that's full" {
   expect blocks.size > 1 and gather(edit arena, blocks).size == blocks.size
 }
 
+// A small block that comes between two large ones gets a page to itself.
+fn wasteful_order(arena: Arena, blocks: [Int]) -> List<Int> {
+  var small = blocks.filter(address => arena.size_of(address) is some(size) and size <= 4096)
+  var order = List<Int>()
+  for address in blocks.filter(address => not small.has(address)) {
+    if small.pop() is some(spacer) { order.push(spacer) }
+    order.push(address)
+  }
+
+  order
+}
+
+// This arena is too large for the model. Its large blocks leave stale entries in both trees.
+test "after gathers that fail, an arena gives the same answers as a twin that had none" {
+  var arena = Arena.new(1500, eager_limit: 0), twin = copy arena, rng = random.new(each(0..4))
+  var blocks = List<Int>()
+  for _ in 0..20 {
+    while arena.largest_fit() > 4096 {
+      size = min(rng.below(1 << rng.below(22)), arena.largest_fit())
+      hint = if rng.chance(0.5) { blocks.last() } else { none }
+      address = arena.allocate(size, near: hint)
+      expect address == twin.allocate(size, near: hint)
+        and arena.largest_fit() == twin.largest_fit()
+      blocks.push(address)
+    }
+
+    rng.shuffle(edit blocks)
+    expect arena.gather(blocks + [blocks[0]]) fails RepeatedBlock { .. }
+    expect arena.gather(wasteful_order(arena, blocks)) fails OutOfSpace { .. }
+    for address in blocks.split_off(blocks.size * 3 / 4) {
+      arena.free(address)
+      twin.free(address)
+    }
+  }
+}
+
 expect "{RepeatedBlock { address: 64 }}" == "the block at address 64 is repeated"
