@@ -282,7 +282,6 @@ pub fn Arena.gather(edit self, addresses: [Address]) -> List<Address>
     proof old_places_are_free(before, freed, self, addresses, sizes)
     @put_back(addresses, sizes)
     proof blocks_are_back(before, freed, freed, self, addresses, sizes)
-    proof wrong_entry_is_first(before, freed, addresses, sizes)
 
     // If it's live again, an earlier entry had freed it.
     if @space.has_block_at(address) { fail RepeatedBlock { address } }
@@ -298,7 +297,6 @@ pub fn Arena.gather(edit self, addresses: [Address]) -> List<Address>
     _undone = @free_in_turn(placed)
     spec freed_again = self
     proof blocks_are_gone(stuck, freed, self, placed, sizes[..placed.size], _undone)
-    proof old_places_are_free(before, freed, self, addresses, sizes)
     @put_back(addresses, sizes)
     proof blocks_are_back(before, freed, freed_again, self, addresses, sizes)
     fail OutOfSpace { size, largest }

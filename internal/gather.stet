@@ -13,10 +13,8 @@ simd fn Arena.free_in_turn(edit self, addresses: [Address]) -> List<Size> {
   for index, address in addresses {
     invariant sizes.size == index and (old self).adds_blocks(self, addresses, sizes)
 
-    spec earlier = self
     size = @size_of(address) else break
     @free(address) catch _ { never }
-    proof one_more_freed(old self, earlier, self, addresses, sizes, size)
     sizes.push(size)
   }
 
@@ -33,7 +31,6 @@ simd fn Arena.put_back(edit self, addresses: [Address], sizes: [Size]) {
     invariant @adds_blocks(old self, addresses, sizes[..index])
 
     spec earlier = self
-    proof spot_is_still_free(old self, self, addresses, sizes, index)
     @allocate_at(addresses[index], size)
     proof one_more_added(old self, earlier, self, addresses, addresses, sizes, index)
   }
@@ -52,8 +49,12 @@ simd fn Arena.place_in_turn(edit self, sizes: [Size]) -> List<Address> {
   var placed = List<Address>()
   placed.reserve(sizes.size)
   for index, size in sizes {
-    invariant placed.size == index and @adds_blocks(old self, placed, sizes[..index])
-    invariant every done in 1..placed.size { @follows(placed, done) }
+    // Just the blocks so far have been added, and each has followed the one before it if it could.
+    invariant placed.size == index
+      and @adds_blocks(old self, placed, sizes[..index])
+      and every done in 1..placed.size { @follows(placed, done) }
+
+    // If the blocks have one size, there are still enough spots for the rest.
     invariant if (old self).holds_equal_blocks(sizes) { @holds_equal_blocks(sizes[index..]) }
 
     spec earlier = self

@@ -115,6 +115,9 @@ pub fn Runs.first(self, pages: Int) -> Size {
     invariant @is_shown(node, child_level) and @nodes[node].longest >= pages
     invariant not @has_run_before(first_under(leaves, node, child_level), pages)
 
+    // Nor does it pass the start of the run that it will find.
+    invariant not @has_run_before(first_under(leaves, node, child_level), pages)
+
     proof search_skips_nothing(self, node, child_level + 1, pages)
     proof search_step(self, node, child_level + 1, pages)
     left = @nodes[2 * node]
@@ -145,6 +148,7 @@ pub fn Runs.length_from(self, page: Size) -> Int {
   var length = (~(@empty_pages[group] >> (page % group_size))).trailing_zeros()
   var node = (1 << @height) + group, node_end = (group + 1) * group_size
   for level in 0..@height {
+    // The node has the page under it, so it isn't stale, and `length` is right as far as its end.
     invariant @has_counted(page, length, node, level, node_end)
 
     proof climb_step(self, page, length, node, level, node_end)

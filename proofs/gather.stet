@@ -2,20 +2,7 @@
 
 part of nearby
 
-// Freeing and adding blocks in turn.
-
-proof fn one_more_freed(
-  full: Arena,
-  before: Arena,
-  after: Arena,
-  addresses: [Address],
-  sizes: [Size],
-  size: Size,
-) {
-  require full.adds_blocks(before, addresses, sizes), sizes.size < addresses.size
-  require before.adds_block(after, addresses[sizes.size], size)
-  claim full.adds_blocks(after, addresses, sizes + [size])
-}
+// Adding blocks in turn.
 
 proof fn one_more_added(
   base: Arena,
@@ -38,7 +25,6 @@ proof fn added_blocks_are_apart(full: Arena, base: Arena, addresses: [Address], 
   claim every size in sizes { rounded(size) == size }
 
   space.total_is_bounded(full.space)
-  space.total_is_bounded(base.space)
   prove every index, size in sizes {
     0 <= addresses[index] <= full.capacity() - size and rounded(size) == size
   } by {
@@ -72,7 +58,6 @@ proof fn next_spots_agree(arena: Arena, block: Address, size: Size) {
       }
   }
 
-  block_is_in_place(arena, block)
   space.block_is_whole(arena.space, block)
   footprint_is_rounded(size)
   same_spots(arena, layout.next_start(end / 8, size / 8) * 8, size)
@@ -107,14 +92,6 @@ proof fn blocks_still_follow(
 
 // Undoing a gather that fails.
 
-proof fn wrong_entry_is_first(full: Arena, base: Arena, addresses: [Address], sizes: [Size]) {
-  require full.adds_blocks(base, addresses, sizes), sizes.size < addresses.size
-  require not base.is_live(addresses[sizes.size])
-  claim full.is_first_wrong(addresses, addresses[sizes.size])
-
-  prove full.are_blocks(addresses[..sizes.size])
-}
-
 proof fn blocks_are_gone(
   full: Arena,
   base: Arena,
@@ -129,7 +106,6 @@ proof fn blocks_are_gone(
   claim after.has_state_of(base)
 
   prove freed.size == sizes.size
-  prove freed == sizes
 }
 
 proof fn old_places_are_free(
@@ -143,9 +119,6 @@ proof fn old_places_are_free(
   claim arena.has_spots_for(addresses, sizes)
 
   added_blocks_are_apart(full, base, addresses, sizes)
-  prove every other: Address {
-    not arena.is_live(other) or arena.block_size(other) == full.block_size(other)
-  }
 
   prove every index, size in sizes { arena.fits_at(addresses[index], size) } by {
     old_place_is_free(full, arena, addresses[index])
@@ -169,25 +142,6 @@ proof fn old_place_is_free(full: Arena, arena: Arena, address: Address) {
   }
 }
 
-proof fn spot_is_still_free(
-  base: Arena,
-  arena: Arena,
-  addresses: [Address],
-  sizes: [Size],
-  index: Int,
-) {
-  require base.has_spots_for(addresses, sizes), 0 <= index < sizes.size
-  require arena.adds_blocks(base, addresses, sizes[..index])
-  claim index < addresses.size
-    and rounded(sizes[index]) == sizes[index]
-    and arena.fits_at(addresses[index], sizes[index])
-
-  prove index < addresses.size and base.fits_at(addresses[index], sizes[index])
-  prove every other in 0..addresses[index] + sizes[index] {
-    if arena.is_live(other) { other + arena.block_size(other) <= addresses[index] }
-  }
-}
-
 proof fn blocks_are_back(
   full: Arena,
   base: Arena,
@@ -202,7 +156,6 @@ proof fn blocks_are_back(
 
   prove after.has_state_of(full)
 
-  largest_fit_is_kept(full, after)
   largest_fit_is_kept(after, full)
 }
 
@@ -211,8 +164,6 @@ proof fn largest_fit_is_kept(before: Arena, after: Arena) {
   claim after.largest_fit() >= before.largest_fit()
 
   spec size = before.largest_fit()
-  space.largest_is_a_size(before.space)
-  space.largest_is_a_size(after.space)
   space.largest_has_spot(before.space)
   request_is_judged(after, size)
   prove every word in 0..before.space.count() * 512 {
@@ -249,9 +200,6 @@ proof fn old_places_hold_them(full: Arena, base: Arena, addresses: List<Address>
   claim if every size in sizes { size == sizes[0] } { base.holds_equal_blocks(sizes) }
 
   old_places_are_free(full, base, base, addresses, sizes)
-  if sizes.size > 0 and every size in sizes { size == sizes[0] } {
-    prove base.are_spots(addresses, sizes[0])
-  }
 }
 
 proof fn the_rest_still_fit(before: Arena, after: Arena, address: Address, sizes: [Size]) {
@@ -289,10 +237,4 @@ proof fn one_spot_is_lost(
   require before.are_spots(spots, size), 0 <= lost < spots.size
   require every index, spot in spots { index == lost or not address <= spot < address + size }
   claim after.are_spots(spots.without(lost), size)
-
-  prove every index, spot in spots {
-    if index != lost { after.fits_at(spot, size) }
-  } by {
-    prove before.fits_at(spot, size) and (spot - address).abs() >= size
-  }
 }

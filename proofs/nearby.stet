@@ -20,7 +20,6 @@ proof fn same_gap_starts(arena: Arena, address: Int, size: Size) {
   require address % 8 == 0, arena.space.starts_gap(address / 8, layout.footprint(size))
   claim arena.starts_gap(address, size)
 
-  footprint_is_rounded(size)
   prove every lower in address - rounded(size) + 1..address { not arena.fits_at(lower, size) } by {
     same_spots(arena, lower, size)
   }
@@ -127,6 +126,5 @@ proof fn block_is_in_place(arena: Arena, address: Address) {
   claim address % 8 == 0 and size % 8 == 0 and layout.may_lie_at(address / 8, size / 8)
   claim rounded(size) == size and layout.footprint(size) == size / 8
 
-  space.block_is_measured(arena.space, address)
   space.block_is_whole(arena.space, address)
 }

@@ -225,7 +225,6 @@ pub proof fn largest_has_spot(space: Space) {
   spec largest = space.most_words()
   claim largest <= 0 or space.fits_between(0, space.count() * 512, largest)
 
-  parts_are_valid(space)
   largest_is_a_size(space)
   if largest > 512 {
     spot_in_open_page(space, space.vacancies.first_run(largest / 512) * 512, largest)
@@ -237,10 +236,6 @@ pub proof fn largest_has_spot(space: Space) {
       }
     } by {
       page_facts(space, page)
-      largest_covers_room(space.vacancies, page)
-      prove every word in page * 512..page * 512 + 512 {
-        space.fits(word, largest) == space.pages.fits(word, largest)
-      }
     }
   }
 }

@@ -254,8 +254,6 @@ proof fn first_lines_start_gap(pages: Pages, page: Int, words: Int, starts: u64)
   claim every lower in word - words + 1..word { not pages.fits(lower, words) } by {
     prove not has_bit(starts, lower / 8 - page * 64)
   }
-
-  masks.lowest_one(starts)
 }
 
 proof fn first_slot_starts_gap(pages: Pages, line: Int, slot: Slot, words: Int) {

@@ -453,11 +453,9 @@ proof fn leaf_skips_nothing(runs: Runs, node: Int, pages: masks.RunLength) {
   spec starts = masks.run_starts(runs.mask(group), pages)
   claim not runs.has_run_before(group * 64 + starts.trailing_zeros(), pages)
 
-  node_is_within(runs, node, 0)
   leaf_pages(runs, node)
   masks.first_run(runs.mask(group), pages)
   masks.starts_are_ones(runs.mask(group), pages)
-  masks.lowest_one(starts)
   prove not masks.has_ones(runs.mask(group), starts.trailing_zeros() - 1, pages)
 }
 
@@ -500,7 +498,6 @@ proof fn climb_step(runs: Runs, page: Int, length: Int, node: Int, level: Int, e
 
   claim if node % 2 != 0 { runs.has_counted(page, length, node / 2, level + 1, end) }
 
-  span_size(level)
   level_place(runs, level)
   level_covers(runs, node, level)
   children_are_shown(runs, node / 2, level + 1)

@@ -432,8 +432,6 @@ proof fn next_page_is_open(space: Space, end: Int, start: Int) {
   require space.is_valid(), space.mark(end) is not :later
   require 0 <= end <= start < space.count() * 512, start < end + 512
   claim space.vacancies.is_open(start / 512)
-
-  page_facts(space, end / 512)
 }
 
 proof fn spot_in_open_page(space: Space, word: Int, words: Int) {
@@ -456,9 +454,7 @@ proof fn spot_in_open_page(space: Space, word: Int, words: Int) {
     }
   } else if every page in first..first + words / 512 { space.vacancies.room_in(page) == 512 } {
     page_is_empty(space, first + words / 512 - 1)
-    prove every at in word..word + words { space.mark(at) is :free } by {
-      page_is_empty(space, at / 512)
-    }
+    prove every at in word..word + words { space.mark(at) is :free }
   }
 }
 
@@ -471,7 +467,6 @@ proof fn gap_starts_in_page(space: Space, word: Int, words: Int, gap: Int) {
 
   prove every lower in word - words + 1..word { not space.fits(lower, words) } by {
     spot_in_page(space, lower, words)
-    prove not space.pages.fits(lower, gap)
   }
 }
 
@@ -479,6 +474,5 @@ proof fn run_starts_gap(space: Space, first: Int, count: Int) {
   require space.is_valid(), count >= 2, space.vacancies.room_in(first - 1) != 512
   claim space.starts_gap(first * 512, count * 512)
 
-  if 1 <= first <= space.count() { page_facts(space, first - 1) }
   prove not space.fits((first - 1) * 512, 512)
 }
