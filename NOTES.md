@@ -1,7 +1,7 @@
 # Notes
 
 ## Open questions about the spec
-- **May a gather borrow as much memory as its blocks hold?** "In proportion to the listed blocks" is taken to mean their bytes as well as their number. So a gather keeps a copy of all of them, and gathering most of an arena borrows about that much again. The alternative is to swap blocks in place, which is slower when their sizes differ.
+- **May a gather borrow as much memory as its blocks hold?** "In proportion to the listed blocks" is taken to mean their bytes as well as their number. So a gather keeps a copy of all of them, and gathering most of an arena borrows about that much again. The alternative is to swap blocks in place, which is much harder when their sizes differ.
 
 ## Rules that must always hold
 1. No two live blocks share a byte, and each is inside the arena and as large as I asked, even after it has been moved.

@@ -122,6 +122,8 @@ The first wrong entry in the list fails, with `NotABlock` if no live block start
 ## When memory is taken
 An arena from 4 MB up to `eager_limit` bytes (1 GB unless you say otherwise) takes all of its memory from the system when it's made. On Linux that gets it huge pages, which made the load below about 1.4 times faster. Any other arena takes only its records at first, and each page when it's first written. So pass `eager_limit: 0` for an arena that will stay mostly empty, and a higher limit for a very large one that won't.
 
+A gather borrows a copy of its blocks' bytes, and 8 more bytes for each block, besides the list that it returns. The arena's size doesn't matter.
+
 ## Demo and benchmarks
 demo/ builds one search tree of 50,000 keys with and without hints, and demo/tree.stet is a good place to start your own structure.
 
@@ -137,6 +139,8 @@ demo/ builds one search tree of 50,000 keys with and without hints, and demo/tre
 | Allocate with no hint | 25 ns |
 | Free in order | 6 ns |
 | Free and allocate at random, which mostly waits for memory | 150 to 250 ns |
+| Move a 16-byte block toward a random one | 100 ns |
+| Gather 3 million of those from all over the arena, for each block | 40 ns |
 | Visit a node of 1,024 lists that grew side by side, packed as they came | 165 ns |
 | The same, with each node allocated near the one before | 50 ns |
 
@@ -146,22 +150,27 @@ bench/load.stet is a whole program on a 256 MB arena. It builds a tree and 10,00
 These hold for an arena of any size, after any calls. A *fitting spot* is as NOTES.md defines it, and the claims work it out from the live blocks, not from the masks or the index.
 - No two live blocks share a byte, and each is inside the arena.
 - A new block goes where no block was, and has the size that was asked for, rounded up. `allocate` and `free` change no other block and no byte of memory.
-- A block no larger than a line never straddles two.
+- A block no larger than a line never straddles two, whether it was allocated, moved or gathered.
 - If the hinted line has a fitting spot, the request succeeds and goes in that line. The same is true of the hinted page.
-- Any other block of up to a page starts a free stretch that holds its own lines and `spare_lines` more, or else a whole page. If no stretch is that long, it gets the longest. That's about the moment when it's placed, since later blocks may use the spare lines.
+- Any other new block of up to a page starts a free stretch that holds its own lines and `spare_lines` more, or else a whole page. If no stretch is that long, it gets the longest. That's about the moment when it's placed, since later blocks may use the spare lines.
 - A request fails exactly when there's no fitting spot anywhere, which is exactly when it's larger than `largest_fit()` or the arena is full. A failure changes nothing.
 - A hint that names no live block gets the same answer as no hint, and leaves the same arena.
 - `free` succeeds exactly when a live block starts at the address, and that block is then gone. A refusal changes nothing.
+- After a move or a gather, every block has its size and its bytes, and only the named ones have new addresses. No byte outside their new places changes.
+- `move` fails exactly when `free` would. A block from outside the hinted line goes there if that line has a fitting spot, and the same is true of the hinted page. It gets the address that `allocate` would give. In any other case nothing changes.
+- Each gathered block after the first gets the lowest allowed address after the one before it, if that's a fitting spot at its turn.
+- A gather with a wrong entry fails with the first one, as `NotABlock` or `RepeatedBlock`. Any other gather succeeds if its blocks all have one size.
+- A gather that fails leaves every block, every byte, `bytes_in_use` and `largest_fit()` as they were.
 - A new arena is all zeros and has no blocks. `size_of` gives a live block's size, `bytes` gives just that block's bytes, and `bytes_in_use` is the total of the sizes.
 - A meter's `lines` and `pages()` are the numbers of different lines and pages that have had a byte touched since it was made or reset.
-- `Arena.new`, `allocate`, `free`, `size_of`, `bytes`, `largest_fit`, `Meter.new`, `touch` and `reset` never panic.
-- `allocate` and `free` always end, and never use the program's own heap.
+- `Arena.new`, `allocate`, `free`, `move`, `gather`, `size_of`, `bytes`, `largest_fit`, `Meter.new`, `touch` and `reset` never panic.
+- `allocate`, `free`, `move` and `gather` always end, and the first three never use the program's own heap.
 
 The claims to read are in nearby.stet, at the top of internal/meter.stet, and in proved.stet, which has the laws about several calls. They rest on claims that the masks, the count of further pages and both trees agree, stale entries included. The lemmas are in proofs/ and internal/proofs/.
 
 The proofs stop here:
-- An argument outside its type panics in the caller. That's a negative size, a negative address for `touch`, either of those above 2^56, or more than 2^44 pages. A hint, or an address for `free`, `size_of` or `bytes`, can be any Int.
-- No proof covers running out of memory, which stops the program. `Arena.new` can run out, and so can `touch`, since a meter keeps a record of each page that it has seen.
+- An argument outside its type panics in the caller. That's a negative size, a negative address for `touch`, either of those above 2^56, or more than 2^44 pages. A hint, or an address for `free`, `move`, `gather`, `size_of` or `bytes`, can be any Int.
+- No proof covers running out of memory, which stops the program. `Arena.new` and `gather` can run out, and so can `touch`, since a meter keeps a record of each page that it has seen.
 - The lines and pages in these rules are the arena's. That its lines are the processor's is only measured, and its pages usually aren't.
 - `memory()` lends every byte, so a caller can still write outside its own block. That can't damage the allocator's records.
 
@@ -170,6 +179,10 @@ The proofs stop here:
 ## What's only tested
 **Which spot a block gets,** among those that the rules above allow: the nearest line, the first gap or the first run of pages. tests/model.tests compares every address with a plain model of "Where a block goes", and checks the other rules of placing blocks again. test/load.sh checks a digest of every answer in the load against the one that the untuned arena gave.
 
-**That work is bounded.** By design, a call reads one or two pages' masks, and walks each of two trees over the pages at most twice. test/work.sh counts the instructions of nine hard jobs, four of which are requests that fail. In a 1 GB arena a failure may take 150, and any other job at most twice what it takes in 16 MB. It holds 385 more requests to that limit one by one: every rounded size up to a page and six larger ones, with five kinds of hint. It needs valgrind, and is skipped without it. test/large.sh compares times instead, with a wide margin.
+**Where a gathered block goes if it's the first or can't follow,** and so whether a gather of mixed sizes runs out of space, and the exact numbers that it then reports. The same model checks those.
+
+**That later calls get the same addresses after a gather that failed.** The model's runs go on after such failures, and tests/gather.tests compares a larger arena with a twin that had none.
+
+**That work is bounded.** By design, `allocate` and `free` read one or two pages' masks, and walk each of two trees over the pages at most twice. A move does about the work of both. So does each block of a gather, or up to twice that if the gather fails. test/work.sh counts the instructions of 14 hard jobs, which include three moves, two gathers and four requests that are refused. In a 1 GB arena such a refusal may take 150, and any other job at most twice what it takes in 16 MB. It holds 385 more requests to that limit one by one: every rounded size up to a page and six larger ones, with five kinds of hint. It needs valgrind, and is skipped without it. test/large.sh compares times instead, with a wide margin.
 
 No test checks **when memory is taken,** or how much. Those were measured by hand.
