@@ -188,12 +188,16 @@ spec fn Arena.has_spots_for(self, addresses: [Address], sizes: [Size]) -> Bool {
     and every index, size in sizes { rounded(size) == size and @fits_at(addresses[index], size) }
 }
 
+// Unlike a List, this has no limit on its size for a proof to meet.
+spec data Spots { addresses: List<Address> }
+
 // Whether the sizes are all the same, and there's a separate fitting spot for each.
 spec fn Arena.holds_equal_blocks(self, sizes: [Size]) -> Bool {
   opaque
   sizes.is_empty()
-    or ((every size in sizes { size == sizes[0] })
-      and any spots: List<Address> { spots.size == sizes.size and @are_spots(spots, sizes[0]) })
+    or ((every size in sizes { size == sizes[0] }) and any spots: Spots {
+      spots.addresses.size == sizes.size and @are_spots(spots.addresses, sizes[0])
+    })
 }
 
 spec fn Arena.are_spots(self, spots: [Address], size: Int) -> Bool {

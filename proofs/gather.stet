@@ -86,8 +86,66 @@ proof fn blocks_still_follow(
   require if placed.last() is some(block) { before.takes_next_spot(block, size, address) }
   claim every index in 1..placed.size + 1 { after.follows(placed + [address], index) }
 
-  prove every index in 1..placed.size { after.follows(placed + [address], index) }
-  prove placed.size == 0 or after.follows(placed + [address], placed.size)
+  prove every index in 1..placed.size { after.follows(placed + [address], index) } by {
+    block_still_follows(before, after, placed, placed + [address], size, index)
+  }
+
+  if placed.size > 0 {
+    last_block_follows(before, after, placed + [address], size, placed.size)
+  }
+}
+
+proof fn last_block_follows(before: Arena, after: Arena, placed: [Address], size: Size, last: Int) {
+  require last == placed.size - 1, last >= 1, rounded(size) == size
+  require after.adds_block(before, placed[last], size), before.is_live(placed[last - 1])
+  require before.takes_next_spot(placed[last - 1], size, placed[last])
+  claim after.follows(placed, last)
+
+  // If the block isn't in the next spot, that didn't fit, so an older block is in the way.
+  spec from = placed[last - 1] + before.block_size(placed[last - 1])
+  prove from >= 0 and from == placed[last - 1] + after.block_size(placed[last - 1]) by {
+    block_is_in_place(before, placed[last - 1])
+  }
+
+  prove every spot in from..before.capacity() - size + 1 {
+    if is_lowest_allowed(spot, from, size) and placed[last] != spot {
+      any other in 0..spot + size {
+        after.is_live(other)
+          and other + after.block_size(other) > spot
+          and not placed[last..].has(other)
+      }
+    }
+  } by {
+    prove is_allowed(spot, size) and not before.fits_at(spot, size)
+    prove any other in 0..spot + size {
+      before.is_live(other) and other + before.block_size(other) > spot
+    }
+  }
+}
+
+// A block that was in another's way is still there after one more has been placed.
+proof fn block_still_follows(
+  before: Arena,
+  after: Arena,
+  placed: [Address],
+  longer: [Address],
+  size: Size,
+  index: Int,
+) {
+  require 1 <= index < placed.size, longer.size == placed.size + 1, placed.is_prefix_of(longer)
+  require after.adds_block(before, longer[placed.size], size), before.follows(placed, index)
+  require before.is_live(placed[index - 1]), before.is_live(placed[index])
+  claim after.follows(longer, index)
+
+  // Without these steps the search is too long for a program that imports the package.
+  prove longer[index - 1] == placed[index - 1] and longer[index] == placed[index]
+  prove after.block_size(placed[index - 1]) == before.block_size(placed[index - 1])
+  prove after.block_size(placed[index]) == before.block_size(placed[index])
+  prove every other in 0..before.capacity() {
+    if before.is_live(other) and not placed[index..].has(other) {
+      after.block_size(other) == before.block_size(other) and not longer[index..].has(other)
+    }
+  }
 }
 
 // Undoing a gather that fails.
@@ -105,7 +163,17 @@ proof fn blocks_are_gone(
   require freed.size >= addresses.size or not after.is_live(addresses[freed.size])
   claim after.has_state_of(base)
 
-  prove freed.size == sizes.size
+  // Every block is freed, and has the size that it was placed with.
+  prove freed.size <= sizes.size
+
+  if freed.size < sizes.size {
+    spec missed = addresses[freed.size]
+    prove full.is_live(missed) and not addresses[..freed.size].has(missed)
+    prove after.is_live(missed)
+  }
+
+  prove every index in 0..sizes.size { freed[index] == sizes[index] }
+  prove freed == sizes
 }
 
 proof fn old_places_are_free(
@@ -195,11 +263,22 @@ proof fn blocks_have_moved(
 // Blocks of one size. Their old places are enough spots for them all. Each goes at the start of a
 // gap, where it can overlap only one of those spots, so enough are left for the rest.
 
-proof fn old_places_hold_them(full: Arena, base: Arena, addresses: List<Address>, sizes: [Size]) {
+proof fn spots_hold_them(arena: Arena, spots: Spots, sizes: [Size]) {
+  require spots.addresses.size == sizes.size, every size in sizes { size == sizes[0] }
+  require sizes.is_empty() or arena.are_spots(spots.addresses, sizes[0])
+  claim arena.holds_equal_blocks(sizes)
+}
+
+proof fn old_places_hold_them(full: Arena, base: Arena, addresses: [Address], sizes: [Size]) {
   require full.adds_blocks(base, addresses, sizes), addresses.size == sizes.size
   claim if every size in sizes { size == sizes[0] } { base.holds_equal_blocks(sizes) }
 
   old_places_are_free(full, base, base, addresses, sizes)
+
+  // The old places are the spots.
+  if sizes.size > 0 and every size in sizes { size == sizes[0] } {
+    spots_hold_them(base, Spots { addresses }, sizes)
+  }
 }
 
 proof fn the_rest_still_fit(before: Arena, after: Arena, address: Address, sizes: [Size]) {
@@ -213,13 +292,14 @@ proof fn the_rest_still_fit(before: Arena, after: Arena, address: Address, sizes
 
   claim after.holds_equal_blocks(sizes[1..])
 
-  prove every spots: List<Address> {
-    if spots.size == sizes.size and before.are_spots(spots, size) {
+  prove every spots: Spots {
+    if spots.addresses.size == sizes.size and before.are_spots(spots.addresses, size) {
       after.holds_equal_blocks(sizes[1..])
     }
   } by {
-    spec lost = spots.find_where(spot => address <= spot < address + size) else 0
-    one_spot_is_lost(before, after, address, size, spots, lost)
+    spec lost = spots.addresses.find_where(spot => address <= spot < address + size) else 0
+    one_spot_is_lost(before, after, address, size, spots.addresses, lost)
+    spots_hold_them(after, Spots { addresses: spots.addresses.without(lost) }, sizes[1..])
   }
 }
 
