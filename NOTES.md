@@ -1,21 +1,25 @@
 # Notes
 
 ## Open questions about the spec
-- **May a gather borrow as much memory as its blocks hold?** "In proportion to the listed blocks" is taken to mean their bytes as well as their number. So a gather keeps a copy of all of them, and gathering most of an arena borrows about that much again. The alternative is to swap blocks in place, which is much harder when their sizes differ.
+- **Should a small block grow in place across the end of its line?** The ticket on resizing says that a block grows where it is if the bytes after it are free, and only makes an exception for sizes above a line. But 16 bytes at address 48 would then straddle two lines when resized to 24, which SPEC.md and rule 3 forbid. The rule is kept, so such a block goes elsewhere, as if those bytes were taken.
 
 ## Rules that must always hold
-1. No two live blocks share a byte, and each is inside the arena and as large as I asked, even after it has been moved.
+1. No two live blocks share a byte, and each is inside the arena and as large as I asked, even after it has been moved or resized.
 2. If my hint's line has a fitting spot, my new block goes in that line. If not, and my hint's page has one, it goes in that page.
-3. A block no larger than a line never straddles two, even after it has been moved.
+3. A block no larger than a line never straddles two, even after it has been moved or resized.
 4. My request for a new block fails only if there's no fitting spot anywhere, whatever hint I gave, and then nothing changes.
 5. A new block of up to a page that has no hint is placed with room for its relatives, if the arena has room to leave.
-6. Placing or moving a block takes bounded work, however full or fragmented the arena is. So does each block of a gather, apart from copying it.
+6. Placing or moving a block takes bounded work, however full or fragmented the arena is. So does a resize, and each block of a gather, apart from copying it.
 7. The meter counts each line and each page that I touched exactly once.
 8. After a move or a gather, each of my blocks, named or not, has its size and all of its bytes as before, and only the named ones have new addresses.
 9. A move or a gather that fails changes nothing that I can observe, then or later.
 10. Neither a move nor a gather writes outside the blocks' new places.
 11. A gather of blocks that all have one rounded size never runs out of space.
-12. A move doesn't use my program's heap. A gather may borrow memory in proportion to its blocks, but never to the arena.
+12. Neither a move nor a resize uses my program's heap. A gather may borrow memory in proportion to its blocks, including a copy of their bytes, but never in proportion to the arena.
+13. A resized block keeps its bytes, up to the smaller of its old and new rounded sizes, and no other block changes.
+14. Shrinking a live block never fails and never moves it.
+15. A resize that fails changes nothing.
+16. A resize writes nothing but the copy of a block that moves.
 
 ## Other rules
 - A *fitting spot* for a block of up to a line is enough free 8-byte words in a row inside one line. A larger block takes whole lines inside one page, and one that's larger than a page takes whole pages. So a 72-byte block needs two empty lines in a row.
