@@ -52,7 +52,7 @@ RepeatedBlock is Shown {
 // A fixed amount of memory, and the record of which parts are in use. The record is kept apart
 // from the memory, so blocks have no headers, and a stray write can't damage the allocator.
 //
-// `allocate`, `free` and `move` are marked `simd` for the reason that internal/space.stet gives.
+// The calls that change one block are marked `simd` for the reason that internal/space.stet gives.
 pub type Arena {
   contents: List<u8>,
   space: Space,
@@ -222,6 +222,29 @@ pub simd fn Arena.move(edit self, address: Address, near: Address) -> Address fa
   if not @space.has_closer_spot(address, size / word_size, near) { return address }
   moved = @allocate(size, near) catch _ { never }
   @contents.copy_items(address, moved, size)
+  @free(address) catch _ { never }
+  moved
+}
+
+// Gives a block a new size, and returns its address afterward. If that has changed, the caller has
+// to rewrite any links to it. Added bytes aren't cleared.
+//
+// The block stays if the bytes that it needs are free, and the rules on lines and pages allow its
+// new size there, so one that shrinks always does. Otherwise it's copied to where `allocate` would
+// put a request that's hinted at it, while its old place is still taken.
+pub simd fn Arena.resize(edit self, address: Address, size: Size) -> Address
+    fails NotABlock | OutOfSpace {
+  old_size = @size_of(address) else fail NotABlock { address }
+  words = layout.footprint(size)
+  if words * word_size == old_size { return address }
+  if @space.fits_in_place(address, old_size / word_size, words) {
+    @free(address) catch _ { never }
+    @allocate_at(address, words * word_size)
+    return address
+  }
+
+  moved = @allocate(size, near: address)
+  @contents.copy_items(address, moved, old_size)
   @free(address) catch _ { never }
   moved
 }

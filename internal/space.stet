@@ -243,6 +243,23 @@ pub inline fn Space.spot_after(self, end: Size, words: Size) -> Int? {
   if is_free { address } else { none }
 }
 
+// Whether the block at an address, which has `words` now, could have `wanted` without moving.
+pub inline fn Space.fits_in_place(self, address: Size, words: Size, wanted: Size) -> Bool {
+  first = address / word_size
+  if layout.next_start(first, wanted) != first { return false }
+
+  // What it lacks is some words of its line, then lines of its page, and then whole pages. Each of
+  // those has the shape of a block.
+  @is_free(first + words, first + min(wanted, words_per_line))
+    and @is_free(first + max(words, words_per_line), first + min(wanted, words_per_page))
+    and @is_free(first + max(words, words_per_page), first + wanted)
+}
+
+// Whether the words from `from` up to `to` are free. If there are any, a block could lie on them.
+inline fn Space.is_free(self, from: Size, to: Size) -> Bool {
+  to <= from or @spot_after(from * word_size, to - from) is not none
+}
+
 // Places a block at an address where it fits.
 pub inline fn Space.occupy_at(edit self, address: Size, words: Int) {
   proved require @is_valid() and address % 8 == 0 and @fits(address / 8, words)

@@ -5,10 +5,14 @@ import random
 // Fills the new block, to its rounded size, with bytes of its own.
 pub fn allocate(edit arena: Arena, size: Size, near: Address? = none) -> Address {
   address = arena.allocate(size, near)
-  var rng = random.new((arena.bytes_in_use << 32) + address)
-  edit bytes = arena.bytes(address) else panic("the new block is live")
-  for at in 0..bytes.size by 4 { bytes.store_le32(at, u32(rng.below(1 << 32))) }
+  fill(edit arena, address)
   address
+}
+
+fn fill(edit arena: Arena, address: Address) {
+  var rng = random.new((arena.bytes_in_use << 32) + address)
+  edit bytes = arena.bytes(address) else panic("only a live block can be filled")
+  for at in 0..bytes.size by 4 { bytes.store_le32(at, u32(rng.below(1 << 32))) }
 }
 
 pub fn move(edit arena: Arena, address: Address, near: Address) -> Address {
@@ -31,6 +35,32 @@ pub fn gather(edit arena: Arena, addresses: [Address]) -> List<Address> {
 
   expect_moved(before, arena, addresses, gathered)
   gathered
+}
+
+// Checks that nothing was written but the copy of a block that moved, and then fills it again.
+pub fn resize(edit arena: Arena, address: Address, size: Size) -> Address {
+  before = copy arena
+  resized = arena.resize(address, size) catch problem {
+    expect_moved(before, arena, [], [])
+    fail problem
+  }
+
+  bytes = before.bytes(address) else panic("only a live block can be resized")
+  new_size = arena.size_of(resized) else panic("the resized block is live")
+  expect new_size >= size and (new_size > bytes.size or resized == address)
+  expect new_size > 64 or resized / 64 == (resized + new_size - 1) / 64
+
+  var memory = copy before.memory(), sizes = size_at_each_word(before)
+  memory[resized..resized + bytes.size].copy_from(bytes)
+  sizes[address / 8] = 0
+  expect sizes[resized / 8] == 0
+  sizes[resized / 8] = new_size
+  expect size_at_each_word(arena) == sizes
+  expect arena.memory() == memory
+  expect arena.bytes_in_use == before.bytes_in_use - bytes.size + new_size
+
+  fill(edit arena, resized)
+  resized
 }
 
 // Checks that just these blocks have moved, and that nothing was written outside their new places.
