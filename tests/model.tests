@@ -97,6 +97,18 @@ fn Model.follow(self, previous: Block?, size: Int, spare_lines: Int) -> Int? {
   if @fits_anywhere(size) { @place(size, none, spare_lines, @largest_fit()) } else { none }
 }
 
+// The exact address that a resized block should have.
+fn Model.place_resized(self, block: Block, size: Int, spare_lines: Int, largest: Int) -> Int? {
+  if rounded(size) <= block.size { return block.address }
+  end = block.address + rounded(size)
+  can_grow = is_allowed(block.address, size)
+    and end <= @is_used.size * 8
+    and not @is_used[(block.address + block.size) / 8..end / 8].has(true)
+
+  if can_grow { return block.address }
+  if @fits_anywhere(size) { @place(size, block.address, spare_lines, largest) } else { none }
+}
+
 type Trial { arena: Arena, model: Model, spare_lines: Int }
 
 fn Trial.new(pages: Size, spare_lines: Int) -> Trial {
@@ -167,6 +179,29 @@ fn Trial.move(edit self, address: Int, hint: Int) {
   @model.mark(@model.blocks[index], true)
 }
 
+fn Trial.resize(edit self, address: Int, size: Size) {
+  index = @model.blocks.find_where(block => block.address == address) else {
+    expect checked.resize(edit @arena, address, size) fails NotABlock { address: address }
+    return
+  }
+
+  block = @model.blocks[index]
+  largest = @arena.largest_fit()
+  expected = @model.place_resized(block, size, @spare_lines, largest) else {
+    expect checked.resize(edit @arena, address, size) fails OutOfSpace {
+      size: size,
+      largest: largest,
+    }
+
+    return
+  }
+
+  expect checked.resize(edit @arena, address, size) == expected
+  @model.mark(block, false)
+  @model.blocks[index] = Block { address: expected, size: rounded(size) }
+  @model.mark(@model.blocks[index], true)
+}
+
 // The model is only replaced if the gather succeeds, so later steps check that a failure left no
 // trace.
 fn Trial.gather(edit self, addresses: [Int]) {
@@ -227,8 +262,23 @@ type Medium = Int where 65 <= it <= 4096
 type Large = Int where 4097 <= it <= 6 * 4096
 type Request = small(Small) | medium(Medium) | large(Large)
 type Target = live(u8) | word(u16) | number(Int)
-type Step = allocate(Request, Target?) | free(Target) | move(Target, Target) | gather(List<Target>)
+
+type Step =
+  | allocate(Request, Target?)
+  | free(Target)
+  | move(Target, Target)
+  | resize(Target, Request)
+  | gather(List<Target>)
+
 type PageCount = Int where 0 <= it <= 5
+
+fn Request.size(self) -> Size {
+  match self {
+    :small(bytes) => bytes
+    :medium(bytes) => bytes
+    :large(bytes) => bytes
+  }
+}
 
 fn Trial.address_of(self, target: Target) -> Int {
   match target {
@@ -244,17 +294,12 @@ test "any steps keep the rules" (pages: PageCount, spare: nearby.SpareLines, ste
   for step in steps {
     match step {
       :allocate(request, target) => {
-        size = match request {
-          :small(bytes) => Int(bytes)
-          :medium(bytes) => Int(bytes)
-          :large(bytes) => Int(bytes)
-        }
-
         hint = target.map(named => trial.address_of(named))
-        trial.allocate(size, hint)
+        trial.allocate(request.size(), hint)
       }
       :free(target) => trial.free(trial.address_of(target))
       :move(target, hint) => trial.move(trial.address_of(target), trial.address_of(hint))
+      :resize(target, request) => trial.resize(trial.address_of(target), request.size())
       :gather(targets) => trial.gather(targets.map(target => trial.address_of(target)))
     }
 
@@ -314,6 +359,54 @@ test "long runs of moves and gathers keep the rules" {
     trial.expect_same_totals()
   }
 
+  trial.finish()
+}
+
+// With only a few blocks, each often has free bytes after it.
+test "long runs of resizes keep the rules" {
+  (pages, largest) = each((1, 64), (1, 600), (3, 9000), (12, 40_000))
+  block_count = each(3, 40)
+  var trial = Trial.new(pages, each(0, 32, 63)), rng = random.new(largest + block_count)
+  for _ in 0..300 {
+    size = rng.below(1 + if rng.chance(0.5) { 64 } else { largest })
+    block = trial.random_block(edit rng)
+    if trial.model.blocks.size < block_count {
+      trial.allocate(size, block)
+    } else if rng.chance(0.1) {
+      trial.free(block)
+    } else {
+      trial.resize(block, size)
+    }
+
+    trial.expect_same_totals()
+  }
+
+  trial.finish()
+}
+
+test "one used word stops a block from growing just if it's in the way" {
+  (size, obstacle) = (each(8, 64, 128, 4096, 8192), each(8, 56, 64, 120, 4088, 4096, 8184, 12_280))
+  if obstacle < size { return }
+
+  // Blocks of pages, lines and words lead up to the obstacle, and are then freed.
+  var trial = Trial.new(4, 0), end = 0
+  for next in [obstacle.round_down(4096), obstacle.round_down(64), obstacle, obstacle + 8] {
+    if next > end {
+      trial.allocate(next - end, trial.model.blocks.last()?.address)
+    }
+
+    end = next
+  }
+
+  expect trial.arena.size_of(obstacle) == 8
+  for block in copy trial.model.blocks {
+    if 0 < block.address < obstacle { trial.free(block.address) }
+  }
+
+  trial.resize(0, size)
+  wanted = obstacle + each(0, 1, 4096)
+  trial.resize(0, wanted)
+  expect (trial.arena.size_of(0) == rounded(wanted)) == (rounded(wanted) <= obstacle)
   trial.finish()
 }
 

@@ -1,4 +1,5 @@
 import nearby { Arena, NotABlock, OutOfSpace }
+import random
 import ./checked { allocate, gather, resize }
 
 test "a block grows and shrinks inside its line" {
@@ -91,4 +92,33 @@ test "the largest size is out of space" {
   expect allocate(edit arena, each(8, 128, 4096, 8192)) == 0
   (size, largest) = (1 << 56, arena.largest_fit())
   expect resize(edit arena, 0, size) fails OutOfSpace { size: size, largest: largest }
+}
+
+// This arena is too large for the model. Its large blocks leave stale entries in both trees.
+test "large blocks grow in place just when the next block leaves them room" {
+  page_count = 10_000
+  var arena = Arena.new(page_count, eager_limit: 0), rng = random.new(each(0..4))
+  var blocks = List.filled_by(8, _ => arena.allocate(1 << 22))
+  for _ in 0..200 {
+    index = rng.below(blocks.size)
+    address = blocks[index]
+    room = (blocks.get(index + 1) else page_count * 4096) - address
+    size = 4096 + rng.below(min(4096 << rng.below(14), max(room, arena.largest_fit()) - 4095))
+    blocks[index] = arena.resize(address, size)
+    expect (blocks[index] == address) == (size <= room)
+
+    blocks.sort()
+    expect arena.largest_fit() == largest_gap(arena, blocks)
+  }
+}
+
+fn largest_gap(arena: Arena, sorted_blocks: [Int]) -> Int {
+  var largest = 0, end = 0
+  for address in sorted_blocks {
+    expect address >= end
+    largest = max(largest, address - end)
+    end = address + (arena.size_of(address) else panic("the block is live"))
+  }
+
+  max(largest, arena.memory().size - end)
 }
