@@ -136,6 +136,18 @@ fn time_gathering(pages: Size) {
   }
 }
 
+// Grows one block a page at a time until it fills the arena, and starts again.
+fn time_growing(pages: Size) {
+  var arena = Arena.new(pages)
+  block = arena.allocate(page_size)
+  timed("resize a block by a page", 100_000, () => {
+    for step in 0..100_000 {
+      size = (step % pages + 1) * page_size
+      if arena.resize(block, size) != block { panic("the block should have stayed") }
+    }
+  })
+}
+
 fn main() -> u8 {
   pages = Env.args().first()?.to_int() else 0
   if pages < 64 {
@@ -148,5 +160,6 @@ fn main() -> u8 {
   time_large_blocks(pages)
   for uses_hints in [false, true] { time_lists(pages, uses_hints) }
   time_gathering(pages)
+  time_growing(pages)
   0
 }

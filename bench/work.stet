@@ -16,6 +16,10 @@ type Job =
   | move_to_line
   | move_to_page
   | move_nowhere
+  | resize_in_line
+  | resize_to_half
+  | resize_and_move
+  | resize_and_fail
   | gather_three
   | gather_and_fail
 
@@ -41,8 +45,9 @@ fn prepare(edit arena: Arena, job: Job, pages: Size) {
     :move_nowhere | :gather_and_fail => for count in [2, pages / 2 - 2] {
       _ = arena.allocate(count * page_size)
     }
+    :resize_to_half | :resize_and_fail => _ = arena.allocate(8)
     :unhinted | :hinted_page_is_full | :hinted_line_is_full => {}
-    :move_to_line | :move_to_page | :gather_three => {}
+    :move_to_line | :move_to_page | :resize_in_line | :resize_and_move | :gather_three => {}
   }
 }
 
@@ -63,6 +68,18 @@ fn step(edit arena: Arena, job: Job, pages: Size) {
     :move_to_line => move_to_first_gap(edit arena, page_size - 64)
     :move_to_page => move_to_first_gap(edit arena, 0)
     :move_nowhere => if arena.move(huge, near: 0) != huge { panic("the block should have stayed") }
+    :resize_in_line => switch_size(edit arena, page_size - 64, 56, 64)
+    :resize_to_half => switch_size(edit arena, middle, 8, middle)
+    :resize_and_move => {
+      moved = arena.resize(arena.allocate(8, near: 0), middle)
+      if moved != middle { panic("the block should be at {middle}, not {moved}") }
+      arena.free(moved)
+    }
+    // Every byte that it needs is free, but for the last.
+    :resize_and_fail => {
+      _ = arena.resize(middle, middle + 1) catch nearby.OutOfSpace(_) { return }
+      panic("the resize should have been refused")
+    }
     :gather_three => gather_three(edit arena, middle)
     // The huge block follows the small one, which leaves one page for a block of two. Nothing is
     // copied, so all of this work has to be bounded.
@@ -92,6 +109,12 @@ fn move_to_first_gap(edit arena: Arena, hint: Int) {
   }
 
   arena.free(moved)
+}
+
+// Grows a block in one step, and shrinks it in the next.
+fn switch_size(edit arena: Arena, address: Int, small: Size, large: Size) {
+  size = if arena.size_of(address) == small { large } else { small }
+  if arena.resize(address, size) != address { panic("the block should have stayed") }
 }
 
 fn gather_three(edit arena: Arena, start: Int) {

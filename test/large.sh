@@ -11,9 +11,9 @@ timeout 120 tmp/large-bench 16384 > tmp/large.txt
 # about twice as slow at most, so a limit of 16 times leaves room for a busy machine. The random
 # cases aren't compared, since cache misses decide their times.
 awk '
-  !/^(allocate|free in order|gather them again)/ { next }
+  !/^(allocate|free in order|gather them again|resize)/ { next }
   NR == FNR { small[FNR] = $(NF - 1); next }
   { compared++ }
   $(NF - 1) > 16 * small[FNR] { print "grew from " small[FNR] " ns: " $0; has_grown = 1 }
-  END { exit has_grown || compared != 8 }
+  END { exit has_grown || compared != 9 }
 ' tmp/small.txt tmp/large.txt
