@@ -234,11 +234,43 @@ pub simd fn Arena.move(edit self, address: Address, near: Address) -> Address fa
 // put a request that's hinted at it, while its old place is still taken.
 pub simd fn Arena.resize(edit self, address: Address, size: Size) -> Address
     fails NotABlock | OutOfSpace {
+  spec before = old self
+  spec can_stay = before.fits_in_place(address, size)
+
+  // Just the live blocks can be resized, and they fail only if they can neither stay nor move.
+  claim succeeds == (before.is_live(address) and (can_stay or before.fits_anywhere(size)))
+  claim if fails NotABlock(problem) { problem.address == address and not before.is_live(address) }
+  claim if fails OutOfSpace(problem) {
+    before.is_live(address) and problem.size == size and problem.largest == before.largest_fit()
+  }
+
+  claim if fails { identical(self, before) }
+
+  // Shrinking never fails and never moves a block. One that grows only moves if it has to.
+  claim if rounded(size) <= before.block_size(address) { succeeds and result == address }
+  claim if succeeds {
+    if can_stay { result == address } else { before.fits_at(result, size) }
+  }
+
+  // It has its new size and its old bytes, and nothing else changes.
+  claim if succeeds {
+    @block_size(result) == rounded(size) and @block_size(result) >= size
+  }
+
+  claim if succeeds { @has_resized(before, address, result) }
+
+  claim never panics
+  claim terminates
+  claim never allocates
+
   old_size = @size_of(address) else fail NotABlock { address }
   words = layout.footprint(size)
+  proof block_is_in_place(self, address)
+  proof resize_is_judged(self, address, size)
   if words * word_size == old_size { return address }
   if @space.fits_in_place(address, old_size / word_size, words) {
     @free(address) catch _ { never }
+    proof freed_place_fits(before, self, address, size)
     @allocate_at(address, words * word_size)
     return address
   }
@@ -432,6 +464,15 @@ pub spec fn Arena.fits_anywhere(self, size: Int) -> Bool {
   any address in 0..@capacity() { @fits_at(address, size) }
 }
 
+// Whether the live block at this address could have this size without moving.
+pub spec fn Arena.fits_in_place(self, address: Address, size: Int) -> Bool {
+  opaque
+  end = address + rounded(size)
+  end <= @capacity()
+    and is_allowed(address, size)
+    and every other in address + 1..end { not @is_live(other) }
+}
+
 // Whether no lower fitting spot for a request overlaps the one at this address.
 pub spec fn Arena.starts_gap(self, address: Address, size: Int) -> Bool {
   opaque
@@ -486,6 +527,21 @@ pub spec fn Arena.has_moved(self, before: Arena, from: [Address], to: [Address])
 pub spec fn Arena.has_block_from(self, before: Arena, from: Address, to: Address) -> Bool {
   size = before.block_size(from)
   size > 0 and @block_size(to) == size and is_copy(before.contents, from, @contents, to, size)
+}
+
+// Whether all is as it was in `before`, but that the block at `from` is now at `to`, and may have
+// another size. It has the bytes that both sizes cover, and nothing else has been written.
+pub spec fn Arena.has_resized(self, before: Arena, from: Address, to: Address) -> Bool {
+  kept = min(before.block_size(from), @block_size(to))
+  is_copy(before.contents, from, @contents, to, kept)
+    and (to == from or not before.is_live(to))
+    and @capacity() == before.capacity()
+    and @spare_lines() == before.spare_lines()
+    and @bytes_in_use - @block_size(to) == before.bytes_in_use - before.block_size(from)
+    and (every other: Address {
+      other == to or @block_size(other) == if other == from { 0 } else { before.block_size(other) }
+    })
+    and every at in 0..@capacity() { to <= at < to + kept or @contents[at] == before.contents[at] }
 }
 
 spec fn is_copy(source: [u8], from: Int, target: [u8], to: Int, size: Int) -> Bool {

@@ -245,6 +245,16 @@ pub inline fn Space.spot_after(self, end: Size, words: Size) -> Int? {
 
 // Whether the block at an address, which has `words` now, could have `wanted` without moving.
 pub inline fn Space.fits_in_place(self, address: Size, words: Size, wanted: Size) -> Bool {
+  spec word = address / 8
+  proved require @is_valid() and @has_block(word, words)
+  proved require may_lie_at(0, wanted) and wanted <= 1 << 53
+  claim result == (may_lie_at(word, wanted) and @has_free_words(word + words, word + wanted))
+  claim never panics
+
+  proof parts_are_valid(self)
+  proof word_in_space(self, word + max(words, 8))
+  proof word_in_space(self, word + max(words, 512))
+
   first = address / word_size
   if layout.next_start(first, wanted) != first { return false }
 
@@ -257,6 +267,16 @@ pub inline fn Space.fits_in_place(self, address: Size, words: Size, wanted: Size
 
 // Whether the words from `from` up to `to` are free. If there are any, a block could lie on them.
 inline fn Space.is_free(self, from: Size, to: Size) -> Bool {
+  proved require @is_valid()
+  proved require if from < to {
+    from <= @count() * 512 and may_lie_at(from, to - from) and @mark(from) is not :later
+  }
+
+  claim result == @has_free_words(from, to)
+  claim never panics
+
+  proof parts_are_valid(self)
+
   to <= from or @spot_after(from * word_size, to - from) is not none
 }
 
@@ -416,6 +436,10 @@ pub spec fn Space.fits(self, word: Int, words: Int) -> Bool {
     and word + words <= @count() * 512
     and may_lie_at(word, words)
     and every at in word..word + words { @mark(at) is :free }
+}
+
+pub spec fn Space.has_free_words(self, from: Int, to: Int) -> Bool {
+  to <= from or (to <= @count() * 512 and every at in from..to { @mark(at) is :free })
 }
 
 // Whether a block fits with its first word in this range.

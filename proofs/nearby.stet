@@ -128,3 +128,37 @@ proof fn block_is_in_place(arena: Arena, address: Address) {
 
   space.block_is_whole(arena.space, address)
 }
+
+proof fn resize_is_judged(arena: Arena, address: Address, size: Size) {
+  require arena.is_live(address)
+
+  spec word = address / 8
+  spec words = arena.block_size(address) / 8
+  spec wanted = layout.footprint(size)
+  claim arena.space.has_block(word, words)
+  claim wanted * 8 == rounded(size) and layout.may_lie_at(0, wanted)
+  claim size <= rounded(size) <= 1 << 56
+  claim if wanted <= words { arena.fits_in_place(address, size) }
+  claim arena.fits_in_place(address, size)
+    == (layout.may_lie_at(word, wanted) and arena.space.has_free_words(word + words, word + wanted))
+
+  footprint_is_rounded(size)
+  block_is_in_place(arena, address)
+  space.block_is_whole(arena.space, address)
+  prove is_allowed(address, size) == layout.may_lie_at(word, wanted)
+  space.free_until_next_block(arena.space, address, words, wanted)
+}
+
+proof fn freed_place_fits(before: Arena, freed: Arena, address: Address, size: Size) {
+  require before.is_live(address), before.fits_in_place(address, size)
+  require freed.differs_only_at(before, address), not freed.is_live(address)
+  claim rounded(rounded(size)) == rounded(size) and freed.fits_at(address, rounded(size))
+
+  blocks_never_overlap(before, address, address)
+  prove unit(rounded(size)) == unit(size) and rounded(rounded(size)) == rounded(size)
+  prove every other in 0..address {
+    not before.is_live(other) or other + before.block_size(other) <= address
+  } by {
+    if before.is_live(other) { blocks_never_overlap(before, other, address) }
+  }
+}

@@ -99,6 +99,25 @@ pub proof fn free_words_are_unused(space: Space, word: Int, words: Int) {
   }
 }
 
+// The words after a block are free for as long as no other block starts.
+pub proof fn free_until_next_block(space: Space, address: Int, words: Int, wanted: Int) {
+  spec word = address / 8
+  spec end = address + wanted * 8
+
+  require space.is_valid(), address % 8 == 0, space.has_block(word, words), wanted >= 0
+  decreases wanted
+
+  claim space.has_free_words(word + words, word + wanted)
+    == (end <= space.count() * 4096
+      and every other in address + 1..end { space.block_size(other) == 0 })
+
+  if wanted > words {
+    free_until_next_block(space, address, words, wanted - 1)
+    word_in_space(space, word + wanted - 1)
+    prove (space.block_size(end - 8) == 0) == (space.mark(word + wanted - 1) is not :first)
+  }
+}
+
 proof fn other_block_is_kept(before: Space, after: Space, address: Int, words: Int, other: Int) {
   require after.places(before, address, words), other != address
   claim after.block_size(other) == before.block_size(other)
