@@ -111,6 +111,48 @@ pub fn moving_agrees_with_allocating(arena: Arena, address: Address, hint: Addre
   moved == address or moved == try_allocate(edit allocating, size, hint)
 }
 
+// Whichever block is resized, and even if that fails, I can still read all of my others.
+pub fn resizing_spares_other_blocks(
+  arena: Arena,
+  named: Address,
+  size: Size,
+  mine: Address,
+) -> Bool {
+  claim result
+
+  if mine == named { return true }
+  bytes = arena.bytes(mine) else return true
+  var changed = copy arena
+  _resized = changed.resize(named, size) catch _ { mine }
+  proof {
+    blocks_never_overlap(changed, mine, _resized)
+    blocks_never_overlap(changed, _resized, mine)
+  }
+
+  changed.bytes(mine) is some(kept) and kept == bytes
+}
+
+// A block that has grown can always go back to its old size, and then has just its old bytes.
+pub fn growing_can_be_undone(arena: Arena, address: Address, size: Size) -> Bool {
+  claim result
+
+  bytes = arena.bytes(address) else return true
+  if size < bytes.size { return true }
+  var changed = copy arena
+  grown = changed.resize(address, size) catch _ { address }
+  shrunk = changed.resize(grown, bytes.size) catch _ { return false }
+  shrunk == grown and changed.bytes(shrunk) is some(kept) and kept == bytes
+}
+
+// A resized block that moves gets the spot that a new request, hinted at the block, would get.
+pub fn resizing_agrees_with_allocating(arena: Arena, address: Address, size: Size) -> Bool {
+  claim result
+
+  var resizing = copy arena, allocating = copy arena
+  resized = resizing.resize(address, size) catch _ { return true }
+  resized == address or resized == try_allocate(edit allocating, size, address)
+}
+
 proof fn unnamed_block_stays(
   before: Arena,
   after: Arena,
