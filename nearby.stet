@@ -265,7 +265,6 @@ pub simd fn Arena.resize(edit self, address: Address, size: Size) -> Address
 
   old_size = @size_of(address) else fail NotABlock { address }
   words = layout.footprint(size)
-  proof block_is_in_place(self, address)
   proof resize_is_judged(self, address, size)
   if words * word_size == old_size { return address }
   if @space.fits_in_place(address, old_size / word_size, words) {

@@ -123,12 +123,7 @@ pub fn resizing_spares_other_blocks(
   if mine == named { return true }
   bytes = arena.bytes(mine) else return true
   var changed = copy arena
-  _resized = changed.resize(named, size) catch _ { mine }
-  proof {
-    blocks_never_overlap(changed, mine, _resized)
-    blocks_never_overlap(changed, _resized, mine)
-  }
-
+  _ = changed.resize(named, size) catch _ { named }
   changed.bytes(mine) is some(kept) and kept == bytes
 }
 

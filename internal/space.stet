@@ -251,7 +251,6 @@ pub inline fn Space.fits_in_place(self, address: Size, words: Size, wanted: Size
   claim result == (may_lie_at(word, wanted) and @has_free_words(word + words, word + wanted))
   claim never panics
 
-  proof parts_are_valid(self)
   proof word_in_space(self, word + max(words, 8))
   proof word_in_space(self, word + max(words, 512))
 
@@ -274,8 +273,6 @@ inline fn Space.is_free(self, from: Size, to: Size) -> Bool {
 
   claim result == @has_free_words(from, to)
   claim never panics
-
-  proof parts_are_valid(self)
 
   to <= from or @spot_after(from * word_size, to - from) is not none
 }

@@ -142,8 +142,6 @@ proof fn resize_is_judged(arena: Arena, address: Address, size: Size) {
   claim arena.fits_in_place(address, size)
     == (layout.may_lie_at(word, wanted) and arena.space.has_free_words(word + words, word + wanted))
 
-  footprint_is_rounded(size)
-  block_is_in_place(arena, address)
   space.block_is_whole(arena.space, address)
   prove is_allowed(address, size) == layout.may_lie_at(word, wanted)
   space.free_until_next_block(arena.space, address, words, wanted)
@@ -155,7 +153,6 @@ proof fn freed_place_fits(before: Arena, freed: Arena, address: Address, size: S
   claim rounded(rounded(size)) == rounded(size) and freed.fits_at(address, rounded(size))
 
   blocks_never_overlap(before, address, address)
-  prove unit(rounded(size)) == unit(size) and rounded(rounded(size)) == rounded(size)
   prove every other in 0..address {
     not before.is_live(other) or other + before.block_size(other) <= address
   } by {
