@@ -1,5 +1,5 @@
 # nearby
-An allocator that keeps linked structures close together. A request may name a block that will be visited along with the new one, and the new block goes in the same cache line (64 bytes), or else in the same page (4,096 bytes). A block without a hint leaves room for its future relatives, and a meter counts the lines and pages that a traversal touches. Blocks that have drifted apart can be moved or gathered together again.
+An allocator that keeps linked structures close together. A request may name a block that will be visited along with the new one, and the new block goes in the same cache line (64 bytes), or else in the same page (4,096 bytes). A block without a hint leaves room for its future relatives, and a meter counts the lines and pages that a traversal touches. Blocks can be resized, and those that have drifted apart can be moved or gathered together again.
 
 Add it to your program with `stet add PATH/TO/THIS/FOLDER local/nearby`.
 
@@ -29,6 +29,7 @@ fn main() {
 | `Arena.new(page_count, spare_lines = 32, eager_limit = 1 << 30)` | Makes an arena, which never grows. Its records take under 4% more memory. |
 | `allocate(size, near = none)` | Returns a block's address, or fails with `OutOfSpace` if it fits nowhere. |
 | `free(address)` | Gives a block back, or fails with `NotABlock` if no live block starts there. |
+| `resize(address, size)` | Gives a block a new size, in place if it can, and returns its address afterward. It can fail with `NotABlock` or `OutOfSpace`. |
 | `move(address, near)` | Moves a block to its hint's line or page if it can, and returns its address afterward. It fails as `free` does. |
 | `gather(addresses)` | Places the listed blocks one after another, and returns their new addresses. It can fail with `NotABlock`, `RepeatedBlock` or `OutOfSpace`. |
 | `bytes(address)`, `size_of(address)` | A live block's bytes, to read or write, and its rounded size. They're none for any other address. |
@@ -49,6 +50,22 @@ A block that's larger than a page takes the first run of empty pages that's long
 Hints can only help while there's room, so give an arena about twice what it will hold. Many small blocks without hints spread over the whole arena before they share lines, which can leave no room for a large block. Small unrelated blocks pack tightly if each is hinted at the one before.
 
 Lines and pages are counted from the start of the arena's memory, and Stet has no way to ask for its alignment. Measured on Linux, lists of a page or more started on a line boundary but not on a page boundary. So an arena's line is a real cache line, while its page may lie across two of the processor's.
+
+## Resizing
+`resize` rounds the new size as `allocate` does.
+- A block whose rounded size is the same or smaller stays where it is, and the bytes that it gives up become free.
+- One that's larger grows where it is if the bytes after it are free, and a block of the new size may lie there. A size of up to a line has to stay inside one line, and a larger one needs whole lines inside one page, or whole pages.
+- Otherwise it goes where a new request, hinted at the block itself, would go while the block is still there. Its bytes are copied, its old place is freed, and you rewrite your links. If that request would fail, the resize fails with the same `OutOfSpace`, and changes nothing.
+
+Added bytes aren't cleared.
+
+```stet
+var arena = Arena.new(1)
+var array = arena.allocate(16)  // 0
+array = arena.resize(array, 40)  // It's still 0.
+_ = arena.allocate(8, near: array)  // 40
+array = arena.resize(array, 48)  // That block is in the way, so it moves to 64.
+```
 
 ## Moving and gathering
 Both calls keep every block's size and bytes, and write only in the blocks' new places. One that fails changes nothing. Neither knows where your links are, so rewrite them from the addresses that it returns.
@@ -139,6 +156,7 @@ demo/ builds one search tree of 50,000 keys with and without hints, and demo/tre
 | Allocate with no hint | 25 ns |
 | Free in order | 6 ns |
 | Free and allocate at random, which mostly waits for memory | 150 to 250 ns |
+| Grow a block in place by a page | 210 ns |
 | Move a 16-byte block toward a random one | 100 ns |
 | Gather 3 million of those from all over the arena, for each block | 40 ns |
 | Visit a node of 1,024 lists that grew side by side, packed as they came | 165 ns |
@@ -150,12 +168,15 @@ bench/load.stet is a whole program on a 256 MB arena. It builds a tree and 10,00
 These hold for an arena of any size, after any calls. A *fitting spot* is as NOTES.md defines it, and the claims work it out from the live blocks, not from the masks or the index.
 - No two live blocks share a byte, and each is inside the arena.
 - A new block goes where no block was, and has the size that was asked for, rounded up. `allocate` and `free` change no other block and no byte of memory.
-- A block no larger than a line never straddles two, whether it was allocated, moved or gathered.
+- A block no larger than a line never straddles two, whether it was allocated, resized, moved or gathered.
 - If the hinted line has a fitting spot, the request succeeds and goes in that line. The same is true of the hinted page.
 - Any other new block of up to a page starts a free stretch that holds its own lines and `spare_lines` more, or else a whole page. If no stretch is that long, it gets the longest. That's about the moment when it's placed, since later blocks may use the spare lines.
 - A request fails exactly when there's no fitting spot anywhere, which is exactly when it's larger than `largest_fit()` or the arena is full. A failure changes nothing.
 - A hint that names no live block gets the same answer as no hint, and leaves the same arena.
 - `free` succeeds exactly when a live block starts at the address, and that block is then gone. A refusal changes nothing.
+- A resized block has the size that was asked for, rounded up, and keeps its bytes up to the smaller of its two sizes. No other block changes, and nor does any byte outside the copy of a block that moves.
+- Shrinking a live block never fails and never moves it. A block that grows stays exactly when its new size may lie at its address, inside the arena, with no other block in the way. Otherwise it gets the address that `allocate` would give with the block as its hint.
+- `resize` fails with `NotABlock` exactly when `free` would, and with `OutOfSpace` exactly when a live block can't stay and there's no fitting spot. It then reports the same numbers as `allocate`. A failure changes nothing.
 - After a move or a gather, every block has its size and its bytes, and only the named ones have new addresses. No byte outside their new places changes.
 - `move` fails exactly when `free` would. A block from outside the hinted line goes there if that line has a fitting spot, and the same is true of the hinted page. It gets the address that `allocate` would give. In any other case nothing changes.
 - Each gathered block after the first gets the lowest allowed address after the one before it, if that's a fitting spot at its turn.
@@ -163,13 +184,13 @@ These hold for an arena of any size, after any calls. A *fitting spot* is as NOT
 - A gather that fails leaves every block, every byte, `bytes_in_use` and `largest_fit()` as they were.
 - A new arena is all zeros and has no blocks. `size_of` gives a live block's size, `bytes` gives just that block's bytes, and `bytes_in_use` is the total of the sizes.
 - A meter's `lines` and `pages()` are the numbers of different lines and pages that have had a byte touched since it was made or reset.
-- `Arena.new`, `allocate`, `free`, `move`, `gather`, `size_of`, `bytes`, `largest_fit`, `Meter.new`, `touch` and `reset` never panic.
-- `allocate`, `free`, `move` and `gather` always end, and the first three never use the program's own heap.
+- `Arena.new`, `allocate`, `free`, `resize`, `move`, `gather`, `size_of`, `bytes`, `largest_fit`, `Meter.new`, `touch` and `reset` never panic.
+- `allocate`, `free`, `resize`, `move` and `gather` always end, and the first four never use the program's own heap.
 
 The claims to read are in nearby.stet, at the top of internal/meter.stet, and in proved.stet, which has the laws about several calls. They rest on claims that the masks, the count of further pages and both trees agree, stale entries included. The lemmas are in proofs/ and internal/proofs/.
 
 The proofs stop here:
-- An argument outside its type panics in the caller. That's a negative size, a negative address for `touch`, either of those above 2^56, or more than 2^44 pages. A hint, or an address for `free`, `move`, `gather`, `size_of` or `bytes`, can be any Int.
+- An argument outside its type panics in the caller. That's a negative size, a negative address for `touch`, either of those above 2^56, or more than 2^44 pages. A hint, or an address for `free`, `resize`, `move`, `gather`, `size_of` or `bytes`, can be any Int.
 - No proof covers running out of memory, which stops the program. `Arena.new` and `gather` can run out, and so can `touch`, since a meter keeps a record of each page that it has seen.
 - The lines and pages in these rules are the arena's. That its lines are the processor's is only measured, and its pages usually aren't.
 - `memory()` lends every byte, so a caller can still write outside its own block. That can't damage the allocator's records.
@@ -183,6 +204,6 @@ The proofs stop here:
 
 **That later calls get the same addresses after a gather that failed.** The model's runs go on after such failures, and tests/gather.tests compares a larger arena with a twin that had none.
 
-**That work is bounded.** By design, `allocate` and `free` read one or two pages' masks, and walk each of two trees over the pages at most twice. A move does about the work of both. So does each block of a gather, or up to twice that if the gather fails. test/work.sh counts the instructions of 14 hard jobs, which include three moves, two gathers and four requests that are refused. In a 1 GB arena such a refusal may take 150, and any other job at most twice what it takes in 16 MB. It holds 385 more requests to that limit one by one: every rounded size up to a page and six larger ones, with five kinds of hint. It needs valgrind, and is skipped without it. test/large.sh compares times instead, with a wide margin.
+**That work is bounded.** By design, `allocate` and `free` read one or two pages' masks, and walk each of two trees over the pages at most twice. A move does about the work of both. So does each block of a gather, or up to twice that if the gather fails. A resize does as much as a move, and at most one more walk. test/work.sh counts the instructions of 18 hard jobs, which include four resizes, three moves, two gathers and four requests that are refused. In a 1 GB arena such a refusal may take 150, and any other job at most twice what it takes in 16 MB. It holds 385 more requests to that limit one by one: every rounded size up to a page and six larger ones, with five kinds of hint. It needs valgrind, and is skipped without it. test/large.sh compares times instead, with a wide margin.
 
 No test checks **when memory is taken,** or how much. Those were measured by hand.
