@@ -195,7 +195,7 @@ The proofs stop here:
 - The lines and pages in these rules are the arena's. That its lines are the processor's is only measured, and its pages usually aren't.
 - `memory()` lends every byte, so a caller can still write outside its own block. That can't damage the allocator's records.
 
-`stet prove` in your own program proves the conditions of this package's inner calls again, which takes under half a minute the first time on four cores. test/import.sh checks that it passes. To prove that your own calls never panic, put `claim never panics` on your function. The line `must not panic` doesn't use a package's claims, so it refuses this one's calls.
+`stet prove` in your own program proves the conditions of this package's inner calls again, which takes under half a minute the first time on four cores. `sh slow/import.sh` checks that it passes. The gate leaves that out, so run it after you change a proof. To prove that your own calls never panic, put `claim never panics` on your function. The line `must not panic` doesn't use a package's claims, so it refuses this one's calls.
 
 ## What's only tested
 **Which spot a block gets,** among those that the rules above allow: the nearest line, the first gap or the first run of pages. tests/model.tests compares every address with a plain model of "Where a block goes", and checks the other rules of placing blocks again. test/load.sh checks a digest of every answer in the load against the one that the untuned arena gave.
