@@ -26,7 +26,7 @@ fn main() {
 
 | Call | What it does |
 |-|-|
-| `Arena.new(page_count, spare_lines = 32, eager_limit = 1 << 30)` | Makes an arena, which never grows. Its records take under 4% more memory. |
+| `Arena.new(page_count, spare_lines = 32, eager_limit = 1 << 30)` | Makes an arena, which never grows. `spare_lines` is from 0 to 63. Its records take under 4% more memory. |
 | `allocate(size, near = none)` | Returns a block's address, or fails with `OutOfSpace` if it fits nowhere. |
 | `free(address)` | Gives a block back, or fails with `NotABlock` if no live block starts there. |
 | `resize(address, size)` | Gives a block a new size, in place if it can, and returns its address afterward. It can fail with `NotABlock` or `OutOfSpace`. |
@@ -165,32 +165,41 @@ demo/ builds one search tree of 50,000 keys with and without hints, and demo/tre
 bench/load.stet is a whole program on a 256 MB arena. It builds a tree and 10,000 lists, with 4 million nodes in all, replaces 4 million nodes at random, reads and meters them, and frees everything. `stet build bench/load.stet -o tmp/load && tmp/load 1` runs one round, which takes 4 to 5.5 s and about 300 MB. Most of that time is the program waiting for its own nodes to arrive from memory.
 
 ## What's proved
-These hold for an arena of any size, after any calls. A *fitting spot* is as NOTES.md defines it, and the claims work it out from the live blocks, not from the masks or the index.
+These hold for an arena of any size, after any calls. A *fitting spot* is a free place for a block of the rounded size: inside one line if it's no larger than a line, or else whole lines inside one page, or else whole pages.
+
+**Allocating and freeing**
 - No two live blocks share a byte, and each is inside the arena.
 - A new block goes where no block was, and has the size that was asked for, rounded up. `allocate` and `free` change no other block and no byte of memory.
 - A block no larger than a line never straddles two, whether it was allocated, resized, moved or gathered.
 - If the hinted line has a fitting spot, the request succeeds and goes in that line. The same is true of the hinted page.
-- Any other new block of up to a page starts a free stretch that holds its own lines and `spare_lines` more, or else a whole page. If no stretch is that long, it gets the longest. That's about the moment when it's placed, since later blocks may use the spare lines.
-- A request fails exactly when there's no fitting spot anywhere, which is exactly when it's larger than `largest_fit()` or the arena is full. A failure changes nothing.
+- Any other new block of up to a page is followed by `spare_lines` empty lines in its page, or gets an empty page if a page can't hold that many. If no gap is that large, it gets the largest. Later blocks may use the spare lines.
+- A request fails exactly when there's no fitting spot anywhere. That's when it's larger than `largest_fit()`, or the arena is full. A failure changes nothing.
 - A hint that names no live block gets the same answer as no hint, and leaves the same arena.
 - `free` succeeds exactly when a live block starts at the address, and that block is then gone. A refusal changes nothing.
+
+**Resizing**
 - A resized block has the size that was asked for, rounded up, and keeps its bytes up to the smaller of its two sizes. No other block changes, and nor does any byte outside the copy of a block that moves.
-- Shrinking a live block never fails and never moves it. A block that grows stays exactly when its new size may lie at its address, inside the arena, with no other block in the way. Otherwise it gets the address that `allocate` would give with the block as its hint.
+- Shrinking a live block never fails and never moves it. A block that grows stays exactly when its address would be a fitting spot for the new size, with its own bytes counted as free. Otherwise it gets the address that `allocate` would give with the block as its hint.
 - `resize` fails with `NotABlock` exactly when `free` would, and with `OutOfSpace` exactly when a live block can't stay and there's no fitting spot. It then reports the same numbers as `allocate`. A failure changes nothing.
+
+**Moving and gathering**
 - After a move or a gather, every block has its size and its bytes, and only the named ones have new addresses. No byte outside their new places changes.
 - `move` fails exactly when `free` would. A block from outside the hinted line goes there if that line has a fitting spot, and the same is true of the hinted page. It gets the address that `allocate` would give. In any other case nothing changes.
 - Each gathered block after the first gets the lowest allowed address after the one before it, if that's a fitting spot at its turn.
 - A gather with a wrong entry fails with the first one, as `NotABlock` or `RepeatedBlock`. Any other gather succeeds if its blocks all have one size.
 - A gather that fails leaves every block, every byte, `bytes_in_use` and `largest_fit()` as they were.
+
+**Sizes, the meter and safety**
 - A new arena is all zeros and has no blocks. `size_of` gives a live block's size, `bytes` gives just that block's bytes, and `bytes_in_use` is the total of the sizes.
 - A meter's `lines` and `pages()` are the numbers of different lines and pages that have had a byte touched since it was made or reset.
 - `Arena.new`, `allocate`, `free`, `resize`, `move`, `gather`, `size_of`, `bytes`, `largest_fit`, `Meter.new`, `touch` and `reset` never panic.
-- `allocate`, `free`, `resize`, `move` and `gather` always end, and the first four never use the program's own heap.
+- `allocate`, `free`, `resize`, `move` and `gather` always end, and all but `gather` leave the program's own heap alone.
 
 The claims to read are in nearby.stet, at the top of internal/meter.stet, and in proved.stet, which has the laws about several calls. They rest on claims that the masks, the count of further pages and both trees agree, stale entries included. The lemmas are in proofs/ and internal/proofs/.
 
 The proofs stop here:
-- An argument outside its type panics in the caller. That's a negative size, a negative address for `touch`, either of those above 2^56, or more than 2^44 pages. A hint, or an address for `free`, `resize`, `move`, `gather`, `size_of` or `bytes`, can be any Int.
+- An argument that's out of range panics in the caller. A size, `eager_limit` and an address for `touch` have to be from 0 to 2^56, `page_count` from 0 to 2^44, and `spare_lines` from 0 to 63. A hint, or an address for `free`, `resize`, `move`, `gather`, `size_of` or `bytes`, can be any Int.
+- A block is known only by its address. If you keep an address after its block is freed or moved, and another block starts there, every call takes it for that one. So a second `free` can succeed, and free the wrong block.
 - No proof covers running out of memory, which stops the program. `Arena.new` and `gather` can run out, and so can `touch`, since a meter keeps a record of each page that it has seen.
 - The lines and pages in these rules are the arena's. That its lines are the processor's is only measured, and its pages usually aren't.
 - `memory()` lends every byte, so a caller can still write outside its own block. That can't damage the allocator's records.
