@@ -1,5 +1,5 @@
 // The arena's calls, with checks of what they do to every block and every byte.
-import nearby { Address, Arena }
+import nearby { Address, Arena, Meter }
 import random
 
 // Fills the new block, to its rounded size, with bytes of its own.
@@ -35,6 +35,16 @@ pub fn gather(edit arena: Arena, addresses: [Address]) -> List<Address> {
 
   expect_moved(before, arena, addresses, gathered)
   gathered
+}
+
+// The lines and pages that a new meter counts, added together, after touching all of each block.
+pub fn spread(arena: Arena, blocks: [Address]) -> Int {
+  var meter = Meter.new()
+  for address in blocks {
+    meter.touch(address, arena.size_of(address) else panic("only a live block can be touched"))
+  }
+
+  meter.lines + meter.pages()
 }
 
 // Checks that nothing was written but the copy of a block that moved, and then fills it again.

@@ -1,6 +1,6 @@
 import nearby { Arena, NotABlock, OutOfSpace, RepeatedBlock }
 import random
-import ./checked { allocate, gather }
+import ./checked { allocate, gather, spread }
 
 test "blocks can take each other's places" {
   var arena = Arena.new(1)
@@ -11,9 +11,52 @@ test "blocks can take each other's places" {
 
 test "each block takes the next address that its size allows" {
   var arena = Arena.new(4)
+  blocks = [5000, 8, 100, 16].map(size => allocate(edit arena, size))
+  expect blocks == [0, 8192, 8256, 8384]
+  expect gather(edit arena, [8384, 8256, 8192, 0]) == [0, 64, 192, 4096]
+}
+
+test "a list that's in one page isn't scattered over 64" {
+  var arena = Arena.new(65, spare_lines: 0), fillers = List<Int>(), nodes = List<Int>()
+  for _ in 0..64 {
+    fillers.push(allocate(edit arena, 64))
+    _ = allocate(edit arena, 4032, near: fillers.last())
+  }
+
+  for _ in 0..256 { nodes.push(allocate(edit arena, 16, near: nodes.last())) }
+  for filler in fillers { arena.free(filler) }
+  expect nodes == List.filled_by(256, index => 262_144 + 16 * index)
+  expect gather(edit arena, nodes) == nodes
+  expect allocate(edit arena, 64) == 0
+}
+
+test "a list that's in 8 pages isn't scattered over 16" {
+  var arena = Arena.new(256), fillers = List<Int>(), nodes = List<Int>()
+  for _ in 0..100 {
+    kept = allocate(edit arena, 1984)
+    fillers.push(allocate(edit arena, 2112, near: kept))
+  }
+
+  for _ in 0..2000 { nodes.push(allocate(edit arena, 16, near: nodes.last())) }
+  for filler in fillers { arena.free(filler) }
+  expect nodes == List.filled_by(2000, index => 409_600 + 16 * index)
+  expect gather(edit arena, nodes) == nodes and spread(arena, nodes) == 508
+}
+
+test "blocks stay if they would take just one more page" {
+  var arena = Arena.new(4)
   blocks = [16, 100, 5000, 8].map(size => allocate(edit arena, size))
   expect blocks == [0, 64, 4096, 192]
-  expect gather(edit arena, blocks) == [0, 64, 4096, 12_288]
+  expect gather(edit arena, blocks) == blocks and spread(arena, blocks) == 135
+}
+
+test "blocks move if their spread would be the same" {
+  var arena = Arena.new(2)
+  requests: List<(Size, Int?)> = [(4032, none), (64, 0), (16, none), (16, 4096)]
+  blocks = requests.map(((size, hint)) => allocate(edit arena, size, near: hint))
+  expect blocks == [0, 4032, 4096, 4112]
+  arena.free(4032)
+  expect gather(edit arena, [4112, 4096]) == [4096, 4112]
 }
 
 test "a block that would run outside the arena takes the largest gap" {
