@@ -293,6 +293,9 @@ pub fn Arena.gather(edit self, addresses: [Address]) -> List<Address>
   // Each block keeps its size and its bytes, and nothing else changes.
   claim if succeeds { @has_moved(before, addresses, result) }
 
+  // The blocks never end up in more lines and pages, added together, than they were in.
+  claim if succeeds { @spread(result) <= before.spread(addresses) }
+
   // Each block after the first follows the one before it, if that spot is free at its turn.
   claim if succeeds {
     every index in 1..result.size { @follows(result, index) }
@@ -571,6 +574,21 @@ pub spec fn Arena.follows(self, gathered: [Address], index: Int) -> Bool {
       }
     }
   }
+}
+
+// How many different lines and pages have a byte of these blocks, added together.
+pub spec fn Arena.spread(self, blocks: [Address]) -> Int {
+  opaque
+  @spans_of(blocks, 64).size() + @spans_of(blocks, 4096).size()
+}
+
+// The numbers of those lines or those pages. `span` is the size of one or the other.
+spec fn Arena.spans_of(self, blocks: [Address], span: Int) -> SpecSet<Int> {
+  require span > 0
+
+  SpecSet.of(range_list(0, @capacity() / span).filter(number => any address in blocks {
+    address / span <= number <= (address + @block_size(address) - 1) / span
+  }))
 }
 
 // Whether each address names a live block, and none is repeated.

@@ -34,6 +34,7 @@ pub fn gather(edit arena: Arena, addresses: [Address]) -> List<Address> {
   }
 
   expect_moved(before, arena, addresses, gathered)
+  expect spread(arena, gathered) <= spread(before, addresses)
   gathered
 }
 
