@@ -12,7 +12,7 @@
 6. Placing or moving a block takes bounded work, however full or fragmented the arena is. So does a resize, and each block of a gather, apart from copying it.
 7. The meter counts each line and each page that I touched exactly once.
 8. After a move or a gather, each of my blocks, named or not, has its size and all of its bytes as before, and only the named ones have new addresses.
-9. A move or a gather that fails changes nothing that I can observe, then or later.
+9. A move or a gather that fails changes nothing that I can observe, then or later. Nor does a gather that leaves its blocks alone because their spread would be larger.
 10. Neither a move nor a gather writes outside the blocks' new places.
 11. A gather of blocks that all have one rounded size never runs out of space.
 12. Neither a move nor a resize uses my program's heap. A gather may borrow memory in proportion to its blocks, including a copy of their bytes, but never in proportion to the arena.
@@ -20,6 +20,7 @@
 14. Shrinking a live block never fails and never moves it.
 15. A resize that fails changes nothing.
 16. A resize writes nothing but the copy of a block that moves.
+17. A gather never leaves my blocks in more lines and pages, added together, than it found them in.
 
 ## Other rules
 - A *fitting spot* for a block of up to a line is enough free 8-byte words in a row inside one line. A larger block takes whole lines inside one page, and one that's larger than a page takes whole pages. So a 72-byte block needs two empty lines in a row.

@@ -31,7 +31,7 @@ fn main() {
 | `free(address)` | Gives a block back, or fails with `NotABlock` if no live block starts there. |
 | `resize(address, size)` | Gives a block a new size, in place if it can, and returns its address afterward. It can fail with `NotABlock` or `OutOfSpace`. |
 | `move(address, near)` | Moves a block to its hint's line or page if it can, and returns its address afterward. It fails as `free` does. |
-| `gather(addresses)` | Places the listed blocks one after another, and returns their new addresses. It can fail with `NotABlock`, `RepeatedBlock` or `OutOfSpace`. |
+| `gather(addresses)` | Places the listed blocks one after another, unless that would spread them out, and returns their addresses afterward. It can fail with `NotABlock`, `RepeatedBlock` or `OutOfSpace`. |
 | `bytes(address)`, `size_of(address)` | A live block's bytes, to read or write, and its rounded size. They're none for any other address. |
 | `memory()` | All of the arena's bytes. It doesn't check that a block is live, so it's the fast way to traverse. |
 | `bytes_in_use`, `largest_fit()` | The total size of the live blocks, and the largest request that would succeed. |
@@ -73,6 +73,8 @@ Both calls keep every block's size and bytes, and write only in the blocks' new 
 `move` is for a node that has just been linked to a new neighbor. A block from outside the hint's line goes to that line if it fits there. Failing that, one from outside the hint's page goes to that page if it fits there. It gets the spot that a new request with that hint would. In any other case it stays, as it does if the hint is bad or is the block itself.
 
 `gather` is for a whole structure, listed in the order in which it's visited. All of the old places count as free first. The first block goes where a request with no hint would. Each later one takes the lowest address, from the end of the one before, that its size allows. If that's taken or runs outside the arena, it too goes where a request with no hint would.
+
+The blocks' *spread* is the number of lines plus the number of pages that a new meter would count after touching all of each block, to its rounded size. If those places would make the spread larger, the gather succeeds, returns the addresses that you gave it, and changes nothing. If it would be the same or smaller, the blocks go there. A gather doesn't look for the best place: it tries just that one, so blocks can stay scattered though there's room to pack them elsewhere.
 
 ```stet
 import local/nearby { Address, Arena, Meter }

@@ -285,7 +285,8 @@ pub simd fn Arena.resize(edit self, address: Address, size: Size) -> Address
 //
 // All of their old places count as free first. Each block then takes the lowest address after the
 // one before it that its size allows. The first, and any that doesn't fit there, goes where a
-// request with no hint would. The call borrows memory for a copy of the blocks.
+// request with no hint would. But if that would put them in more lines and pages, added together,
+// they all stay where they are. The call borrows memory for a copy of the blocks.
 pub fn Arena.gather(edit self, addresses: [Address]) -> List<Address>
     fails NotABlock | RepeatedBlock | OutOfSpace {
   spec before = old self
@@ -296,8 +297,9 @@ pub fn Arena.gather(edit self, addresses: [Address]) -> List<Address>
   // The blocks never end up in more lines and pages, added together, than they were in.
   claim if succeeds { @spread(result) <= before.spread(addresses) }
 
-  // Each block after the first follows the one before it, if that spot is free at its turn.
-  claim if succeeds {
+  // Unless they all stay, each block after the first follows the one before it, if that spot is
+  // free at its turn.
+  claim if succeeds and result != addresses {
     every index in 1..result.size { @follows(result, index) }
   }
 
@@ -348,22 +350,24 @@ pub fn Arena.gather(edit self, addresses: [Address]) -> List<Address>
   proof added_blocks_are_apart(before, freed, addresses, sizes)
   proof old_places_hold_them(before, freed, addresses, sizes)
   placed = @place_in_turn(sizes)
-  if sizes.get(placed.size) is some(size) {
-    largest = @largest_fit()
-    spec stuck = self
-    _undone = @free_in_turn(placed)
-    spec freed_again = self
-    proof blocks_are_gone(stuck, freed, self, placed, sizes[..placed.size], _undone)
-    @put_back(addresses, sizes)
-    proof blocks_are_back(before, freed, freed_again, self, addresses, sizes)
-    fail OutOfSpace { size, largest }
+  spec recorded = self
+  if placed.size == sizes.size {
+    proof added_blocks_are_apart(self, freed, placed, sizes)
+    if not would_scatter(addresses, placed, sizes) {
+      copy_blocks(edit @contents, addresses, placed, sizes)
+      proof blocks_have_moved(before, freed, recorded, self, addresses, placed, sizes)
+      return placed
+    }
   }
 
-  spec recorded = self
-  proof added_blocks_are_apart(self, freed, placed, sizes)
-  copy_blocks(edit @contents, addresses, placed, sizes)
-  proof blocks_have_moved(before, freed, recorded, self, addresses, placed, sizes)
-  placed
+  largest = @largest_fit()
+  _undone = @free_in_turn(placed)
+  spec freed_again = self
+  proof blocks_are_gone(recorded, freed, self, placed, sizes[..placed.size], _undone)
+  @put_back(addresses, sizes)
+  proof blocks_are_back(before, freed, freed_again, self, addresses, sizes)
+  if sizes.get(placed.size) is some(size) { fail OutOfSpace { size, largest } }
+  copy addresses
 }
 
 // The size of the block at an address, after rounding, or none if no live block starts there.

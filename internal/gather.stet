@@ -13,9 +13,9 @@ simd fn Arena.free_in_turn(edit self, addresses: [Address]) -> List<Size> {
   for index, address in addresses {
     invariant sizes.size == index and (old self).adds_blocks(self, addresses, sizes)
 
-    size = @size_of(address) else break
-    @free(address) catch _ { never }
-    sizes.push(size)
+    in_use = @bytes_in_use
+    @free(address) catch _ { break }
+    sizes.push(in_use - @bytes_in_use)
   }
 
   sizes
@@ -118,6 +118,34 @@ inline fn Arena.allocate_at(edit self, address: Address, size: Size) {
   @bytes_in_use += size
   @space.occupy_at(address, size / word_size)
   proof space.block_placed(old @space, @space, address, size / 8)
+}
+
+// Whether the blocks would be in more lines and pages at `to` than at `from`.
+fn would_scatter(from: [Address], to: [Address], sizes: [Size]) -> Bool {
+  if to == from { return false }
+  wanted = small_spread(to, sizes, limit: Int.max_value())
+  small_spread(from, sizes, limit: wanted) < wanted
+}
+
+// The spread of the blocks that are smaller than a page, or `limit` if that's less. The others have
+// whole pages to themselves wherever they are, and metering those would take unbounded work.
+fn small_spread(addresses: [Address], sizes: [Size], limit: Int) -> Int {
+  // Blocks with no empty line between them are touched together, which is much faster.
+  var counter = Meter.new(), start = 0, end = 0
+  for index, size in sizes {
+    if size >= page_size { continue }
+    address = addresses[index]
+    if not end <= address <= end.round_up(line_size) {
+      counter.touch(start, end - start)
+      if counter.lines + counter.pages() >= limit { return limit }
+      start = address
+    }
+
+    end = address + size
+  }
+
+  counter.touch(start, end - start)
+  min(counter.lines + counter.pages(), limit)
 }
 
 // One block's new place may be another's old one, so all are read before any is written.

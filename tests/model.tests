@@ -97,6 +97,19 @@ fn Model.follow(self, previous: Block?, size: Int, spare_lines: Int) -> Int? {
   if @fits_anywhere(size) { @place(size, none, spare_lines, @largest_fit()) } else { none }
 }
 
+// How many different lines and pages have a word of these blocks, added together.
+fn spread(blocks: [Block]) -> Int {
+  var lines = Set<Int>(), pages = Set<Int>()
+  for block in blocks {
+    for at in block.address..block.address + block.size by 8 {
+      lines.add(at / 64)
+      pages.add(at / 4096)
+    }
+  }
+
+  lines.size + pages.size
+}
+
 // The exact address that a resized block should have.
 fn Model.place_resized(self, block: Block, size: Int, spare_lines: Int, largest: Int) -> Int? {
   if rounded(size) <= block.size { return block.address }
@@ -202,10 +215,10 @@ fn Trial.resize(edit self, address: Int, size: Size) {
   @model.mark(@model.blocks[index], true)
 }
 
-// The model is only replaced if the gather succeeds, so later steps check that a failure left no
-// trace.
+// The model is only replaced if the blocks are placed, so later steps check that any other gather
+// left no trace.
 fn Trial.gather(edit self, addresses: [Int]) {
-  var model = copy @model, sizes = List<Int>(), placed = List<Block>()
+  var model = copy @model, listed = List<Block>(), placed = List<Block>()
   for index, address in addresses {
     block = @model.blocks.first_where(live => live.address == address) else {
       expect checked.gather(edit @arena, addresses) fails NotABlock { address: address }
@@ -218,9 +231,10 @@ fn Trial.gather(edit self, addresses: [Int]) {
     }
 
     model.mark(block, false)
-    sizes.push(block.size)
+    listed.push(block)
   }
 
+  sizes = listed.map(block => block.size)
   for size in sizes {
     address = model.follow(placed.last(), size, @spare_lines) else {
       left = model.largest_fit()
@@ -231,6 +245,11 @@ fn Trial.gather(edit self, addresses: [Int]) {
 
     placed.push(Block { address, size })
     model.mark(Block { address, size }, true)
+  }
+
+  if spread(placed) > spread(listed) {
+    expect checked.gather(edit @arena, addresses) == addresses
+    return
   }
 
   expect checked.gather(edit @arena, addresses) == placed.map(block => block.address)
