@@ -2,7 +2,7 @@
 
 pub module
 
-part internal/gather, proofs/gather, proofs/nearby
+part internal/gather, proofs/gather, proofs/nearby, proofs/spread
 
 import ./internal/layout { word_size }
 import ./internal/meter
@@ -297,10 +297,20 @@ pub fn Arena.gather(edit self, addresses: [Address]) -> List<Address>
   // The blocks never end up in more lines and pages, added together, than they were in.
   claim if succeeds { @spread(result) <= before.spread(addresses) }
 
-  // Unless they all stay, each block after the first follows the one before it, if that spot is
-  // free at its turn.
-  claim if succeeds and result != addresses {
-    every index in 1..result.size { @follows(result, index) }
+  // If each block finds a place, they go there, unless that would make their spread larger. In
+  // those places each one after the first follows the one before it, if that's free at its turn.
+  claim if before.are_blocks(addresses) {
+    (_, places) = before.with_places_tried(addresses)
+    succeeds == (places.size == addresses.size)
+  }
+
+  claim if succeeds {
+    (tried, places) = before.with_places_tried(addresses)
+    if tried.spread(places) > before.spread(addresses) {
+      result == addresses and @has_state_of(before) and @largest_fit() == before.largest_fit()
+    } else {
+      result == places and every index in 1..result.size { @follows(result, index) }
+    }
   }
 
   // A failure leaves every block and every byte as it was.
@@ -353,9 +363,12 @@ pub fn Arena.gather(edit self, addresses: [Address]) -> List<Address>
   spec recorded = self
   if placed.size == sizes.size {
     proof added_blocks_are_apart(self, freed, placed, sizes)
+    proof spread_has_two_parts(before, freed, addresses, sizes)
+    proof spread_has_two_parts(self, freed, placed, sizes)
     if not would_scatter(addresses, placed, sizes) {
       copy_blocks(edit @contents, addresses, placed, sizes)
       proof blocks_have_moved(before, freed, recorded, self, addresses, placed, sizes)
+      proof same_spread(recorded, self, placed)
       return placed
     }
   }
@@ -367,6 +380,7 @@ pub fn Arena.gather(edit self, addresses: [Address]) -> List<Address>
   @put_back(addresses, sizes)
   proof blocks_are_back(before, freed, freed_again, self, addresses, sizes)
   if sizes.get(placed.size) is some(size) { fail OutOfSpace { size, largest } }
+  proof blocks_have_stayed(before, self, addresses)
   copy addresses
 }
 
@@ -586,10 +600,11 @@ pub spec fn Arena.spread(self, blocks: [Address]) -> Int {
   @spans_of(blocks, 64).size() + @spans_of(blocks, 4096).size()
 }
 
-// The numbers of those lines or those pages. `span` is the size of one or the other.
-spec fn Arena.spans_of(self, blocks: [Address], span: Int) -> SpecSet<Int> {
-  require span > 0
+// The size of a line or of a page.
+type Span = Int where it == 64 or it == 4096
 
+// The numbers of those lines or those pages.
+spec fn Arena.spans_of(self, blocks: [Address], span: Span) -> SpecSet<Int> {
   SpecSet.of(range_list(0, @capacity() / span).filter(number => any address in blocks {
     address / span <= number <= (address + @block_size(address) - 1) / span
   }))

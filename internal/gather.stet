@@ -122,6 +122,13 @@ inline fn Arena.allocate_at(edit self, address: Address, size: Size) {
 
 // Whether the blocks would be in more lines and pages at `to` than at `from`.
 fn would_scatter(from: [Address], to: [Address], sizes: [Size]) -> Bool {
+  proved require are_apart(from, sizes, 1 << 56) and are_apart(to, sizes, 1 << 56)
+  proved require every size in sizes { size > 0 }
+  claim result == (spread_of_small(to, sizes) > spread_of_small(from, sizes))
+  claim never panics
+
+  proof count_so_far(Meter.new(), to, sizes, 0)
+
   if to == from { return false }
   wanted = small_spread(to, sizes, limit: Int.max_value())
   small_spread(from, sizes, limit: wanted) < wanted
@@ -130,13 +137,22 @@ fn would_scatter(from: [Address], to: [Address], sizes: [Size]) -> Bool {
 // The spread of the blocks that are smaller than a page, or `limit` if that's less. The others have
 // whole pages to themselves wherever they are, and metering those would take unbounded work.
 fn small_spread(addresses: [Address], sizes: [Size], limit: Int) -> Int {
+  proved require are_apart(addresses, sizes, 1 << 56) and every size in sizes { size > 0 }
+  claim result == min(spread_of_small(addresses, sizes), limit)
+  claim never panics
+
   // Blocks with no empty line between them are touched together, which is much faster.
   var counter = Meter.new(), start = 0, end = 0
   for index, size in sizes {
+    invariant 0 <= start <= end <= 1 << 56 and (start < end or end == 0)
+    invariant awaits_touch(counter.touched_lines, start, end, addresses, sizes[..index], 64)
+    invariant awaits_touch(counter.touched_pages, start, end, addresses, sizes[..index], 4096)
+
     if size >= page_size { continue }
     address = addresses[index]
     if not end <= address <= end.round_up(line_size) {
       counter.touch(start, end - start)
+      proof count_so_far(counter, addresses, sizes, index)
       if counter.lines + counter.pages() >= limit { return limit }
       start = address
     }
@@ -145,6 +161,7 @@ fn small_spread(addresses: [Address], sizes: [Size], limit: Int) -> Int {
   }
 
   counter.touch(start, end - start)
+  proof count_so_far(counter, addresses, sizes, sizes.size)
   min(counter.lines + counter.pages(), limit)
 }
 
@@ -174,6 +191,17 @@ fn copy_blocks(edit memory: [u8], from: [Address], to: [Address], sizes: [Size])
     memory[to[index]..to[index] + size].copy_from(saved[start..start + size])
     start += size
   }
+}
+
+// For claims: the arena's records after a gather's first two steps, and the places that it chose.
+fn Arena.with_places_tried(self, addresses: [Address]) -> (Arena, List<Address>) {
+  claim never panics
+
+  var tried = copy self
+  sizes = tried.free_in_turn(addresses)
+  proof added_blocks_are_apart(self, tried, addresses, sizes)
+  places = tried.place_in_turn(sizes)
+  (tried, places)
 }
 
 // In what follows, the lists describe as many blocks as there are sizes.
