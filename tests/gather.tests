@@ -1,5 +1,6 @@
 import nearby { Arena, NotABlock, OutOfSpace, RepeatedBlock }
 import random
+import tasks
 import ./checked { allocate, gather, spread }
 
 test "blocks can take each other's places" {
@@ -173,6 +174,23 @@ test "after gathers that fail, an arena gives the same answers as a twin that ha
       twin.free(address)
     }
   }
+}
+
+test "a block of 2 GB that keeps its address isn't copied" {
+  huge = 2_147_483_648
+
+  // The limit counts the arena's own bytes, though the system never has to supply them.
+  tasks.isolated(limits: tasks.Limits { memory: huge + 200_000_000 }, () => {
+    var arena = Arena.new(524_290, eager_limit: 0)
+    expect arena.allocate(huge) == 0
+    expect arena.gather([0]) == [0]
+
+    small = List.filled_by(2, _ => allocate(edit arena, 8))
+    expect small == [huge, huge + 64]
+    bytes = small.map(address => arena.memory().load_le64(address))
+    expect arena.gather([0] + small) == [0, huge, huge + 8]
+    expect [huge, huge + 8].map(address => arena.memory().load_le64(address)) == bytes
+  })
 }
 
 expect "{RepeatedBlock { address: 64 }}" == "the block at address 64 is repeated"
