@@ -21,6 +21,8 @@ type Job =
   | resize_and_move
   | resize_and_fail
   | gather_three
+  | gather_around_half
+  | gather_and_stay
   | gather_and_fail
 
 // Each page in the first half has just one free word, in its last line. The second half is empty.
@@ -46,6 +48,10 @@ fn prepare(edit arena: Arena, job: Job, pages: Size) {
       _ = arena.allocate(count * page_size)
     }
     :resize_to_half | :resize_and_fail => _ = arena.allocate(8)
+    :gather_around_half => for size in [(pages / 2 - 1) * page_size, 8, 8] {
+      _ = arena.allocate(size)
+    }
+    :gather_and_stay => for size in [(pages / 2 - 2) * page_size, 8, 8] { _ = arena.allocate(size) }
     :unhinted | :hinted_page_is_full | :hinted_line_is_full => {}
     :move_to_line | :move_to_page | :resize_in_line | :resize_and_move | :gather_three => {}
   }
@@ -81,6 +87,20 @@ fn step(edit arena: Arena, job: Job, pages: Size) {
       panic("the resize should have been refused")
     }
     :gather_three => gather_three(edit arena, middle)
+    // The huge block keeps its address, so its size mustn't matter. The small ones change places.
+    :gather_around_half => {
+      last = (pages - 1) * page_size
+      second = if arena.size_of(last + 8) is none { last + 64 } else { last + 8 }
+      if arena.gather([middle, second, last]) != [middle, last, last + 8] {
+        panic("just the small blocks should have moved")
+      }
+    }
+    // With the huge block between them, the small ones would be in two pages.
+    :gather_and_stay => {
+      small = (pages - 2) * page_size
+      blocks = [small, middle, small + 64]
+      if arena.gather(blocks) != blocks { panic("the blocks should have stayed") }
+    }
     // The huge block follows the small one, which leaves one page for a block of two. Nothing is
     // copied, so all of this work has to be bounded.
     :gather_and_fail => {

@@ -193,4 +193,31 @@ test "a block of 2 GB that keeps its address isn't copied" {
   })
 }
 
+// Gathers blocks of a few words or a few MB, and returns the total size of those that moved. The
+// list is in order but for one swap, so that some of them stay.
+fn bytes_moved(page_count: Size, seed: Int) -> Int {
+  var arena = Arena.new(page_count, eager_limit: 0), rng = random.new(seed)
+  var blocks = List.filled_by(1 + rng.below(8), _ => {
+    arena.allocate(if rng.chance(0.5) { rng.below(200) } else { (1 + rng.below(3)) << 20 })
+  })
+
+  blocks.sort()
+  blocks.swap(rng.below(blocks.size), rng.below(blocks.size))
+  var total = 0
+  for index, address in arena.gather(blocks) {
+    if address != blocks[index] {
+      total += arena.size_of(address) else panic("the block is live")
+    }
+  }
+
+  total
+}
+
+test "a gather borrows little more than a copy of the blocks that move" (seed: u16) {
+  // With its records, an arena takes under 4% more than its pages.
+  page_count = 8192
+  memory = page_count * 4096 * 104 / 100 + bytes_moved(page_count, seed) + 200_000
+  _ = tasks.isolated(limits: tasks.Limits { memory }, () => bytes_moved(page_count, seed))
+}
+
 expect "{RepeatedBlock { address: 64 }}" == "the block at address 64 is repeated"
