@@ -9,13 +9,13 @@
 3. A block no larger than a line never straddles two, even after it has been moved or resized.
 4. My request for a new block fails only if there's no fitting spot anywhere, whatever hint I gave, and then nothing changes.
 5. A new block of up to a page that has no hint is placed with room for its relatives, if the arena has room to leave.
-6. Placing or moving a block takes bounded work, however full or fragmented the arena is. So does a resize, and each block of a gather, apart from copying it.
+6. Placing or moving a block takes bounded work, however full or fragmented the arena is. So does a resize, and each block of a gather, apart from copying one that moves.
 7. The meter counts each line and each page that I touched exactly once.
 8. After a move or a gather, each of my blocks, named or not, has its size and all of its bytes as before, and only the named ones have new addresses.
 9. A move or a gather that fails changes nothing that I can observe, then or later. Nor does a gather that leaves its blocks alone because their spread would be larger.
-10. Neither a move nor a gather writes outside the blocks' new places.
+10. Neither a move nor a gather writes outside the blocks' new places, and a block that keeps its address is neither copied nor written.
 11. A gather of blocks that all have one rounded size never runs out of space.
-12. Neither a move nor a resize uses my program's heap. A gather may borrow memory in proportion to its blocks, including a copy of their bytes, but never in proportion to the arena.
+12. Neither a move nor a resize uses my program's heap. A gather may borrow a copy of the blocks that move, and otherwise only memory in proportion to the number of blocks.
 13. A resized block keeps its bytes, up to the smaller of its old and new rounded sizes, and no other block changes.
 14. Shrinking a live block never fails and never moves it.
 15. A resize that fails changes nothing.

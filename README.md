@@ -68,7 +68,7 @@ array = arena.resize(array, 48)  // That block is in the way, so it moves to 64.
 ```
 
 ## Moving and gathering
-Both calls keep every block's size and bytes, and write only in the blocks' new places. One that fails changes nothing. Neither knows where your links are, so rewrite them from the addresses that it returns.
+Both calls keep every block's size and bytes, and write only in the blocks' new places. A block that keeps its address is neither copied nor written. A call that fails changes nothing. Neither call knows where your links are, so rewrite them from the addresses that it returns.
 
 `move` is for a node that has just been linked to a new neighbor. A block from outside the hint's line goes to that line if it fits there. Failing that, one from outside the hint's page goes to that page if it fits there. It gets the spot that a new request with that hint would. In any other case it stays, as it does if the hint is bad or is the block itself.
 
@@ -141,7 +141,7 @@ The first wrong entry in the list fails, with `NotABlock` if no live block start
 ## When memory is taken
 An arena from 4 MB up to `eager_limit` bytes (1 GB unless you say otherwise) takes all of its memory from the system when it's made. On Linux that gets it huge pages, which made the load below about 1.4 times faster. Any other arena takes only its records at first, and each page when it's first written. So pass `eager_limit: 0` for an arena that will stay mostly empty, and a higher limit for a very large one that won't.
 
-A gather borrows a copy of its blocks' bytes, and 8 more bytes for each block, besides the list that it returns. The arena's size doesn't matter.
+A gather borrows a copy of the blocks that move, and up to 24 more bytes for each block, besides the list that it returns. To count their spread it borrows 1 KB, or up to about 100 bytes for each page that has one of its blocks smaller than a page. The arena's size doesn't matter.
 
 ## Demo and benchmarks
 demo/ builds one search tree of 50,000 keys with and without hints, and demo/tree.stet is a good place to start your own structure.

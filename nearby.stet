@@ -286,7 +286,7 @@ pub simd fn Arena.resize(edit self, address: Address, size: Size) -> Address
 // All of their old places count as free first. Each block then takes the lowest address after the
 // one before it that its size allows. The first, and any that doesn't fit there, goes where a
 // request with no hint would. But if that would put them in more lines and pages, added together,
-// they all stay where they are. The call borrows memory for a copy of the blocks.
+// they all stay where they are. The call borrows memory for a copy of the blocks that move.
 pub fn Arena.gather(edit self, addresses: [Address]) -> List<Address>
     fails NotABlock | RepeatedBlock | OutOfSpace {
   spec before = old self

@@ -165,7 +165,7 @@ fn small_spread(addresses: [Address], sizes: [Size], limit: Int) -> Int {
   min(counter.lines + counter.pages(), limit)
 }
 
-// One block's new place may be another's old one, so all are read before any is written.
+// One block's new place may be another's old one, so all that move are read before any is written.
 fn copy_blocks(edit memory: [u8], from: [Address], to: [Address], sizes: [Size]) {
   spec before = old memory
   proved require are_apart(from, sizes, memory.size) and are_apart(to, sizes, memory.size)
@@ -173,21 +173,31 @@ fn copy_blocks(edit memory: [u8], from: [Address], to: [Address], sizes: [Size])
   claim has_copies(before, memory, from, to, sizes, sizes.size)
   claim never panics
 
-  var saved = List<u8>()
-  saved.reserve(sizes.sum())
+  var total = 0
   for index, size in sizes {
-    invariant saved.size == sizes[..index].sum()
+    invariant total == moving_size(from, to, sizes[..index]) and 0 <= total <= sizes[..index].sum()
+
+    if to[index] != from[index] { total += size }
+  }
+
+  var saved = List<u8>()
+  saved.reserve(total)
+  for index, size in sizes {
+    invariant saved.size == moving_size(from, to, sizes[..index]) <= sizes[..index].sum()
     invariant every done in 0..index {
-      is_copy(memory, from[done], saved, sizes[..done].sum(), sizes[done])
+      to[done] == from[done]
+        or is_copy(memory, from[done], saved, moving_size(from, to, sizes[..done]), sizes[done])
     }
 
-    saved.extend(memory[from[index]..from[index] + size])
+    if to[index] != from[index] { saved.extend(memory[from[index]..from[index] + size]) }
   }
 
   var start = 0
   for index, size in sizes {
-    invariant start == sizes[..index].sum() and has_copies(before, memory, from, to, sizes, index)
+    invariant start == moving_size(from, to, sizes[..index])
+    invariant has_copies(before, memory, from, to, sizes, index)
 
+    if to[index] == from[index] { continue }
     memory[to[index]..to[index] + size].copy_from(saved[start..start + size])
     start += size
   }
@@ -271,6 +281,15 @@ spec fn are_apart(addresses: [Address], sizes: [Size], capacity: Int) -> Bool {
         or addresses[index] + size <= addresses[earlier]
     }
   }
+}
+
+// The total size of the blocks that get a new address.
+spec fn moving_size(from: [Address], to: [Address], sizes: [Size]) -> Int {
+  decreases sizes.size
+
+  size = sizes.last() else return 0
+  last = sizes.size - 1
+  moving_size(from, to, sizes[..last]) + if to.get(last) == from.get(last) { 0 } else { size }
 }
 
 // Whether the first `count` blocks have been copied, and nothing else has been written.
