@@ -87,6 +87,30 @@ test "a small block is out of space if it could only grow by straddling" {
   expect resize(edit arena, 48, 24) fails OutOfSpace { size: 24, largest: 8 }
 }
 
+test "the only block can grow to fill the arena, though it doesn't start there" {
+  var arena = Arena.new(4)
+  expect [4096, 12_288].map(size => allocate(edit arena, size)) == [0, 4096]
+  arena.free(0)
+  expect resize(edit arena, 4096, 16_385) fails OutOfSpace { size: 16_385, largest: 4096 }
+  expect resize(edit arena, 4096, 16_384) == 0 and arena.size_of(4096) is none
+}
+
+test "a small block slides down its line if nothing else fits" {
+  var arena = Arena.new(1)
+  expect [4032, 16, 24, 24].map(size => allocate(edit arena, size)) == [0, 4032, 4048, 4072]
+  arena.free(4032)
+  expect resize(edit arena, 4048, 41) fails OutOfSpace { size: 41, largest: 16 }
+  expect resize(edit arena, 4048, 40) == 4032 and arena.largest_fit() == 0
+}
+
+test "a block that slides down its page frees the rest of its old place" {
+  var arena = Arena.new(1)
+  expect [128, 256, 3712].map(size => allocate(edit arena, size)) == [0, 128, 384]
+  arena.free(0)
+  expect resize(edit arena, 128, 320) == 0 and arena.bytes_in_use == 4032
+  expect allocate(edit arena, 64) == 320
+}
+
 test "the largest size is out of space" {
   var arena = Arena.new(2)
   expect allocate(edit arena, each(8, 128, 4096, 8192)) == 0
