@@ -246,6 +246,11 @@ pub simd fn Arena.resize(edit self, address: Address, size: Size) -> Address
 
   claim if fails { identical(self, before) }
 
+  // It's out of space only if the new size would fit nowhere, even with its own place free.
+  claim if fails OutOfSpace(_) {
+    every spot in 0..before.capacity() { not before.fits_without(address, spot, size) }
+  }
+
   // Shrinking never fails and never moves a block. One that grows only moves if it has to.
   claim if rounded(size) <= before.block_size(address) { succeeds and result == address }
   claim if succeeds {
@@ -491,6 +496,15 @@ pub spec fn Arena.fits_in_place(self, address: Address, size: Int) -> Bool {
   end <= @capacity()
     and is_allowed(address, size)
     and every other in address + 1..end { not @is_live(other) }
+}
+
+// Whether there would be a fitting spot at this address, if the block at `block` were freed.
+pub spec fn Arena.fits_without(self, block: Address, address: Address, size: Int) -> Bool {
+  opaque
+  end = address + rounded(size)
+  0 <= address and end <= @capacity() and is_allowed(address, size) and every other in 0..end {
+    other == block or not @is_live(other) or other + @block_size(other) <= address
+  }
 }
 
 // Whether no lower fitting spot for a request overlaps the one at this address.

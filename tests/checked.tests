@@ -53,6 +53,12 @@ pub fn resize(edit arena: Arena, address: Address, size: Size) -> Address {
   before = copy arena
   resized = arena.resize(address, size) catch problem {
     expect_moved(before, arena, [], [])
+    if before.size_of(address) is not none {
+      var without = copy before
+      without.free(address) catch _ { panic("the block is live") }
+      expect without.largest_fit() < size
+    }
+
     fail problem
   }
 
