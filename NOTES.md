@@ -1,7 +1,7 @@
 # Notes
 
 ## Open questions about the spec
-- **Should a small block grow in place across the end of its line?** The ticket on resizing says that a block grows where it is if the bytes after it are free, and only makes an exception for sizes above a line. But 16 bytes at address 48 would then straddle two lines when resized to 24, which SPEC.md and rule 3 forbid. The rule is kept, so such a block goes elsewhere, as if those bytes were taken.
+None.
 
 ## Rules that must always hold
 1. No two live blocks share a byte, and each is inside the arena and as large as I asked, even after it has been moved or resized.
@@ -11,16 +11,17 @@
 5. A new block of up to a page that has no hint is placed with room for its relatives, if the arena has room to leave.
 6. Placing or moving a block takes bounded work, however full or fragmented the arena is. So does a resize, and each block of a gather, apart from copying one that moves.
 7. The meter counts each line and each page that I touched exactly once.
-8. After a move or a gather, each of my blocks, named or not, has its size and all of its bytes as before, and only the named ones have new addresses.
+8. After a move or a gather, each of my blocks, named or not, has its size and all of its bytes as before, and only the named ones have new addresses. That holds even where old and new places overlap.
 9. A move or a gather that fails changes nothing that I can observe, then or later. Nor does a gather that leaves its blocks alone because their spread would be larger.
 10. Neither a move nor a gather writes outside the blocks' new places, and a block that keeps its address is neither copied nor written.
 11. A gather of blocks that all have one rounded size never runs out of space.
 12. Neither a move nor a resize uses my program's heap. A gather may borrow a copy of the blocks that move, and otherwise only memory in proportion to the number of blocks.
-13. A resized block keeps its bytes, up to the smaller of its old and new rounded sizes, and no other block changes.
+13. A resized block keeps its bytes, up to the smaller of its old and new rounded sizes, even where its old and new places overlap, and no other block changes.
 14. Shrinking a live block never fails and never moves it.
 15. A resize that fails changes nothing.
 16. A resize writes nothing but the copy of a block that moves.
 17. A gather never leaves my blocks in more lines and pages, added together, than it found them in.
+18. A resize is out of space only if the new size would fit nowhere, even with the block's own place free.
 
 ## Other rules
 - A *fitting spot* for a block of up to a line is enough free 8-byte words in a row inside one line. A larger block takes whole lines inside one page, and one that's larger than a page takes whole pages. So a 72-byte block needs two empty lines in a row.

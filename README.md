@@ -54,8 +54,10 @@ Lines and pages are counted from the start of the arena's memory, and Stet has n
 ## Resizing
 `resize` rounds the new size as `allocate` does.
 - A block whose rounded size is the same or smaller stays where it is, and the bytes that it gives up become free.
-- One that's larger grows where it is if the bytes after it are free, and a block of the new size may lie there. A size of up to a line has to stay inside one line, and a larger one needs whole lines inside one page, or whole pages.
-- Otherwise it goes where a new request, hinted at the block itself, would go while the block is still there. Its bytes are copied, its old place is freed, and you rewrite your links. If that request would fail, the resize fails with the same `OutOfSpace`, and changes nothing.
+- One that's larger grows where it is if the bytes after it are free, and a block of the new size may lie there. A size of up to a line has to stay inside one line, and a larger one needs whole lines inside one page, or whole pages. So a small block never grows across the end of its line, even if those bytes are free.
+- Otherwise it goes where a new request, hinted at the block itself, would go while the block is still there. Its bytes are copied, its old place is freed, and you rewrite your links.
+- If that request would fail, the block's own place counts as free. If there's then a spot that fits, the block goes to the lowest one with its bytes, though that overlaps its old place, and the rest of its old place becomes free.
+- If there's still none, the resize fails with that request's `OutOfSpace`, whose largest fit doesn't count the block's own place. It changes nothing.
 
 Added bytes aren't cleared.
 

@@ -231,14 +231,16 @@ pub simd fn Arena.move(edit self, address: Address, near: Address) -> Address fa
 //
 // The block stays if the bytes that it needs are free, and the rules on lines and pages allow its
 // new size there, so one that shrinks always does. Otherwise it's copied to where `allocate` would
-// put a request that's hinted at it, while its old place is still taken.
+// put a request that's hinted at it, while its old place is still taken. If that would fail, its
+// old place counts as free, and it goes to the lowest fitting spot, which overlaps that place.
 pub simd fn Arena.resize(edit self, address: Address, size: Size) -> Address
     fails NotABlock | OutOfSpace {
   spec before = old self
   spec can_stay = before.fits_in_place(address, size)
 
-  // Just the live blocks can be resized, and they fail only if they can neither stay nor move.
-  claim succeeds == (before.is_live(address) and (can_stay or before.fits_anywhere(size)))
+  // Just the live blocks can be resized, and one that can stay or move to a free spot always is.
+  claim if succeeds { before.is_live(address) }
+  claim if before.is_live(address) and (can_stay or before.fits_anywhere(size)) { succeeds }
   claim if fails NotABlock(problem) { problem.address == address and not before.is_live(address) }
   claim if fails OutOfSpace(problem) {
     before.is_live(address) and problem.size == size and problem.largest == before.largest_fit()
@@ -254,7 +256,14 @@ pub simd fn Arena.resize(edit self, address: Address, size: Size) -> Address
   // Shrinking never fails and never moves a block. One that grows only moves if it has to.
   claim if rounded(size) <= before.block_size(address) { succeeds and result == address }
   claim if succeeds {
-    if can_stay { result == address } else { before.fits_at(result, size) }
+    if can_stay {
+      result == address
+    } else if before.fits_anywhere(size) {
+      before.fits_at(result, size)
+    } else {
+      before.fits_without(address, result, size)
+        and every lower in 0..result { not before.fits_without(address, lower, size) }
+    }
   }
 
   // It has its new size and its old bytes, and nothing else changes.
@@ -279,10 +288,26 @@ pub simd fn Arena.resize(edit self, address: Address, size: Size) -> Address
     return address
   }
 
-  moved = @allocate(size, near: address)
+  moved = @allocate(size, near: address) catch problem {
+    return @slide(address, size) else fail problem
+  }
+
   @contents.copy_items(address, moved, old_size)
   @free(address) catch _ { never }
   moved
+}
+
+// Resizes a block that can neither stay nor move to a free spot, if it fits over its own place.
+simd fn Arena.slide(edit self, address: Address, size: Size) -> Address? {
+  proved require @is_live(address) and not @fits_anywhere(size)
+
+  old_size = @size_of(address) else never
+  words = layout.footprint(size)
+  spot = try @space.spot_without(address, old_size / word_size, words)
+  @free(address) catch _ { never }
+  @allocate_at(spot, words * word_size)
+  @contents.copy_items(address, spot, old_size)
+  spot
 }
 
 // Brings blocks together in the order in which they're listed, and returns their new addresses in

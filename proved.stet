@@ -139,13 +139,15 @@ pub fn growing_can_be_undone(arena: Arena, address: Address, size: Size) -> Bool
   shrunk == grown and changed.bytes(shrunk) is some(kept) and kept == bytes
 }
 
-// A resized block that moves gets the spot that a new request, hinted at the block, would get.
+// A resized block that moves gets the spot that a new request, hinted at the block, would get, if
+// that would succeed.
 pub fn resizing_agrees_with_allocating(arena: Arena, address: Address, size: Size) -> Bool {
   claim result
 
   var resizing = copy arena, allocating = copy arena
   resized = resizing.resize(address, size) catch _ { return true }
-  resized == address or resized == try_allocate(edit allocating, size, address)
+  allocated = try_allocate(edit allocating, size, address) else return true
+  resized == address or resized == allocated
 }
 
 proof fn unnamed_block_stays(

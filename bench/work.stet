@@ -19,6 +19,7 @@ type Job =
   | resize_in_line
   | resize_to_half
   | resize_and_move
+  | resize_and_slide
   | resize_and_fail
   | gather_three
   | gather_around_half
@@ -48,6 +49,7 @@ fn prepare(edit arena: Arena, job: Job, pages: Size) {
       _ = arena.allocate(count * page_size)
     }
     :resize_to_half | :resize_and_fail => _ = arena.allocate(8)
+    :resize_and_slide => take_word_of_last_page(edit arena, pages)
     :gather_around_half => for size in [(pages / 2 - 1) * page_size, 8, 8] {
       _ = arena.allocate(size)
     }
@@ -80,6 +82,12 @@ fn step(edit arena: Arena, job: Job, pages: Size) {
       moved = arena.resize(arena.allocate(8, near: 0), middle)
       if moved != middle { panic("the block should be at {middle}, not {moved}") }
       arena.free(moved)
+    }
+    :resize_and_slide => {
+      last = (pages - 1) * page_size
+      if arena.resize(last, middle) != middle { panic("the block should have slid") }
+      arena.free(middle)
+      take_word_of_last_page(edit arena, pages)
     }
     // Every byte that it needs is free, but for the last.
     :resize_and_fail => {
@@ -129,6 +137,13 @@ fn move_to_first_gap(edit arena: Arena, hint: Int) {
   }
 
   arena.free(moved)
+}
+
+// The rest of the second half stays empty.
+fn take_word_of_last_page(edit arena: Arena, pages: Size) {
+  filler = arena.allocate((pages / 2 - 1) * page_size)
+  _ = arena.allocate(8)
+  arena.free(filler)
 }
 
 // Grows a block in one step, and shrinks it in the next.

@@ -81,6 +81,11 @@ pub inline fn run_around(mask: u64, bit: Bit) -> Int {
   upward + downward - 1
 }
 
+// How many ones there are in a row just below a bit.
+pub inline fn run_before(mask: u64, bit: Bit) -> Int {
+  (~((mask <<% (63 ^ bit)) <<% 1)).leading_zeros()
+}
+
 // The one that's closest to `target`. A tie goes to the higher bit, since processors prefetch
 // forward.
 pub inline fn nearest(mask: u64, target: Bit) -> Bit {

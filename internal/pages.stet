@@ -241,6 +241,22 @@ pub inline fn Pages.first_gap(self, page: Size, words: Words) -> Int {
   address_of(page, first) + slot * word_size
 }
 
+// The first spot for `wanted` words that there would be if the block at an address, which has
+// `words`, were freed. It looks in that block's line, or for whole lines in its page.
+pub inline fn Pages.first_spot_without(self, address: Size, words: Words, wanted: Words) -> Int? {
+  proved require @is_valid() and address % 8 == 0 and @has_block(address / 8, words)
+
+  page = page_of(address)
+  var record = @lines[address / line_size]
+  record.release(slot_of(address), min(words, words_per_line))
+  slot = try record.first_gap(min(wanted, words_per_line))
+  if wanted < words_per_line { return address_of(page, line_of(address)) + slot * word_size }
+
+  empty = @empty[page] | masks.run(line_of(address), max(words / words_per_line, 1))
+  starts = masks.run_starts(empty, wanted / words_per_line)
+  if starts == 0 { none } else { address_of(page, starts.trailing_zeros()) }
+}
+
 // Records a block of any size, in a gap that one of the searches found.
 pub inline fn Pages.occupy(edit self, address: Size, words: Words) {
   proved require @is_valid() and address % 8 == 0 and @fits(address / 8, words)

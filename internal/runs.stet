@@ -165,6 +165,26 @@ pub fn Runs.length_from(self, page: Size) -> Int {
   length
 }
 
+// The same, for the empty pages in a row that end just before this one.
+pub fn Runs.length_before(self, page: Size) -> Int {
+  proved require @is_valid() and page < @later.size and not @later[page]
+
+  group = page / group_size
+  var length = masks.run_before(@empty_pages[group], page % group_size)
+  var node = (1 << @height) + group, node_start = group * group_size
+  for level in 0..@height {
+    if page - length > node_start { return length }
+    if node % 2 == 1 {
+      length += @nodes[node - 1].tail
+      node_start -= group_size << level
+    }
+
+    node /= 2
+  }
+
+  length
+}
+
 // Marks a run of empty pages as taken, or marks exactly the same run as empty again.
 //
 // Only the two nodes at each end of the run are written on each level, so a long run costs no more

@@ -264,6 +264,21 @@ pub inline fn Space.fits_in_place(self, address: Size, words: Size, wanted: Size
     and @is_free(first + max(words, words_per_page), first + wanted)
 }
 
+// The lowest spot for `wanted` words that there would be if the block at an address, which has
+// `words`, were freed. There can't be any yet, so only the gap around the block matters.
+pub inline fn Space.spot_without(self, address: Size, words: Size, wanted: Size) -> Int? {
+  proved require @is_valid() and @has_block(address / 8, words)
+
+  in_page = min(words, words_per_page)
+  spot = try @pages.first_spot_without(address, in_page, min(wanted, words_per_page))
+  if wanted <= words_per_page { return spot }
+
+  // The block's own pages would be empty, and so would join those on both sides.
+  first = (page_of(address) - @vacancies.run_before(page_of(address))) * words_per_page
+  end = spot / word_size + max(words, words_per_page)
+  if @is_free(end, first + wanted) { first * word_size } else { none }
+}
+
 // Whether the words from `from` up to `to` are free. If there are any, a block could lie on them.
 inline fn Space.is_free(self, from: Size, to: Size) -> Bool {
   proved require @is_valid()

@@ -76,6 +76,13 @@ pub fn Vacancies.has_run_at(self, first: Size, pages: Int) -> Bool {
   @runs.length_from(first) >= pages
 }
 
+// How many empty pages end just before a page, which can't be one of a run's later pages.
+pub fn Vacancies.run_before(self, page: Size) -> Int {
+  proved require @is_valid() and @is_open(page)
+
+  @runs.length_before(page)
+}
+
 // Records a page's largest gap, now that a block has left it.
 pub inline fn Vacancies.raise_room(edit self, page: Size, room: Room) {
   proved require @is_valid()

@@ -49,6 +49,12 @@ fn expect_same_runs(vacancies: Vacancies, rooms: [Int], taken: [(Int, Int)]) {
     if is_later_page[page] { continue }
     expect vacancies.has_run_at(page, length) and not vacancies.has_run_at(page, length + 1)
   }
+
+  length = 0
+  for page, room in rooms {
+    if not is_later_page[page] { expect vacancies.run_before(page) == length }
+    length = if room == 512 { length + 1 } else { 0 }
+  }
 }
 
 fn try_changes(count: Size, changes: [Change]) {

@@ -39,9 +39,9 @@ for job in $jobs; do
   test "$small" -gt 0
   test "$large" -le "$limit"
 
-  # Each gather has three blocks.
+  # Each gather has three blocks, and a slide takes four more calls to set up again.
   case $job in
-    gather_*) test "$large" -le 18000 ;;
+    gather_* | resize_and_slide) test "$large" -le 18000 ;;
     *) test "$large" -le 6000 ;;
   esac
 done

@@ -119,7 +119,10 @@ fn Model.place_resized(self, block: Block, size: Int, spare_lines: Int, largest:
     and not @is_used[(block.address + block.size) / 8..end / 8].has(true)
 
   if can_grow { return block.address }
-  if @fits_anywhere(size) { @place(size, block.address, spare_lines, largest) } else { none }
+  if @fits_anywhere(size) { return @place(size, block.address, spare_lines, largest) }
+  var without = copy self
+  without.mark(block, false)
+  without.first_fit(0, @is_used.size * 8, size)
 }
 
 type Trial { arena: Arena, model: Model, spare_lines: Int }
@@ -397,6 +400,32 @@ test "long runs of resizes keep the rules" {
       trial.resize(block, size)
     }
 
+    trial.expect_same_totals()
+  }
+
+  trial.finish()
+}
+
+// The arena is filled first, so the only room is what a few neighbors leave when they're freed.
+test "resizes in a full arena use the gaps on both sides of a block" {
+  (pages, largest) = each((1, 24), (1, 400), (4, 3000), (24, 12_000), (200, 200_000))
+  var trial = Trial.new(pages, 0), rng = random.new(each(0..3))
+  for _ in 0..25 {
+    while trial.arena.largest_fit() > 0 {
+      size = rng.below(1 + if rng.chance(0.3) { min(largest, 64) } else { largest })
+      trial.allocate(min(size, trial.arena.largest_fit()), none)
+    }
+
+    blocks = trial.model.blocks.sorted_by(block => block.address)
+    index = rng.below(blocks.size)
+    var room = 0
+    for at in max(index - rng.below(4), 0)..min(index + 1 + rng.below(3), blocks.size) {
+      if at != index { trial.free(blocks[at].address) }
+      room += blocks[at].size
+    }
+
+    trial.resize(blocks[index].address, room + 1)
+    trial.resize(blocks[index].address, room - rng.below(room / 2))
     trial.expect_same_totals()
   }
 

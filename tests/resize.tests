@@ -136,6 +136,22 @@ test "large blocks grow in place just when the next block leaves them room" {
   }
 }
 
+test "a block slides over thousands of pages, down to a neighbor of thousands" {
+  (neighbor, gap) = (each(0, 1, 4100), each(1, 64, 4200))
+  own = each(1, 130)
+  var arena = Arena.new(neighbor + gap + own + 1, eager_limit: 0)
+  if neighbor > 0 { _ = arena.allocate(neighbor * 4096) }
+  freed = arena.allocate(gap * 4096)
+  block = arena.allocate(own * 4096)
+  arena.free(freed)
+  arena.memory().store_le64(block + own * 4096 - 8, 12_345)
+
+  size = (gap + own + 1) * 4096
+  expect arena.resize(block, size + 1) fails OutOfSpace { .. }
+  expect arena.resize(block, size) == freed and arena.largest_fit() == 0
+  expect arena.memory().load_le64(freed + own * 4096 - 8) == 12_345
+}
+
 fn largest_gap(arena: Arena, sorted_blocks: [Int]) -> Int {
   var largest = 0, end = 0
   for address in sorted_blocks {
