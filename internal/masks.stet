@@ -83,6 +83,11 @@ pub inline fn run_around(mask: u64, bit: Bit) -> Int {
 
 // How many ones there are in a row just below a bit.
 pub inline fn run_before(mask: u64, bit: Bit) -> Int {
+  claim 0 <= result <= bit and not has_bit(mask, bit - result - 1) by bits
+  claim every k in 0..64 {
+    if bit - result <= k < bit { has_bit(mask, k) }
+  } by bits
+
   (~((mask <<% (63 ^ bit)) <<% 1)).leading_zeros()
 }
 

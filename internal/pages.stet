@@ -244,16 +244,29 @@ pub inline fn Pages.first_gap(self, page: Size, words: Words) -> Int {
 // The first spot for `wanted` words that there would be if the block at an address, which has
 // `words`, were freed. It looks in that block's line, or for whole lines in its page.
 pub inline fn Pages.first_spot_without(self, address: Size, words: Words, wanted: Words) -> Int? {
-  proved require @is_valid() and address % 8 == 0 and @has_block(address / 8, words)
+  spec word = address / 8
+  proved require @is_valid() and address % 8 == 0 and @has_block(word, words)
+  proved require words <= wanted and may_start_at(0, wanted)
+  claim if result is some(spot) {
+    spot % 8 == 0 and spot / 4096 == address / 4096 and @fits_without(word, words, spot / 8, wanted)
+  }
+
+  claim every start in word - wanted + 1..word + words {
+    if @fits_without(word, words, start, wanted) { result is some(spot) and spot <= start * 8 }
+  }
+
+  proof block_in_masks(self, word, words)
 
   page = page_of(address)
   var record = @lines[address / line_size]
   record.release(slot_of(address), min(words, words_per_line))
+  proof line_without_block(self, word, words, record, wanted)
   slot = try record.first_gap(min(wanted, words_per_line))
   if wanted < words_per_line { return address_of(page, line_of(address)) + slot * word_size }
 
   empty = @empty[page] | masks.run(line_of(address), max(words / words_per_line, 1))
   starts = masks.run_starts(empty, wanted / words_per_line)
+  proof page_without_block(self, word, words, wanted, starts)
   if starts == 0 { none } else { address_of(page, starts.trailing_zeros()) }
 }
 
@@ -375,6 +388,13 @@ pub spec fn Pages.fits(self, word: Int, words: Int) -> Bool {
   0 <= word < @count() * 512
     and may_start_at(word, words)
     and every at in word..word + words { @mark(at) is :free }
+}
+
+// The same for `wanted` words at `start`, if the block of `words` at `word` were freed.
+pub spec fn Pages.fits_without(self, word: Int, words: Int, start: Int, wanted: Int) -> Bool {
+  0 <= start < @count() * 512
+    and may_start_at(start, wanted)
+    and every at in start..start + wanted { @mark(at) is :free or word <= at < word + words }
 }
 
 pub spec fn Pages.has_spot_in_line(self, line: Int, words: Int) -> Bool {

@@ -168,11 +168,18 @@ pub fn Runs.length_from(self, page: Size) -> Int {
 // The same, for the empty pages in a row that end just before this one.
 pub fn Runs.length_before(self, page: Size) -> Int {
   proved require @is_valid() and page < @later.size and not @later[page]
+  claim 0 <= result <= page and @are_empty(page - result, page) and not @is_empty(page - result - 1)
+  claim never panics
+
+  proof climb_back_starts(self, page)
 
   group = page / group_size
   var length = masks.run_before(@empty_pages[group], page % group_size)
   var node = (1 << @height) + group, node_start = group * group_size
   for level in 0..@height {
+    invariant @has_counted_back(page, length, node, level, node_start)
+
+    proof climb_back_step(self, page, length, node, level, node_start)
     if page - length > node_start { return length }
     if node % 2 == 1 {
       length += @nodes[node - 1].tail
@@ -182,6 +189,7 @@ pub fn Runs.length_before(self, page: Size) -> Int {
     node /= 2
   }
 
+  proof root_facts(self)
   length
 }
 

@@ -267,7 +267,20 @@ pub inline fn Space.fits_in_place(self, address: Size, words: Size, wanted: Size
 // The lowest spot for `wanted` words that there would be if the block at an address, which has
 // `words`, were freed. There can't be any yet, so only the gap around the block matters.
 pub inline fn Space.spot_without(self, address: Size, words: Size, wanted: Size) -> Int? {
-  proved require @is_valid() and @has_block(address / 8, words)
+  spec word = address / 8
+  proved require @is_valid() and address % 8 == 0 and @has_block(word, words)
+  proved require may_lie_at(0, wanted) and words <= wanted <= 1 << 53
+  claim if result is some(spot) {
+    spot % 8 == 0 and @fits_without(word, words, spot / 8, wanted)
+  }
+
+  claim every start in word - wanted + 1..word + words {
+    if @fits_without(word, words, start, wanted) { result is some(spot) and spot <= start * 8 }
+  }
+
+  claim never panics
+
+  proof spots_without_in_page(self, word, words, wanted)
 
   in_page = min(words, words_per_page)
   spot = try @pages.first_spot_without(address, in_page, min(wanted, words_per_page))
@@ -276,6 +289,7 @@ pub inline fn Space.spot_without(self, address: Size, words: Size, wanted: Size)
   // The block's own pages would be empty, and so would join those on both sides.
   first = (page_of(address) - @vacancies.run_before(page_of(address))) * words_per_page
   end = spot / word_size + max(words, words_per_page)
+  proof pages_without_block(self, word, words, wanted, first / 512)
   if @is_free(end, first + wanted) { first * word_size } else { none }
 }
 
@@ -448,6 +462,14 @@ pub spec fn Space.fits(self, word: Int, words: Int) -> Bool {
     and word + words <= @count() * 512
     and may_lie_at(word, words)
     and every at in word..word + words { @mark(at) is :free }
+}
+
+// The same for `wanted` words at `start`, if the block of `words` at `word` were freed.
+pub spec fn Space.fits_without(self, word: Int, words: Int, start: Int, wanted: Int) -> Bool {
+  0 <= start
+    and start + wanted <= @count() * 512
+    and may_lie_at(start, wanted)
+    and every at in start..start + wanted { @mark(at) is :free or word <= at < word + words }
 }
 
 pub spec fn Space.has_free_words(self, from: Int, to: Int) -> Bool {

@@ -79,6 +79,9 @@ pub fn Vacancies.has_run_at(self, first: Size, pages: Int) -> Bool {
 // How many empty pages end just before a page, which can't be one of a run's later pages.
 pub fn Vacancies.run_before(self, page: Size) -> Int {
   proved require @is_valid() and @is_open(page)
+  claim 0 <= result <= page and @room_in(page - result - 1) != 512
+  claim every other in page - result..page { @room_in(other) == 512 }
+  claim never panics
 
   @runs.length_before(page)
 }

@@ -159,3 +159,50 @@ proof fn freed_place_fits(before: Arena, freed: Arena, address: Address, size: S
     if before.is_live(other) { blocks_never_overlap(before, other, address) }
   }
 }
+
+proof fn same_spots_without(arena: Arena, block: Address, address: Address, size: Size) {
+  require arena.is_live(block)
+
+  spec words = arena.block_size(block) / 8
+  claim arena.fits_without(block, address, size)
+    == (address % 8 == 0
+      and arena.space.fits_without(block / 8, words, address / 8, layout.footprint(size)))
+
+  footprint_is_rounded(size)
+  prove is_allowed(address, size)
+      == (address % 8 == 0 and layout.may_lie_at(address / 8, layout.footprint(size)))
+    or address < 0
+  if address >= 0 and address % 8 == 0 {
+    space.words_without_block(arena.space, block, address / 8, layout.footprint(size))
+  }
+}
+
+// If nothing fits yet, a spot has to overlap the block that's freed.
+proof fn slide_is_judged(arena: Arena, block: Address, size: Size) {
+  require arena.is_live(block), not arena.fits_anywhere(size)
+
+  spec word = block / 8
+  spec words = arena.block_size(block) / 8
+  spec wanted = layout.footprint(size)
+  claim block % 8 == 0
+    and arena.block_size(block) == words * 8
+    and arena.space.has_block(word, words)
+  claim wanted * 8 == rounded(size) and layout.may_lie_at(0, wanted) and wanted <= 1 << 53
+  claim every spot in 0..arena.capacity() {
+    arena.fits_without(block, spot, size)
+        == (spot % 8 == 0 and arena.space.fits_without(word, words, spot / 8, wanted))
+      and if arena.fits_without(block, spot, size) { word - wanted < spot / 8 < word + words }
+  } by {
+    same_spots_without(arena, block, spot, size)
+    same_spots(arena, spot, size)
+  }
+
+  footprint_is_rounded(size)
+  space.block_is_whole(arena.space, block)
+}
+
+proof fn freed_spot_fits(before: Arena, freed: Arena, block: Address, spot: Address, size: Size) {
+  require before.fits_without(block, spot, size)
+  require freed.differs_only_at(before, block), not freed.is_live(block)
+  claim rounded(rounded(size)) == rounded(size) and freed.fits_at(spot, rounded(size))
+}

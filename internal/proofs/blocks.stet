@@ -99,6 +99,44 @@ pub proof fn free_words_are_unused(space: Space, word: Int, words: Int) {
   }
 }
 
+// The same, if the block at an address were freed.
+pub proof fn words_without_block(space: Space, address: Int, word: Int, words: Int) {
+  require space.is_valid(), space.is_live(address), word >= 0, words >= 1
+
+  spec own = address / 8
+  spec own_end = own + space.words_from(own)
+  spec has_no_others = every other in 0..(word + words) * 8 {
+    other == address or space.block_size(other) == 0 or other + space.block_size(other) <= word * 8
+  }
+
+  spec are_free = every at in word..word + words { space.mark(at) is :free or own <= at < own_end }
+  claim has_no_others == are_free
+
+  block_is_measured(space, address)
+  if has_no_others {
+    prove every at in word..word + words { space.mark(at) is :free or own <= at < own_end } by {
+      if space.mark(at) is not :free {
+        word_has_block(space, at)
+        spec start = space.start_of(at)
+        prove start * 8 + space.block_size(start * 8) > at * 8
+      }
+    }
+  } else if are_free {
+    prove every other in 0..(word + words) * 8 {
+      other == address
+        or space.block_size(other) == 0
+        or other + space.block_size(other) <= word * 8
+    } by {
+      if other != address and space.is_live(other) and other + space.block_size(other) > word * 8 {
+        block_is_measured(space, other)
+        block_extent(space, other / 8)
+        prove not own <= max(word, other / 8) < own_end
+        prove space.mark(max(word, other / 8)) is :free
+      }
+    }
+  }
+}
+
 // The words after a block are free for as long as no other block starts.
 pub proof fn free_until_next_block(space: Space, address: Int, words: Int, wanted: Int) {
   spec word = address / 8

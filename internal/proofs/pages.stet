@@ -266,6 +266,86 @@ proof fn first_slot_starts_gap(pages: Pages, line: Int, slot: Slot, words: Int) 
   }
 }
 
+// Searching as if a block were freed.
+
+proof fn line_without_block(pages: Pages, word: Int, words: Int, record: Line, wanted: Int) {
+  spec line = word / 8
+
+  require pages.is_valid(), pages.has_block(word, words), words <= wanted, may_start_at(0, wanted)
+  require pages.lines[line].adds(record, word % 8, min(words, 8))
+
+  spec part = min(wanted, 8)
+  claim every slot in 0..8 {
+    record.fits_at(slot, part) == pages.fits_without(word, words, line * 8 + slot, part)
+  } by {
+    free_marks(record, slot, part)
+  }
+
+  claim every start in word - wanted + 1..word + words {
+    if pages.fits_without(word, words, start, wanted) {
+      if wanted < 8 { start / 8 == line } else { pages.fits_without(word, words, line * 8, 8) }
+    }
+  }
+
+  block_in_masks(pages, word, words)
+  line_marks(pages, line)
+}
+
+proof fn lines_without_block(pages: Pages, word: Int, words: Int, first: Bit, count: Int) {
+  require pages.is_valid(), pages.has_block(word, words), count >= 1
+  require pages.fits_without(word, words, word / 8 * 8, 8)
+
+  spec page = word / 512
+  spec own = masks.run(word / 8 % 64, max(words / 8, 1))
+  spec empty = pages.empty[page] | own
+  spec start = page * 512 + first * 8
+  claim pages.fits_without(word, words, start, count * 8) == masks.has_ones(empty, first, count)
+
+  prove every bit in 0..64 {
+    has_bit(empty, bit) == pages.fits_without(word, words, page * 512 + bit * 8, 8)
+  } by {
+    masks.combined_bits(pages.empty[page], own, bit)
+    empty_line(pages, page * 64 + bit)
+  }
+
+  if pages.fits_without(word, words, start, count * 8) {
+    prove every bit in first..first + count { has_bit(empty, bit) }
+  } else if masks.has_ones(empty, first, count) {
+    prove every at in start..start + count * 8 {
+      pages.mark(at) is :free or word <= at < word + words
+    } by {
+      prove has_bit(empty, at / 8 - page * 64)
+    }
+  }
+}
+
+proof fn page_without_block(pages: Pages, word: Int, words: Int, wanted: Int, starts: u64) {
+  require pages.is_valid(), pages.has_block(word, words), wanted >= 8, may_start_at(0, wanted)
+  require pages.fits_without(word, words, word / 8 * 8, 8)
+
+  spec page = word / 512
+  spec empty = pages.empty[page] | masks.run(word / 8 % 64, max(words / 8, 1))
+
+  require starts == masks.run_starts(empty, wanted / 8)
+
+  spec lowest = page * 512 + starts.trailing_zeros() * 8
+  claim starts == 0 or pages.fits_without(word, words, lowest, wanted)
+  claim every start in word - wanted + 1..word + words {
+    if pages.fits_without(word, words, start, wanted) { starts != 0 and lowest <= start }
+  } by {
+    if pages.fits_without(word, words, start, wanted) {
+      lines_without_block(pages, word, words, start / 8 - page * 64, wanted / 8)
+      prove has_bit(starts, start / 8 - page * 64)
+    }
+  }
+
+  masks.starts_are_ones(empty, wanted / 8)
+  masks.lowest_one(starts)
+  if starts != 0 {
+    lines_without_block(pages, word, words, starts.trailing_zeros(), wanted / 8)
+  }
+}
+
 // Adding and removing a block.
 
 // What the masks have become, once the block in these lines has been added or removed.

@@ -511,6 +511,59 @@ proof fn climb_ends(runs: Runs, page: Int, length: Int, node: Int, end: Int) {
   root_facts(runs)
 }
 
+// Whether a page is under a node that begins at `start`, and `length` of the node's pages just
+// before that one are empty.
+spec fn Runs.has_counted_back(
+  self,
+  page: Int,
+  length: Int,
+  node: Int,
+  level: Int,
+  start: Int,
+) -> Bool {
+  @is_on(node, level)
+    and start == first_under(@leaves(), node, level)
+    and 0 <= start <= page < start + span(level)
+    and 0 <= length <= page - start
+    and @are_empty(page - length, page)
+    and (page - length == start or not @is_empty(page - length - 1))
+    and not @buries(node, level)
+}
+
+proof fn climb_back_starts(runs: Runs, page: Int) {
+  require runs.is_valid(), 0 <= page < runs.later.size, not runs.later[page]
+
+  spec group = page / 64
+  spec length = masks.run_before(runs.mask(group), page % 64)
+  claim runs.has_shape() and runs.leaves() == 1 << runs.height and runs.leaves() <= 1 << 50
+  claim runs.has_counted_back(page, length, runs.leaves() + group, 0, group * 64)
+
+  root_facts(runs)
+  leaf_pages(runs, runs.leaves() + group)
+}
+
+proof fn climb_back_step(runs: Runs, page: Int, length: Int, node: Int, level: Int, start: Int) {
+  require runs.is_valid(),
+    runs.has_counted_back(page, length, node, level, start),
+    level < runs.height
+
+  spec tail = runs.node(node - 1).tail
+  claim span(level) == 64 << level and span(level) <= 1 << 56
+  claim if node % 2 == 1 { node < runs.nodes.size and 0 <= tail <= span(level) <= start }
+  claim if node % 2 == 1 and page - length == start {
+    runs.has_counted_back(page, length + tail, node / 2, level + 1, start - span(level))
+  }
+
+  claim if node % 2 != 1 {
+    runs.has_counted_back(page, length, node / 2, level + 1, start)
+  }
+
+  level_place(runs, level)
+  level_covers(runs, node / 2, level + 1)
+  children_are_shown(runs, node / 2, level + 1)
+  if node % 2 == 1 { node_ends(runs, node - 1, level) }
+}
+
 // A new tree, which is built from its last node back to its first.
 
 spec fn Runs.is_new(self) -> Bool {

@@ -458,6 +458,68 @@ proof fn spot_in_open_page(space: Space, word: Int, words: Int) {
   }
 }
 
+// Searching as if a block were freed.
+
+proof fn spots_without_in_page(space: Space, word: Int, words: Int, wanted: Int) {
+  require space.is_valid(), space.has_block(word, words), words <= wanted, may_lie_at(0, wanted)
+
+  spec page = word / 512
+  spec own = min(words, 512)
+  claim space.has_valid_parts() and space.vacancies.is_open(page)
+  claim space.pages.has_block(word, own)
+  claim every start in page * 512..page * 512 + 512 {
+    space.pages.fits_without(word, own, start, min(wanted, 512))
+      == space.fits_without(word, words, start, min(wanted, 512))
+  }
+
+  claim every start in word - wanted + 1..word + words {
+    if space.fits_without(word, words, start, wanted) {
+      if wanted <= 512 {
+        start / 512 == page
+      } else {
+        space.fits_without(word, words, page * 512, 512)
+      }
+    }
+  }
+
+  start_in_page(space, word)
+  if words <= 512 { block_in_page(space, word, words) } else { block_is_run(space, word, words) }
+}
+
+proof fn page_is_free(space: Space, page: Int) {
+  require space.is_valid()
+  claim (space.vacancies.room_in(page) == 512) == space.fits(page * 512, 512)
+
+  parts_are_valid(space)
+  if 0 <= page < space.count() { page_facts(space, page) }
+}
+
+// The empty pages before the block's begin at `first`.
+proof fn pages_without_block(space: Space, word: Int, words: Int, wanted: Int, first: Int) {
+  spec page = word / 512
+
+  require space.is_valid(), space.has_block(word, words), may_lie_at(0, wanted), wanted > 512
+  require space.fits_without(word, words, page * 512, 512), 0 <= first <= page
+  require space.vacancies.room_in(first - 1) != 512
+  require every other in first..page { space.vacancies.room_in(other) == 512 }
+
+  spec end = page * 512 + max(words, 512)
+  spec has_room = space.has_free_words(end, first * 512 + wanted)
+  claim end <= space.count() * 512 and space.mark(end) is not :later
+  claim if has_room { space.fits_without(word, words, first * 512, wanted) }
+  claim every start in word - wanted + 1..word + words {
+    if space.fits_without(word, words, start, wanted) { has_room and first * 512 <= start }
+  } by {
+    if space.fits_without(word, words, start, wanted) { prove first * 512 <= start }
+  }
+
+  word_in_space(space, end)
+  page_is_free(space, first - 1)
+  prove every at in first * 512..page * 512 { space.mark(at) is :free } by {
+    page_is_free(space, at / 512)
+  }
+}
+
 // A block with no hint goes at the start of a gap.
 
 proof fn gap_starts_in_page(space: Space, word: Int, words: Int, gap: Int) {
