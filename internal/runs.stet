@@ -177,6 +177,7 @@ pub fn Runs.length_before(self, page: Size) -> Int {
   var length = masks.run_before(@empty_pages[group], page % group_size)
   var node = (1 << @height) + group, node_start = group * group_size
   for level in 0..@height {
+    // As above, but `length` is right as far back as the node's start.
     invariant @has_counted_back(page, length, node, level, node_start)
 
     proof climb_back_step(self, page, length, node, level, node_start)

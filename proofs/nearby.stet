@@ -168,10 +168,6 @@ proof fn same_spots_without(arena: Arena, block: Address, address: Address, size
     == (address % 8 == 0
       and arena.space.fits_without(block / 8, words, address / 8, layout.footprint(size)))
 
-  footprint_is_rounded(size)
-  prove is_allowed(address, size)
-      == (address % 8 == 0 and layout.may_lie_at(address / 8, layout.footprint(size)))
-    or address < 0
   if address >= 0 and address % 8 == 0 {
     space.words_without_block(arena.space, block, address / 8, layout.footprint(size))
   }
@@ -194,10 +190,8 @@ proof fn slide_is_judged(arena: Arena, block: Address, size: Size) {
       and if arena.fits_without(block, spot, size) { word - wanted < spot / 8 < word + words }
   } by {
     same_spots_without(arena, block, spot, size)
-    same_spots(arena, spot, size)
   }
 
-  footprint_is_rounded(size)
   space.block_is_whole(arena.space, block)
 }
 

@@ -64,9 +64,6 @@ proof fn subset_is_no_larger(small: SpecSet<Int>, large: SpecSet<Int>) {
 proof fn same_size(first: SpecSet<Int>, second: SpecSet<Int>) {
   require every number: Int { first.has(number) == second.has(number) }
   claim first.size() == second.size()
-
-  subset_is_no_larger(first, second)
-  subset_is_no_larger(second, first)
 }
 
 // Two sets grow by as much if they have the same ones of the numbers that are added.
@@ -97,6 +94,7 @@ proof fn count_so_far(counter: Meter, addresses: [Address], sizes: [Size], done:
   claim 0 <= count <= min(spread_of_small(addresses, sizes), 1 << 56)
   claim done < sizes.size or count == spread_of_small(addresses, sizes)
 
+  // Lines and pages are counted in the same way.
   spans_so_far(counter.touched_lines, addresses, sizes, done, 64)
   spans_so_far(counter.touched_pages, addresses, sizes, done, 4096)
 }
@@ -171,7 +169,7 @@ proof fn spread_has_two_parts(full: Arena, base: Arena, addresses: [Address], si
     block_is_in_place(full, addresses[index])
   }
 
-  prove full.capacity() <= 1 << 56 by { space.block_is_measured(full.space, 0) }
+  // Lines and pages are counted in the same way.
   spans_agree(full, addresses, sizes, 64)
   spans_agree(full, addresses, sizes, 4096)
   large_blocks_add_up(addresses, sizes, 64)

@@ -128,9 +128,7 @@ pub proof fn words_without_block(space: Space, address: Int, word: Int, words: I
         or other + space.block_size(other) <= word * 8
     } by {
       if other != address and space.is_live(other) and other + space.block_size(other) > word * 8 {
-        block_is_measured(space, other)
         block_extent(space, other / 8)
-        prove not own <= max(word, other / 8) < own_end
         prove space.mark(max(word, other / 8)) is :free
       }
     }

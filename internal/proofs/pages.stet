@@ -277,8 +277,6 @@ proof fn line_without_block(pages: Pages, word: Int, words: Int, record: Line, w
   spec part = min(wanted, 8)
   claim every slot in 0..8 {
     record.fits_at(slot, part) == pages.fits_without(word, words, line * 8 + slot, part)
-  } by {
-    free_marks(record, slot, part)
   }
 
   claim every start in word - wanted + 1..word + words {
@@ -304,7 +302,6 @@ proof fn lines_without_block(pages: Pages, word: Int, words: Int, first: Bit, co
   prove every bit in 0..64 {
     has_bit(empty, bit) == pages.fits_without(word, words, page * 512 + bit * 8, 8)
   } by {
-    masks.combined_bits(pages.empty[page], own, bit)
     empty_line(pages, page * 64 + bit)
   }
 
@@ -335,15 +332,11 @@ proof fn page_without_block(pages: Pages, word: Int, words: Int, wanted: Int, st
   } by {
     if pages.fits_without(word, words, start, wanted) {
       lines_without_block(pages, word, words, start / 8 - page * 64, wanted / 8)
-      prove has_bit(starts, start / 8 - page * 64)
     }
   }
 
   masks.starts_are_ones(empty, wanted / 8)
   masks.lowest_one(starts)
-  if starts != 0 {
-    lines_without_block(pages, word, words, starts.trailing_zeros(), wanted / 8)
-  }
 }
 
 // Adding and removing a block.

@@ -481,16 +481,12 @@ proof fn spots_without_in_page(space: Space, word: Int, words: Int, wanted: Int)
       }
     }
   }
-
-  start_in_page(space, word)
-  if words <= 512 { block_in_page(space, word, words) } else { block_is_run(space, word, words) }
 }
 
 proof fn page_is_free(space: Space, page: Int) {
   require space.is_valid()
   claim (space.vacancies.room_in(page) == 512) == space.fits(page * 512, 512)
 
-  parts_are_valid(space)
   if 0 <= page < space.count() { page_facts(space, page) }
 }
 
@@ -509,15 +505,10 @@ proof fn pages_without_block(space: Space, word: Int, words: Int, wanted: Int, f
   claim if has_room { space.fits_without(word, words, first * 512, wanted) }
   claim every start in word - wanted + 1..word + words {
     if space.fits_without(word, words, start, wanted) { has_room and first * 512 <= start }
-  } by {
-    if space.fits_without(word, words, start, wanted) { prove first * 512 <= start }
   }
 
   word_in_space(space, end)
   page_is_free(space, first - 1)
-  prove every at in first * 512..page * 512 { space.mark(at) is :free } by {
-    page_is_free(space, at / 512)
-  }
 }
 
 // A block with no hint goes at the start of a gap.
