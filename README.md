@@ -47,7 +47,17 @@ A size is rounded up to a multiple of 8 bytes. Above a line it's rounded to whol
 
 A block that's larger than a page takes the first run of empty pages that's long enough.
 
-Hints can only help while there's room, so give an arena about twice what it will hold. Many small blocks without hints spread over the whole arena before they share lines, which can leave no room for a large block. Small unrelated blocks pack tightly if each is hinted at the one before.
+Hints can only help while there's room, so give an arena about twice what its blocks really take. That's more than you ask for, since a size is rounded, and the end of a line or page may be too short for another block like it:
+
+| Request | Round it up to | The block really takes | For example |
+|-|-|-|-|
+| Up to 64 bytes | A multiple of 8 | 64 bytes, divided by how many fit whole in a line | 24 takes 32, and 33 takes 64 |
+| Up to 4,096 | A multiple of 64 | 4,096 bytes, divided by how many fit whole in a page | 65 takes 128, and 2,049 takes 4,096 |
+| More | A multiple of 4,096 | That rounded size | 4,097 takes 8,192 |
+
+So for 10,000 blocks of 33 bytes, count 640,000 bytes, and make about 313 pages. `bytes_in_use` counts the rounding but not those ends, which only smaller blocks can use.
+
+Many small blocks without hints spread over the whole arena before they share lines, which can leave no room for a large block. Small unrelated blocks pack tightly if each is hinted at the one before.
 
 Lines and pages are counted from the start of the arena's memory, and Stet has no way to ask for its alignment. Measured on Linux, lists of a page or more started on a line boundary but not on a page boundary. So an arena's line is a real cache line, while its page may lie across two of the processor's.
 
@@ -204,6 +214,7 @@ The claims to read are in nearby.stet, at the top of internal/meter.stet, and in
 The proofs stop here:
 - An argument that's out of range panics in the caller. A size, `eager_limit` and an address for `touch` have to be from 0 to 2^56, `page_count` from 0 to 2^44, and `spare_lines` from 0 to 63. A hint, or an address for `free`, `resize`, `move`, `gather`, `size_of` or `bytes`, can be any Int.
 - A block is known only by its address. If you keep an address after its block is freed or moved, and another block starts there, every call takes it for that one. So a second `free` can succeed, and free the wrong block.
+- Nor does an address know its arena. Each arena counts from 0, so the first blocks of two new arenas both get 0. If you give one arena an address from another, and one of its own blocks starts there, every call takes it for that block. So `free` can succeed, and free the wrong one. Keep each address with its arena.
 - No proof covers running out of memory, which stops the program. `Arena.new` and `gather` can run out, and so can `touch`, since a meter keeps a record of each page that it has seen.
 - The lines and pages in these rules are the arena's. That its lines are the processor's is only measured, and its pages usually aren't.
 - `memory()` lends every byte, so a caller can still write outside its own block. That can't damage the allocator's records.

@@ -66,6 +66,21 @@ test "a block larger than a page takes whole pages in a row" {
   expect arena.allocate(11 * 4096) == 0
 }
 
+test "blocks of one size fill an arena when they really take all of it" {
+  (size, taken) = each((24, 32), (33, 64), (65, 128), (1300, 1365), (2049, 4096), (4097, 8192))
+  var arena = Arena.new(256), last: Int? = none
+  for _ in 0..256 * 4096 / taken { last = arena.allocate(size, near: last) }
+  expect arena.allocate(size, near: last) fails OutOfSpace { .. }
+}
+
+test "an address from another arena names the block that starts there in this one" {
+  var first = Arena.new(1), second = Arena.new(1)
+  foreign = first.allocate(16)
+  expect second.allocate(100) == foreign
+  second.free(foreign)
+  expect second.bytes_in_use == 0 and first.size_of(foreign) == 16
+}
+
 test "the largest request of all is refused like any other" {
   var arena = Arena.new(1)
   expect arena.allocate(1 << 56) fails OutOfSpace { largest: 4096, .. }
