@@ -46,7 +46,7 @@ simd fn Arena.place_in_turn(edit self, sizes: [Size]) -> List<Address> {
   claim if (old self).holds_equal_blocks(sizes) { result.size == sizes.size }
   claim never panics
 
-  var placed = List<Address>()
+  var placed = List<Address>(), end: Size = 0
   placed.reserve(sizes.size)
   for index, size in sizes {
     // Just the blocks so far have been added, and each has followed the one before it if it could.
@@ -54,28 +54,33 @@ simd fn Arena.place_in_turn(edit self, sizes: [Size]) -> List<Address> {
       and @adds_blocks(old self, placed, sizes[..index])
       and every done in 1..placed.size { @follows(placed, done) }
 
+    invariant if placed.last() is some(block) { end == block + @block_size(block) }
+
     // If the blocks have one size, there are still enough spots for the rest.
     invariant if (old self).holds_equal_blocks(sizes) { @holds_equal_blocks(sizes[index..]) }
 
     spec earlier = self
-    address = @allocate_after(placed.last(), size) catch _ { break }
+    address = @allocate_after(placed.last(), end, size) catch _ { break }
     proof one_more_added(old self, earlier, self, placed, placed + [address], sizes, index)
     proof blocks_still_follow(earlier, self, placed, address, size)
     proof if earlier.holds_equal_blocks(sizes[index..]) {
       the_rest_still_fit(earlier, self, address, sizes[index..])
     }
 
+    proof block_is_in_place(self, address)
     placed.push(address)
+    end = address + size
   }
 
   placed
 }
 
-// Places a block after another if it fits there, or else as if it had no hint.
-inline fn Arena.allocate_after(edit self, previous: Address?, size: Size) -> Address
+// Places a block after one that ends at `end` if it fits there, or else as if it had no hint.
+inline fn Arena.allocate_after(edit self, previous: Address?, end: Size, size: Size) -> Address
     fails OutOfSpace {
   spec before = old self
-  proved require rounded(size) == size and if previous is some(block) { @is_live(block) }
+  proved require rounded(size) == size
+    and if previous is some(block) { @is_live(block) and end == block + @block_size(block) }
   claim if fails {
     identical(self, before) and size > @largest_fit() and not @fits_anywhere(size)
   }
@@ -87,7 +92,7 @@ inline fn Arena.allocate_after(edit self, previous: Address?, size: Size) -> Add
   claim if succeeds and previous is some(block) { before.takes_next_spot(block, size, result) }
   claim never panics
 
-  if previous is some(block) and @spot_after(block, size) is some(spot) {
+  if previous is some(block) and @spot_after(block, end, size) is some(spot) {
     @allocate_at(spot, size)
     return spot
   }
@@ -95,13 +100,12 @@ inline fn Arena.allocate_after(edit self, previous: Address?, size: Size) -> Add
   @allocate(size)
 }
 
-inline fn Arena.spot_after(self, block: Address, size: Size) -> Address? {
-  proved require @is_live(block) and rounded(size) == size
+inline fn Arena.spot_after(self, block: Address, end: Size, size: Size) -> Address? {
+  proved require @is_live(block) and end == block + @block_size(block) and rounded(size) == size
   claim if result is some(spot) { @fits_at(spot, size) and @starts_gap(spot, size) }
   claim @takes_next_spot(block, size, result)
   claim never panics
 
-  end = block + (@size_of(block) else never)
   proof next_spots_agree(self, block, size)
   @space.spot_after(end, size / word_size)
 }

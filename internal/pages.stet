@@ -291,6 +291,18 @@ pub inline fn Pages.occupy(edit self, address: Size, words: Words) {
   proof block_added(old self, self, address / 8, words)
 }
 
+// The same, but it also measures the gap that the block goes in.
+pub inline fn Pages.occupy_at(edit self, address: Size, words: Words) -> Placed {
+  proved require @is_valid() and address % 8 == 0 and @fits(address / 8, words)
+  claim result.address == address and @records(old self, result, words)
+
+  lines = masks.run_around(@empty[page_of(address)], line_of(address))
+  gap = max(@lines[address / line_size].longest_gap(), lines * words_per_line)
+  @occupy(address, words)
+  proof gap_after_release(self, old self, address / 8, words)
+  Placed { address, gap }
+}
+
 // Forgets the block at an address, given its size. Returns the largest gap that its line is now
 // part of, which is the only one that can have grown.
 pub inline fn Pages.release(edit self, address: Size, words: Words) -> Int {

@@ -315,9 +315,9 @@ pub inline fn Space.occupy_at(edit self, address: Size, words: Int) {
   proof spot_in_open_page(self, address / 8, words)
 
   if words > words_per_page { return @occupy_run(page_of(address), words / words_per_page) }
-  @pages.occupy(address, words)
-  proof added_in_page(old self, self, address / 8, words)
-  @measure_room(page_of(address))
+  placed = @pages.occupy_at(address, words)
+  proof placed_in_page(old self, self, placed, words)
+  _ = @settle(page_of(address), placed)
 }
 
 simd fn Space.measure_room(edit self, page: Size) {
