@@ -153,7 +153,7 @@ The first wrong entry in the list fails, with `NotABlock` if no live block start
 ## When memory is taken
 An arena from 4 MB up to `eager_limit` bytes (1 GB unless you say otherwise) takes all of its memory from the system when it's made. On Linux that gets it huge pages, which made the load below about 1.4 times faster. Any other arena takes only its records at first, and each page when it's first written. So pass `eager_limit: 0` for an arena that will stay mostly empty, and a higher limit for a very large one that won't.
 
-A gather borrows a copy of the blocks that move, and up to 24 more bytes for each block, besides the list that it returns. To count their spread it borrows 1 KB, or up to about 100 bytes for each page that has one of its blocks smaller than a page. The arena's size doesn't matter.
+A gather borrows a copy of the blocks that move, and up to 24 more bytes for each block, besides the list that it returns. To count their spread it borrows 1 KB, or up to about 100 bytes for each page that has one of its blocks of under a page, before or after. The arena's size doesn't matter.
 
 ## Demo and benchmarks
 demo/ builds one search tree of 50,000 keys with and without hints, and demo/tree.stet is a good place to start your own structure.
@@ -192,16 +192,17 @@ These hold for an arena of any size, after any calls. A *fitting spot* is a free
 - `free` succeeds exactly when a live block starts at the address, and that block is then gone. A refusal changes nothing.
 
 **Resizing**
-- A resized block has the size that was asked for, rounded up, and keeps its bytes up to the smaller of its two sizes. No other block changes, and nor does any byte outside the copy of a block that moves.
-- Shrinking a live block never fails and never moves it. A block that grows stays exactly when its address would be a fitting spot for the new size, with its own bytes counted as free. Otherwise it gets the address that `allocate` would give with the block as its hint.
-- `resize` fails with `NotABlock` exactly when `free` would, and with `OutOfSpace` exactly when a live block can't stay and there's no fitting spot. It then reports the same numbers as `allocate`. A failure changes nothing.
+- A resized block has the size that was asked for, rounded up, and keeps its bytes up to the smaller of its two sizes. That holds even if its old and new places overlap. No other block changes, and nor does any byte outside the copy of a block that moves.
+- Shrinking a live block never fails and never moves it. A block that grows stays exactly when its address would be a fitting spot for the new size, with its own bytes counted as free. Otherwise it gets the address that `allocate` would give with the block as its hint. If that request would fail, it gets the lowest fitting spot, with its own bytes counted as free.
+- `resize` fails with `NotABlock` exactly when `free` would, and with `OutOfSpace` exactly when a live block's new size has no fitting spot, even with its own bytes counted as free. It then reports the same numbers as `allocate`. A failure changes nothing.
 
 **Moving and gathering**
 - After a move or a gather, every block has its size and its bytes, and only the named ones have new addresses. No byte outside their new places changes.
 - `move` fails exactly when `free` would. A block from outside the hinted line goes there if that line has a fitting spot, and the same is true of the hinted page. It gets the address that `allocate` would give. In any other case nothing changes.
-- Each gathered block after the first gets the lowest allowed address after the one before it, if that's a fitting spot at its turn.
+- A gather never leaves its blocks in more lines and pages, added together, than it found them in.
+- It tries one place for each block. Each block after the first gets the lowest allowed address after the one before it, if that's a fitting spot at its turn. If they all find a place the gather succeeds, and they go there unless that would make their spread larger. In that case it returns the addresses that it was given.
 - A gather with a wrong entry fails with the first one, as `NotABlock` or `RepeatedBlock`. Any other gather succeeds if its blocks all have one size.
-- A gather that fails leaves every block, every byte, `bytes_in_use` and `largest_fit()` as they were.
+- A gather that fails, or that would have made the spread larger, leaves every block, every byte, `bytes_in_use` and `largest_fit()` as they were.
 
 **Sizes, the meter and safety**
 - A new arena is all zeros and has no blocks. `size_of` gives a live block's size, `bytes` gives just that block's bytes, and `bytes_in_use` is the total of the sizes.
@@ -219,15 +220,17 @@ The proofs stop here:
 - The lines and pages in these rules are the arena's. That its lines are the processor's is only measured, and its pages usually aren't.
 - `memory()` lends every byte, so a caller can still write outside its own block. That can't damage the allocator's records.
 
-`stet prove` in your own program proves the conditions of this package's inner calls again, which takes under half a minute the first time on four cores. `sh slow/import.sh` checks that it passes. The gate leaves that out, so run it after you change a proof. To prove that your own calls never panic, put `claim never panics` on your function. The line `must not panic` doesn't use a package's claims, so it refuses this one's calls.
+`stet prove` in your own program proves the conditions of this package's inner calls again, which can take two or three minutes the first time on four cores. `sh slow/import.sh` checks that it passes. The gate leaves that out, so run it after you change a proof. To prove that your own calls never panic, put `claim never panics` on your function. The line `must not panic` doesn't use a package's claims, so it refuses this one's calls.
 
 ## What's only tested
 **Which spot a block gets,** among those that the rules above allow: the nearest line, the first gap or the first run of pages. tests/model.tests compares every address with a plain model of "Where a block goes", and checks the other rules of placing blocks again. test/load.sh checks a digest of every answer in the load against the one that the untuned arena gave.
 
 **Where a gathered block goes if it's the first or can't follow,** and so whether a gather of mixed sizes runs out of space, and the exact numbers that it then reports. The same model checks those.
 
-**That later calls get the same addresses after a gather that failed.** The model's runs go on after such failures, and tests/gather.tests compares a larger arena with a twin that had none.
+**That later calls get the same addresses after a gather that failed, or would have made the spread larger.** The model's runs go on after both, and tests/gather.tests compares a larger arena with a twin that had no failures.
 
-**That work is bounded.** By design, `allocate` and `free` read one or two pages' masks, and walk each of two trees over the pages at most twice. A move does about the work of both. So does each block of a gather, or up to twice that if the gather fails. A resize does as much as a move, and at most one more walk. test/work.sh counts the instructions of 18 hard jobs, which include four resizes, three moves, two gathers and four requests that are refused. In a 1 GB arena such a refusal may take 150, and any other job at most twice what it takes in 16 MB. It holds 385 more requests to that limit one by one: every rounded size up to a page and six larger ones, with five kinds of hint. It needs valgrind, and is skipped without it. test/large.sh compares times instead, with a wide margin.
+**That a gather neither copies nor writes a block that keeps its address.** tests/gather.tests limits a gather's memory to little more than a copy of the blocks that move, and test/work.sh counts the instructions of one that leaves half the arena in place.
 
-No test checks **when memory is taken,** or how much. Those were measured by hand.
+**That work is bounded.** By design, `allocate` and `free` read one or two pages' masks, and walk each of two trees over the pages at most twice. A move does about the work of both. So does each block of a gather, or up to twice that if the gather is undone. A gather counts its spread with a meter, whose hash table takes bounded work for each block on average, but could be slow for pages that were chosen to collide. A resize does as much as a move, and at most three more walks. test/work.sh counts the instructions of 21 hard jobs, which include five resizes, three moves, four gathers and four requests that are refused. In a 1 GB arena such a refusal may take 150, and any other job at most twice what it takes in 16 MB. It holds 385 more requests to that limit one by one: every rounded size up to a page and six larger ones, with five kinds of hint. It needs valgrind, and is skipped without it. test/large.sh compares times instead, with a wide margin.
+
+No test checks **when the system supplies memory,** or how much a gather borrows for each block. Those were measured by hand, or worked out from the code.
