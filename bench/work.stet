@@ -206,7 +206,14 @@ fn main() -> u8 {
 
   var arena = crowded_arena(pages)
   prepare(edit arena, job, pages)
+
+  // Each line starts a new count. Nothing is done after the second, so that counts just a line.
+  for _ in 0..3 { Log.line("ready") }
   for _ in 0..repeats { step(edit arena, job, pages) }
+  Log.line("done")
+
+  // Using the arena here keeps the work of dropping it out of the steps' count.
+  Log.line("the largest fit is {arena.largest_fit()}")
   0
 }
 

@@ -10,16 +10,18 @@ fi
 mkdir -p tmp
 stet build bench/work.stet -o tmp/work
 
-instructions() {
-  timeout 120 valgrind -q --tool=callgrind --callgrind-out-file=tmp/work.out tmp/work "$@" || return
-  awk '/^summary:/ { print $2 }' tmp/work.out
+# Prints a count for each line that the program logs, from that line up to the next. The setting up
+# and the exit are left out.
+counts() {
+  timeout 120 valgrind -q --tool=callgrind --callgrind-out-file=tmp/work.out \
+    --dump-before=stet_v_Log_line --combine-dumps=yes tmp/work "$@" 2> tmp/work.log || return
+  awk '/^summary:/ { print $2 }' tmp/work.out | sed '1d; $d'
 }
 
-# A run with no repeats counts the setting up.
+# The second count is a line alone, and the third is a line and ten steps.
 per_step() {
-  setup=$(instructions "$1" "$2" 00) || return
-  total=$(instructions "$1" "$2" 10) || return
-  echo $(((total - setup) / 10))
+  counts "$1" "$2" 10 > tmp/job.txt || return
+  awk 'NR == 2 { line = $1 } NR == 3 { print int(($1 - line) / 10) }' tmp/job.txt
 }
 
 jobs=$(tmp/work)
@@ -46,18 +48,10 @@ for job in $jobs; do
   esac
 done
 
-# Prints a count for each request of the sweep. Each Log.line starts a new count, so the first is
-# the setting up, and the last is the exit.
-sweep() {
-  timeout 120 valgrind -q --tool=callgrind --callgrind-out-file=tmp/work.out \
-    --dump-before=stet_v_Log_line --combine-dumps=yes tmp/work sweep "$1" 2> tmp/sweep.log
-  awk '/^summary:/ { print $2 }' tmp/work.out | sed '1d; $d'
-}
-
 # Each request is judged alone, since a total would hide a scan that only one size or hint causes.
-sweep 4096 > tmp/sweep-small.txt
-sweep 262144 > tmp/sweep-large.txt
-grep ' bytes with ' tmp/sweep.log | paste tmp/sweep-small.txt tmp/sweep-large.txt - | awk -F '\t' '
+counts sweep 4096 > tmp/sweep-small.txt
+counts sweep 262144 > tmp/sweep-large.txt
+grep ' bytes with ' tmp/work.log | paste tmp/sweep-small.txt tmp/sweep-large.txt - | awk -F '\t' '
   !($2 > 0 && $2 <= 2 * $1 && $2 <= 6000) {
     print $3 ": " $1 " instructions, and " $2 " in the large arena"
     has_grown = 1
