@@ -60,6 +60,27 @@ test "blocks move if their spread would be the same" {
   expect gather(edit arena, [4112, 4096]) == [4096, 4112]
 }
 
+// The first line of each of two pages is free, and the third page has four blocks of 32 bytes.
+fn arena_with_two_gaps(last_hint: Int?, last_address: Int) -> Arena {
+  var arena = Arena.new(3, spare_lines: 0)
+  expect [64, 4032, 64, 4032].map(size => allocate(edit arena, size)) == [0, 64, 4096, 4160]
+  hints: List<Int?> = [none, 8192, none, last_hint]
+  expect hints.map(hint => allocate(edit arena, 32, near: hint)) == [8192, 8224, 8256, last_address]
+  for address in [0, 4096] { arena.free(address) }
+  arena
+}
+
+test "a line counts once, though the list comes back to it" {
+  var arena = arena_with_two_gaps(last_hint: 8256, last_address: 8288)
+  blocks = [8256, 8192, 8288, 8224]
+  expect gather(edit arena, blocks) == blocks and spread(arena, blocks) == 3
+}
+
+test "3 lines in 1 page and 2 lines in 2 pages are the same spread" {
+  var arena = arena_with_two_gaps(last_hint: none, last_address: 8320)
+  expect gather(edit arena, [8192, 8320, 8224, 8256]) == [0, 32, 4096, 4128]
+}
+
 test "a block that would run outside the arena takes the largest gap" {
   var arena = Arena.new(1)
   expect [4032, 32, 32].map(size => allocate(edit arena, size)) == [0, 4032, 4064]
