@@ -9,7 +9,7 @@ None.
 3. A block no larger than a line never straddles two, even after it has been moved or resized.
 4. My request for a new block fails only if there's no fitting spot anywhere, whatever hint I gave, and then nothing changes.
 5. A new block of up to a page that has no hint is placed with room for its relatives, if the arena has room to leave.
-6. Placing or moving a block takes bounded work, however full or fragmented the arena is. So does a resize, and each block of a gather, apart from copying one that moves.
+6. Placing or moving a block takes bounded work, however full or fragmented the arena is. So does a resize, apart from copying a block that moves.
 7. The meter counts each line and each page that I touched exactly once.
 8. After a move or a gather, each of my blocks, named or not, has its size and all of its bytes as before, and only the named ones have new addresses. That holds even where old and new places overlap.
 9. A move or a gather that fails changes nothing that I can observe, then or later. Nor does a gather that leaves its blocks alone because their spread would be larger.
@@ -22,11 +22,12 @@ None.
 16. A resize writes nothing but the copy of a block that moves.
 17. A gather never leaves my blocks in more lines and pages, added together, than it found them in.
 18. A resize is out of space only if the new size would fit nowhere, even with the block's own place free.
+19. Each block of a gather takes bounded work, apart from copying it, whichever pages my blocks are in and however I order them. That holds whether they move, stay or run out of space.
 
 ## Other rules
 - A *fitting spot* for a block of up to a line is enough free 8-byte words in a row inside one line. A larger block takes whole lines inside one page, and one that's larger than a page takes whole pages. So a 72-byte block needs two empty lines in a row.
 - A *bad hint* is any number that isn't the address of a live block: a freed block, the middle of a block, or a place outside the arena.
-- *Bounded work* may read a few pages' masks, and walk trees whose height is the logarithm of the page count. It doesn't grow with the number of blocks or the size of the request.
+- *Bounded work* may read a few pages' masks, and walk trees whose height is the logarithm of the page count. It's a limit on the worst case, and doesn't grow with the number of blocks or the size of the request. A meter that I call myself isn't under it.
 - Spare lines aren't reserved: up to 32 small unhinted blocks share a page's last 32 lines, and one's relatives can take them all. A block that's larger than a page leaves none.
 - A request for 0 bytes gets a block of 8, so that it has an address of its own.
 - Address 0 is a real block. A negative or odd number never is, so one can stand for "no link".
