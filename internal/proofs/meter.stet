@@ -55,7 +55,7 @@ spec fn has_page(slots: [Slot], base: Int, page: Int) -> Bool {
   any at in 0..slots.size { slots[at].key == base + page }
 }
 
-spec fn shows_lines(mask: u64, page: Int, lines: SpecSet<Int>) -> Bool {
+pub spec fn shows_lines(mask: u64, page: Int, lines: SpecSet<Int>) -> Bool {
   every bit in 0..64 { has_bit(mask, bit) == lines.has(page * 64 + bit) }
 }
 
@@ -82,7 +82,7 @@ proof fn counts_are_bounded(meter: Meter) {
 }
 
 // The set, with each line of a page whose bit is in the mask and below `end`.
-spec fn with_lines(lines: SpecSet<Int>, page: Int, mask: u64, end: Int) -> SpecSet<Int> {
+pub spec fn with_lines(lines: SpecSet<Int>, page: Int, mask: u64, end: Int) -> SpecSet<Int> {
   require 0 <= page < page_limit, 0 <= end <= 64
   decreases end
   claim every line: Int {
@@ -95,7 +95,7 @@ spec fn with_lines(lines: SpecSet<Int>, page: Int, mask: u64, end: Int) -> SpecS
   if has_bit(mask, end - 1) { earlier.with_key(page * 64 + end - 1) } else { earlier }
 }
 
-proof fn lines_are_counted(lines: SpecSet<Int>, page: Int, seen: u64, reached: u64, end: Int) {
+pub proof fn lines_are_counted(lines: SpecSet<Int>, page: Int, seen: u64, reached: u64, end: Int) {
   require 0 <= page < page_limit, 0 <= end <= 64, shows_lines(seen, page, lines)
   decreases end
   claim with_lines(lines, page, reached, end).size()
