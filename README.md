@@ -38,6 +38,8 @@ fn main() {
 | `Meter.new()`, `touch(address, size)`, `reset()` | Records a traversal's reads and writes. |
 | `lines`, `pages()` | How many different lines and pages the meter has seen. |
 
+A meter keeps its pages in a hash table. A touch is fast on average, but pages that were chosen to collide can make each one take time in proportion to the pages that it has seen. None of the arena's calls uses a meter.
+
 ## Where a block goes
 A size is rounded up to a multiple of 8 bytes. Above a line it's rounded to whole lines, and above a page to whole pages. The block then takes the first of these that it fits:
 1. The line in which the hinted block starts.
@@ -87,6 +89,8 @@ Both calls keep every block's size and bytes, and write only in the blocks' new 
 `gather` is for a whole structure, listed in the order in which it's visited. All of the old places count as free first. The first block goes where a request with no hint would. Each later one takes the lowest address, from the end of the one before, that its size allows. If that's taken or runs outside the arena, it too goes where a request with no hint would.
 
 The blocks' *spread* is the number of lines plus the number of pages that a new meter would count after touching all of each block, to its rounded size. If those places would make the spread larger, the gather succeeds, returns the addresses that you gave it, and changes nothing. If it would be the same or smaller, the blocks go there. A gather doesn't look for the best place: it tries just that one, so blocks can stay scattered though there's room to pack them elsewhere.
+
+Apart from copying the blocks that move, a gather's work is at most its number of blocks times a bound, which grows only with the logarithm of the arena's size. That holds for every choice of pages and every order of the list, whether the blocks move, stay or run out of space.
 
 ```stet
 import local/nearby { Address, Arena, Meter }
@@ -231,6 +235,8 @@ The proofs stop here:
 
 **That a gather neither copies nor writes a block that keeps its address.** tests/gather.tests limits a gather's memory to little more than a copy of the blocks that move, and test/work.sh counts the instructions of one that leaves half the arena in place.
 
-**That work is bounded.** By design, `allocate` and `free` read one or two pages' masks, and walk each of two trees over the pages at most twice. A move does about the work of both. So does each block of a gather, or up to twice that if the gather is undone. A gather counts its spread with a meter, whose hash table takes bounded work for each block on average, but could be slow for pages that were chosen to collide. A resize does as much as a move, and at most three more walks. test/work.sh counts the instructions of 21 hard jobs, which include five resizes, three moves, four gathers and four requests that are refused. In a 1 GB arena such a refusal may take 150, and any other job at most twice what it takes in 16 MB. It holds 385 more requests to that limit one by one: every rounded size up to a page and six larger ones, with five kinds of hint. It needs valgrind, and is skipped without it. test/large.sh compares times instead, with a wide margin.
+**That work is bounded.** By design, `allocate` and `free` read one or two pages' masks, and walk each of two trees over the pages at most twice. A move does about the work of both. So does each block of a gather, or up to twice that if the gather is undone. Counting the spread adds a few steps for each block, in an arena of any size. A resize does as much as a move, and at most three more walks. test/work.sh counts the instructions of 21 hard jobs, which include five resizes, three moves, four gathers and four requests that are refused. In a 1 GB arena such a refusal may take 150, and any other job at most twice what it takes in 16 MB. It holds 385 more requests to that limit one by one: every rounded size up to a page and six larger ones, with five kinds of hint.
+
+test/gather.sh counts gathers of up to 131,059 blocks, in pages that were chosen to collide in a meter. A block of a long list may take twice what one of a short list does, or one from ordinary pages. test/search.sh looks for other slow pages, by growing a list of about 500 from those that take the most instructions, and holds it to the same limit. All three scripts need valgrind, and are skipped without it. test/large.sh compares times instead, with a wide margin.
 
 No test checks **when the system supplies memory,** or how much a gather borrows for each block. Those were measured by hand, or worked out from the code.

@@ -7,6 +7,7 @@ part internal/gather, proofs/gather, proofs/nearby, proofs/spread
 import ./internal/layout { word_size }
 import ./internal/meter
 import ./internal/space { Space }
+import ./internal/tally { Tally }
 
 pub const line_size = layout.line_size
 pub const page_size = layout.page_size
@@ -412,7 +413,7 @@ pub fn Arena.gather(edit self, addresses: [Address]) -> List<Address>
     proof added_blocks_are_apart(self, freed, placed, sizes)
     proof spread_has_two_parts(before, freed, addresses, sizes)
     proof spread_has_two_parts(self, freed, placed, sizes)
-    if not would_scatter(addresses, placed, sizes) {
+    if not @would_scatter(addresses, placed, sizes) {
       copy_blocks(edit @contents, addresses, placed, sizes)
       proof blocks_have_moved(before, freed, recorded, self, addresses, placed, sizes)
       proof same_spread(recorded, self, placed)

@@ -125,48 +125,59 @@ inline fn Arena.allocate_at(edit self, address: Address, size: Size) {
 }
 
 // Whether the blocks would be in more lines and pages at `to` than at `from`.
-fn would_scatter(from: [Address], to: [Address], sizes: [Size]) -> Bool {
-  proved require are_apart(from, sizes, 1 << 56) and are_apart(to, sizes, 1 << 56)
-  proved require every size in sizes { size > 0 }
+fn Arena.would_scatter(edit self, from: [Address], to: [Address], sizes: [Size]) -> Bool {
+  proved require lie_in_pages(from, sizes, @capacity()) and lie_in_pages(to, sizes, @capacity())
   claim result == (spread_of_small(to, sizes) > spread_of_small(from, sizes))
+  claim identical(self, old self)
   claim never panics
 
-  proof count_so_far(Meter.new(), to, sizes, 0)
+  proof count_so_far(Tally.new(), to, sizes, 0)
 
   if to == from { return false }
-  wanted = small_spread(to, sizes, limit: Int.max_value())
-  small_spread(from, sizes, limit: wanted) < wanted
+  edit slots = @space.page_slots()
+  wanted = small_spread(edit slots, to, sizes, limit: Int.max_value())
+  small_spread(edit slots, from, sizes, limit: wanted) < wanted
 }
 
 // The spread of the blocks that are smaller than a page, or `limit` if that's less. The others have
-// whole pages to themselves wherever they are, and metering those would take unbounded work.
-fn small_spread(addresses: [Address], sizes: [Size], limit: Int) -> Int {
-  proved require are_apart(addresses, sizes, 1 << 56) and every size in sizes { size > 0 }
-  claim result == min(spread_of_small(addresses, sizes), limit)
+// whole pages to themselves wherever they are, and counting those would take unbounded work.
+simd fn small_spread(edit slots: [u64], addresses: [Address], sizes: [Size], limit: Int) -> Int {
+  proved require lie_in_pages(addresses, sizes, slots.size * 4096) and slots.size <= 1 << 44
+  claim result == min(spread_of_small(addresses, sizes), limit) and slots == old slots
   claim never panics
 
-  // Blocks with no empty line between them are touched together, which is much faster.
-  var counter = Meter.new(), start = 0, end = 0
+  // A page's blocks with no empty line between them are touched together, which is much faster.
+  var counter = Tally.new(), start = 0, end = 0
+  proof tally.nothing_is_overwritten(counter, slots)
   for index, size in sizes {
-    invariant 0 <= start <= end <= 1 << 56 and (start < end or end == 0)
+    invariant 0 <= start <= end <= slots.size * 4096 and (start < end or end == 0)
     invariant awaits_touch(counter.touched_lines, start, end, addresses, sizes[..index], 64)
     invariant awaits_touch(counter.touched_pages, start, end, addresses, sizes[..index], 4096)
 
+    // The bytes that await a touch are in one page, and the slots can still be restored.
+    invariant start % 4096 + end - start <= 4096
+    invariant counter.is_indexed_by(slots) and counter.originals(slots) == old slots
+
     if size >= page_size { continue }
     address = addresses[index]
-    if not end <= address <= end.round_up(line_size) {
-      counter.touch(start, end - start)
+    if not end <= address <= end.round_up(line_size) or address % page_size == 0 {
+      counter.touch(edit slots, start, end - start)
       proof count_so_far(counter, addresses, sizes, index)
-      if counter.lines + counter.pages() >= limit { return limit }
+      if counter.spread() >= limit {
+        counter.restore(edit slots)
+        return limit
+      }
+
       start = address
     }
 
     end = address + size
   }
 
-  counter.touch(start, end - start)
+  counter.touch(edit slots, start, end - start)
   proof count_so_far(counter, addresses, sizes, sizes.size)
-  min(counter.lines + counter.pages(), limit)
+  counter.restore(edit slots)
+  min(counter.spread(), limit)
 }
 
 // One block's new place may be another's old one, so all that move are read before any is written.
@@ -284,6 +295,14 @@ spec fn are_apart(addresses: [Address], sizes: [Size], capacity: Int) -> Bool {
       addresses[earlier] + sizes[earlier] <= addresses[index]
         or addresses[index] + size <= addresses[earlier]
     }
+  }
+}
+
+// The same, but no block is empty, and each that's smaller than a page is inside one.
+spec fn lie_in_pages(addresses: [Address], sizes: [Size], capacity: Int) -> Bool {
+  are_apart(addresses, sizes, 1 << 56) and every index, size in sizes {
+    0 < size <= capacity - addresses[index]
+      and (size >= 4096 or addresses[index] % 4096 + size <= 4096)
   }
 }
 

@@ -46,6 +46,10 @@ inline fn slot_of(address: Size) -> Slot { address / word_size % words_per_line 
 
 inline fn address_of(page: Size, line: Bit) -> Int { page * page_size + line * line_size }
 
+// Lends one mask of each page, for a tally to overwrite and restore. Placing or freeing a block
+// writes its page's mask in this list, so those that a gather needs are likely to be in the cache.
+pub inline fn Pages.slots(self) -> edit [u64] { @empty[..] }
+
 pub inline fn Pages.has_block_at(self, address: Int) -> Bool {
   proved require @is_valid()
   claim result == (address % 8 == 0 and @mark(address / 8) is :first) by {

@@ -42,6 +42,9 @@ pub fn Space.new(page_count: Size, spare_lines: SpareLines) -> Space {
 // The size of the largest block that fits.
 pub inline fn Space.largest(self) -> Int { @vacancies.largest }
 
+// Lends a slot for each page. They have to be as they were before any other call is made.
+pub inline fn Space.page_slots(self) -> edit [u64] { @pages.slots() }
+
 pub inline fn Space.has_block_at(self, address: Int) -> Bool {
   proved require @is_valid()
   claim result == (address % 8 == 0 and @mark(address / 8) is :first)

@@ -34,7 +34,7 @@ spec fn spread_of_small(addresses: [Address], sizes: [Size]) -> Int {
   spans(addresses, sizes, 64, 4096).size() + spans(addresses, sizes, 4096, 4096).size()
 }
 
-// Whether a meter will have seen just the small blocks, once it has touched `start` up to `end`.
+// Whether a tally will have seen just the small blocks, once it has touched `start` up to `end`.
 spec fn awaits_touch(
   seen: SpecSet<Int>,
   start: Int,
@@ -84,13 +84,13 @@ proof fn full_growth(set: SpecSet<Int>, from: Size, to: Size) {
   if from < to { full_growth(set, from, to - 1) }
 }
 
-// A meter that has seen some of the small blocks has counted no more than their spread.
-proof fn count_so_far(counter: Meter, addresses: [Address], sizes: [Size], done: Int) {
+// A tally that has seen some of the small blocks has counted no more than their spread.
+proof fn count_so_far(counter: Tally, addresses: [Address], sizes: [Size], done: Int) {
   require are_apart(addresses, sizes, 1 << 56), 0 <= done <= sizes.size
   require awaits_touch(counter.touched_lines, 0, 0, addresses, sizes[..done], 64)
   require awaits_touch(counter.touched_pages, 0, 0, addresses, sizes[..done], 4096)
 
-  spec count = counter.lines + counter.touched_pages.size()
+  spec count = counter.touched_lines.size() + counter.touched_pages.size()
   claim 0 <= count <= min(spread_of_small(addresses, sizes), 1 << 56)
   claim done < sizes.size or count == spread_of_small(addresses, sizes)
 
@@ -158,13 +158,14 @@ proof fn spans_agree(arena: Arena, addresses: [Address], sizes: [Size], span: Sp
 
 proof fn spread_has_two_parts(full: Arena, base: Arena, addresses: [Address], sizes: [Size]) {
   require full.adds_blocks(base, addresses, sizes), addresses.size == sizes.size
-  claim are_apart(addresses, sizes, 1 << 56) and every size in sizes { size > 0 }
+  claim lie_in_pages(addresses, sizes, full.capacity())
   claim full.spread(addresses)
     == spread_of_small(addresses, sizes) + spans_in_large(sizes, 64) + spans_in_large(sizes, 4096)
 
   added_blocks_are_apart(full, base, addresses, sizes)
   prove every index, size in sizes {
-    size < 4096 or (addresses[index] % 4096 == 0 and size % 4096 == 0)
+    offset = addresses[index] % 4096
+    if size < 4096 { offset + size <= 4096 } else { offset == 0 and size % 4096 == 0 }
   } by {
     block_is_in_place(full, addresses[index])
   }
