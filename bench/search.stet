@@ -25,8 +25,10 @@ fn main() -> u8 {
   others.retain(block => not blocks.has(block))
   rng.shuffle(edit others)
   for other in others.first_items(trials) {
+    blocks.push(other)
     Log.line("{other / page_size}")
-    _ = arena.gather(blocks + [other])
+    _ = arena.gather(blocks)
+    _ = blocks.pop()
   }
 
   Log.line("done")
