@@ -148,7 +148,6 @@ simd fn small_spread(edit slots: [u64], addresses: [Address], sizes: [Size], lim
 
   // A page's blocks with no empty line between them are touched together, which is much faster.
   var counter = Tally.new(), start = 0, end = 0
-  proof tally.nothing_is_overwritten(counter, slots)
   for index, size in sizes {
     invariant 0 <= start <= end <= slots.size * 4096 and (start < end or end == 0)
     invariant awaits_touch(counter.touched_lines, start, end, addresses, sizes[..index], 64)

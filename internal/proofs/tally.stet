@@ -1,10 +1,5 @@
 part of tally
 
-pub proof fn nothing_is_overwritten(tally: Tally, slots: [u64]) {
-  require tally.touched_lines.is_empty(), tally.touched_pages.is_empty(), slots.size <= 1 << 44
-  claim tally.is_indexed_by(slots) and tally.originals(slots) == slots
-}
-
 proof fn lines_marked(tally: Tally, slots: [u64], at: Size, reached: u64) {
   require tally.is_indexed_by(slots), at < tally.visits.size
 
