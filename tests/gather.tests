@@ -121,6 +121,14 @@ test "one order runs out of space, and another then fits" {
   expect gather(edit arena, [4008, 4072, 3968, 4032, 4072]) fails RepeatedBlock { address: 4072 }
 }
 
+test "two blocks of a page change places, after another order has run out of space" {
+  var arena = Arena.new(3)
+  expect [4096, 24, 4096, 24].map(size => allocate(edit arena, size)) == [0, 4096, 8192, 4160]
+  expect gather(edit arena, [4160, 8192, 4096, 0]) fails OutOfSpace { size: 4096, largest: 4032 }
+  expect gather(edit arena, [8192, 4096, 4160, 0]) == [0, 4096, 4120, 8192]
+  expect allocate(edit arena, 16, near: 4096) == 4144
+}
+
 test "the first wrong entry decides" {
   var arena = Arena.new(1)
   expect List.filled_by(2, _ => allocate(edit arena, 8)) == [0, 64]

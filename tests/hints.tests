@@ -68,3 +68,18 @@ test "small blocks pack tightly if each is hinted at the one before" {
 
   expect arena.largest_fit() == 917_504
 }
+
+test "the later of two equally near lines is used" {
+  var arena = Arena.new(1)
+  expect List.filled_by(3, _ => arena.allocate(64)) == [0, 64, 128]
+  for address in [0, 128] { arena.free(address) }
+  expect List.filled_by(2, _ => arena.allocate(8, near: 64)) == [128, 0]
+}
+
+test "a block of several lines takes the gap that starts nearest to its hint" {
+  var arena = Arena.new(2, spare_lines: 0)
+  blocks = [64, 64, 128, 64, 128, 64].map(size => arena.allocate(size))
+  expect blocks == [0, 64, 128, 256, 320, 448]
+  for address in [128, 320] { arena.free(address) }
+  expect List.filled_by(2, _ => arena.allocate(100, near: 256)) == [320, 128]
+}

@@ -41,3 +41,20 @@ test "a wrong address is refused, and a bad hint is ignored" {
   expect move(edit arena, 4096, near: wrong) == 4096
   expect move(edit arena, wrong, near: each(0, wrong)) fails NotABlock { address: wrong }
 }
+
+test "a block moves to the end of a partly used line, if that's long enough" {
+  var arena = Arena.new(2)
+  requests: List<(Size, Int?)> = [(4032, none), (40, 0), (16, none), (16, 4096)]
+  blocks = requests.map(((size, hint)) => allocate(edit arena, size, near: hint))
+  expect blocks == [0, 4032, 4096, 4112]
+  expect move(edit arena, 4096, near: 0) == 4072
+  expect move(edit arena, 4112, near: 0) == 4112
+}
+
+test "a block of several pages can neither join another nor be joined" {
+  var arena = Arena.new(4)
+  expect [8, 8192].map(size => allocate(edit arena, size)) == [0, 4096]
+  expect allocate(edit arena, 8, near: 4096) == 64
+  expect move(edit arena, 4096, near: 0) == 4096
+  expect move(edit arena, 64, near: 4096) == 64
+}

@@ -20,6 +20,26 @@ test "a block that can't grow moves, while its old place still counts as taken" 
   expect resize(edit arena, 16, 32) == 64
 }
 
+test "the address that a resized block left names the next block to start there" {
+  var arena = Arena.new(1)
+  expect allocate(edit arena, 16) == 0 and allocate(edit arena, 16, near: 0) == 16
+  expect resize(edit arena, 0, 24) == 32
+  expect allocate(edit arena, 16, near: 16) == 0
+  arena.free(0)
+  expect arena.size_of(0) is none and arena.size_of(32) == 24 and arena.bytes_in_use == 40
+}
+
+test "a block that grows over a freed one gets its bytes" {
+  var arena = Arena.new(1)
+  expect allocate(edit arena, 16) == 0 and allocate(edit arena, 16, near: 0) == 16
+  both = copy arena.memory()[..32]
+  arena.free(16)
+
+  // The checked resize would fill the block again.
+  expect arena.resize(0, 32) == 0
+  expect arena.bytes(0) is some(bytes) and bytes == both
+}
+
 test "a block grows from words to lines to pages, and shrinks back" {
   var arena = Arena.new(4)
   expect allocate(edit arena, 8) == 0
@@ -93,6 +113,14 @@ test "the only block can grow to fill the arena, though it doesn't start there" 
   arena.free(0)
   expect resize(edit arena, 4096, 16_385) fails OutOfSpace { size: 16_385, largest: 4096 }
   expect resize(edit arena, 4096, 16_384) == 0 and arena.size_of(4096) is none
+}
+
+test "a small block slides to the page before, to take both" {
+  var arena = Arena.new(2)
+  expect [4096, 8].map(size => allocate(edit arena, size)) == [0, 4096]
+  arena.free(0)
+  expect resize(edit arena, 4096, 8193) fails OutOfSpace { size: 8193, largest: 4096 }
+  expect resize(edit arena, 4096, 4097) == 0 and arena.size_of(0) == 8192
 }
 
 test "a small block slides down its line if nothing else fits" {
