@@ -8,7 +8,7 @@ part proofs/pages
 import masks as vectors
 import ./layout { line_size, lines_per_page, page_size, word_size, words_per_line, words_per_page }
 import ./layout { Mark, block_mark, may_start_at }
-import ./line { Line, Slot, added_block, free_marks, start_bit }
+import ./line { Line, Slot, added_block, free_marks }
 import ./masks { Bit }
 
 pub type Words = Int where 1 <= it <= words_per_page

@@ -8,7 +8,6 @@ part proofs/rooms
 import masks as vectors
 import ./later_pages { adds_run, is_later, is_run, with_run }
 import ./layout { words_per_page }
-import ./masks { lowest_one }
 
 // The size of a gap inside one page, in words.
 pub type Room = Int where 0 <= it <= words_per_page

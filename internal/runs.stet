@@ -113,7 +113,6 @@ pub fn Runs.first(self, pages: Int) -> Size {
   for child_level in reverse 0..@height {
     // The search never enters a stale node, or one without a run that's long enough.
     invariant @is_shown(node, child_level) and @nodes[node].longest >= pages
-    invariant not @has_run_before(first_under(leaves, node, child_level), pages)
 
     // Nor does it pass the start of the run that it will find.
     invariant not @has_run_before(first_under(leaves, node, child_level), pages)

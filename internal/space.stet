@@ -9,7 +9,7 @@ import ./later_pages { is_later, is_run, with_run }
 import ./layout { line_size, lines_per_page, page_size, word_size, words_per_line, words_per_page }
 import ./layout { Mark, block_mark, may_lie_at }
 import ./line
-import ./pages { Pages, Placed, page_of, smaller_spot, spot_is_shared, word_in_context }
+import ./pages { Pages, Placed, page_of, spot_is_shared, word_in_context }
 import ./vacancies { Vacancies, largest_covers_room, largest_covers_run, largest_is_real }
 
 pub type SpareLines = Int where 0 <= it < lines_per_page

@@ -1,10 +1,5 @@
 part of line
 
-pub proof fn start_bit(line: Line, slot: Slot) {
-  require line.is_valid()
-  claim line.has_block_at(slot) == (line.mark(slot) is :first)
-}
-
 pub proof fn free_marks(line: Line, slot: Slot, words: Words) {
   claim line.fits_at(slot, words)
     == (slot + words <= 8 and every at in slot..slot + words { line.mark(at) is :free })

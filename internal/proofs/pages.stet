@@ -110,7 +110,7 @@ proof fn spot_of_one_line(pages: Pages, page: Int) {
 }
 
 // The start of a spot is a spot for any smaller block.
-pub proof fn smaller_spot(pages: Pages, page: Int, room: Int, words: Int) {
+proof fn smaller_spot(pages: Pages, page: Int, room: Int, words: Int) {
   require pages.has_spot(page, room), words <= room, may_start_at(0, words)
   claim pages.has_spot(page, words)
 }

@@ -230,7 +230,7 @@ proof fn uniform_summary(node: Node, mask: u64, is_full: Bool) {
   require every bit in 0..64 { has_bit(mask, bit) != is_full }
   claim is_summary(node, mask) == is_uniform(node, if is_full { 0 } else { 64 })
 
-  if is_full {} else { prove masks.has_ones(mask, 0, 64) }
+  if not is_full { prove masks.has_ones(mask, 0, 64) }
 }
 
 proof fn node_is_within(runs: Runs, node: Int, level: Int) {

@@ -404,7 +404,7 @@ proof fn run_removed(before: Space, after: Space, first: Int, last: Int) {
   prove every page in 0..after.count() {
     after.has_right_run(page) and after.has_right_room(page)
   } by {
-    if first <= page <= last {} else { page_outside_run(before, after, first, last, page) }
+    if not first <= page <= last { page_outside_run(before, after, first, last, page) }
   }
 }
 
