@@ -282,7 +282,7 @@ pub simd fn Arena.resize(edit self, address: Address, size: Size) -> Address
   words = layout.footprint(size)
   proof resize_is_judged(self, address, size)
   if words * word_size == old_size { return address }
-  if @space.fits_in_place(address, old_size / word_size, words) {
+  if @space.can_keep_address(address, old_size / word_size, words) {
     @free(address) catch _ { never }
     proof freed_place_fits(before, self, address, size)
     @allocate_at(address, words * word_size)

@@ -134,36 +134,36 @@ fn Arena.would_scatter(edit self, from: [Address], to: [Address], sizes: [Size])
   proof count_so_far(Tally.new(), to, sizes, 0)
 
   if to == from { return false }
-  edit slots = @space.page_slots()
-  wanted = small_spread(edit slots, to, sizes, limit: Int.max_value())
-  small_spread(edit slots, from, sizes, limit: wanted) < wanted
+  edit borrowed = @space.lend_masks()
+  wanted = small_spread(edit borrowed, to, sizes, limit: Int.max_value())
+  small_spread(edit borrowed, from, sizes, limit: wanted) < wanted
 }
 
 // The spread of the blocks that are smaller than a page, or `limit` if that's less. The others have
 // whole pages to themselves wherever they are, and counting those would take unbounded work.
-simd fn small_spread(edit slots: [u64], addresses: [Address], sizes: [Size], limit: Int) -> Int {
-  proved require lie_in_pages(addresses, sizes, slots.size * 4096) and slots.size <= 1 << 44
-  claim result == min(spread_of_small(addresses, sizes), limit) and slots == old slots
+simd fn small_spread(edit borrowed: [u64], addresses: [Address], sizes: [Size], limit: Int) -> Int {
+  proved require lie_in_pages(addresses, sizes, borrowed.size * 4096) and borrowed.size <= 1 << 44
+  claim result == min(spread_of_small(addresses, sizes), limit) and borrowed == old borrowed
   claim never panics
 
   // A page's blocks with no empty line between them are touched together, which is much faster.
   var counter = Tally.new(), start = 0, end = 0
   for index, size in sizes {
-    invariant 0 <= start <= end <= slots.size * 4096 and (start < end or end == 0)
+    invariant 0 <= start <= end <= borrowed.size * 4096 and (start < end or end == 0)
     invariant awaits_touch(counter.touched_lines, start, end, addresses, sizes[..index], 64)
     invariant awaits_touch(counter.touched_pages, start, end, addresses, sizes[..index], 4096)
 
-    // The bytes that await a touch are in one page, and the slots can still be restored.
+    // The bytes that await a touch are in one page, and the masks can still be restored.
     invariant start % 4096 + end - start <= 4096
-    invariant counter.is_indexed_by(slots) and counter.originals(slots) == old slots
+    invariant counter.is_indexed_by(borrowed) and counter.originals(borrowed) == old borrowed
 
     if size >= page_size { continue }
     address = addresses[index]
     if not end <= address <= end.round_up(line_size) or address % page_size == 0 {
-      counter.touch(edit slots, start, end - start)
+      counter.touch(edit borrowed, start, end - start)
       proof count_so_far(counter, addresses, sizes, index)
       if counter.spread() >= limit {
-        counter.restore(edit slots)
+        counter.restore(edit borrowed)
         return limit
       }
 
@@ -173,9 +173,9 @@ simd fn small_spread(edit slots: [u64], addresses: [Address], sizes: [Size], lim
     end = address + size
   }
 
-  counter.touch(edit slots, start, end - start)
+  counter.touch(edit borrowed, start, end - start)
   proof count_so_far(counter, addresses, sizes, sizes.size)
-  counter.restore(edit slots)
+  counter.restore(edit borrowed)
   min(counter.spread(), limit)
 }
 

@@ -1,12 +1,12 @@
-fn fits(line: Line, slot: Int, words: Int) -> Bool {
-  slot + words <= 8 and List.filled_by(words, i => (line.used() >> (slot + i)) & 1).sum() == 0
+fn fits(line: Line, offset: Int, words: Int) -> Bool {
+  offset + words <= 8 and List.filled_by(words, i => (line.used() >> (offset + i)) & 1).sum() == 0
 }
 
 test "gaps are found in every pattern of used words" {
   for used in 0..256 {
     line = Line { bits: u16(used) }
     for words in 1..=8 {
-      first = [0, 1, 2, 3, 4, 5, 6, 7].find_where(slot => fits(line, slot, words))
+      first = [0, 1, 2, 3, 4, 5, 6, 7].find_where(offset => fits(line, offset, words))
       expect line.first_gap(words) == first
       expect (line.longest_gap() >= words) == (first is not none)
     }
@@ -19,7 +19,7 @@ test "blocks that touch keep their own sizes" {
   var line = Line.with_block(3)
   line.occupy(3, 1)
   line.occupy(4, 4)
-  expect [0, 3, 4].map(slot => Int(line.words_at(slot))) == [3, 1, 4]
+  expect [0, 3, 4].map(offset => Int(line.words_at(offset))) == [3, 1, 4]
   expect line.has_block_at(3) and not line.has_block_at(2)
 
   line.release(3, 1)

@@ -8,7 +8,7 @@ part proofs/pages
 import masks as vectors
 import ./layout { line_size, lines_per_page, page_size, word_size, words_per_line, words_per_page }
 import ./layout { Mark, block_mark, may_start_at }
-import ./line { Line, Slot, added_block, free_marks }
+import ./line { Line, Offset, added_block, free_marks }
 import ./masks { Bit }
 
 pub type Words = Int where 1 <= it <= words_per_page
@@ -42,13 +42,13 @@ pub inline fn page_of(address: Size) -> Size { address / page_size }
 
 inline fn line_of(address: Size) -> Bit { address / line_size % lines_per_page }
 
-inline fn slot_of(address: Size) -> Slot { address / word_size % words_per_line }
+inline fn offset_of(address: Size) -> Offset { address / word_size % words_per_line }
 
 inline fn address_of(page: Size, line: Bit) -> Int { page * page_size + line * line_size }
 
 // Lends one mask of each page, for a tally to overwrite and restore. Placing or freeing a block
 // writes its page's mask in this list, so those that a gather needs are likely to be in the cache.
-pub inline fn Pages.slots(self) -> edit [u64] { @empty[..] }
+pub inline fn Pages.lend_masks(self) -> edit [u64] { @empty[..] }
 
 pub inline fn Pages.has_block_at(self, address: Int) -> Bool {
   proved require @is_valid()
@@ -69,7 +69,7 @@ pub inline fn Pages.words_in_line(self, address: Size) -> line.Words {
     small_block(self, address / 8, result)
   }
 
-  @lines[address / line_size].words_at(slot_of(address))
+  @lines[address / line_size].words_at(offset_of(address))
 }
 
 // How many words the block at an address has in its first page.
@@ -155,7 +155,7 @@ pub inline fn Pages.has_spot_at(self, address: Size, words: Words) -> Bool {
 
   proof fits_words(self, address / 64, address / 8 % 8, words)
   ((@continued[page] >> line_of(address)) & 1) == 0
-    and @lines[address / line_size].has_spot_at(slot_of(address), words)
+    and @lines[address / line_size].has_spot_at(offset_of(address), words)
 }
 
 // Puts a block in the same line as an address, if it fits there. That line isn't empty.
@@ -172,11 +172,11 @@ pub inline fn Pages.occupy_beside(edit self, address: Size, words: line.Words) -
   proof spots_in_line(self, address / 64, words)
 
   edit record = @lines[address / line_size]
-  slot = try record.first_gap(words)
+  offset = try record.first_gap(words)
   gap = record.longest_gap()
-  record.occupy(slot, words)
-  proof placed_beside(before, self, address / 64, slot, words, gap)
-  Placed { address: address / line_size * line_size + slot * word_size, gap }
+  record.occupy(offset, words)
+  proof placed_beside(before, self, address / 64, offset, words, gap)
+  Placed { address: address / line_size * line_size + offset * word_size, gap }
 }
 
 // Puts a block in the nearest empty line of an address's page, if there's one.
@@ -239,10 +239,10 @@ pub inline fn Pages.first_gap(self, page: Size, words: Words) -> Int {
 
   first = (@empty[page] | @partial_lines_with(page, words)).trailing_zeros()
   proof first_line_with(self, page, words, @partial_lines_with(page, words))
-  slot = @lines_in(page)[first].first_gap(words) else panic("the line has a gap")
-  proof fits_words(self, page * 64 + first, slot, words)
-  proof first_slot_starts_gap(self, page * 64 + first, slot, words)
-  address_of(page, first) + slot * word_size
+  offset = @lines_in(page)[first].first_gap(words) else panic("the line has a gap")
+  proof fits_words(self, page * 64 + first, offset, words)
+  proof first_offset_starts_gap(self, page * 64 + first, offset, words)
+  address_of(page, first) + offset * word_size
 }
 
 // The first spot for `wanted` words that there would be if the block at an address, which has
@@ -263,10 +263,12 @@ pub inline fn Pages.first_spot_without(self, address: Size, words: Words, wanted
 
   page = page_of(address)
   var record = @lines[address / line_size]
-  record.release(slot_of(address), min(words, words_per_line))
+  record.release(offset_of(address), min(words, words_per_line))
   proof line_without_block(self, word, words, record, wanted)
-  slot = try record.first_gap(min(wanted, words_per_line))
-  if wanted < words_per_line { return address_of(page, line_of(address)) + slot * word_size }
+  offset = try record.first_gap(min(wanted, words_per_line))
+  if wanted < words_per_line {
+    return address_of(page, line_of(address)) + offset * word_size
+  }
 
   empty = @empty[page] | masks.run(line_of(address), max(words / words_per_line, 1))
   starts = masks.run_starts(empty, wanted / words_per_line)
@@ -282,7 +284,7 @@ pub inline fn Pages.occupy(edit self, address: Size, words: Words) {
   proof spot_is_unused(self, address / 8, words)
 
   page = page_of(address)
-  @lines[address / line_size].occupy(slot_of(address), min(words, words_per_line))
+  @lines[address / line_size].occupy(offset_of(address), min(words, words_per_line))
   @empty[page] &= ~(u64(1) << line_of(address))
   if words > words_per_line {
     rest = further_lines(address, words)
@@ -323,7 +325,7 @@ pub inline fn Pages.release(edit self, address: Size, words: Words) -> Int {
   }
 
   edit record = @lines[address / line_size]
-  record.release(slot_of(address), min(words, words_per_line))
+  record.release(offset_of(address), min(words, words_per_line))
   gap = record.longest_gap()
   empty |= u64(gap / words_per_line) << line_of(address)
   proof released_masks(

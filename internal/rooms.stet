@@ -168,21 +168,21 @@ pub simd fn Rooms.refresh(edit self, page: Size) {
   }
 }
 
-// Marks a run of empty pages as full, or marks exactly the same run as empty again.
+// Marks a run of empty pages as taken, or marks exactly the same run as empty again.
 //
 // Only the group at each end of the run is written on each level, so a long run costs no more than
 // a short one. The groups between them go on saying that they're empty. That's harmless, since no
 // search goes below a full entry, and it's true again once the run is given back.
-pub simd fn Rooms.set_run(edit self, first_page: Size, pages: Int, is_full: Bool) {
+pub simd fn Rooms.set_run(edit self, first_page: Size, pages: Int, is_taken: Bool) {
   spec before = old self
   spec last_page = first_page + pages - 1
-  proved require @is_valid() and @may_set_run(first_page, last_page, is_full)
-  claim @is_valid() and @later == with_run(before.later, first_page, last_page, is_full)
+  proved require @is_valid() and @may_set_run(first_page, last_page, is_taken)
+  claim @is_valid() and @later == with_run(before.later, first_page, last_page, is_taken)
   claim every page in 0..@later.size {
     @room(page)
       == if not first_page <= page <= last_page {
         before.room(page)
-      } else if is_full {
+      } else if is_taken {
         0
       } else {
         512
@@ -192,11 +192,11 @@ pub simd fn Rooms.set_run(edit self, first_page: Size, pages: Int, is_full: Bool
   claim never panics
 
   // The bookmark is never past an empty page, so it can't be left in one of the unwritten groups.
-  if not is_full { @bookmark.page = min(@bookmark.page, first_page) }
-  room: u16 = if is_full { 0 } else { words_per_page }
+  if not is_taken { @bookmark.page = min(@bookmark.page, first_page) }
+  room: u16 = if is_taken { 0 } else { words_per_page }
   var below = 0, first = first_page, last = first_page + pages - 1
   fill_end_groups(edit @entries, first, last, room)
-  @later = proof_only(with_run(@later, first, last, is_full))
+  @later = proof_only(with_run(@later, first, last, is_taken))
   proof pages_filled(before, self, first, last, room)
   for level, start in @upper_levels {
     invariant below == @start(level)
@@ -214,7 +214,7 @@ pub simd fn Rooms.set_run(edit self, first_page: Size, pages: Int, is_full: Bool
     below = start
   }
 
-  proof run_is_set(before, self, first_page, last_page, is_full)
+  proof run_is_set(before, self, first_page, last_page, is_taken)
 }
 
 // Sets those of a level's entries from `first` to `last` that share a group with either of them.
@@ -286,8 +286,8 @@ pub spec fn Rooms.records(self, before: Rooms, page: Int, room: Int) -> Bool {
 
 pub spec fn Rooms.awaits_refresh(self, page: Int) -> Bool { @is_stale_above(0, page) }
 
-pub spec fn Rooms.may_set_run(self, first: Int, last: Int, is_full: Bool) -> Bool {
-  if not is_full { return is_run(@later, first, last) }
+pub spec fn Rooms.may_set_run(self, first: Int, last: Int, is_taken: Bool) -> Bool {
+  if not is_taken { return is_run(@later, first, last) }
   0 <= first <= last < @later.size
     and not is_later(@later, last + 1)
     and every page in first..last + 1 { @room(page) == 512 }

@@ -42,8 +42,8 @@ pub fn Space.new(page_count: Size, spare_lines: SpareLines) -> Space {
 // The size of the largest block that fits.
 pub inline fn Space.largest(self) -> Int { @vacancies.largest }
 
-// Lends a slot for each page. They have to be as they were before any other call is made.
-pub inline fn Space.page_slots(self) -> edit [u64] { @pages.slots() }
+// Lends one mask of each page. They have to be as they were before any other call is made.
+pub inline fn Space.lend_masks(self) -> edit [u64] { @pages.lend_masks() }
 
 pub inline fn Space.has_block_at(self, address: Int) -> Bool {
   proved require @is_valid()
@@ -219,7 +219,7 @@ inline fn Space.occupy_run(edit self, first: Size, count: Int) {
 
   @pages.occupy(first * page_size, words_per_page)
   @further_pages[first] = count - 1
-  @vacancies.set_run(first, count, is_full: true)
+  @vacancies.set_run(first, count, is_taken: true)
   proof run_added(old self, self, first, first + count - 1)
 }
 
@@ -247,7 +247,7 @@ pub inline fn Space.spot_after(self, end: Size, words: Size) -> Int? {
 }
 
 // Whether the block at an address, which has `words` now, could have `wanted` without moving.
-pub inline fn Space.fits_in_place(self, address: Size, words: Size, wanted: Size) -> Bool {
+pub inline fn Space.can_keep_address(self, address: Size, words: Size, wanted: Size) -> Bool {
   spec word = address / 8
   proved require @is_valid() and @has_block(word, words)
   proved require may_lie_at(0, wanted) and wanted <= 1 << 53
@@ -377,7 +377,7 @@ simd fn Space.release_large(edit self, address: Size, edit bytes_in_use: Int) {
   proof block_is_run(self, address / 8, words)
   _ = @pages.release(address, words_per_page)
   @further_pages[page_of(address)] = 0
-  @vacancies.set_run(page_of(address), words / words_per_page, is_full: false)
+  @vacancies.set_run(page_of(address), words / words_per_page, is_taken: false)
   proof run_removed(old self, self, address / 4096, address / 4096 + words / 512 - 1)
 }
 

@@ -5,11 +5,11 @@ const page_count = 8
 type Address = Int where 0 <= it < page_count * page_size
 type Length = Int where 0 <= it <= page_size
 
-// A small number in a slot looks like the position of a visit.
+// A small number in a borrowed mask looks like the position of a visit.
 type Content = small(Position) | any_mask(u64)
 type Position = Int where 0 <= it <= page_count
 
-test "it agrees with a meter and restores the slots, whatever they held" (
+test "it agrees with a meter and restores the masks, whatever they held" (
   contents: [Content; page_count],
   touches: List<(Address, Length)>,
 ) {
@@ -18,14 +18,14 @@ test "it agrees with a meter and restores the slots, whatever they held" (
     :any_mask(mask) => mask
   })
 
-  var slots = copy lent, counter = Tally.new(), expected = Meter.new()
+  var borrowed = copy lent, counter = Tally.new(), expected = Meter.new()
   for (address, length) in touches {
     size = min(length, page_size - address % page_size)
-    counter.touch(edit slots, address, size)
+    counter.touch(edit borrowed, address, size)
     expected.touch(address, size)
     expect counter.spread() == expected.lines + expected.pages()
   }
 
-  counter.restore(edit slots)
-  expect slots == lent
+  counter.restore(edit borrowed)
+  expect borrowed == lent
 }

@@ -131,16 +131,16 @@ fn Vacancies.refresh(edit self, page: Size, was_empty: Bool) {
   @find_largest()
 }
 
-// Marks a run of empty pages as full, or marks exactly the same run as empty again.
-pub fn Vacancies.set_run(edit self, first_page: Size, pages: Int, is_full: Bool) {
+// Marks a run of empty pages as taken, or marks exactly the same run as empty again.
+pub fn Vacancies.set_run(edit self, first_page: Size, pages: Int, is_taken: Bool) {
   spec last_page = first_page + pages - 1
-  proved require @is_valid() and @may_set_run(first_page, last_page, is_full)
-  claim @is_valid() and @later() == with_run((old self).later(), first_page, last_page, is_full)
+  proved require @is_valid() and @may_set_run(first_page, last_page, is_taken)
+  claim @is_valid() and @later() == with_run((old self).later(), first_page, last_page, is_taken)
   claim every page in 0..@later().size {
     @room_in(page)
       == if not first_page <= page <= last_page {
         (old self).room_in(page)
-      } else if is_full {
+      } else if is_taken {
         0
       } else {
         512
@@ -149,8 +149,8 @@ pub fn Vacancies.set_run(edit self, first_page: Size, pages: Int, is_full: Bool)
 
   claim never panics
 
-  @rooms.set_run(first_page, pages, is_full)
-  @runs.set(first_page, pages, is_taken: is_full)
+  @rooms.set_run(first_page, pages, is_taken)
+  @runs.set(first_page, pages, is_taken)
   @find_largest()
 }
 
@@ -185,8 +185,8 @@ pub spec fn Vacancies.is_open(self, page: Int) -> Bool { @rooms.is_open(page) }
 
 pub spec fn Vacancies.room_in(self, page: Int) -> Int { @rooms.room(page) }
 
-pub spec fn Vacancies.may_set_run(self, first: Int, last: Int, is_full: Bool) -> Bool {
-  @rooms.may_set_run(first, last, is_full)
+pub spec fn Vacancies.may_set_run(self, first: Int, last: Int, is_taken: Bool) -> Bool {
+  @rooms.may_set_run(first, last, is_taken)
 }
 
 pub spec fn Vacancies.has_pages_of(self, other: Vacancies) -> Bool {

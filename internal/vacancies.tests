@@ -70,14 +70,14 @@ fn try_changes(count: Size, changes: [Change]) {
       :take_run(pick) => {
         pages = 1 + Int(pick) % count
         first = first_empty_runs(rooms).get(pages - 1) else continue
-        vacancies.set_run(first, pages, is_full: true)
+        vacancies.set_run(first, pages, is_taken: true)
         rooms[first..first + pages].fill(0)
         taken.push((first, pages))
       }
       :return_run(pick) => {
         if taken.is_empty() { continue }
         (first, pages) = taken.swap_remove(Int(pick) % taken.size)
-        vacancies.set_run(first, pages, is_full: false)
+        vacancies.set_run(first, pages, is_taken: false)
         rooms[first..first + pages].fill(512)
       }
     }
@@ -109,11 +109,11 @@ test "it agrees when the pages need three levels of groups" {
 
 fn expect_round_trip(count: Size, first: Size, pages: Int) {
   var vacancies = Vacancies.new(count), rooms = List.filled(count, 512)
-  vacancies.set_run(first, pages, is_full: true)
+  vacancies.set_run(first, pages, is_taken: true)
   rooms[first..first + pages].fill(0)
   expect_same_answers(edit vacancies, rooms)
 
-  vacancies.set_run(first, pages, is_full: false)
+  vacancies.set_run(first, pages, is_taken: false)
   _ = vacancies.first_with(1)  // This puts the bookmark back.
   fresh = Vacancies.new(count)
   expect same_rooms(vacancies.rooms, fresh.rooms)
@@ -134,9 +134,9 @@ test "a search doesn't resume inside a run that has been taken since" {
   for page in 0..6 * scale { vacancies.set_room(page, 0) }
   expect vacancies.first_with(8) == 6 * scale
   for page in 0..6 * scale { vacancies.set_room(page, 512) }
-  vacancies.set_run(0, 15 * scale, is_full: true)
+  vacancies.set_run(0, 15 * scale, is_taken: true)
   expect vacancies.first_with(8) == 15 * scale
 
-  vacancies.set_run(0, 15 * scale, is_full: false)
+  vacancies.set_run(0, 15 * scale, is_taken: false)
   expect vacancies.first_with(8) == 0
 }

@@ -31,13 +31,13 @@ pub proof fn word_in_context(pages: Pages, word: Int) {
   if 0 <= word < pages.count() * 512 { line_marks(pages, word / 8) }
 }
 
-proof fn fits_words(pages: Pages, line: Int, slot: Int, words: Int) {
-  require pages.is_valid(), 0 <= line < pages.lines.size, 0 <= slot < 8, 1 <= words <= 8
-  claim pages.fits(line * 8 + slot, words)
-    == (not pages.is_continued(line) and pages.lines[line].fits_at(slot, words))
+proof fn fits_words(pages: Pages, line: Int, offset: Int, words: Int) {
+  require pages.is_valid(), 0 <= line < pages.lines.size, 0 <= offset < 8, 1 <= words <= 8
+  claim pages.fits(line * 8 + offset, words)
+    == (not pages.is_continued(line) and pages.lines[line].fits_at(offset, words))
 
   line_marks(pages, line)
-  free_marks(pages.lines[line], slot, words)
+  free_marks(pages.lines[line], offset, words)
 }
 
 proof fn spots_in_line(pages: Pages, line: Int, words: Int) {
@@ -49,10 +49,10 @@ proof fn spots_in_line(pages: Pages, line: Int, words: Int) {
 
   line_marks(pages, line)
   spec is_open = not pages.is_continued(line)
-  prove every slot in 0..8 {
-    if is_open and pages.lines[line].fits_at(slot, words) { pages.has_spot_in_line(line, words) }
+  prove every offset in 0..8 {
+    if is_open and pages.lines[line].fits_at(offset, words) { pages.has_spot_in_line(line, words) }
   } by {
-    fits_words(pages, line, slot, words)
+    fits_words(pages, line, offset, words)
   }
 
   prove every word in line * 8..line * 8 + 8 {
@@ -256,11 +256,11 @@ proof fn first_lines_start_gap(pages: Pages, page: Int, words: Int, starts: u64)
   }
 }
 
-proof fn first_slot_starts_gap(pages: Pages, line: Int, slot: Slot, words: Int) {
+proof fn first_offset_starts_gap(pages: Pages, line: Int, offset: Offset, words: Int) {
   require pages.is_valid(), 0 <= line < pages.lines.size, 1 <= words <= 8
-  require every lower in 0..slot { not pages.lines[line].fits_at(lower, words) }
+  require every lower in 0..offset { not pages.lines[line].fits_at(lower, words) }
 
-  spec word = line * 8 + slot
+  spec word = line * 8 + offset
   claim every lower in word - words + 1..word { not pages.fits(lower, words) } by {
     if lower >= line * 8 { fits_words(pages, line, lower - line * 8, words) }
   }
@@ -275,8 +275,8 @@ proof fn line_without_block(pages: Pages, word: Int, words: Int, record: Line, w
   require pages.lines[line].adds(record, word % 8, min(words, 8))
 
   spec part = min(wanted, 8)
-  claim every slot in 0..8 {
-    record.fits_at(slot, part) == pages.fits_without(word, words, line * 8 + slot, part)
+  claim every offset in 0..8 {
+    record.fits_at(offset, part) == pages.fits_without(word, words, line * 8 + offset, part)
   }
 
   claim every start in word - wanted + 1..word + words {
@@ -545,21 +545,28 @@ proof fn gap_of_lines(pages: Pages, word: Int, words: Int, first: Int, count: In
   }
 }
 
-proof fn placed_beside(before: Pages, after: Pages, line: Int, slot: Slot, words: Int, gap: Int) {
+proof fn placed_beside(
+  before: Pages,
+  after: Pages,
+  line: Int,
+  offset: Offset,
+  words: Int,
+  gap: Int,
+) {
   require before.is_valid(),
     0 <= line < before.lines.size,
     not before.is_empty(line),
     not before.is_continued(line)
   require 1 <= words <= 8, after.empty == before.empty, after.continued == before.continued
   require after.lines == before.lines.with_item_at(line, after.lines[line])
-  require after.lines[line].adds(before.lines[line], slot, words),
+  require after.lines[line].adds(before.lines[line], offset, words),
     gap == before.lines[line].longest_gap()
-  claim after.adds(before, line * 8 + slot, words)
-    and before.has_gap_around(line * 8 + slot, words, gap)
+  claim after.adds(before, line * 8 + offset, words)
+    and before.has_gap_around(line * 8 + offset, words, gap)
 
-  added_block(before.lines[line], after.lines[line], slot, words)
+  added_block(before.lines[line], after.lines[line], offset, words)
   masks_changed(before, after, line, 1, true)
-  gap_in_line(before, line * 8 + slot, words)
+  gap_in_line(before, line * 8 + offset, words)
 }
 
 proof fn placed_in_empty_line(before: Pages, after: Pages, page: Int, bit: Bit, words: Int) {

@@ -690,11 +690,11 @@ proof fn empty_between(rooms: Rooms, first: Int, last: Int, level: Int, index: I
   }
 }
 
-spec fn sets_run(before: Rooms, after: Rooms, first: Int, last: Int, is_full: Bool) -> Bool {
+spec fn sets_run(before: Rooms, after: Rooms, first: Int, last: Int, is_taken: Bool) -> Bool {
   before.is_valid()
-    and before.may_set_run(first, last, is_full)
-    and after.later == with_run(before.later, first, last, is_full)
-    and after.is_rewritten_to(before, first, last, if is_full { 0 } else { 512 }, after.height())
+    and before.may_set_run(first, last, is_taken)
+    and after.later == with_run(before.later, first, last, is_taken)
+    and after.is_rewritten_to(before, first, last, if is_taken { 0 } else { 512 }, after.height())
 }
 
 proof fn burial_changes(
@@ -702,22 +702,22 @@ proof fn burial_changes(
   after: Rooms,
   first: Int,
   last: Int,
-  is_full: Bool,
+  is_taken: Bool,
   level: Int,
   index: Int,
 ) {
-  require sets_run(before, after, first, last, is_full), level >= 0
+  require sets_run(before, after, first, last, is_taken), level >= 0
 
   spec is_between = above(first, level) < index < above(last, level)
   claim 0 <= above(first, level) <= above(last, level)
   claim if above(first, level) <= index <= above(last, level) {
-    is_buried(after.later, level, index) == (is_between and is_full)
-      and is_buried(before.later, level, index) == (is_between and not is_full)
+    is_buried(after.later, level, index) == (is_between and is_taken)
+      and is_buried(before.later, level, index) == (is_between and not is_taken)
   } else {
     is_buried(after.later, level, index) == is_buried(before.later, level, index)
   }
 
-  if is_full {
+  if is_taken {
     run_buries(after.later, before.later, first, last, level, index)
   } else {
     run_buries(before.later, after.later, first, last, level, index)
@@ -730,14 +730,14 @@ proof fn entry_after_run(
   after: Rooms,
   first_page: Int,
   last_page: Int,
-  is_full: Bool,
+  is_taken: Bool,
   level: Int,
   index: Int,
 ) {
   spec first = above(first_page, level)
   spec last = above(last_page, level)
 
-  require sets_run(before, after, first_page, last_page, is_full),
+  require sets_run(before, after, first_page, last_page, is_taken),
     0 <= level <= after.height(),
     index >= 0
   require level == 0 or (index != first and index != last)
@@ -745,7 +745,7 @@ proof fn entry_after_run(
   claim after.entry(level, index)
     == if not first <= index <= last {
       before.entry(level, index)
-    } else if is_full and is_in_end_group(index, first, last) {
+    } else if is_taken and is_in_end_group(index, first, last) {
       0
     } else {
       512
@@ -753,10 +753,10 @@ proof fn entry_after_run(
 
   above_bounds(after, first_page, last_page, level)
   if first <= index <= last and not is_in_end_group(index, first, last) {
-    if is_full {
+    if is_taken {
       empty_between(before, first_page, last_page, level, index)
     } else {
-      burial_changes(before, after, first_page, last_page, is_full, level + 1, index / 64)
+      burial_changes(before, after, first_page, last_page, is_taken, level + 1, index / 64)
       prove before.is_right(level) and before.has_right_entry(level, index)
     }
   }
@@ -767,11 +767,11 @@ proof fn right_after_run(
   after: Rooms,
   first_page: Int,
   last_page: Int,
-  is_full: Bool,
+  is_taken: Bool,
   level: Int,
   index: Int,
 ) {
-  require sets_run(before, after, first_page, last_page, is_full),
+  require sets_run(before, after, first_page, last_page, is_taken),
     0 <= level <= after.height(),
     0 <= index < after.width(level)
   require level == 0 or after.is_right(level - 1)
@@ -779,22 +779,22 @@ proof fn right_after_run(
 
   spec first = above(first_page, level)
   spec last = above(last_page, level)
-  burial_changes(before, after, first_page, last_page, is_full, level, index)
-  burial_changes(before, after, first_page, last_page, is_full, level + 1, index / 64)
+  burial_changes(before, after, first_page, last_page, is_taken, level, index)
+  burial_changes(before, after, first_page, last_page, is_taken, level + 1, index / 64)
   prove above(first_page, level + 1) == first / 64 and above(last_page, level + 1) == last / 64
   prove before.is_right(level) and before.has_right_entry(level, index)
   if level == 0 {
-    entry_after_run(before, after, first_page, last_page, is_full, level, index)
+    entry_after_run(before, after, first_page, last_page, is_taken, level, index)
   } else if index == first or index == last {
-    prove after.is_rewritten(before, first_page, last_page, if is_full { 0 } else { 512 }, level)
+    prove after.is_rewritten(before, first_page, last_page, if is_taken { 0 } else { 512 }, level)
   } else {
-    entry_after_run(before, after, first_page, last_page, is_full, level, index)
+    entry_after_run(before, after, first_page, last_page, is_taken, level, index)
     above_bounds(after, first_page, last_page, level - 1)
     prove every child in index * 64..index * 64 + 64 {
       after.entry(level - 1, child)
         == if first < index < last { 512 } else { before.entry(level - 1, child) }
     } by {
-      entry_after_run(before, after, first_page, last_page, is_full, level - 1, child)
+      entry_after_run(before, after, first_page, last_page, is_taken, level - 1, child)
     }
   }
 }
@@ -804,32 +804,32 @@ proof fn levels_after_run(
   after: Rooms,
   first: Int,
   last: Int,
-  is_full: Bool,
+  is_taken: Bool,
   level: Int,
 ) {
-  require sets_run(before, after, first, last, is_full), 0 <= level <= after.height()
+  require sets_run(before, after, first, last, is_taken), 0 <= level <= after.height()
   decreases level
   claim after.is_right(level)
 
   if level > 0 {
-    levels_after_run(before, after, first, last, is_full, level - 1)
+    levels_after_run(before, after, first, last, is_taken, level - 1)
   }
 
   prove every index in 0..after.width(level) { after.has_right_entry(level, index) } by {
-    right_after_run(before, after, first, last, is_full, level, index)
+    right_after_run(before, after, first, last, is_taken, level, index)
   }
 }
 
-proof fn run_is_set(before: Rooms, after: Rooms, first: Int, last: Int, is_full: Bool) {
-  require sets_run(before, after, first, last, is_full),
+proof fn run_is_set(before: Rooms, after: Rooms, first: Int, last: Int, is_taken: Bool) {
+  require sets_run(before, after, first, last, is_taken),
     after.bookmark.words == before.bookmark.words
   require after.bookmark.page
-    == if is_full { before.bookmark.page } else { min(before.bookmark.page, first) }
+    == if is_taken { before.bookmark.page } else { min(before.bookmark.page, first) }
   claim every page in 0..after.later.size {
     after.room(page)
-      == if not first <= page <= last { before.room(page) } else if is_full { 0 } else { 512 }
+      == if not first <= page <= last { before.room(page) } else if is_taken { 0 } else { 512 }
   } by {
-    entry_after_run(before, after, first, last, is_full, 0, page)
+    entry_after_run(before, after, first, last, is_taken, 0, page)
   }
 
   claim after.is_valid()
@@ -837,6 +837,6 @@ proof fn run_is_set(before: Rooms, after: Rooms, first: Int, last: Int, is_full:
   prove after.bookmark.page <= first
 
   prove every level in 0..after.height() + 1 { after.is_right(level) } by {
-    levels_after_run(before, after, first, last, is_full, level)
+    levels_after_run(before, after, first, last, is_taken, level)
   }
 }

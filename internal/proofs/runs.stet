@@ -226,11 +226,11 @@ spec fn Runs.has_right_masks(self) -> Bool {
   }
 }
 
-proof fn uniform_summary(node: Node, mask: u64, is_full: Bool) {
-  require every bit in 0..64 { has_bit(mask, bit) != is_full }
-  claim is_summary(node, mask) == is_uniform(node, if is_full { 0 } else { 64 })
+proof fn uniform_summary(node: Node, mask: u64, is_taken: Bool) {
+  require every bit in 0..64 { has_bit(mask, bit) != is_taken }
+  claim is_summary(node, mask) == is_uniform(node, if is_taken { 0 } else { 64 })
 
-  if not is_full { prove masks.has_ones(mask, 0, 64) }
+  if not is_taken { prove masks.has_ones(mask, 0, 64) }
 }
 
 proof fn node_is_within(runs: Runs, node: Int, level: Int) {

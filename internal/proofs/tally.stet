@@ -1,7 +1,7 @@
 part of tally
 
-proof fn lines_marked(tally: Tally, slots: [u64], at: Size, reached: u64) {
-  require tally.is_indexed_by(slots), at < tally.visits.size
+proof fn lines_marked(tally: Tally, borrowed: [u64], at: Size, reached: u64) {
+  require tally.is_indexed_by(borrowed), at < tally.visits.size
 
   spec visit = tally.visits[at]
   spec lines = with_lines(tally.touched_lines, visit.page, reached, 64)
