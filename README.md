@@ -214,7 +214,7 @@ These hold for an arena of any size, after any calls. A *fitting spot* is a free
 - `Arena.new`, `allocate`, `free`, `resize`, `move`, `gather`, `size_of`, `bytes`, `largest_fit`, `Meter.new`, `touch` and `reset` never panic.
 - `allocate`, `free`, `resize`, `move` and `gather` always end, and all but `gather` leave the program's own heap alone.
 
-The claims to read are in nearby.stet, at the top of internal/meter.stet, and in proved.stet, which has the laws about several calls. They rest on claims that the masks, the count of further pages and both trees agree, stale entries included. The lemmas are in proofs/ and internal/proofs/.
+The claims to read are in nearby.stet (with their terms in terms.stet), at the top of internal/meter.stet, and in proved.stet, which has the laws about several calls. They rest on claims that the masks, the count of further pages and both trees agree, stale entries included. The lemmas are in proofs/ and internal/proofs/.
 
 The proofs stop here:
 - An argument that's out of range panics in the caller. A size, `eager_limit` and an address for `touch` have to be from 0 to 2^56, `page_count` from 0 to 2^44, and `spare_lines` from 0 to 63. A hint, or an address for `free`, `resize`, `move`, `gather`, `size_of` or `bytes`, can be any Int.

@@ -110,20 +110,6 @@ inline fn Arena.spot_after(self, block: Address, end: Size, size: Size) -> Addre
   @space.spot_after(end, size / word_size)
 }
 
-// Takes a fitting spot for a size that's already rounded.
-inline fn Arena.allocate_at(edit self, address: Address, size: Size) {
-  proved require rounded(size) == size and @fits_at(address, size)
-  claim @adds_block(old self, address, size)
-  claim never panics
-
-  proof request_is_judged(self, size)
-  proof same_spots(self, address, size)
-
-  @bytes_in_use += size
-  @space.occupy_at(address, size / word_size)
-  proof space.block_placed(old @space, @space, address, size / 8)
-}
-
 // Whether the blocks would be in more lines and pages at `to` than at `from`.
 fn Arena.would_scatter(edit self, from: [Address], to: [Address], sizes: [Size]) -> Bool {
   proved require lie_in_pages(from, sizes, @capacity()) and lie_in_pages(to, sizes, @capacity())
@@ -229,13 +215,6 @@ fn Arena.with_places_tried(self, addresses: [Address]) -> (Arena, List<Address>)
 }
 
 // In what follows, the lists describe as many blocks as there are sizes.
-
-spec fn Arena.adds_block(self, before: Arena, address: Address, size: Int) -> Bool {
-  @differs_only_at(before, address)
-    and not before.is_live(address)
-    and @block_size(address) == size
-    and size > 0
-}
 
 // Whether `chosen` is the lowest address that's allowed after a block, if that's a fitting spot.
 spec fn Arena.takes_next_spot(self, block: Address, size: Int, chosen: Address?) -> Bool {
