@@ -369,6 +369,8 @@ pub fn Arena.gather(edit self, addresses: [Address]) -> List<Address>
 
   sizes = @free_in_turn(addresses)
   spec freed = self
+
+  // The list has a wrong entry.
   if addresses.get(sizes.size) is some(address) {
     proof old_places_are_free(before, freed, self, addresses, sizes)
     @put_back(addresses, sizes)
@@ -383,27 +385,31 @@ pub fn Arena.gather(edit self, addresses: [Address]) -> List<Address>
   proof old_places_hold_them(before, freed, addresses, sizes)
   placed = @place_in_turn(sizes)
   spec recorded = self
-  if placed.size == sizes.size {
-    proof added_blocks_are_apart(self, freed, placed, sizes)
-    proof spread_has_two_parts(before, freed, addresses, sizes)
-    proof spread_has_two_parts(self, freed, placed, sizes)
-    if not @would_scatter(addresses, placed, sizes) {
-      copy_blocks(edit @contents, addresses, placed, sizes)
-      proof blocks_have_moved(before, freed, recorded, self, addresses, placed, sizes)
-      proof same_spread(recorded, self, placed)
-      return placed
-    }
+
+  // A block fits nowhere at its turn.
+  if sizes.get(placed.size) is some(size) {
+    largest = @largest_fit()
+    @undo_gather(addresses, placed, sizes, proof_only(before), proof_only(freed))
+    fail OutOfSpace { size, largest }
   }
 
-  largest = @largest_fit()
-  _undone = @free_in_turn(placed)
-  spec freed_again = self
-  proof blocks_are_gone(recorded, freed, self, placed, sizes[..placed.size], _undone)
-  @put_back(addresses, sizes)
-  proof blocks_are_back(before, freed, freed_again, self, addresses, sizes)
-  if sizes.get(placed.size) is some(size) { fail OutOfSpace { size, largest } }
-  proof blocks_have_stayed(before, self, addresses)
-  copy addresses
+  proof added_blocks_are_apart(self, freed, placed, sizes)
+  proof spread_has_two_parts(before, freed, addresses, sizes)
+  proof spread_has_two_parts(self, freed, placed, sizes)
+
+  // The new places would spread the blocks out, so they stay. Comparing takes `edit self` because
+  // it counts in the pages' own masks, which it then restores.
+  if @compare_spreads(addresses, placed, sizes) is :larger {
+    @undo_gather(addresses, placed, sizes, proof_only(before), proof_only(freed))
+    proof blocks_have_stayed(before, self, addresses)
+    return copy addresses
+  }
+
+  // The blocks go to their new places.
+  copy_blocks(edit @contents, addresses, placed, sizes)
+  proof blocks_have_moved(before, freed, recorded, self, addresses, placed, sizes)
+  proof same_spread(recorded, self, placed)
+  placed
 }
 
 // The size of the block at an address, after rounding, or none if no live block starts there.

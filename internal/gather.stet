@@ -1,4 +1,4 @@
-// The steps of a gather. Only the last one touches the blocks' bytes, so the others can be undone.
+// The steps of a gather. Only `copy_blocks` touches the blocks' bytes, so the rest can be undone.
 
 part of nearby
 
@@ -13,6 +13,7 @@ simd fn Arena.free_in_turn(edit self, addresses: [Address]) -> List<Size> {
   for index, address in addresses {
     invariant sizes.size == index and (old self).adds_blocks(self, addresses, sizes)
 
+    // `free` has to measure the block anyway, so this saves `size_of` from doing it again.
     in_use = @bytes_in_use
     @free(address) catch _ { break }
     sizes.push(in_use - @bytes_in_use)
@@ -76,6 +77,9 @@ simd fn Arena.place_in_turn(edit self, sizes: [Size]) -> List<Address> {
 }
 
 // Places a block after one that ends at `end` if it fits there, or else as if it had no hint.
+//
+// The claims speak of the previous block, but the search only needs its end. The caller knows that
+// already, and passing it saves measuring the block again.
 inline fn Arena.allocate_after(edit self, previous: Address?, end: Size, size: Size) -> Address
     fails OutOfSpace {
   spec before = old self
@@ -100,6 +104,8 @@ inline fn Arena.allocate_after(edit self, previous: Address?, end: Size, size: S
   @allocate(size)
 }
 
+// The lowest allowed address after a block, if that's a fitting spot. As above, `block` is for the
+// claims, and `end` for the search.
 inline fn Arena.spot_after(self, block: Address, end: Size, size: Size) -> Address? {
   proved require @is_live(block) and end == block + @block_size(block) and rounded(size) == size
   claim if result is some(spot) { @fits_at(spot, size) and @starts_gap(spot, size) }
@@ -110,19 +116,46 @@ inline fn Arena.spot_after(self, block: Address, end: Size, size: Size) -> Addre
   @space.spot_after(end, size / word_size)
 }
 
-// Whether the blocks would be in more lines and pages at `to` than at `from`.
-fn Arena.would_scatter(edit self, from: [Address], to: [Address], sizes: [Size]) -> Bool {
+// Undoes `place_in_turn` and then `free_in_turn`. For the proof, `original` is the arena before
+// both of those, and `base` is the arena between them.
+inline fn Arena.undo_gather(
+  edit self,
+  addresses: [Address],
+  placed: [Address],
+  sizes: [Size],
+  original: ProofOnly<Arena>,
+  base: ProofOnly<Arena>,
+) {
+  proved require original.adds_blocks(base, addresses, sizes)
+  proved require placed.size <= sizes.size and @adds_blocks(base, placed, sizes[..placed.size])
+  claim @has_state_of(original) and @largest_fit() == original.largest_fit()
+  claim never panics
+
+  _freed_sizes = @free_in_turn(placed)
+  spec freed = self
+  proof blocks_are_gone(old self, base, self, placed, sizes[..placed.size], _freed_sizes)
+  proof old_places_are_free(original, base, self, addresses, sizes)
+  @put_back(addresses, sizes)
+  proof blocks_are_back(original, base, freed, self, addresses, sizes)
+}
+
+type NewSpread = larger | no_larger
+
+// Compares the blocks' spread at `to` with their spread at `from`. It lends the pages' masks to a
+// tally, so it edits the arena, but leaves it exactly as it was.
+fn Arena.compare_spreads(edit self, from: [Address], to: [Address], sizes: [Size]) -> NewSpread {
   proved require lie_in_pages(from, sizes, @capacity()) and lie_in_pages(to, sizes, @capacity())
-  claim result == (spread_of_small(to, sizes) > spread_of_small(from, sizes))
+  claim (result is :larger) == (spread_of_small(to, sizes) > spread_of_small(from, sizes))
   claim identical(self, old self)
   claim never panics
 
   proof count_so_far(Tally.new(), to, sizes, 0)
 
-  if to == from { return false }
+  if to == from { return :no_larger }
   edit borrowed = @space.lend_masks()
-  wanted = small_spread(edit borrowed, to, sizes, limit: Int.max_value())
-  small_spread(edit borrowed, from, sizes, limit: wanted) < wanted
+  new_spread = small_spread(edit borrowed, to, sizes, limit: Int.max_value())
+  old_spread = small_spread(edit borrowed, from, sizes, limit: new_spread)
+  if new_spread > old_spread { :larger } else { :no_larger }
 }
 
 // The spread of the blocks that are smaller than a page, or `limit` if that's less. The others have

@@ -148,7 +148,7 @@ proof fn block_still_follows(
   }
 }
 
-// Undoing a gather that fails.
+// Undoing a gather that fails, or whose blocks stay because their spread would be larger.
 
 proof fn blocks_are_gone(
   full: Arena,
@@ -242,7 +242,7 @@ proof fn largest_fit_is_kept(before: Arena, after: Arena) {
   }
 }
 
-// A gather that succeeds.
+// A gather whose blocks go to their new places.
 
 proof fn blocks_have_moved(
   before: Arena,
