@@ -285,6 +285,8 @@ pub simd fn Arena.resize(edit self, address: Address, size: Size) -> Address
   old_size = @size_of(address) else fail NotABlock { address }
   words = layout.footprint(size)
   proof resize_is_judged(self, address, size)
+
+  // The block stays where it is.
   if words * word_size == old_size { return address }
   if @space.can_keep_address(address, old_size / word_size, words) {
     @free(address) catch _ { never }
@@ -293,13 +295,17 @@ pub simd fn Arena.resize(edit self, address: Address, size: Size) -> Address
     return address
   }
 
-  moved = @allocate(size, near: address) catch problem {
-    return @slide(address, size) else fail problem
+  // It moves to a spot that's free already.
+  proof request_is_judged(self, size)
+  if words <= @space.largest() {
+    moved = @allocate(size, near: address) catch _ { never }
+    @contents.copy_items(address, moved, old_size)
+    @free(address) catch _ { never }
+    return moved
   }
 
-  @contents.copy_items(address, moved, old_size)
-  @free(address) catch _ { never }
-  moved
+  // It slides to a spot that overlaps its own place, or else it fits nowhere.
+  @slide(address, size) else fail OutOfSpace { size, largest: @largest_fit() }
 }
 
 // Brings blocks together in the order in which they're listed, and returns their new addresses in
