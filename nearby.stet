@@ -241,11 +241,9 @@ pub simd fn Arena.move(edit self, address: Address, near: Address) -> Address fa
 pub simd fn Arena.resize(edit self, address: Address, size: Size) -> Address
     fails NotABlock | OutOfSpace {
   spec before = old self
-  spec can_stay = before.fits_in_place(address, size)
 
-  // Just the live blocks can be resized, and one that can stay or move to a free spot always is.
+  // Just the live blocks can be resized.
   claim if succeeds { before.is_live(address) }
-  claim if before.is_live(address) and (can_stay or before.fits_anywhere(size)) { succeeds }
   claim if fails NotABlock(problem) { problem.address == address and not before.is_live(address) }
   claim if fails OutOfSpace(problem) {
     before.is_live(address) and problem.size == size and problem.largest == before.largest_fit()
@@ -261,7 +259,7 @@ pub simd fn Arena.resize(edit self, address: Address, size: Size) -> Address
   // Shrinking never fails and never moves a block. One that grows only moves if it has to.
   claim if rounded(size) <= before.block_size(address) { succeeds and result == address }
   claim if succeeds {
-    if can_stay {
+    if before.fits_in_place(address, size) {
       result == address
     } else if before.fits_anywhere(size) {
       before.fits_at(result, size)
@@ -290,7 +288,7 @@ pub simd fn Arena.resize(edit self, address: Address, size: Size) -> Address
   if words * word_size == old_size { return address }
   if @space.can_keep_address(address, old_size / word_size, words) {
     @free(address) catch _ { never }
-    proof freed_place_fits(before, self, address, size)
+    proof freed_spot_fits(before, self, address, address, size)
     @allocate_at(address, words * word_size)
     return address
   }

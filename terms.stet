@@ -49,15 +49,6 @@ pub spec fn Arena.fits_anywhere(self, size: Int) -> Bool {
   any address in 0..@capacity() { @fits_at(address, size) }
 }
 
-// Whether the live block at this address could have this size without moving.
-pub spec fn Arena.fits_in_place(self, address: Address, size: Int) -> Bool {
-  opaque
-  end = address + rounded(size)
-  end <= @capacity()
-    and is_allowed(address, size)
-    and every other in address + 1..end { not @is_live(other) }
-}
-
 // Whether there would be a fitting spot at this address, if the block at `block` were freed.
 pub spec fn Arena.fits_without(self, block: Address, address: Address, size: Int) -> Bool {
   opaque
@@ -65,6 +56,24 @@ pub spec fn Arena.fits_without(self, block: Address, address: Address, size: Int
   0 <= address and end <= @capacity() and is_allowed(address, size) and every other in 0..end {
     other == block or not @is_live(other) or other + @block_size(other) <= address
   }
+}
+
+// Whether the live block at this address could have this size without moving.
+pub spec fn Arena.fits_in_place(self, address: Address, size: Int) -> Bool {
+  opaque
+
+  // Only a later block can be in the way. A program that imports the package may need this fact.
+  spec end = address + rounded(size)
+  claim if @is_live(address) and end <= @capacity() and is_allowed(address, size) {
+    result == every later in address + 1..end { not @is_live(later) }
+  } by {
+    blocks_never_overlap(self, address, address)
+    prove every earlier in 0..address { earlier + @block_size(earlier) <= address } by {
+      if @is_live(earlier) { blocks_never_overlap(self, earlier, address) }
+    }
+  }
+
+  @fits_without(address, address, size)
 }
 
 // Whether no lower fitting spot for a request overlaps the one at this address.

@@ -20,7 +20,7 @@ simd fn Arena.slide(edit self, address: Address, size: Size) -> Address? {
 
   claim never panics
 
-  proof slide_is_judged(self, address, size)
+  proof resize_is_judged(self, address, size)
 
   old_size = @size_of(address) else never
   words = layout.footprint(size)

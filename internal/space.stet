@@ -251,7 +251,7 @@ pub inline fn Space.can_keep_address(self, address: Size, words: Size, wanted: S
   spec word = address / 8
   proved require @is_valid() and @has_block(word, words)
   proved require may_lie_at(0, wanted) and wanted <= 1 << 53
-  claim result == (may_lie_at(word, wanted) and @has_free_words(word + words, word + wanted))
+  claim result == @fits_without(word, words, word, wanted)
   claim never panics
 
   proof word_in_space(self, word + max(words, 8))

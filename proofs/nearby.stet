@@ -11,8 +11,9 @@ proof fn same_spots(arena: Arena, address: Int, size: Size) {
   claim arena.fits_at(address, size)
     == (address % 8 == 0 and arena.space.fits(address / 8, layout.footprint(size)))
 
+  // No block is left out, since none starts at -1.
   if address >= 0 and address % 8 == 0 {
-    space.free_words_are_unused(arena.space, address / 8, layout.footprint(size))
+    space.free_words_are_unused(arena.space, address / 8, layout.footprint(size), ignored: -1)
   }
 }
 
@@ -129,37 +130,6 @@ proof fn block_is_in_place(arena: Arena, address: Address) {
   space.block_is_whole(arena.space, address)
 }
 
-proof fn resize_is_judged(arena: Arena, address: Address, size: Size) {
-  require arena.is_live(address)
-
-  spec word = address / 8
-  spec words = arena.block_size(address) / 8
-  spec wanted = layout.footprint(size)
-  claim arena.space.has_block(word, words)
-  claim wanted * 8 == rounded(size) and layout.may_lie_at(0, wanted)
-  claim size <= rounded(size) <= 1 << 56
-  claim if wanted <= words { arena.fits_in_place(address, size) }
-  claim arena.fits_in_place(address, size)
-    == (layout.may_lie_at(word, wanted) and arena.space.has_free_words(word + words, word + wanted))
-
-  space.block_is_whole(arena.space, address)
-  prove is_allowed(address, size) == layout.may_lie_at(word, wanted)
-  space.free_until_next_block(arena.space, address, words, wanted)
-}
-
-proof fn freed_place_fits(before: Arena, freed: Arena, address: Address, size: Size) {
-  require before.is_live(address), before.fits_in_place(address, size)
-  require freed.differs_only_at(before, address), not freed.is_live(address)
-  claim rounded(rounded(size)) == rounded(size) and freed.fits_at(address, rounded(size))
-
-  blocks_never_overlap(before, address, address)
-  prove every other in 0..address {
-    not before.is_live(other) or other + before.block_size(other) <= address
-  } by {
-    if before.is_live(other) { blocks_never_overlap(before, other, address) }
-  }
-}
-
 proof fn same_spots_without(arena: Arena, block: Address, address: Address, size: Size) {
   require arena.is_live(block)
 
@@ -169,13 +139,12 @@ proof fn same_spots_without(arena: Arena, block: Address, address: Address, size
       and arena.space.fits_without(block / 8, words, address / 8, layout.footprint(size)))
 
   if address >= 0 and address % 8 == 0 {
-    space.words_without_block(arena.space, block, address / 8, layout.footprint(size))
+    space.free_words_are_unused(arena.space, address / 8, layout.footprint(size), block)
   }
 }
 
-// If nothing fits yet, a spot has to overlap the block that's freed.
-proof fn slide_is_judged(arena: Arena, block: Address, size: Size) {
-  require arena.is_live(block), not arena.fits_anywhere(size)
+proof fn resize_is_judged(arena: Arena, block: Address, size: Size) {
+  require arena.is_live(block)
 
   spec word = block / 8
   spec words = arena.block_size(block) / 8
@@ -183,13 +152,21 @@ proof fn slide_is_judged(arena: Arena, block: Address, size: Size) {
   claim block % 8 == 0
     and arena.block_size(block) == words * 8
     and arena.space.has_block(word, words)
-  claim wanted * 8 == rounded(size) and layout.may_lie_at(0, wanted) and wanted <= 1 << 53
+  claim wanted * 8 == rounded(size) and layout.may_lie_at(0, wanted)
+  claim size <= rounded(size) <= 1 << 56
   claim every spot in 0..arena.capacity() {
     arena.fits_without(block, spot, size)
-        == (spot % 8 == 0 and arena.space.fits_without(word, words, spot / 8, wanted))
-      and if arena.fits_without(block, spot, size) { word - wanted < spot / 8 < word + words }
+      == (spot % 8 == 0 and arena.space.fits_without(word, words, spot / 8, wanted))
   } by {
     same_spots_without(arena, block, spot, size)
+  }
+
+  // A block that shrinks can stay.
+  claim if wanted <= words { arena.fits_without(block, block, size) }
+
+  // If nothing fits yet, a spot has to overlap the block that's freed.
+  claim arena.fits_anywhere(size) or every spot in 0..arena.capacity() {
+    if arena.fits_without(block, spot, size) { word - wanted < spot / 8 < word + words }
   }
 
   space.block_is_whole(arena.space, block)

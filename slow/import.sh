@@ -10,4 +10,29 @@ stet new "$scratch/user" tool empty
 cd "$scratch/user"
 stet add "$package" local/nearby
 sed 's|^import nearby|import local/nearby|' "$package/bench/main.stet" > src/main.stet
+
+# A user can work out when a resize stays, and when it succeeds.
+cat >> src/main.stet <<'END'
+
+pub fn stays_if_nothing_is_in_the_way(arena: Arena, address: Address, size: Size) -> Bool {
+  spec end = address + nearby.rounded(size)
+  proved require arena.is_live(address) and nearby.is_allowed(address, size)
+  proved require end <= arena.capacity() and every at in address + 1..end { not arena.is_live(at) }
+  claim result
+
+  var changed = copy arena
+  resized = changed.resize(address, size) catch _ { return false }
+  resized == address
+}
+
+pub fn can_be_resized(arena: Arena, address: Address, size: Size) -> Bool {
+  spec fits = arena.fits_in_place(address, size) or arena.fits_anywhere(size)
+  claim if arena.is_live(address) and fits { result }
+
+  var changed = copy arena
+  _ = changed.resize(address, size) catch _ { return false }
+  true
+}
+END
+
 stet prove

@@ -71,49 +71,21 @@ proof fn word_has_block(space: Space, word: Int) {
   if space.mark(word) is :later { word_has_block(space, word - 1) }
 }
 
-// Whether no block has any of the bytes from `from` up to `to`.
-pub spec fn Space.is_unused(self, from: Int, to: Int) -> Bool {
-  every other in 0..to {
-    @block_size(other) == 0 or other + @block_size(other) <= from
-  }
-}
-
-pub proof fn free_words_are_unused(space: Space, word: Int, words: Int) {
+// Words are free just when no block has them. Any block that starts at `ignored` counts as freed.
+pub proof fn free_words_are_unused(space: Space, word: Int, words: Int, ignored: Int) {
   require space.is_valid(), word >= 0, words >= 1
-  claim space.is_unused(word * 8, (word + words) * 8)
-    == every at in word..word + words { space.mark(at) is :free }
 
-  if space.is_unused(word * 8, (word + words) * 8) {
-    prove every at in word..word + words { space.mark(at) is :free } by {
-      word_has_block(space, at)
-      spec start = space.start_of(at)
-      prove start * 8 + space.block_size(start * 8) > at * 8
-    }
-  } else if every at in word..word + words { space.mark(at) is :free } {
-    prove every other in 0..(word + words) * 8 {
-      space.block_size(other) == 0 or other + space.block_size(other) <= word * 8
-    } by {
-      block_extent(space, other / 8)
-      prove space.mark(max(word, other / 8)) is :free
-    }
-  }
-}
-
-// The same, if the block at an address were freed.
-pub proof fn words_without_block(space: Space, address: Int, word: Int, words: Int) {
-  require space.is_valid(), space.is_live(address), word >= 0, words >= 1
-
-  spec own = address / 8
-  spec own_end = own + space.words_from(own)
-  spec has_no_others = every other in 0..(word + words) * 8 {
-    other == address or space.block_size(other) == 0 or other + space.block_size(other) <= word * 8
+  spec own = ignored / 8
+  spec own_end = own + space.block_size(ignored) / 8
+  spec are_unused = every other in 0..(word + words) * 8 {
+    other == ignored or space.block_size(other) == 0 or other + space.block_size(other) <= word * 8
   }
 
   spec are_free = every at in word..word + words { space.mark(at) is :free or own <= at < own_end }
-  claim has_no_others == are_free
+  claim are_unused == are_free
 
-  block_is_measured(space, address)
-  if has_no_others {
+  block_is_measured(space, ignored)
+  if are_unused {
     prove every at in word..word + words { space.mark(at) is :free or own <= at < own_end } by {
       if space.mark(at) is not :free {
         word_has_block(space, at)
@@ -123,34 +95,15 @@ pub proof fn words_without_block(space: Space, address: Int, word: Int, words: I
     }
   } else if are_free {
     prove every other in 0..(word + words) * 8 {
-      other == address
+      other == ignored
         or space.block_size(other) == 0
         or other + space.block_size(other) <= word * 8
     } by {
-      if other != address and space.is_live(other) and other + space.block_size(other) > word * 8 {
+      if other != ignored and space.is_live(other) and other + space.block_size(other) > word * 8 {
         block_extent(space, other / 8)
         prove space.mark(max(word, other / 8)) is :free
       }
     }
-  }
-}
-
-// The words after a block are free for as long as no other block starts.
-pub proof fn free_until_next_block(space: Space, address: Int, words: Int, wanted: Int) {
-  spec word = address / 8
-  spec end = address + wanted * 8
-
-  require space.is_valid(), address % 8 == 0, space.has_block(word, words), wanted >= 0
-  decreases wanted
-
-  claim space.has_free_words(word + words, word + wanted)
-    == (end <= space.count() * 4096
-      and every other in address + 1..end { space.block_size(other) == 0 })
-
-  if wanted > words {
-    free_until_next_block(space, address, words, wanted - 1)
-    word_in_space(space, word + wanted - 1)
-    prove (space.block_size(end - 8) == 0) == (space.mark(word + wanted - 1) is not :first)
   }
 }
 
