@@ -71,7 +71,7 @@ fn Model.place(self, size: Int, relative: Int?, spare_lines: Int, largest: Int) 
 
 // Whether a move should take a block from its place.
 fn Model.has_closer_spot(self, block: Block, hint: Int) -> Bool {
-  @blocks.any(other => other.address == hint) and [64, 4096].any(span => {
+  @block_at(hint) is not none and [64, 4096].any(span => {
     block.address / span != hint / span and @fits_within(hint / span * span, span, block.size)
   })
 }
@@ -79,6 +79,28 @@ fn Model.has_closer_spot(self, block: Block, hint: Int) -> Bool {
 fn Model.mark(edit self, block: Block, is_used: Bool) {
   @is_used[block.address / 8..(block.address + block.size) / 8].fill(is_used)
 }
+
+fn Model.block_at(self, address: Int?) -> Block? {
+  @blocks.first_where(block => block.address == address)
+}
+
+fn Model.add(edit self, block: Block) {
+  @mark(block, true)
+  @blocks.push(block)
+}
+
+fn Model.remove(edit self, block: Block) {
+  @mark(block, false)
+  _ = @blocks.swap_remove(@index_of(block))
+}
+
+fn Model.replace(edit self, block: Block, replacement: Block) {
+  @mark(block, false)
+  @mark(replacement, true)
+  @blocks[@index_of(block)] = replacement
+}
+
+fn Model.index_of(self, block: Block) -> Int { @blocks.find(block) else panic("the block is live") }
 
 fn Model.largest_fit(self) -> Int {
   var largest = 0
@@ -142,7 +164,7 @@ fn Trial.allocate(edit self, size: Size, hint: Int?) {
   address = checked.allocate(edit @arena, size, near: hint)
   expect @model.fits_at(address, size)
 
-  relative = @model.blocks.first_where(block => block.address == hint)?.address
+  relative = @model.block_at(hint)?.address
   expect address == @model.place(size, relative, @spare_lines, largest)
   if relative is some(at) and @model.fits_within(at / 64 * 64, 64, size) {
     expect address / 64 == at / 64
@@ -152,9 +174,7 @@ fn Trial.allocate(edit self, size: Size, hint: Int?) {
     @expect_room_for_relatives(address, size)
   }
 
-  block = Block { address, size: rounded(size) }
-  @model.mark(block, true)
-  @model.blocks.push(block)
+  @model.add(Block { address, size: rounded(size) })
 }
 
 fn Trial.expect_room_for_relatives(self, address: Int, size: Int) {
@@ -165,23 +185,22 @@ fn Trial.expect_room_for_relatives(self, address: Int, size: Int) {
 }
 
 fn Trial.free(edit self, address: Int) {
-  index = @model.blocks.find_where(block => block.address == address) else {
+  block = @model.block_at(address) else {
     expect @arena.free(address) fails NotABlock { .. }
     return
   }
 
-  expect @arena.size_of(address) == @model.blocks[index].size
+  expect @arena.size_of(address) == block.size
   @arena.free(address)
-  @model.mark(@model.blocks.swap_remove(index), false)
+  @model.remove(block)
 }
 
 fn Trial.move(edit self, address: Int, hint: Int) {
-  index = @model.blocks.find_where(block => block.address == address) else {
+  block = @model.block_at(address) else {
     expect checked.move(edit @arena, address, hint) fails NotABlock { .. }
     return
   }
 
-  block = @model.blocks[index]
   largest = @arena.largest_fit()
   moved = checked.move(edit @arena, address, hint)
   if @model.has_closer_spot(block, hint) {
@@ -190,18 +209,15 @@ fn Trial.move(edit self, address: Int, hint: Int) {
     expect moved == address
   }
 
-  @model.mark(block, false)
-  @model.blocks[index].address = moved
-  @model.mark(@model.blocks[index], true)
+  @model.replace(block, Block { address: moved, size: block.size })
 }
 
 fn Trial.resize(edit self, address: Int, size: Size) {
-  index = @model.blocks.find_where(block => block.address == address) else {
+  block = @model.block_at(address) else {
     expect checked.resize(edit @arena, address, size) fails NotABlock { address: address }
     return
   }
 
-  block = @model.blocks[index]
   largest = @arena.largest_fit()
   expected = @model.place_resized(block, size, @spare_lines, largest) else {
     expect checked.resize(edit @arena, address, size) fails OutOfSpace {
@@ -213,9 +229,7 @@ fn Trial.resize(edit self, address: Int, size: Size) {
   }
 
   expect checked.resize(edit @arena, address, size) == expected
-  @model.mark(block, false)
-  @model.blocks[index] = Block { address: expected, size: rounded(size) }
-  @model.mark(@model.blocks[index], true)
+  @model.replace(block, Block { address: expected, size: rounded(size) })
 }
 
 // The model is only replaced if the blocks are placed, so later steps check that any other gather
@@ -223,7 +237,7 @@ fn Trial.resize(edit self, address: Int, size: Size) {
 fn Trial.gather(edit self, addresses: [Int]) {
   var model = copy @model, listed = List<Block>(), placed = List<Block>()
   for index, address in addresses {
-    block = @model.blocks.first_where(live => live.address == address) else {
+    block = @model.block_at(address) else {
       expect checked.gather(edit @arena, addresses) fails NotABlock { address: address }
       return
     }
