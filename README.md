@@ -227,7 +227,7 @@ The proofs stop here:
 `stet prove` in your own program proves the conditions of this package's inner calls again, which can take two or three minutes the first time on four cores. `sh slow/import.sh` checks that it passes. The gate leaves that out, so run it after you change a proof. To prove that your own calls never panic, put `claim never panics` on your function. The line `must not panic` doesn't use a package's claims, so it refuses this one's calls.
 
 ## What's only tested
-**Which spot a block gets,** among those that the rules above allow: the nearest line, the first gap or the first run of pages. tests/model.tests compares every address with a plain model of "Where a block goes", and checks the other rules of placing blocks again. test/load.sh checks a digest of every answer in the load against the one that the untuned arena gave.
+**Which spot a block gets,** among those that the rules above allow: the nearest line, the first gap or the first run of pages. tests/against_model.tests compares every address with a plain model of "Where a block goes", and checks the other rules of placing blocks again. test/load.sh checks a digest of every answer in the load against the one that the untuned arena gave.
 
 **Where a gathered block goes if it's the first or can't follow,** and so whether a gather of mixed sizes runs out of space, and the exact numbers that it then reports. The same model checks those.
 
