@@ -1,21 +1,19 @@
 #!/bin/sh
 # Counts the instructions of long gathers, whose pages were chosen to collide in a meter's table.
+#
+# A gather doesn't use a meter now. But it once counted its spread with one, and these pages then
+# made each block's work grow with the length of the list. This keeps that from coming back, and
+# test/search.sh does the same for any other hash.
 set -e
-if ! command -v valgrind > /dev/null; then
-  echo "valgrind isn't installed" > "${SKIP_FILE:-/dev/stderr}"
-  exit 0
-fi
-
-mkdir -p tmp
-stet build bench/gather.stet -o tmp/gather
+. tests/counted/count.sh
+build gather
 
 # Takes a job, the arena's pages, and the number of blocks and the last address to expect. It prints
-# the instructions for each block, between the two lines that the program logs.
+# the instructions for each block.
 per_block() {
-  answer=$(timeout 120 valgrind -q --tool=callgrind --callgrind-out-file=tmp/gather.out \
-    --dump-before=stet_v_Log_line --combine-dumps=yes tmp/gather "$1" "$2") || return
-  test "$answer" = "$3 $4" || return
-  awk -v blocks="$3" '/^summary:/ && ++part == 2 { print int($2 / blocks) }' tmp/gather.out
+  total=$(counts gather "$1" "$2") || return
+  test "$(cat tmp/gather.txt)" = "$3 $4" || return
+  echo $((total / $3))
 }
 
 at_most_twice() {

@@ -3,21 +3,14 @@
 # adding many pages to a list, one at a time, and keeps the 16 that took the most instructions. So
 # if some pages collide in a table, whatever its hash, the list fills up with them.
 set -e
-if ! command -v valgrind > /dev/null; then
-  echo "valgrind isn't installed" > "${SKIP_FILE:-/dev/stderr}"
-  exit 0
-fi
-
-mkdir -p tmp
-stet build bench/search.stet -o tmp/search
+. tests/counted/count.sh
+build search
 
 # The script's arguments hold the list.
 set --
 while [ $# -lt 512 ]; do
-  timeout 120 valgrind -q --tool=callgrind --callgrind-out-file=tmp/search.out \
-    --dump-before=stet_v_Log_line --combine-dumps=yes tmp/search "$@" 2> tmp/search.log
-  awk '/^summary:/ { print $2 }' tmp/search.out | sed 1d | paste - tmp/search.log | sed '$d' |
-    sort -n | tail -n 16 > tmp/slowest.txt
+  counts search "$@" > tmp/trials.txt
+  paste tmp/trials.txt tmp/search.log | sed '$d' | sort -n | tail -n 16 > tmp/slowest.txt
 
   # A block of the slowest list may take twice what one did when the list had 17.
   per_block=$(($(tail -n 1 tmp/slowest.txt | cut -f 1) / ($# + 1)))

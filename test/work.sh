@@ -1,26 +1,12 @@
 #!/bin/sh
-# Counts the instructions that the hardest requests take, in arenas of 16 MB and 1 GB. Unlike a
-# time, a count doesn't depend on how busy the machine is, so its limits can be tight.
+# Counts the instructions that the hardest requests take, in arenas of 16 MB and 1 GB.
 set -e
-if ! command -v valgrind > /dev/null; then
-  echo "valgrind isn't installed" > "${SKIP_FILE:-/dev/stderr}"
-  exit 0
-fi
-
-mkdir -p tmp
-stet build bench/work.stet -o tmp/work
-
-# Prints a count for each line that the program logs, from that line up to the next. The setting up
-# and the exit are left out.
-counts() {
-  timeout 120 valgrind -q --tool=callgrind --callgrind-out-file=tmp/work.out \
-    --dump-before=stet_v_Log_line --combine-dumps=yes tmp/work "$@" 2> tmp/work.log || return
-  awk '/^summary:/ { print $2 }' tmp/work.out | sed '1d; $d'
-}
+. tests/counted/count.sh
+build work
 
 # The second count is a line alone, and the third is a line and ten steps.
 per_step() {
-  counts "$1" "$2" 10 > tmp/job.txt || return
+  counts work "$1" "$2" 10 > tmp/job.txt || return
   awk 'NR == 2 { line = $1 } NR == 3 { print int(($1 - line) / 10) }' tmp/job.txt
 }
 
@@ -49,8 +35,8 @@ for job in $jobs; do
 done
 
 # Each request is judged alone, since a total would hide a scan that only one size or hint causes.
-counts sweep 4096 > tmp/sweep-small.txt
-counts sweep 262144 > tmp/sweep-large.txt
+counts work sweep 4096 > tmp/sweep-small.txt
+counts work sweep 262144 > tmp/sweep-large.txt
 grep ' bytes with ' tmp/work.log | paste tmp/sweep-small.txt tmp/sweep-large.txt - | awk -F '\t' '
   !($2 > 0 && $2 <= 2 * $1 && $2 <= 6000) {
     print $3 ": " $1 " instructions, and " $2 " in the large arena"

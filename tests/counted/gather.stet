@@ -7,7 +7,8 @@ import random
 // All but the first take one block for each page that collides.
 type Job = every_eighth | rising | falling | shuffled | staying
 
-// Whether a page hashes to the first eighth of a meter's table.
+// Whether a page hashes to the first eighth of a meter's table. test/gather.sh says why a gather is
+// tested on those.
 fn collides(page: Size) -> Bool {
   once = u64(page) *% 11_400_714_819_323_198_485
   (once ^ (once >> 32)) *% 11_400_714_819_323_198_485 < 1 << 61
