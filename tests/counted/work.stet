@@ -1,7 +1,7 @@
 // Repeats one of the requests that make the allocator work hardest, for test/work.sh to count.
 // With no arguments it lists the jobs, and `sweep` makes one request of every kind.
 
-import nearby { Arena, page_size }
+import nearby { Address, Arena, OutOfSpace, page_size }
 
 type Job =
   | refuse_small
@@ -37,106 +37,136 @@ fn crowded_arena(pages: Size) -> Arena {
   arena
 }
 
-fn prepare(edit arena: Arena, job: Job, pages: Size) {
-  match job {
-    :refuse_small | :refuse_hinted | :refuse_lines => _ = arena.allocate(pages / 2 * page_size)
-    // Single empty pages come first, for a search to pass over.
-    :refuse_pages | :two_pages | :half_the_arena => for page in 0..pages / 2 by 2 {
-      arena.free(page * page_size)
-      arena.free((page + 1) * page_size - 64)
-    }
-    :move_nowhere | :gather_and_fail => for count in [2, pages / 2 - 2] {
-      _ = arena.allocate(count * page_size)
-    }
-    :resize_to_half | :resize_and_fail => _ = arena.allocate(8)
-    :resize_and_slide => take_word_of_last_page(edit arena, pages)
-    :gather_around_half => for size in [(pages / 2 - 1) * page_size, 8, 8] {
-      _ = arena.allocate(size)
-    }
-    :gather_and_stay => for size in [(pages / 2 - 2) * page_size, 8, 8] { _ = arena.allocate(size) }
-    :unhinted | :hinted_page_is_full | :hinted_line_is_full => {}
-    :move_to_line | :move_to_page | :resize_in_line | :resize_and_move | :gather_three => {}
-  }
-}
+// The first page's free word, and the block that shares its line.
+const first_gap = page_size - 8
+const beside_first_gap = page_size - 64
 
-fn step(edit arena: Arena, job: Job, pages: Size) {
-  middle = pages / 2 * page_size
-  huge = middle + 2 * page_size
+// Each job finishes setting up a crowded arena, and then repeats its step.
+fn run(edit arena: Arena, job: Job, pages: Size, repeats: Size) {
+  // This is both the size of half the arena and the address of its second half.
+  half = pages / 2 * page_size
+  last_page = (pages - 1) * page_size
   match job {
-    :refuse_small => expect_refusal(edit arena, 16, none)
-    :refuse_hinted => expect_refusal(edit arena, 16, 0)
-    :refuse_lines => expect_refusal(edit arena, 128, 0)
-    :refuse_pages => expect_refusal(edit arena, middle + 1, none)
-    // A search for less room than the last can't start where that one ended.
-    :unhinted => for size in [page_size, 16] { borrow(edit arena, size, none, middle) }
-    :hinted_page_is_full => for size in [128, 16] { borrow(edit arena, size, 0, middle) }
-    :hinted_line_is_full => borrow(edit arena, 8, 0, page_size - 8)
-    :two_pages => borrow(edit arena, 2 * page_size, none, middle)
-    :half_the_arena => borrow(edit arena, middle, none, middle)
-    :move_to_line => move_to_first_gap(edit arena, page_size - 64)
-    :move_to_page => move_to_first_gap(edit arena, 0)
-    :move_nowhere => if arena.move(huge, near: 0) != huge { panic("the block should have stayed") }
-    :resize_in_line => switch_size(edit arena, page_size - 64, 56, 64)
-    :resize_to_half => switch_size(edit arena, middle, 8, middle)
-    :resize_and_move => {
-      moved = arena.resize(arena.allocate(8, near: 0), middle)
-      if moved != middle { panic("the block should be at {middle}, not {moved}") }
-      arena.free(moved)
+    :refuse_small => refuse_when_full(edit arena, 16, none, repeats)
+    :refuse_hinted => refuse_when_full(edit arena, 16, 0, repeats)
+    :refuse_lines => refuse_when_full(edit arena, 128, 0, repeats)
+    :refuse_pages => {
+      empty_every_other_page(edit arena, pages)
+      repeat(repeats, () => expect_refusal(edit arena, half + 1, none))
     }
+    // A search for less room than the last can't start where that one ended.
+    :unhinted => repeat(repeats, () => {
+      for size in [page_size, 16] { borrow(edit arena, size, none, half) }
+    })
+    :hinted_page_is_full => repeat(repeats, () => {
+      for size in [128, 16] { borrow(edit arena, size, 0, half) }
+    })
+    :hinted_line_is_full => repeat(repeats, () => borrow(edit arena, 8, 0, first_gap))
+    :two_pages => {
+      empty_every_other_page(edit arena, pages)
+      repeat(repeats, () => borrow(edit arena, 2 * page_size, none, half))
+    }
+    :half_the_arena => {
+      empty_every_other_page(edit arena, pages)
+      repeat(repeats, () => borrow(edit arena, half, none, half))
+    }
+    :move_to_line => repeat(repeats, () => move_to_first_gap(edit arena, beside_first_gap))
+    :move_to_page => repeat(repeats, () => move_to_first_gap(edit arena, 0))
+    :move_nowhere => {
+      _ = arena.allocate(2 * page_size)
+      huge = arena.allocate(half - 2 * page_size)
+      repeat(repeats, () => expect_at(arena.move(huge, near: 0), huge))
+    }
+    :resize_in_line => repeat(repeats, () => switch_size(edit arena, beside_first_gap, 56, 64))
+    :resize_to_half => {
+      _ = arena.allocate(8)
+      repeat(repeats, () => switch_size(edit arena, half, 8, half))
+    }
+    :resize_and_move => repeat(repeats, () => {
+      expect_at(arena.resize(arena.allocate(8, near: 0), half), half)
+      arena.free(half)
+    })
     :resize_and_slide => {
-      last = (pages - 1) * page_size
-      if arena.resize(last, middle) != middle { panic("the block should have slid") }
-      arena.free(middle)
       take_word_of_last_page(edit arena, pages)
+      repeat(repeats, () => {
+        expect_at(arena.resize(last_page, half), half)
+        arena.free(half)
+        take_word_of_last_page(edit arena, pages)
+      })
     }
     // Every byte that it needs is free, but for the last.
     :resize_and_fail => {
-      _ = arena.resize(middle, middle + 1) catch nearby.OutOfSpace(_) { return }
-      panic("the resize should have been refused")
+      _ = arena.allocate(8)
+      repeat(repeats, () => {
+        _ = arena.resize(half, half + 1) catch OutOfSpace(_) { return }
+        panic("the resize should have been refused")
+      })
     }
-    :gather_three => gather_three(edit arena, middle)
+    :gather_three => repeat(repeats, () => {
+      gathered = arena.gather([8, 16, 128].map(size => arena.allocate(size)))
+      expect_all_at(gathered, [half, half + 8, half + 64])
+      for block in gathered { arena.free(block) }
+    })
     // The huge block keeps its address, so its size mustn't matter. The small ones change places.
     :gather_around_half => {
-      last = (pages - 1) * page_size
-      second = if arena.size_of(last + 8) is none { last + 64 } else { last + 8 }
-      if arena.gather([middle, second, last]) != [middle, last, last + 8] {
-        panic("just the small blocks should have moved")
-      }
+      for size in [half - page_size, 8, 8] { _ = arena.allocate(size) }
+      repeat(repeats, () => {
+        second = last_page + if arena.size_of(last_page + 8) is none { 64 } else { 8 }
+        expect_all_at(arena.gather([half, second, last_page]), [half, last_page, last_page + 8])
+      })
     }
     // With the huge block between them, the small ones would be in two pages.
     :gather_and_stay => {
-      small = (pages - 2) * page_size
-      blocks = [small, middle, small + 64]
-      if arena.gather(blocks) != blocks { panic("the blocks should have stayed") }
+      for size in [half - 2 * page_size, 8, 8] { _ = arena.allocate(size) }
+      small = last_page - page_size
+      blocks = [small, half, small + 64]
+      repeat(repeats, () => expect_all_at(arena.gather(blocks), blocks))
     }
     // The huge block follows the small one, which leaves one page for a block of two. Nothing is
     // copied, so all of this work has to be bounded.
     :gather_and_fail => {
-      _ = arena.gather([page_size - 64, huge, middle]) catch nearby.OutOfSpace(_) { return }
-      panic("the gather should have been refused")
+      _ = arena.allocate(2 * page_size)
+      huge = arena.allocate(half - 2 * page_size)
+      repeat(repeats, () => {
+        _ = arena.gather([beside_first_gap, huge, half]) catch OutOfSpace(_) { return }
+        panic("the gather should have been refused")
+      })
     }
   }
 }
 
-fn expect_refusal(edit arena: Arena, size: Size, hint: Int?) {
+// Each line starts a new count. Nothing is done after the second, so that counts just a line.
+fn repeat<E>(repeats: Size, step: fn() fails E) fails E {
+  for _ in 0..3 { Log.line("ready") }
+  for _ in 0..repeats { step() }
+  Log.line("done")
+}
+
+// A block's address shows that the job took the path that it's named for.
+fn expect_at(address: Address, expected: Address) {
+  if address != expected { panic("the block should be at {expected}, not {address}") }
+}
+
+fn expect_all_at(addresses: [Address], expected: [Address]) {
+  if addresses != expected { panic("the blocks should be at {expected}, not {addresses}") }
+}
+
+fn expect_refusal(edit arena: Arena, size: Size, hint: Address?) {
   _ = arena.allocate(size, near: hint) catch _ { return }
   panic("the request should have been refused")
 }
 
-// Allocates a block and frees it. Its address shows that the job took the path that it's named for.
-fn borrow(edit arena: Arena, size: Size, hint: Int?, expected: Int) {
-  address = arena.allocate(size, near: hint)
-  if address != expected { panic("the block should be at {expected}, not {address}") }
-  arena.free(address)
+fn refuse_when_full(edit arena: Arena, size: Size, hint: Address?, repeats: Size) {
+  _ = arena.allocate(arena.memory().size / 2)
+  repeat(repeats, () => expect_refusal(edit arena, size, hint))
 }
 
-fn move_to_first_gap(edit arena: Arena, hint: Int) {
-  moved = arena.move(arena.allocate(8), near: hint)
-  if moved != page_size - 8 {
-    panic("the block should be in the first page, not at {moved}")
+// Single empty pages then come first, for a search to pass over.
+fn empty_every_other_page(edit arena: Arena, pages: Size) {
+  for page in 0..pages / 2 by 2 {
+    arena.free(page * page_size)
+    arena.free(page * page_size + beside_first_gap)
   }
-
-  arena.free(moved)
 }
 
 // The rest of the second half stays empty.
@@ -146,20 +176,21 @@ fn take_word_of_last_page(edit arena: Arena, pages: Size) {
   arena.free(filler)
 }
 
-// Grows a block in one step, and shrinks it in the next.
-fn switch_size(edit arena: Arena, address: Int, small: Size, large: Size) {
-  size = if arena.size_of(address) == small { large } else { small }
-  if arena.resize(address, size) != address { panic("the block should have stayed") }
+// Allocates a block and frees it.
+fn borrow(edit arena: Arena, size: Size, hint: Address?, expected: Address) {
+  expect_at(arena.allocate(size, near: hint), expected)
+  arena.free(expected)
 }
 
-fn gather_three(edit arena: Arena, start: Int) {
-  blocks = [8, 16, 128].map(size => arena.allocate(size))
-  gathered = arena.gather(blocks)
-  if gathered != [start, start + 8, start + 64] {
-    panic("each block should follow the one before it")
-  }
+fn move_to_first_gap(edit arena: Arena, hint: Address) {
+  expect_at(arena.move(arena.allocate(8), near: hint), first_gap)
+  arena.free(first_gap)
+}
 
-  for block in gathered { arena.free(block) }
+// Grows a block in one step, and shrinks it in the next.
+fn switch_size(edit arena: Arena, address: Address, small: Size, large: Size) {
+  size = if arena.size_of(address) == small { large } else { small }
+  expect_at(arena.resize(address, size), address)
 }
 
 // Allocates and frees each rounded size up to a page, and some larger ones, with each kind of hint.
@@ -205,12 +236,7 @@ fn main() -> u8 {
   if repeats < 0 { return usage() }
 
   var arena = crowded_arena(pages)
-  prepare(edit arena, job, pages)
-
-  // Each line starts a new count. Nothing is done after the second, so that counts just a line.
-  for _ in 0..3 { Log.line("ready") }
-  for _ in 0..repeats { step(edit arena, job, pages) }
-  Log.line("done")
+  run(edit arena, job, pages, repeats)
 
   // Using the arena here keeps the work of dropping it out of the steps' count.
   Log.line("the largest fit is {arena.largest_fit()}")
