@@ -1,7 +1,7 @@
 # nearby
-An allocator that keeps linked structures close together. A request may name a block that will be visited along with the new one, and the new block goes in the same cache line (64 bytes), or else in the same page (4,096 bytes). A block without a hint leaves room for its future relatives, and a meter counts the lines and pages that a traversal touches. Blocks can be resized, and those that have drifted apart can be moved or gathered together again.
+Trees and linked lists get slow when their nodes are scattered across memory. This package is an allocator that keeps them close together. When you ask for a block, you can give a *hint*, which is another block that will be visited along with it. The new block goes in the hint's cache *line* (64 bytes) if there's room, or else in its *page* (4,096 bytes).
 
-Add it to your program with `stet add PATH/TO/THIS/FOLDER local/nearby`.
+Add the package to your program with `stet add PATH/TO/THIS/FOLDER local/nearby`, and then run this:
 
 ```stet
 import local/nearby { Arena, Meter }
@@ -24,32 +24,89 @@ fn main() {
 }
 ```
 
+The stranger had no hint, so it got a line of its own, which left room for the child beside its parent. The meter then counted the lines and pages that a visit to both of them touches.
+
+## Using it
+Make one arena for your structure, about twice as large as [what its blocks really take](#how-large-an-arena-to-make), since hints can only help while there's room. Allocate each node near the one that will link to it. demo/tree.stet does that for a search tree, and is a good place to start your own. The demo builds one of 50,000 keys:
+
+    $ stet build demo/main.stet -o tmp/demo && tmp/demo
+    Without hints, a search touches 19.4 lines in 13.0 pages
+    With hints,    a search touches 9.4 lines in 3.7 pages
+
 | Call | What it does |
 |-|-|
-| `Arena.new(page_count, spare_lines = 32, eager_limit = 1 << 30)` | Makes an arena, which never grows. `spare_lines` is from 0 to 63. Its records take under 4% more memory. |
-| `allocate(size, near = none)` | Returns a block's address, or fails with `OutOfSpace` if it fits nowhere. |
+| `Arena.new(page_count, spare_lines = 32, eager_limit = 1 << 30)` | Makes an arena that's all zeros. It never grows. |
+| `allocate(size, near = none)` | Returns a new block's address, or fails with `OutOfSpace` if it fits nowhere. |
 | `free(address)` | Gives a block back, or fails with `NotABlock` if no live block starts there. |
-| `resize(address, size)` | Gives a block a new size, in place if it can, and returns its address afterward. It can fail with `NotABlock` or `OutOfSpace`. |
-| `move(address, near)` | Moves a block to its hint's line or page if it can, and returns its address afterward. It fails as `free` does. |
-| `gather(addresses)` | Places the listed blocks one after another, unless that would spread them out, and returns their addresses afterward. It can fail with `NotABlock`, `RepeatedBlock` or `OutOfSpace`. |
-| `bytes(address)`, `size_of(address)` | A live block's bytes, to read or write, and its rounded size. They're none for any other address. |
-| `memory()` | All of the arena's bytes. It doesn't check that a block is live, so it's the fast way to traverse. |
-| `bytes_in_use`, `largest_fit()` | The total size of the live blocks, and the largest request that would succeed. |
-| `Meter.new()`, `touch(address, size)`, `reset()` | Records a traversal's reads and writes. |
-| `lines`, `pages()` | How many different lines and pages the meter has seen. |
+| `resize(address, size)` | Gives a block a new size, in place if it can. It can fail with `NotABlock` or `OutOfSpace`. |
+| `move(address, near)` | Moves a block to its hint's line or page if it can. It fails as `free` does. |
+| `gather(addresses)` | Places the listed blocks one after another, unless that would spread them out. It can fail with `NotABlock`, `RepeatedBlock` or `OutOfSpace`. |
+| `bytes(address)`, `size_of(address)` | Give a live block's bytes, to read or write, and its rounded size. They give none for any other address. |
+| `memory()` | Gives all of the arena's bytes. It checks nothing about blocks, so it's the fast way to traverse. |
+| `bytes_in_use`, `largest_fit()` | Give the total size of the live blocks, and the largest request that would succeed. |
+| `Meter.new()`, `touch(address, size)`, `reset()` | Make a meter, record a read or a write, and start again. |
+| `lines`, `pages()` | Give the numbers of different lines and pages that the meter has seen. |
 
-A meter keeps its pages in a hash table. A touch is fast on average, but pages that were chosen to collide can make each one take time in proportion to the pages that it has seen. None of the arena's calls uses a meter.
+A call that fails changes nothing. `resize`, `move` and `gather` return the addresses that the blocks have afterward. They don't know where your links are, so you have to rewrite those.
 
-## Where a block goes
-A size is rounded up to a multiple of 8 bytes. Above a line it's rounded to whole lines, and above a page to whole pages. The block then takes the first of these that it fits:
-1. The line in which the hinted block starts.
-2. That block's page: the nearest empty line, or if there's none, the nearest line with room.
-3. The first empty line that has `spare_lines` more empty ones after the block, or else an empty page. Blocks with no hint or a bad one start here.
-4. The largest gap in the arena.
+## What to watch for
+- **A block is known only by its address.** If you keep an address after its block is freed or moved, and another block starts there, every call takes it for that one. So a second `free` can succeed, and free the wrong block.
+- **An address doesn't know its arena.** Each arena counts from 0, so an address from one can name, and free, a block in another. Keep each address with its arena.
+- **`memory()` lets you write outside your own block.** That can damage other blocks, though not the allocator's records.
+- **Many small blocks without hints can leave no room for a large one,** because they spread over the whole arena before they share lines. They pack tightly if you hint each at the one before.
+- **Running out of the machine's memory stops the program,** with no failure to catch. `Arena.new`, `gather` and `touch` can all run out. Even with `eager_limit: 0`, making an arena that's larger than the machine's memory can stop the program.
+- **An argument that's out of range panics.** A size, `eager_limit` and an address for `touch` have to be from 0 to 2^56, `page_count` from 0 to 2^44, and `spare_lines` from 0 to 63. A hint, or any other address, can be any Int.
+- **A meter can be made slow.** It keeps each page that it has seen in a hash table. A touch is fast on average, but pages that were chosen to collide can make it take time in proportion to their number. None of the arena's calls uses a meter.
+- **An arena's pages usually aren't the processor's.** Lines and pages are counted from the start of the arena's memory, and Stet has no way to ask for its alignment. Measured on Linux, that memory started on a line boundary but not on a page boundary. So a line is a real cache line, while a page may lie across two real ones.
+
+## What's proved
+The compiler proves these for an arena of any size, after any calls. The terms are explained under [Details](#details).
+
+**Blocks stay apart.** No two live blocks share a byte, and each is inside the arena. A block no larger than a line never straddles two. A new or resized block has the size that you asked for, rounded up.
+
+**Hints are followed.** If the hint's line has a fitting spot, the new block goes in that line. The same is true of the hint's page. A bad hint gets the same answer as no hint. Any other new block of up to a page gets its spare lines, or else the largest gap.
+
+**Your bytes are kept.** No call changes a block that you didn't name, and `allocate` and `free` change no byte at all. A block that's moved, gathered or resized keeps its bytes, up to its new size, even if its old and new places overlap. No byte outside its new place changes, and nor do the bytes that a resize adds.
+
+**Calls fail only when they should.** `free`, `resize` and `move` fail with `NotABlock` exactly when no live block starts at the address, and a gather reports the first wrong entry in its list. A request is out of space exactly when there's no fitting spot anywhere. So is a resize, with the block's own place counted as free. A gather of blocks that all have one size never is. A failure leaves every block, every byte, `bytes_in_use` and `largest_fit()` as they were.
+
+**A resize and a move do just what's described below.** That includes which of a resize's four outcomes you get. Where one of them places a block as `allocate` would, it's proved to give the same address.
+
+**A gather never makes its blocks' spread larger.** Each block after the first is given the lowest allowed address after the one before it, if that's a fitting spot at its turn. If they all find a place, they go there, unless their spread would be larger. In that case the arena is left as a failure would leave it.
+
+**What you read is right.** A new arena has no blocks and is all zeros, and a freed block is gone. `size_of`, `bytes`, `bytes_in_use`, `largest_fit` and a meter's two counts give just what the table above says.
+
+**The calls don't crash or hang.** With arguments in range, and enough memory, `Arena.new`, `allocate`, `free`, `resize`, `move`, `gather`, `size_of`, `bytes`, `largest_fit`, `Meter.new`, `touch` and `reset` never panic. `allocate`, `free`, `resize`, `move` and `gather` always end, and all of those but `gather` leave your program's heap alone.
+
+To prove that your own calls never panic, put `claim never panics` on your function. The line `must not panic` doesn't use a package's claims, so it refuses this one's calls. Your first `stet prove` can take two or three minutes on four cores, since it proves the conditions of this package's inner calls again.
+
+## What's only tested
+**A block gets the nearest line, the first gap or the first run of pages,** where the proved rules allow several spots. Long runs of calls compare every address with a plain model.
+
+**A gathered block goes where a request with no hint would,** if it's the first or can't follow the one before. That decides whether a gather of mixed sizes runs out of space, and the numbers that it then reports. The same model checks those.
+
+**A gather leaves no trace when it fails or its blocks stay.** The tests check that later calls get the addresses that they would have got without it.
+
+**A gather neither copies nor writes a block that keeps its address.** The tests limit such a gather's memory and its instructions.
+
+**Work is bounded.** Apart from copying, the arena's work for each block grows only with the logarithm of the arena's size. For a gather, that holds whichever pages the blocks are in, in any order, and whether they move, stay or run out of space. Scripts count the instructions of hard requests, which may take at most twice as many in a 1 GB arena as in one of 16 MB. They also compare long gathers with short ones, and search for pages that make a gather slow. These scripts need valgrind, and are skipped without it.
+
+No test checks when the system supplies memory, or how much a gather borrows for each block. Those were measured by hand, or worked out from the code.
+
+## Details
+### Where a block goes
+A size is rounded up to a multiple of 8 bytes. Above a line it's rounded to whole lines, and above a page to whole pages. A *fitting spot* is a free place for the rounded size. It has to be inside one line if the block is no larger than a line, or else be whole lines inside one page, or else whole pages. A *bad hint* is any number that isn't the address of a live block.
+
+A block of up to a page takes the first of these that has a fitting spot:
+1. It tries the line in which the hinted block starts.
+2. It tries that block's page, taking the nearest empty line, or if there's none, the nearest line with room.
+3. It tries the first empty line that has `spare_lines` more empty ones after the block, or an empty page if a page can't hold that many. Blocks with no hint or a bad one start here. The spare lines are for its relatives, but they aren't reserved, so later blocks may use them.
+4. It tries the largest gap in the arena.
 
 A block that's larger than a page takes the first run of empty pages that's long enough.
 
-Hints can only help while there's room, so give an arena about twice what its blocks really take. That's more than you ask for, since a size is rounded, and the end of a line or page may be too short for another block like it:
+### How large an arena to make
+A block takes more than you ask for, since its size is rounded, and the end of a line or page may be too short for another block like it:
 
 | Request | Round it up to | The block really takes | For example |
 |-|-|-|-|
@@ -57,21 +114,14 @@ Hints can only help while there's room, so give an arena about twice what its bl
 | Up to 4,096 | A multiple of 64 | 4,096 bytes, divided by how many fit whole in a page | 65 takes 128, and 2,049 takes 4,096 |
 | More | A multiple of 4,096 | That rounded size | 4,097 takes 8,192 |
 
-So for 10,000 blocks of 33 bytes, count 640,000 bytes, and make about 313 pages. `bytes_in_use` counts the rounding but not those ends, which only smaller blocks can use.
+So 10,000 blocks of 33 bytes take 640,000 bytes, and twice that is about 313 pages. `bytes_in_use` counts the rounding but not those ends, which only smaller blocks can use.
 
-Many small blocks without hints spread over the whole arena before they share lines, which can leave no room for a large block. Small unrelated blocks pack tightly if each is hinted at the one before.
-
-Lines and pages are counted from the start of the arena's memory, and Stet has no way to ask for its alignment. Measured on Linux, lists of a page or more started on a line boundary but not on a page boundary. So an arena's line is a real cache line, while its page may lie across two of the processor's.
-
-## Resizing
-`resize` rounds the new size as `allocate` does.
-- A block whose rounded size is the same or smaller stays where it is, and the bytes that it gives up become free.
-- One that's larger grows where it is if the bytes after it are free, and a block of the new size may lie there. A size of up to a line has to stay inside one line, and a larger one needs whole lines inside one page, or whole pages. So a small block never grows across the end of its line, even if those bytes are free.
-- Otherwise it goes where a new request, hinted at the block itself, would go while the block is still there. Its bytes are copied, its old place is freed, and you rewrite your links.
-- If that request would fail, the block's own place counts as free. If there's then a spot that fits, the block goes to the lowest one with its bytes, though that overlaps its old place, and the rest of its old place becomes free.
-- If there's still none, the resize fails with that request's `OutOfSpace`, whose largest fit doesn't count the block's own place. It changes nothing.
-
-Added bytes aren't cleared.
+### Resizing
+A resize has the first of these outcomes that's possible. Any bytes that the block gives up become free, and those that it gains aren't cleared.
+1. **The block stays** if its address is a fitting spot for the new size, counting its own bytes as free. So one that shrinks always stays. But a small block never grows across the end of its line, even if those bytes are free.
+2. **It moves** to where `allocate` would put a request that's hinted at the block itself, while the block is still there.
+3. **It slides** to the lowest spot that fits once its own place counts as free. That spot overlaps its old place.
+4. **It's out of space.** The failure has the same numbers as that request's would, so its largest fit doesn't count the block's own place.
 
 ```stet
 var arena = Arena.new(1)
@@ -81,162 +131,59 @@ _ = arena.allocate(8, near: array)  // 40
 array = arena.resize(array, 48)  // That block is in the way, so it moves to 64.
 ```
 
-## Moving and gathering
-Both calls keep every block's size and bytes, and write only in the blocks' new places. A block that keeps its address is neither copied nor written. A call that fails changes nothing. Neither call knows where your links are, so rewrite them from the addresses that it returns.
+### Moving
+`move` is for a node that has just been linked to a new neighbor. A block from outside the hint's line goes to that line if it fits there. Failing that, one from outside the hint's page goes to that page if it fits there. It gets the spot that `allocate` would give with that hint. In any other case it stays, as it does if the hint is bad or is the block itself.
 
-`move` is for a node that has just been linked to a new neighbor. A block from outside the hint's line goes to that line if it fits there. Failing that, one from outside the hint's page goes to that page if it fits there. It gets the spot that a new request with that hint would. In any other case it stays, as it does if the hint is bad or is the block itself.
+### Gathering
+`gather` is for a whole structure that has drifted apart. List its blocks in the order in which they're visited.
 
-`gather` is for a whole structure, listed in the order in which it's visited. All of the old places count as free first. The first block goes where a request with no hint would. Each later one takes the lowest address, from the end of the one before, that its size allows. If that's taken or runs outside the arena, it too goes where a request with no hint would.
+All of their old places count as free first. The first block goes where a request with no hint would. Each later one takes the lowest address, from the end of the one before, that its size allows. If that's taken or runs outside the arena, it too goes where a request with no hint would.
 
-The blocks' *spread* is the number of lines plus the number of pages that a new meter would count after touching all of each block, to its rounded size. If those places would make the spread larger, the gather succeeds, returns the addresses that you gave it, and changes nothing. If it would be the same or smaller, the blocks go there. A gather doesn't look for the best place: it tries just that one, so blocks can stay scattered though there's room to pack them elsewhere.
+The blocks' *spread* is the number of lines plus the number of pages that a new meter would count after touching all of each block, to its rounded size. A gather has the first of these outcomes that applies:
+1. **The list has a wrong entry.** The first one fails, with `NotABlock` if no live block starts there, or with `RepeatedBlock` if it was listed earlier.
+2. **A block fits nowhere at its turn.** The gather fails with `OutOfSpace`, which has that block's rounded size and the largest fit at that turn.
+3. **The new places would make the spread larger.** The blocks stay, and you get back the addresses that you gave.
+4. **The blocks go to their new places.**
 
-Apart from copying the blocks that move, a gather's work is at most its number of blocks times a bound, which grows only with the logarithm of the arena's size. That holds for every choice of pages and every order of the list, whether the blocks move, stay or run out of space.
+A gather tries just that one arrangement, so blocks can stay scattered though there's room to pack them elsewhere.
 
-```stet
-import local/nearby { Address, Arena, Meter }
+demo/list.stet gathers a linked list of 200 nodes, and shows how to rewrite its links:
 
-// A node is two numbers of eight bytes: the address of the next node, and a value.
-const node_size = 16
-const end_of_list = -1
-
-fn set_next(edit arena: Arena, node: Address, next: Address) {
-  arena.memory().store_le64(node, u64.wrap(next))
-}
-
-fn nodes_from(arena: Arena, head: Address) -> List<Address> {
-  var nodes = List<Address>(), node = head
-  while node != end_of_list {
-    nodes.push(node)
-    node = Int.wrap(arena.memory().load_le64(node))
-  }
-
-  nodes
-}
-
-fn report(label: Str, arena: Arena, head: Address) {
-  var meter = Meter.new(), total: u64 = 0
-  for node in nodes_from(arena, head) {
-    meter.touch(node, node_size)
-    total += arena.memory().load_le64(node + 8)
-  }
-
-  pages = meter.pages().with_noun("page", "pages")
-  Console.print("{label} the sum is {total}, from {meter.lines} lines in {pages}")
-}
-
-fn main() {
-  var arena = Arena.new(16), head = end_of_list
-  for value in 1..=200 {
-    node = arena.allocate(node_size)
-    set_next(edit arena, node, head)
-    arena.memory().store_le64(node + 8, u64(value))
-    head = node
-  }
-
-  report("Before,", arena, head)
-
-  // The nodes keep their bytes, so their links are stale until they're rewritten. So is the head.
-  nodes = arena.gather(nodes_from(arena, head))
-  for index, node in nodes {
-    set_next(edit arena, node, nodes.get(index + 1) else end_of_list)
-  }
-
-  head = nodes.first() else end_of_list
-
-  report("After, ", arena, head)
-}
-```
-
-That's demo/list.stet, which prints:
-
+    $ stet build demo/list.stet -o tmp/list && tmp/list
     Before, the sum is 20100, from 200 lines in 7 pages
     After,  the sum is 20100, from 50 lines in 1 page
 
-The first wrong entry in the list fails, with `NotABlock` if no live block starts there, or with `RepeatedBlock` if it was listed earlier. Otherwise a block that fits nowhere at its turn fails with `OutOfSpace`, which has its rounded size and the largest fit at that turn. That can't happen if the blocks all have one rounded size.
-
-## When memory is taken
-An arena from 4 MB up to `eager_limit` bytes (1 GB unless you say otherwise) takes all of its memory from the system when it's made. On Linux that gets it huge pages, which made the load below about 1.4 times faster. Any other arena takes only its records at first, and each page when it's first written. So pass `eager_limit: 0` for an arena that will stay mostly empty, and a higher limit for a very large one that won't.
+### When memory is taken
+An arena's records take under 4% more memory than its pages. An arena from 4 MB up to `eager_limit` bytes takes all of its memory from the system when it's made. On Linux that gets it huge pages, which made the load below about 1.4 times faster. Any other arena takes only its records at first, and each page when it's first written. So pass `eager_limit: 0` for an arena that will stay mostly empty, and a limit above the usual 1 GB for a very large one that won't.
 
 A gather borrows a copy of the blocks that move, and up to 24 more bytes for each block, besides the list that it returns. To count their spread it borrows 1 KB, or up to about 100 bytes for each page that has one of its blocks of under a page, before or after. The arena's size doesn't matter.
 
-## Demo and benchmarks
-demo/ builds one search tree of 50,000 keys with and without hints, and demo/tree.stet is a good place to start your own structure.
-
-    $ stet build demo/main.stet -o tmp/demo && tmp/demo
-    Without hints, a search touches 19.4 lines in 13.0 pages
-    With hints,    a search touches 9.4 lines in 3.7 pages
-
-`stet build bench/main.stet -o tmp/bench && tmp/bench 16384` times a 64 MB arena. These are from a virtual Xeon server:
+### Speed
+`stet build bench/main.stet -o tmp/bench && tmp/bench 16384` times a 64 MB arena. These are the medians of seven runs on a virtual Xeon server:
 
 | Job | Time |
 |-|-:|
-| Allocate near the last block | 6 ns |
-| Allocate with no hint | 25 ns |
-| Free in order | 6 ns |
-| Free and allocate at random, which mostly waits for memory | 150 to 250 ns |
-| Grow a block in place by a page | 210 ns |
-| Move a 16-byte block toward a random one | 100 ns |
-| Gather 3 million of those from all over the arena, for each block | 40 ns |
-| Visit a node of 1,024 lists that grew side by side, packed as they came | 165 ns |
-| The same, with each node allocated near the one before | 50 ns |
+| Allocate near the last block | 10 ns |
+| Allocate with no hint | 32 ns |
+| Free in order | 9 ns |
+| Free and allocate at random, which mostly waits for memory | 220 ns |
+| Grow a block in place by a page | 270 ns |
+| Move a 16-byte block toward a random one | 110 ns |
+| Gather 3 million of those from all over the arena, for each block | 45 ns |
+| Visit a node of 1,024 lists that grew side by side, packed as they came | 140 ns |
+| The same, with each node allocated near the one before | 49 ns |
 
-bench/load.stet is a whole program on a 256 MB arena. It builds a tree and 10,000 lists, with 4 million nodes in all, replaces 4 million nodes at random, reads and meters them, and frees everything. `stet build bench/load.stet -o tmp/load && tmp/load 1` runs one round, which takes 4 to 5.5 s and about 300 MB. Most of that time is the program waiting for its own nodes to arrive from memory.
+bench/load.stet is a whole program on a 256 MB arena. It builds a tree and 10,000 lists, with 4 million nodes in all, replaces 4 million nodes at random, reads and meters them, and frees everything. `stet build bench/load.stet -o tmp/load && tmp/load 1` runs one round, which takes about 5 s and 300 MB. Most of that time is the program waiting for its own nodes to arrive from memory.
 
-## What's proved
-These hold for an arena of any size, after any calls. A *fitting spot* is a free place for a block of the rounded size: inside one line if it's no larger than a line, or else whole lines inside one page, or else whole pages.
+## Working on the package
+| Where | What's there |
+|-|-|
+| nearby.stet, terms.stet | The arena's calls with their claims, and the terms that the claims use |
+| proved.stet | Claims about several calls in a row |
+| internal/ | The steps of a resize and a gather, the arena's records, and the meter with its claims |
+| proofs/, internal/proofs/ | The lemmas |
+| tests/ | Tests of the calls. against_model.tests compares an arena with model.tests |
+| test/ | Scripts that count instructions, compare times, and check a digest of every answer in the load |
+| tests/counted/ | The programs whose instructions are counted |
 
-**Allocating and freeing**
-- No two live blocks share a byte, and each is inside the arena.
-- A new block goes where no block was, and has the size that was asked for, rounded up. `allocate` and `free` change no other block and no byte of memory.
-- A block no larger than a line never straddles two, whether it was allocated, resized, moved or gathered.
-- If the hinted line has a fitting spot, the request succeeds and goes in that line. The same is true of the hinted page.
-- Any other new block of up to a page is followed by `spare_lines` empty lines in its page, or gets an empty page if a page can't hold that many. If no gap is that large, it gets the largest. Later blocks may use the spare lines.
-- A request fails exactly when there's no fitting spot anywhere. That's when it's larger than `largest_fit()`, or the arena is full. A failure changes nothing.
-- A hint that names no live block gets the same answer as no hint, and leaves the same arena.
-- `free` succeeds exactly when a live block starts at the address, and that block is then gone. A refusal changes nothing.
-
-**Resizing**
-- A resized block has the size that was asked for, rounded up, and keeps its bytes up to the smaller of its two sizes. That holds even if its old and new places overlap. No other block changes, and nor does any byte outside the copy of a block that moves.
-- Shrinking a live block never fails and never moves it. A block that grows stays exactly when its address would be a fitting spot for the new size, with its own bytes counted as free. Otherwise it gets the address that `allocate` would give with the block as its hint. If that request would fail, it gets the lowest fitting spot, with its own bytes counted as free.
-- `resize` fails with `NotABlock` exactly when `free` would, and with `OutOfSpace` exactly when a live block's new size has no fitting spot, even with its own bytes counted as free. It then reports the same numbers as `allocate`. A failure changes nothing.
-
-**Moving and gathering**
-- After a move or a gather, every block has its size and its bytes, and only the named ones have new addresses. No byte outside their new places changes.
-- `move` fails exactly when `free` would. A block from outside the hinted line goes there if that line has a fitting spot, and the same is true of the hinted page. It gets the address that `allocate` would give. In any other case nothing changes.
-- A gather never leaves its blocks in more lines and pages, added together, than it found them in.
-- It tries one place for each block. Each block after the first gets the lowest allowed address after the one before it, if that's a fitting spot at its turn. If they all find a place the gather succeeds, and they go there unless that would make their spread larger. In that case it returns the addresses that it was given.
-- A gather with a wrong entry fails with the first one, as `NotABlock` or `RepeatedBlock`. Any other gather succeeds if its blocks all have one size.
-- A gather that fails, or that would have made the spread larger, leaves every block, every byte, `bytes_in_use` and `largest_fit()` as they were.
-
-**Sizes, the meter and safety**
-- A new arena is all zeros and has no blocks. `size_of` gives a live block's size, `bytes` gives just that block's bytes, and `bytes_in_use` is the total of the sizes.
-- A meter's `lines` and `pages()` are the numbers of different lines and pages that have had a byte touched since it was made or reset.
-- `Arena.new`, `allocate`, `free`, `resize`, `move`, `gather`, `size_of`, `bytes`, `largest_fit`, `Meter.new`, `touch` and `reset` never panic.
-- `allocate`, `free`, `resize`, `move` and `gather` always end, and all but `gather` leave the program's own heap alone.
-
-The claims to read are in nearby.stet (with their terms in terms.stet), at the top of internal/meter.stet, and in proved.stet, which has the laws about several calls. They rest on claims that the masks, the count of further pages and both trees agree, stale entries included. The lemmas are in proofs/ and internal/proofs/.
-
-The proofs stop here:
-- An argument that's out of range panics in the caller. A size, `eager_limit` and an address for `touch` have to be from 0 to 2^56, `page_count` from 0 to 2^44, and `spare_lines` from 0 to 63. A hint, or an address for `free`, `resize`, `move`, `gather`, `size_of` or `bytes`, can be any Int.
-- A block is known only by its address. If you keep an address after its block is freed or moved, and another block starts there, every call takes it for that one. So a second `free` can succeed, and free the wrong block.
-- Nor does an address know its arena. Each arena counts from 0, so the first blocks of two new arenas both get 0. If you give one arena an address from another, and one of its own blocks starts there, every call takes it for that block. So `free` can succeed, and free the wrong one. Keep each address with its arena.
-- No proof covers running out of memory, which stops the program. `Arena.new` and `gather` can run out, and so can `touch`, since a meter keeps a record of each page that it has seen.
-- The lines and pages in these rules are the arena's. That its lines are the processor's is only measured, and its pages usually aren't.
-- `memory()` lends every byte, so a caller can still write outside its own block. That can't damage the allocator's records.
-
-`stet prove` in your own program proves the conditions of this package's inner calls again, which can take two or three minutes the first time on four cores. `sh slow/import.sh` checks that it passes. The gate leaves that out, so run it after you change a proof. To prove that your own calls never panic, put `claim never panics` on your function. The line `must not panic` doesn't use a package's claims, so it refuses this one's calls.
-
-## What's only tested
-**Which spot a block gets,** among those that the rules above allow: the nearest line, the first gap or the first run of pages. tests/against_model.tests compares every address with a plain model of "Where a block goes", and checks the other rules of placing blocks again. test/load.sh checks a digest of every answer in the load against the one that the untuned arena gave.
-
-**Where a gathered block goes if it's the first or can't follow,** and so whether a gather of mixed sizes runs out of space, and the exact numbers that it then reports. The same model checks those.
-
-**That later calls get the same addresses after a gather that failed, or would have made the spread larger.** The model's runs go on after both, and tests/gather.tests compares a larger arena with a twin that had no failures.
-
-**That a gather neither copies nor writes a block that keeps its address.** tests/gather.tests limits a gather's memory to little more than a copy of the blocks that move, and test/work.sh counts the instructions of one that leaves half the arena in place.
-
-**That work is bounded.** By design, `allocate` and `free` read one or two pages' masks, and walk each of two trees over the pages at most twice. A move does about the work of both. So does each block of a gather, or up to twice that if the gather is undone. Counting the spread adds a few steps for each block, in an arena of any size. A resize does as much as a move, and at most three more walks. test/work.sh counts the instructions of 21 hard jobs, which include five resizes, three moves, four gathers and four requests that are refused. In a 1 GB arena such a refusal may take 150, and any other job at most twice what it takes in 16 MB. It holds 385 more requests to that limit one by one: every rounded size up to a page and six larger ones, with five kinds of hint.
-
-test/gather.sh counts gathers of up to 131,059 blocks, in pages that were chosen to collide in a meter. A block of a long list may take twice what one of a short list does, or one from ordinary pages. test/search.sh looks for other slow pages, by growing a list of about 500 from those that take the most instructions, and holds it to the same limit. All three scripts need valgrind, and are skipped without it. test/large.sh compares times instead, with a wide margin.
-
-No test checks **when the system supplies memory,** or how much a gather borrows for each block. Those were measured by hand, or worked out from the code.
+A change has to pass `stet prove --thorough` and `stet test --thorough --scripts`. After you change a proof, also run `sh slow/import.sh`, which proves a program that imports the package.

@@ -9,6 +9,11 @@ trap 'rm -rf "$scratch"' EXIT
 stet new "$scratch/user" tool empty
 cd "$scratch/user"
 stet add "$package" local/nearby
+
+# README.md's first example runs as shown.
+awk '/^```$/ { exit } is_inside; /^```stet$/ { is_inside = 1 }' "$package/README.md" > src/main.stet
+test "$(stet run src/main.stet)" = "$(printf '0 64 24\n1 line, 1 page')"
+
 sed 's|^import nearby|import local/nearby|' "$package/bench/main.stet" > src/main.stet
 
 # A user can work out when a resize stays, and when it succeeds.
