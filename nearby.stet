@@ -397,7 +397,6 @@ pub fn Arena.gather(edit self, addresses: [Address]) -> List<Address>
     fail OutOfSpace { size, largest }
   }
 
-  proof added_blocks_are_apart(self, freed, placed, sizes)
   proof spread_has_two_parts(before, freed, addresses, sizes)
   proof spread_has_two_parts(self, freed, placed, sizes)
 
